@@ -1,0 +1,25 @@
+test parse_balance {
+  "12"           => 12
+  " 12.5 "       => 12.50
+  ".07"          => 0.07
+  "3."           => 3
+  "$1,250.50"    => 1250.50
+  "-$40"         => -40
+  "999999999.99" => 999_999_999.99
+}
+
+test "text that could be misread is refused" {
+  text = each("", "-", ".", "12,50", "1,2,3", ",100", "1.005", "1.2.3", "1e3", "--1", "1 0", "ten")
+  expect parse_balance(text) fails :malformed
+}
+
+test "a number that's out of range is refused" {
+  expect parse_balance(each("1000000000", "-1,000,000,000", "9".repeat(40))) fails :too_large
+  expect parse_amount("-0.01") fails :negative
+}
+
+test "what's shown can be typed back" (balance: Balance) {
+  expect parse_balance(format(balance)) == balance
+}
+
+expect format(-1234.5) == "-1,234.50"
