@@ -46,3 +46,8 @@ pub fn Amounts.overtype(edit self, due: Date, amount: Amount, scope: Scope) {
 
   @changes.push(Change { due, amount, scope })
 }
+
+// Moves each change to the date that `destination` gives for it, if it gives one.
+pub fn Amounts.move_changes(edit self, destination: fn(Date) -> Date?) {
+  for edit change in @changes { change.due = destination(change.due) else change.due }
+}

@@ -2,7 +2,7 @@
 import time { Date }
 import ./amounts { Amounts, Scope }
 import ./money { Amount, Money }
-import ./schedule { Schedule }
+import ./schedule { Schedule, Slot }
 
 pub type Kind = income | bill
 
@@ -20,10 +20,14 @@ pub data Occurrence { due: Date, date: Date, amount: Amount, is_paid: Bool }
 // A payment keeps its own date and amount, so nothing that's done to the rule can reach it.
 pub data Payment { date: Date, amount: Amount }
 
+pub data StartsTooEarly { last_paid: Date }
+
 pub type Row {
   pub name: Text,
   pub readonly kind: Kind,
   pub readonly schedule: Schedule,
+  // What's kept of earlier rules. These are all due before `schedule` starts.
+  pub readonly former: List<Slot> = [],
   pub readonly amounts: Amounts,
   // The key is when the occurrence was due.
   pub readonly paid: Map<Date, Payment> = Map(),
@@ -56,7 +60,8 @@ pub fn Row.unpaid(self, last: Date) -> List<Occurrence> {
     not @paid.has(one.due) and one.amount == @amounts.on(one.due)
   }
 
-  @schedule.slots_through(last).filter(slot => not @paid.has(slot.due)).map(slot => Occurrence {
+  slots = @former.filter(slot => slot.date <= last) + @schedule.slots_through(last)
+  slots.filter(slot => not @paid.has(slot.due)).map(slot => Occurrence {
     due: slot.due,
     date: slot.date,
     amount: @amounts.on(slot.due),
@@ -75,3 +80,34 @@ pub fn Row.mark_paid(edit self, occurrence: Occurrence) {
 }
 
 pub fn Row.mark_unpaid(edit self, due: Date) { _ = @paid.swap_remove(due) }
+
+// Returns when the latest occurrence that has been paid was due.
+fn Row.last_paid(self) -> Date? { @paid.keys().max() }
+
+// Splits the rule after its last payment. A new rule can only replace the second part.
+fn Row.split_schedule(self) -> (List<Slot>, Schedule?) {
+  @schedule.split_after(@last_paid() else return ([], @schedule))
+}
+
+// Returns the rule as it goes on after the last payment, or none if it has run out.
+pub fn Row.remaining_schedule(self) -> Schedule? { @split_schedule().1 }
+
+// Replaces the rule from the last payment on. Unpaid occurrences before that payment are still
+// owed, so they're kept. A rule that began earlier would charge again for what has been paid.
+pub fn Row.reschedule(edit self, schedule: Schedule) {
+  claim fails == any due, _ in old @paid { schedule.first <= due }
+  claim if fails { identical(self, old self) } else { @schedule == schedule }
+
+  if @last_paid() is some(last_paid) and schedule.first <= last_paid {
+    fail StartsTooEarly { last_paid }
+  }
+
+  (kept, remaining) = @split_schedule()
+  if remaining is some(replaced) {
+    @amounts.move_changes(due => replaced.counterpart(due, schedule))
+  }
+
+  @former.retain(slot => slot.due < schedule.first)
+  @former.append(kept)
+  @schedule = schedule
+}

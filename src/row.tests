@@ -46,3 +46,58 @@ test "overtyping all later occurrences passes over one that's paid" {
   row.mark_unpaid(day("2027-03-01"))
   expect row.summary() == "1/1=900 2/1=950 3/1=950 4/1=950"
 }
+
+test "a new rule leaves a payment as it was" {
+  var row = rent()
+  row.pay("2027-01-01")
+  row.reschedule(rule("2027-03-20", :two_weekly, :monday_after))
+  expect row.summary() == "1/1=900P 3/22=900 4/5=900 4/19=900"
+
+  // It's still an occurrence of this row, so it's owed again if it's unmarked.
+  row.mark_unpaid(day("2027-01-01"))
+  expect row.summary() == "1/1=900 3/22=900 4/5=900 4/19=900"
+}
+
+test "a new weekend choice doesn't move a payment" {
+  var row = Row.new("Gym", :bill, 30, rule("2027-01-31", :monthly, :friday_before))
+  row.pay("2027-01-31")
+  remaining = row.remaining_schedule() else panic("it repeats")
+  row.reschedule(Schedule { ..remaining, weekend: :monday_after })
+  expect row.summary() == "1/29=30P 3/1=30 3/31=30 4/30=30"
+}
+
+test "after paying ahead, a new rule neither charges twice nor forgets what was passed over" {
+  var row = rent()
+  row.pay("2027-03-01")
+  expect row.reschedule(rule(each("2027-02-05", "2027-03-01"), :monthly)) fails StartsTooEarly {
+    last_paid: day("2027-03-01"),
+  }
+
+  row.reschedule(rule("2027-04-05", :monthly))
+  expect row.summary() == "1/1=900 2/1=900 3/1=900P 4/5=900"
+}
+
+test "overtyped amounts go with their occurrences when the date moves" {
+  var row = rent()
+  row.overtype(day("2027-02-01"), 1, :just_this)
+  row.overtype(day("2027-04-01"), 950, :this_and_later)
+  row.reschedule(rule("2026-12-28", :monthly))
+  expect row.summary() == "12/28=900 1/28=1 2/28=900 3/28=950 4/28=950"
+  row.reschedule(rule("2027-02-03", :monthly))
+  expect row.summary() == "2/3=1 3/3=900 4/3=950"
+}
+
+test "overtyped amounts stay with their dates when the repeat changes" {
+  var row = rent()
+  row.overtype(day("2027-02-01"), 1, :just_this)
+  row.overtype(day("2027-03-01"), 950, :this_and_later)
+  row.reschedule(rule("2027-01-01", :four_weekly))
+  expect row.summary() == "1/1=900 1/29=900 2/26=900 3/26=950 4/23=950"
+}
+
+test "a one-off keeps its overtyped amount however far it moves" {
+  var row = Row.new("Vet", :bill, 80, rule("2027-01-10", :once))
+  row.overtype(day("2027-01-10"), 95, :just_this)
+  row.reschedule(rule("2027-04-10", :once))
+  expect row.summary() == "4/10=95"
+}

@@ -93,3 +93,35 @@ pub fn Schedule.slots_through(self, last: Date) -> List<Slot> {
   while @slot(slots.size) is some(slot) and slot.date <= last { slots.push(slot) }
   slots
 }
+
+// Returns how many occurrences are due before this date.
+fn Schedule.count_before(self, date: Date) -> Size {
+  var count = 0
+  while @due(count) is some(due) and due < date { count += 1 }
+  count
+}
+
+// Splits the rule into the occurrences that are due by this date, and the rule for any after it.
+pub fn Schedule.split_after(self, date: Date) -> (List<Slot>, Schedule?) {
+  var slots = List<Slot>()
+  while @slot(slots.size) is some(slot) and slot.due <= date { slots.push(slot) }
+  first = @due(slots.size) else return (slots, none)
+  (slots, Schedule { ..self, first, day: if @repeat.months > 0 { @day } else { first.day } })
+}
+
+// If `moved` is this rule on other dates, returns where the occurrence that's due on `due` has
+// gone. The two are lined up at the occurrence nearest to the start of `moved`.
+pub fn Schedule.counterpart(self, due: Date, moved: Schedule) -> Date? {
+  index = @count_before(due)
+  if moved.repeat != @repeat or @due(index) != due { return none }
+  try moved.due(try Size.of(index - @nearest(moved.first)))
+}
+
+// Returns the index of the occurrence that's due nearest to this date.
+fn Schedule.nearest(self, date: Date) -> Size {
+  next = @count_before(date)
+  if next == 0 { return 0 }
+  before = @due(next - 1) else panic("it was just counted")
+  after = @due(next) else return next - 1
+  if time.days_between(before, date) <= time.days_between(date, after) { next - 1 } else { next }
+}
