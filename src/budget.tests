@@ -1,0 +1,39 @@
+import ./helpers { day, rule }
+
+fn monthly(name: Str, kind: row.Kind, amount: Amount) -> Row {
+  Row.new(name, kind, amount, rule("2027-01-01", :monthly))
+}
+
+fn Budget.toggle_first(edit self, index: Size) {
+  @toggle_paid(index, @rows[index].occurrences(day("2027-12-31"))[0])
+}
+
+test "income is listed above bills" {
+  var budget = Budget {}
+  expect budget.add(monthly("Rent", :bill, 1)) == 0
+  expect budget.add(monthly("Pay", :income, 1)) == 0
+  expect budget.add(monthly("Gas", :bill, 1)) == 2
+  expect budget.add(monthly("Tips", :income, 1)) == 1
+  expect budget.rows.map(one => one.name) == ["Pay", "Tips", "Rent", "Gas"]
+}
+
+test "marking moves the money, and unmarking puts back what was really paid" {
+  var budget = Budget {
+    balance: 100,
+    rows: [monthly("Pay", :income, 50), monthly("Gas", :bill, 20.01)],
+  }
+
+  budget.toggle_first(0)
+  budget.toggle_first(1)
+  expect budget.balance == 129.99
+
+  budget.rows[1].overtype(day("2026-12-01"), 70, :this_and_later)
+  budget.toggle_first(1)
+  expect budget.balance == 150
+}
+
+test "a payment that would take the balance to a billion is refused" {
+  var budget = Budget { balance: 999_999_999.99, rows: [monthly("Pay", :income, 0.01)] }
+  expect budget.toggle_first(0) fails BalanceTooLarge {}
+  expect budget.rows[0].paid.is_empty()
+}
