@@ -1,0 +1,129 @@
+// The balance on each day of the year ahead, and what follows from it.
+import time { Date }
+import ./budget { Budget }
+import ./dates { Week }
+import ./money { Amount, Money }
+import ./row { Kind }
+
+// `balances[0]` is the balance at the end of today.
+pub data Forecast { today: Date, balances: List<Money> } where balances.size > 0
+
+pub data Day { date: Date, balance: Money }
+
+// Money that comes in or goes out, so many days from today.
+data Flow { day: Size, change: Money }
+
+pub fn Forecast.new(budget: Budget, today: Date) -> Forecast {
+  last = dates.sunday_of(dates.last_week(today))
+  var flows = List<Flow>()
+  for row in budget.rows {
+    for one in row.unpaid(last) {
+      day = counted_on(row.kind, time.days_between(today, one.date)) else continue
+      flows.push(Flow { day, change: row.kind.signed(one.amount) })
+    }
+  }
+
+  day_count = time.days_between(today, last) + 1
+  Forecast { today, balances: daily_balances(budget.balance, flows, day_count) }
+}
+
+// Returns the day on which something that's unpaid counts. An overdue bill is still owed, but
+// overdue income may never come.
+fn counted_on(kind: Kind, days_ahead: Int) -> Size? {
+  if days_ahead >= 0 { return days_ahead }
+  match kind {
+    :bill => 0
+    :income => none
+  }
+}
+
+spec fn cents_on(flows: [Flow], day: Int) -> Int {
+  flows.sum(flow => if flow.day == day { flow.change.units } else { 0 })
+}
+
+spec fn cents_before(flows: [Flow], day: Int) -> Int {
+  flows.sum(flow => if flow.day < day { flow.change.units } else { 0 })
+}
+
+proof fn one_more_day(flows: [Flow], day: Int) {
+  claim cents_before(flows, day + 1) == cents_before(flows, day) + cents_on(flows, day)
+
+  if flows.size > 0 { one_more_day(flows[..flows.size - 1], day) }
+}
+
+fn daily_balances(opening: Money, flows: [Flow], day_count: Size) -> List<Money> {
+  claim result.size == day_count
+  claim every day in 0..day_count {
+    result[day].units == opening.units + cents_before(flows, day + 1)
+  }
+
+  var changes = List.filled(day_count, Money(0))
+  for at, flow in flows {
+    invariant changes.size == day_count
+    invariant every day in 0..day_count { changes[day].units == cents_on(flows[..at], day) }
+
+    changes[flow.day] += flow.change
+  }
+
+  var balances = List<Money>(), balance = opening
+  for day, change in changes {
+    invariant balances.size == day and balance.units == opening.units + cents_before(flows, day)
+    invariant every done in 0..day {
+      balances[done].units == opening.units + cents_before(flows, done + 1)
+    }
+
+    proof one_more_day(flows, day)
+    balance += change
+    balances.push(balance)
+  }
+
+  balances
+}
+
+// Returns the first of the days that have the lowest balance, from `start` up to `end`.
+fn Forecast.lowest_between(self, start: Size, end: Size) -> Day {
+  require start < end <= @balances.size
+
+  day = start + (@balances[start..end].find_min_by(balance => balance) else panic("it has a day"))
+  Day { date: @today.plus_days(day) else panic("it's in the calendar"), balance: @balances[day] }
+}
+
+pub fn Forecast.tightest(self) -> Day {
+  claim @balances.get(time.days_between(@today, result.date)) == result.balance
+  claim every balance in @balances { result.balance <= balance }
+
+  @lowest_between(0, @balances.size)
+}
+
+// Returns a week's worst day from today on, or none if it has no such day.
+pub fn Forecast.lowest_in(self, week: Week) -> Day? {
+  claim if result is none {
+    every day in 0..@balances.size { not is_in_week(@today, day, week) }
+  }
+
+  claim if result is some(lowest) {
+    dates.week_of(lowest.date) == week
+      and @balances.get(time.days_between(@today, lowest.date)) == lowest.balance
+      and every day, balance in @balances {
+        if is_in_week(@today, day, week) { lowest.balance <= balance }
+      }
+  }
+
+  start = max(time.days_between(@today, dates.monday_of(week)), 0)
+  end = min(time.days_between(@today, dates.sunday_of(week)) + 1, @balances.size)
+  if start < end { @lowest_between(start, end) } else { none }
+}
+
+// January 1, 1970 was a Thursday, three days after its week began.
+spec fn is_in_week(today: Date, day: Int, week: Int) -> Bool {
+  week * 7 <= today.day_number() + day + 3 < week * 7 + 7
+}
+
+pub fn Forecast.safe_to_spend(self, cushion: Amount) -> Money {
+  // Spending it leaves the cushion whole on every day, and one cent more wouldn't.
+  claim result >= 0
+  claim result == 0 or every balance in @balances { balance - result >= cushion }
+  claim any balance in @balances { balance - result - 0.01 < cushion }
+
+  max(@tightest().balance - cushion, 0)
+}
