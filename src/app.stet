@@ -1,19 +1,44 @@
 // The state of the interface, and what the user can do to it. There are no ports here, so the
 // caller says what day it is.
 import time { Date }
+import ./budget { Budget }
 import ./dates { Week }
+import ./row { Occurrence }
+import ./sheet { Sheet }
 
-pub type App {
-  pub readonly today: Date,
-  // The column that the cursor is in.
-  pub readonly week: Week,
+// `nth` picks one of the cell's occurrences.
+pub data Cursor { row: Size, week: Week, nth: Size = 0 }
+
+pub type App { pub readonly sheet: Frozen<Sheet>, pub readonly cursor: Cursor }
+
+pub fn App.new(budget: Budget, today: Date) -> App {
+  App {
+    sheet: Frozen.of(Sheet.new(budget, today)),
+    cursor: Cursor { row: 0, week: dates.week_of(today) },
+  }
 }
 
-pub fn App.new(today: Date) -> App { App { today, week: dates.week_of(today) } }
+pub fn App.has_rows(self) -> Bool { not @sheet.budget.rows.is_empty() }
 
-pub fn App.first_week(self) -> Week { dates.week_of(@today) }
+// Returns the occurrences in the cell that the cursor is on.
+pub fn App.cell(self) -> [Occurrence] {
+  if @has_rows() { @sheet.cell(@cursor.row, @cursor.week) } else { [] }
+}
 
-pub fn App.last_week(self) -> Week { dates.last_week(@today) }
+pub fn App.selected(self) -> Occurrence? { @cell().get(@cursor.nth) }
 
 // The cursor stops at the calendar's edges.
-pub fn App.move_to_week(edit self, week: Week) { @week = week.clamp(@first_week(), @last_week()) }
+pub fn App.move_to(edit self, row: Int, week: Week) {
+  @cursor = Cursor {
+    row: row.clamp(0, max(@sheet.budget.rows.size - 1, 0)),
+    week: week.clamp(@sheet.first_week(), @sheet.last_week()),
+  }
+}
+
+pub fn App.move_by(edit self, rows: Int, weeks: Int) {
+  @move_to(@cursor.row + rows, @cursor.week + weeks)
+}
+
+pub fn App.select_next_in_cell(edit self) {
+  @cursor.nth = if @cursor.nth + 1 < @cell().size { @cursor.nth + 1 } else { 0 }
+}

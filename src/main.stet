@@ -8,6 +8,7 @@ import system
 import terminal
 import zone
 import extra/term_ui as ui
+import ./budget { Budget }
 import ./view { Screen }
 
 // Shows a household's bills and paydays by week, and how much is safe to spend.
@@ -35,7 +36,7 @@ fn run_on_screen(edit state: Screen) -> ui.Ending {
 fn main() -> u8 {
   _ = cli.read<Options>("cash-calendar") catch e { return cli.report(e) }
   local = zone.local(system.time_zone()) catch e { return io.report(2, "cash-calendar: {e}") }
-  var state = Screen.new(local.to_local(Clock.now()).date)
+  var state = Screen.new(Budget {}, local.to_local(Clock.now()).date)
   ending = run_on_screen(edit state) catch e {
     return io.report(1, "cash-calendar: can't use the terminal: {e}")
   }

@@ -1,6 +1,9 @@
 // A Session runs the view with no terminal.
-import ./helpers { day }
+import ./helpers { day, family, rule }
+import ./row { Row }
 
+const up = "\x1b[A"
+const down = "\x1b[B"
 const left = "\x1b[D"
 const right = "\x1b[C"
 const home = "\x1b[H"
@@ -8,8 +11,8 @@ const end = "\x1b[F"
 
 type Driver { screen: Screen, session: ui.Session }
 
-fn Driver.new() -> Driver {
-  Driver { screen: Screen.new(day("2027-01-06")), session: ui.Session.new((80, 24)) }
+fn Driver.new(budget: Budget = family()) -> Driver {
+  Driver { screen: Screen.new(budget, day("2027-01-06")), session: ui.Session.new((80, 24)) }
 }
 
 // Types the keys, and returns the text on the screen with each run of spaces made into one.
@@ -21,13 +24,49 @@ fn Driver.press(edit self, keys: Str) -> Text {
 
 test "the columns are the weeks from this one to a year ahead" {
   var driver = Driver()
-  expect driver.press(left).contains("\n4 Jan 11 Jan 18 Jan 25 Jan 1 Feb 8 Feb\n")
+  expect driver.press(left).contains("2027 4 Jan 11 Jan 18 Jan 25 Jan 1 Feb\n")
   expect driver.press(end + right).contains("27 Dec 3 Jan\n")
-  expect driver.press(home).contains("\n4 Jan 11 Jan")
+  expect driver.press(home).contains("2027 4 Jan 11 Jan")
 }
 
 test "the columns scroll only when the cursor would leave them" {
   var driver = Driver()
-  expect driver.press(right.repeat(5)).contains("\n4 Jan")
-  expect driver.press(right + left).contains("\n11 Jan")
+  expect driver.press(right.repeat(4)).contains("2027 4 Jan")
+  expect driver.press(right + left).contains("2027 11 Jan")
+}
+
+test "each occurrence is in its week, above that week's lowest balance" {
+  var driver = Driver()
+  shown = driver.press("")
+  expect shown.contains("Pay · +1,000.00 · +1,000.00 ·\nRent · · · 1,500.00 ·\n")
+  expect shown.contains("Lowest balance 1,079.75 1,079.75 1,839.25 1,219.00 1,098.75\n")
+  expect shown.contains("on Sat 9 Mon 11 Sat 23 Sat 30 Sat 6\n")
+  expect driver.press(right.repeat(5)).contains("1,098.75 398.75\n")
+}
+
+test "the calendar goes back to an overdue bill" {
+  var driver = Driver(Budget { rows: [Row.new("Vet", :bill, 80, rule("2026-12-22", :once))] })
+  shown = driver.press(left.repeat(9))
+  expect shown.contains("2026 21 Dec 28 Dec 4 Jan") and shown.contains("Vet 80.00! · ·")
+  expect shown.contains("Lowest balance -80.00! -80.00! -80.00!\n")
+}
+
+test "the rows scroll, and the footer stays" {
+  rows = List.filled_by(40, at => Row.new("Bill {at}", :bill, 1, rule("2027-01-06", :once)))
+  var driver = Driver(Budget { balance: 50, rows })
+  shown = driver.press(down.repeat(50) + up)
+  expect shown.contains("Bill 39") and not shown.contains("Bill 0") and shown.contains("↑")
+  expect shown.contains("Lowest balance 10.00")
+}
+
+test "the largest amounts are shown whole" {
+  most = Row.new("Yacht", :bill, 999_999_999.99, rule("2027-01-06", :weekly))
+  var driver = Driver(Budget { rows: [most] })
+  expect driver.press(end).contains(" -52,999,999,999.47!\n")
+}
+
+test "a screen of any size can be drawn" (columns: u8, lines: u8) {
+  var driver = Driver()
+  driver.session.resize((Int(columns), Int(lines)))
+  _ = driver.press(end + down)
 }

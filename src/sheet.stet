@@ -1,0 +1,60 @@
+// A budget laid out by week, as it stands on one day. It's worked out once for each change, so
+// drawing doesn't have to expand any rules.
+import time { Date }
+import ./budget { Budget }
+import ./dates { Week }
+import ./forecast { Forecast }
+import ./money { Money }
+import ./row { Occurrence }
+
+pub type Sheet {
+  pub readonly budget: Budget,
+  pub readonly today: Date,
+  pub readonly forecast: Forecast,
+  // Each row's occurrences, in order of date.
+  pub readonly lines: List<List<Occurrence>>,
+  // No cell and no balance is further from 0 than this.
+  pub readonly largest_figure: Money,
+} where lines.size == budget.rows.size
+
+pub fn Sheet.new(budget: Budget, today: Date) -> Sheet {
+  last = dates.sunday_of(dates.last_week(today))
+  forecast = Forecast.new(budget, today)
+  lines = budget.rows.map(listed => listed.occurrences(last))
+  Sheet { budget, today, forecast, lines, largest_figure: largest_figure(lines, forecast) }
+}
+
+fn largest_figure(lines: [List<Occurrence>], forecast: Forecast) -> Money {
+  var largest = Money(0)
+  for balance in forecast.balances { largest = max(largest, balance.abs()) }
+  for line in lines {
+    for cell in line.chunks_by(one => dates.week_of(one.date)) {
+      largest = max(largest, cell.sum(one => one.amount))
+    }
+  }
+
+  largest
+}
+
+pub fn Sheet.this_week(self) -> Week { dates.week_of(@today) }
+
+// The calendar goes back as far as anything that's paid or overdue.
+pub fn Sheet.first_week(self) -> Week {
+  earliest = @lines.filter_map(line => line.first()?.date).min() else @today
+  dates.week_of(min(earliest, @today))
+}
+
+pub fn Sheet.last_week(self) -> Week { dates.last_week(@today) }
+
+// A cell has more than one occurrence only in a week where the row's rule was changed.
+pub fn Sheet.cell(self, row: Size, week: Week) -> [Occurrence] {
+  line = @lines[row]
+  start = line.partition_point(one => dates.week_of(one.date) < week)
+  end = line.partition_point(one => dates.week_of(one.date) <= week)
+  line[start..end]
+}
+
+// An occurrence that's been overtyped with 0 is skipped, so it's never overdue.
+pub fn Sheet.is_overdue(self, one: Occurrence) -> Bool {
+  not one.is_paid and one.amount > 0 and one.date < @today
+}
