@@ -3,7 +3,7 @@
 import time { Date }
 import ./budget { Budget }
 import ./dates { Week }
-import ./row { Occurrence }
+import ./row { Occurrence, Row }
 import ./sheet { Sheet }
 
 // `nth` picks one of the cell's occurrences.
@@ -19,6 +19,8 @@ pub fn App.new(budget: Budget, today: Date) -> App {
 }
 
 pub fn App.has_rows(self) -> Bool { not @sheet.budget.rows.is_empty() }
+
+pub fn App.selected_row(self) -> read Row? { @sheet.budget.rows.get(@cursor.row) }
 
 // Returns the occurrences in the cell that the cursor is on.
 pub fn App.cell(self) -> [Occurrence] {
@@ -41,4 +43,14 @@ pub fn App.move_by(edit self, rows: Int, weeks: Int) {
 
 pub fn App.select_next_in_cell(edit self) {
   @cursor.nth = if @cursor.nth + 1 < @cell().size { @cursor.nth + 1 } else { 0 }
+}
+
+pub fn App.go_to_tightest(edit self) {
+  @move_to(@cursor.row, dates.week_of(@sheet.forecast.tightest().date))
+}
+
+pub fn App.go_to_overdue(edit self) {
+  (index, one) = @sheet.oldest_overdue() else return
+  @move_to(index, dates.week_of(one.date))
+  @cursor.nth = @cell().find(one) else panic("it's in its own week")
 }

@@ -30,3 +30,13 @@ pub fn short(date: Date) -> Text { "{weekday_name(date)} {day_and_month(date)}" 
 
 // "Wed 6 Jan 2027"
 pub fn long(date: Date) -> Text { "{short(date)} {date.year}" }
+
+// "31st"
+pub fn ordinal(day: time.Day) -> Text {
+  match day {
+    1 | 21 | 31 => "{day}st"
+    2 | 22 => "{day}nd"
+    3 | 23 => "{day}rd"
+    else => "{day}th"
+  }
+}

@@ -13,3 +13,4 @@ test "the calendar covers a year, even from a Sunday" {
 }
 
 expect long(day("2027-01-06")) == "Wed 6 Jan 2027"
+expect [1, 2, 3, 11, 12, 23, 30].map(ordinal).join(" ") == "1st 2nd 3rd 11th 12th 23rd 30th"

@@ -80,12 +80,18 @@ fn daily_balances(opening: Money, flows: [Flow], day_count: Size) -> List<Money>
   balances
 }
 
+fn Forecast.day(self, index: Size) -> Day {
+  Day {
+    date: @today.plus_days(index) else panic("it's in the calendar"),
+    balance: @balances[index],
+  }
+}
+
 // Returns the first of the days that have the lowest balance, from `start` up to `end`.
 fn Forecast.lowest_between(self, start: Size, end: Size) -> Day {
   require start < end <= @balances.size
 
-  day = start + (@balances[start..end].find_min_by(balance => balance) else panic("it has a day"))
-  Day { date: @today.plus_days(day) else panic("it's in the calendar"), balance: @balances[day] }
+  @day(start + (@balances[start..end].find_min_by(balance => balance) else panic("it has a day")))
 }
 
 pub fn Forecast.tightest(self) -> Day {
@@ -93,6 +99,12 @@ pub fn Forecast.tightest(self) -> Day {
   claim every balance in @balances { result.balance <= balance }
 
   @lowest_between(0, @balances.size)
+}
+
+pub fn Forecast.first_day_below(self, cushion: Amount) -> Date? {
+  claim (result is none) == every balance in @balances { balance >= cushion }
+
+  @day(try @balances.find_where(balance => balance < cushion)).date
 }
 
 // Returns a week's worst day from today on, or none if it has no such day.

@@ -1,5 +1,6 @@
 // Repeat rules, and the dates that they give.
 import time { Date }
+import ./dates
 
 // A rule goes by days or by months. One that has neither doesn't repeat.
 pub table Repeat | title: Str       | days: u8 | months: u8 {
@@ -30,6 +31,17 @@ pub data Schedule { first: DueDate, day: time.Day, repeat: Repeat, weekend: Week
 
 // One occurrence of a rule. It's known by `due`, and the money moves on `date`.
 pub data Slot { due: Date, date: Date }
+
+// "monthly on the 31st, weekends move to Friday"
+pub fn Schedule.description(self) -> Text {
+  rule = match @repeat {
+    :once => "once"
+    :weekly | :two_weekly | :four_weekly => "{@repeat.title} on {dates.weekday_name(@first)}"
+    :monthly | :quarterly | :half_yearly | :yearly => "{@repeat.title} on the {dates.ordinal(@day)}"
+  }
+
+  "{rule}, weekends {@weekend.title}"
+}
 
 // Returns when an occurrence is due, counting from 0, or none if the rule has no such occurrence.
 // Each one is counted from `first`, so a short month doesn't pull the later ones forward.

@@ -58,3 +58,15 @@ pub fn Sheet.cell(self, row: Size, week: Week) -> [Occurrence] {
 pub fn Sheet.is_overdue(self, one: Occurrence) -> Bool {
   not one.is_paid and one.amount > 0 and one.date < @today
 }
+
+pub fn Sheet.overdue_count(self) -> Int { @lines.sum(line => line.count(one => @is_overdue(one))) }
+
+// Returns the oldest occurrence that's overdue, and its row.
+pub fn Sheet.oldest_overdue(self) -> (Size, Occurrence)? {
+  var oldest = List<(Size, Occurrence)>()
+  for index, line in @lines {
+    if line.first_where(one => @is_overdue(one)) is some(one) { oldest.push((index, one)) }
+  }
+
+  oldest.min_by(((_, one)) => one.date)
+}

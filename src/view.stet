@@ -1,11 +1,11 @@
 // What the screen shows, and what each key does.
 import time { Date }
 import extra/term_ui as ui
-import extra/tui { Style }
 import ./app { App }
 import ./budget { Budget }
 import ./dates
 import ./grid
+import ./summary
 
 const weeks_per_page = 4
 
@@ -18,17 +18,16 @@ pub fn Screen.new(budget: Budget, today: Date) -> Screen {
 // This runs again after every key or timer, so it changes the app only inside a handler.
 pub fn show(edit screen: Screen) {
   ui.column(padding: (1, 0), () => {
-    title(screen.app)
+    summary.account(screen.app.sheet)
     grid.show(screen.app, edit screen.scroll)
+    summary.outlook(screen.app.sheet)
+    ui.separator()
+    summary.selection(screen.app)
     ui.key_help()
   })
 
   movement_keys(edit screen.app)
   if ui.is_pressed(:char('q'), help: "quit") { ui.quit() }
-}
-
-fn title(state: App) {
-  ui.label(dates.long(state.sheet.today), style: Style { bold: true })
 }
 
 fn movement_keys(edit state: App) {
@@ -41,4 +40,8 @@ fn movement_keys(edit state: App) {
   if ui.is_pressed(:home) { state.move_to(state.cursor.row, state.sheet.this_week()) }
   if ui.is_pressed(:end) { state.move_to(state.cursor.row, state.sheet.last_week()) }
   if ui.is_pressed(:tab) { state.select_next_in_cell() }
+  if ui.is_pressed(:char('t'), help: "tightest") { state.go_to_tightest() }
+  if state.sheet.overdue_count() > 0 and ui.is_pressed(:char('o'), help: "overdue") {
+    state.go_to_overdue()
+  }
 }

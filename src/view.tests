@@ -70,3 +70,35 @@ test "a screen of any size can be drawn" (columns: u8, lines: u8) {
   driver.session.resize((Int(columns), Int(lines)))
   _ = driver.press(end + down)
 }
+
+test "the footer says what's safe to spend, and t goes to the tightest day" {
+  var driver = Driver()
+  expect driver.press("")
+    .contains("Safe to spend today 98.75 ▼ Tightest day Tue 9 Feb 2027, at 398.75")
+  expect driver.press("t").contains("Tue 9▼")
+}
+
+test "the footer says when the cushion is breached" {
+  var driver = Driver(Budget { ..family(), cushion: 1100 })
+  shown = driver.press("")
+  expect shown.contains("Safe to spend today 0.00")
+  expect shown.contains("You go below your cushion on Sat 9 Jan 2027, and at worst by 701.25.")
+}
+
+test "the cell under the cursor is described" {
+  var driver = Driver()
+  expect driver.press("").contains("Pay: every 2 weeks on Fri, weekends stay put\nNothing is due")
+  shown = driver.press(down + right.repeat(3))
+  expect shown.contains("Rent: monthly on the 31st, weekends move to Friday\n")
+  expect shown.contains("1,500.00 on Fri 29 Jan 2027, moved from Sun 31 Jan\n")
+}
+
+test "o goes to the oldest occurrence that's overdue" {
+  var budget = family()
+  _ = budget.add(Row.new("Tips", :income, 5, rule("2026-12-30", :weekly)))
+  _ = budget.add(Row.new("Vet", :bill, 80, rule("2026-11-03", :once)))
+  var driver = Driver(budget)
+  shown = driver.press("o")
+  expect shown.contains("2 overdue")
+  expect shown.contains("80.00 on Tue 3 Nov 2026: overdue, so it counts today")
+}

@@ -1,0 +1,74 @@
+// The lines around the calendar: the account above it, and the outlook and the cursor's cell below.
+import extra/term_ui as ui
+import extra/tui { Run, Style }
+import ./app { App }
+import ./dates
+import ./grid
+import ./money
+import ./row { Occurrence, Row }
+import ./sheet { Sheet }
+
+const bold = Style { bold: true }
+const warning = Style { bold: true, color: :red }
+
+pub fn account(sheet: Sheet) {
+  ui.row(gap: 2, () => {
+    ui.label(dates.long(sheet.today), style: bold)
+    overdue = sheet.overdue_count()
+    if overdue > 0 { ui.label("{overdue} overdue", style: warning) }
+    ui.spacer()
+    ui.styled_text([
+      Run { text: "Balance " },
+      Run { text: money.format(sheet.budget.balance), style: bold },
+      Run { text: "   Cushion " },
+      Run { text: money.format(sheet.budget.cushion), style: bold },
+    ])
+  })
+}
+
+pub fn outlook(sheet: Sheet) {
+  cushion = sheet.budget.cushion
+  tightest = sheet.forecast.tightest()
+  safe = sheet.forecast.safe_to_spend(cushion)
+  var runs: List<Run> = [
+    Run { text: "Safe to spend today ", style: bold },
+    Run {
+      text: money.format(safe),
+      style: Style { bold: true, color: if safe > 0 { :green } else { :red } },
+    },
+    Run { text: "   ▼ Tightest day {dates.long(tightest.date)}, at " },
+    Run {
+      text: money.format(tightest.balance),
+      style: grid.balance_style(tightest.balance, cushion),
+    },
+  ]
+  if sheet.forecast.first_day_below(cushion) is some(first) {
+    shortfall = money.format(cushion - tightest.balance)
+    text = "\nYou go below your cushion on {dates.long(first)}, and at worst by {shortfall}."
+    runs.push(Run { text, style: warning })
+  }
+
+  ui.styled_text(runs)
+}
+
+// Describes the row that the cursor is on, and the occurrence if there is one.
+pub fn selection(state: App) {
+  listed = state.selected_row() else return
+  ui.label("{listed.name}: {listed.schedule.description()}")
+  one = state.selected() else return ui.label("Nothing is due this week.")
+  count = state.cell().size
+  position = if count > 1 { " ({state.cursor.nth + 1} of {count}, Tab for the next)" } else { "" }
+  moved = if one.date != one.due { ", moved from {dates.short(one.due)}" } else { "" }
+  status = status_of(state.sheet, listed, one)
+  ui.label("{money.format(one.amount)} on {dates.long(one.date)}{moved}{status}{position}")
+}
+
+fn status_of(sheet: Sheet, listed: Row, one: Occurrence) -> Str {
+  match listed.kind {
+    :bill if one.is_paid => ": paid"
+    :income if one.is_paid => ": received"
+    :bill if sheet.is_overdue(one) => ": overdue, so it counts today"
+    :income if sheet.is_overdue(one) => ": overdue, not counted until marked"
+    else => ""
+  }
+}
