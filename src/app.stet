@@ -54,3 +54,24 @@ pub fn App.go_to_overdue(edit self) {
   @move_to(index, dates.week_of(one.date))
   @cursor.nth = @cell().find(one) else panic("it's in its own week")
 }
+
+// Every change to the budget goes through here. One that fails leaves it as it was.
+fn App.change<E>(edit self, apply: fn(edit Budget) fails E) {
+  var changed = copy @sheet.budget
+  apply(edit changed)
+  @lay_out(changed, @sheet.today)
+}
+
+// The cursor stays on its occurrence, if that's still there.
+fn App.lay_out(edit self, budget: Budget, today: Date) {
+  due = @selected()?.due
+  @sheet = Frozen.of(Sheet.new(budget, today))
+  @move_by(0, 0)
+  @cursor.nth = @cell().find_where(one => one.due == due) else 0
+}
+
+pub fn App.add_row(edit self, added: Row) {
+  var index = 0
+  @change((edit changed) => index = changed.add(added))
+  @move_to(index, @cursor.week)
+}

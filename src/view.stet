@@ -4,12 +4,14 @@ import extra/term_ui as ui
 import ./app { App }
 import ./budget { Budget }
 import ./dates
+import ./dialogs { Dialog }
 import ./grid
+import ./row_form { RowForm }
 import ./summary
 
 const weeks_per_page = 4
 
-pub data Screen { app: App, scroll: grid.Scroll }
+pub data Screen { app: App, scroll: grid.Scroll, dialog: Dialog? = none }
 
 pub fn Screen.new(budget: Budget, today: Date) -> Screen {
   Screen { app: App.new(budget, today), scroll: grid.Scroll { week: dates.week_of(today) } }
@@ -19,15 +21,32 @@ pub fn Screen.new(budget: Budget, today: Date) -> Screen {
 pub fn show(edit screen: Screen) {
   ui.column(padding: (1, 0), () => {
     summary.account(screen.app.sheet)
-    grid.show(screen.app, edit screen.scroll)
+    if screen.app.has_rows() { grid.show(screen.app, edit screen.scroll) } else { welcome() }
     summary.outlook(screen.app.sheet)
     ui.separator()
     summary.selection(screen.app)
     ui.key_help()
   })
 
-  movement_keys(edit screen.app)
+  if edit screen.dialog is some(dialog) and dialog.show(edit screen.app) { screen.dialog = none }
+
+  editing_keys(edit screen)
+  if screen.app.has_rows() { movement_keys(edit screen.app) }
   if ui.is_pressed(:char('q'), help: "quit") { ui.quit() }
+}
+
+fn welcome() {
+  ui.separator()
+  ui.column(height: :fill, padding: (2, 1), () => {
+    ui.text("Press i to add a payday, and a to add a bill.")
+  })
+}
+
+fn Screen.open(edit self, take content: dialogs.Content) { @dialog = Dialog { content } }
+
+fn editing_keys(edit screen: Screen) {
+  if ui.is_pressed(:char('a'), help: "add bill") { screen.open(:new_row(RowForm.new(:bill))) }
+  if ui.is_pressed(:char('i'), help: "add income") { screen.open(:new_row(RowForm.new(:income))) }
 }
 
 fn movement_keys(edit state: App) {

@@ -6,6 +6,8 @@ const up = "\x1b[A"
 const down = "\x1b[B"
 const left = "\x1b[D"
 const right = "\x1b[C"
+const escape = "\x1b"
+const erase = "\x15"
 const home = "\x1b[H"
 const end = "\x1b[F"
 
@@ -101,4 +103,36 @@ test "o goes to the oldest occurrence that's overdue" {
   shown = driver.press("o")
   expect shown.contains("2 overdue")
   expect shown.contains("80.00 on Tue 3 Nov 2026: overdue, so it counts today")
+}
+
+test "a bill and a payday are entered, and fill the weeks" {
+  var driver = Driver(Budget {})
+  expect driver.press("").contains("Press i to add a payday")
+  expect driver.press("aRent\t900\t\t2027-01-31\t{right}")
+    .contains("Falls on Fri 29 Jan 2027, Fri 26 Feb 2027, Wed 31 Mar 2027")
+  shown = driver.press("\riPay\t1,000.50\t\t2027-01-08\r")
+  expect shown.contains("Pay +1,000.50 · +1,000.50 · +1,000.50\nRent · · · 900.00 ·\n")
+}
+
+test "a bill for the 31st can be entered in February" {
+  var driver = Driver(Budget {})
+  expect driver.press("aRent\t900\t\t2027-02-28").contains("Sun 28 Feb 2027, Sun 28 Mar 2027")
+  expect driver.press("\t{left}").contains("Sun 28 Feb 2027, Wed 31 Mar 2027, Fri 30 Apr 2027")
+  expect driver.press("\r").contains("Rent: monthly on the 31st")
+}
+
+test "a mistake is named, and the cursor goes to its field" {
+  var driver = Driver(Budget {})
+  expect driver.press("a \t\r").contains("Name can't be blank.")
+  expect driver.press("Gas\r-5\r").contains("Amount can't be negative.")
+  expect driver.press("{erase}5\r{each("2027-02-30", "0000-01-01")}\r")
+    .contains("Next due isn't a date")
+  expect driver.press("{erase}2027-01-05").contains("It will be overdue")
+  expect driver.press("\r").contains("Gas 5.00!")
+}
+
+test "Esc leaves a form without a change, and q in it is only a letter" {
+  var driver = Driver()
+  expect not driver.press("aq\t1\t\t2027-01-31{escape}").contains("New bill")
+  expect driver.screen.app.sheet.budget == family() and not driver.session.has_quit()
 }

@@ -1,0 +1,88 @@
+// The form in which a row is entered.
+import time { Date }
+import extra/term_ui as ui
+import extra/tui { Style }
+import ./dates
+import ./fields { Mistake }
+import ./row { Kind, Row }
+import ./schedule { DueDate, Repeat, Schedule, Weekend }
+
+const name_label = "Name"
+const amount_label = "Amount"
+const due_label = "Next due"
+
+pub type RowForm {
+  pub readonly kind: Kind,
+  name: Text = "",
+  amount: Text = "",
+  repeat: Repeat,
+  due: Text = "",
+  // This only matters when `due` is the last day of a short month.
+  day: time.Day = 1,
+  weekend: Weekend,
+}
+
+// A new form has the usual choices for a payday or a bill.
+pub fn RowForm.new(kind: Kind) -> RowForm {
+  match kind {
+    :income => RowForm { kind, repeat: :two_weekly, weekend: :friday_before }
+    :bill => RowForm { kind, repeat: :monthly, weekend: :stay }
+  }
+}
+
+pub fn RowForm.to_row(self) -> Row {
+  Row.new(@read_name(), @kind, fields.read_amount(amount_label, @amount), @read_schedule())
+}
+
+fn RowForm.read_name(self) -> Text {
+  if @name.is_blank() {
+    fail Mistake { label: name_label, message: "can't be blank" }
+  }
+
+  @name.trim()
+}
+
+fn RowForm.read_schedule(self) -> Schedule {
+  @schedule() else fail Mistake { label: due_label, message: "isn't a date like 2027-01-31" }
+}
+
+fn RowForm.schedule(self) -> Schedule? {
+  first = try DueDate.of(try Date.parse(@due.trim()))
+  day = if @possible_days(first).has(@day) { @day } else { first.day }
+  Schedule { first, day, repeat: @repeat, weekend: @weekend }
+}
+
+// A bill that's next due on February 28 may really be due on any day from the 28th to the 31st.
+fn RowForm.possible_days(self, first: Date) -> List<time.Day> {
+  is_month_end = @repeat.months > 0 and first == first.year_month().last_day()
+  var days = List<time.Day>()
+  for day in first.day..=if is_month_end { 31 } else { first.day } { days.push(day) }
+  days
+}
+
+// Draws the fields, and returns true when Enter is pressed.
+pub fn RowForm.show(edit self, today: Date) -> Bool {
+  var is_entered = fields.text(name_label, edit @name)
+  if fields.text(amount_label, edit @amount) { is_entered = true }
+  @repeat = fields.choice("Repeats", Repeat.all, @repeat, repeat => repeat.title)
+  if fields.text(due_label, edit @due, placeholder: "as in {today}") { is_entered = true }
+  if @schedule() is some(typed) and @possible_days(typed.first).size > 1 {
+    chosen = fields.choice("Day of month", @possible_days(typed.first), typed.day, dates.ordinal)
+    if chosen != typed.day { @day = chosen }
+  }
+
+  @weekend = fields.choice("On weekends", Weekend.all, @weekend, weekend => weekend.title)
+  ui.label("")
+  if @schedule() is some(typed) { preview(typed, today) } else { ui.label("") }
+  is_entered or ui.is_pressed(:enter)
+}
+
+fn preview(typed: Schedule, today: Date) {
+  first = [0, 1, 2].filter_map(index => typed.slot(index)?.date)
+  listed = first.map(dates.long).join(", ")
+  if first[0] < today {
+    ui.text("It will be overdue: {listed}", style: Style { color: :yellow })
+  } else {
+    ui.text("Falls on {listed}", style: ui.theme().muted)
+  }
+}
