@@ -1,4 +1,5 @@
 // How much a row's occurrences are for.
+import json { Json }
 import time { Date }
 import ./money { Amount }
 
@@ -16,6 +17,8 @@ fn Change.covers(self, due: Date) -> Bool {
 
 // The changes are in the order in which they were made, and the latest one wins.
 pub type Amounts { initial: Amount, changes: List<Change> = [] }
+
+pub Amounts is Json
 
 pub fn Amounts.new(initial: Amount) -> Amounts {
   claim every due: Date { result.on(due) == initial }

@@ -9,7 +9,12 @@ import ./sheet { Sheet }
 // `nth` picks one of the cell's occurrences.
 pub data Cursor { row: Size, week: Week, nth: Size = 0 }
 
-pub type App { pub readonly sheet: Frozen<Sheet>, pub readonly cursor: Cursor }
+pub type App {
+  pub readonly sheet: Frozen<Sheet>,
+  pub readonly cursor: Cursor,
+  // This goes up with each change that the user makes to the budget.
+  pub readonly revision: Int = 0,
+}
 
 pub fn App.new(budget: Budget, today: Date) -> App {
   App {
@@ -60,6 +65,14 @@ fn App.change<E>(edit self, apply: fn(edit Budget) fails E) {
   var changed = copy @sheet.budget
   apply(edit changed)
   @lay_out(changed, @sheet.today)
+  @revision += 1
+}
+
+// Shows a budget that was saved by someone else.
+pub fn App.reload(edit self, budget: Budget) { @lay_out(budget, @sheet.today) }
+
+pub fn App.set_today(edit self, today: Date) {
+  if today != @sheet.today { @lay_out(copy @sheet.budget, today) }
 }
 
 // The cursor stays on its occurrence, if that's still there.

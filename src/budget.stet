@@ -1,4 +1,5 @@
 // Everything that a household has entered.
+import json { Json }
 import ./money { Amount, Balance }
 import ./row { Occurrence, Row }
 
@@ -8,6 +9,8 @@ pub data Budget {
   cushion: Amount = 0,
   rows: List<Row> = [],
 }
+
+pub Budget is Json { is_saved = true }
 
 pub data BalanceTooLarge {}
 

@@ -1,6 +1,9 @@
 // Weeks, and dates as people read them.
 import time { Date }
 
+// There was no year 0, and without it every date has a Monday on or before it.
+pub type CalendarDate = Date where it.year >= 1
+
 // A week runs from Monday to Sunday. Week 0 is the one that holds January 1, 1970.
 pub type Week = Int
 

@@ -6,7 +6,7 @@ import ./row_form { RowForm }
 
 const width: ui.Length = :fixed(66)
 
-pub type Content = new_row(RowForm)
+pub type Content = new_row(RowForm) | overruled
 
 pub data Dialog { content: Content, mistake: Mistake? = none }
 
@@ -20,7 +20,7 @@ pub fn Dialog.show(edit self, edit state: App) -> Bool {
       false
     }
 
-    fields.footer(@mistake)
+    fields.footer(@mistake, @help())
     if ui.is_pressed(:escape) { is_done = true }
   }))
 
@@ -30,6 +30,14 @@ pub fn Dialog.show(edit self, edit state: App) -> Bool {
 fn Dialog.title(self) -> Text {
   match @content {
     :new_row(form) => "New {form.kind}"
+    :overruled => "Your change wasn't saved"
+  }
+}
+
+fn Dialog.help(self) -> Str {
+  match @content {
+    :new_row(_) => "Enter save   Tab next field   ←→ choose   Esc cancel"
+    :overruled => "Esc close"
   }
 }
 
@@ -39,6 +47,12 @@ fn show_content(edit content: Content, edit state: App) -> Bool {
     :new_row(form) => {
       if not form.show(state.sheet.today) { return false }
       state.add_row(form.to_row())
+    }
+    :overruled => {
+      ui.text(
+        "The file was changed somewhere else first. That version is shown now, so please make your change again."
+      )
+      return false
     }
   }
 

@@ -44,10 +44,7 @@ fn labeled(label: Str, control: fn()) {
 }
 
 // The bottom of a form.
-pub fn footer(
-  mistake: Mistake?,
-  help: Str = "Enter save   Tab next field   ←→ choose   Esc cancel",
-) {
+pub fn footer(mistake: Mistake?, help: Str) {
   ui.text(
     if mistake is some(found) { "{found.label} {found.message}." } else { " " },
     style: ui.theme().error,

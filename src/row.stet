@@ -1,6 +1,8 @@
 // A bill or a source of income, and its occurrences.
+import json { Json }
 import time { Date }
 import ./amounts { Amounts, Scope }
+import ./dates { CalendarDate }
 import ./money { Amount, Money }
 import ./schedule { Schedule, Slot }
 
@@ -15,10 +17,10 @@ pub fn Kind.signed(self, amount: Amount) -> Money {
 }
 
 // It's known by `due`, which is the date that its rule gave, and its money moves on `date`.
-pub data Occurrence { due: Date, date: Date, amount: Amount, is_paid: Bool }
+pub data Occurrence { due: Date, date: CalendarDate, amount: Amount, is_paid: Bool }
 
 // A payment keeps its own date and amount, so nothing that's done to the rule can reach it.
-pub data Payment { date: Date, amount: Amount }
+pub data Payment { date: CalendarDate, amount: Amount }
 
 pub data StartsTooEarly { last_paid: Date }
 
@@ -34,6 +36,8 @@ pub type Row {
 }
   // Only marking and unmarking can touch what has been paid.
   claim every method except [mark_paid, mark_unpaid] { identical(@paid, old @paid) }
+
+pub Row is Json
 
 pub fn Row.new(name: Str, kind: Kind, amount: Amount, schedule: Schedule) -> Row {
   Row { name, kind, schedule, amounts: Amounts.new(amount) }

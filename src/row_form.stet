@@ -2,10 +2,10 @@
 import time { Date }
 import extra/term_ui as ui
 import extra/tui { Style }
-import ./dates
+import ./dates { CalendarDate }
 import ./fields { Mistake }
 import ./row { Kind, Row }
-import ./schedule { DueDate, Repeat, Schedule, Weekend }
+import ./schedule { Repeat, Schedule, Weekend }
 
 const name_label = "Name"
 const amount_label = "Amount"
@@ -47,7 +47,7 @@ fn RowForm.read_schedule(self) -> Schedule {
 }
 
 fn RowForm.schedule(self) -> Schedule? {
-  first = try DueDate.of(try Date.parse(@due.trim()))
+  first = try CalendarDate.of(try Date.parse(@due.trim()))
   day = if @possible_days(first).has(@day) { @day } else { first.day }
   Schedule { first, day, repeat: @repeat, weekend: @weekend }
 }

@@ -1,6 +1,6 @@
 // Repeat rules, and the dates that they give.
 import time { Date }
-import ./dates
+import ./dates { CalendarDate }
 
 // A rule goes by days or by months. One that has neither doesn't repeat.
 pub table Repeat | title: Str       | days: u8 | months: u8 {
@@ -21,16 +21,13 @@ pub table Weekend | title: Str {
   monday_after    | "move to Monday"
 }
 
-// There was no year 0, and leaving it out gives every weekend a Friday before it.
-pub type DueDate = Date where it.year >= 1
-
 // `day` is the day of the month that a rule by months aims for. It's the day of `first`, unless
 // that month is too short for it.
-pub data Schedule { first: DueDate, day: time.Day, repeat: Repeat, weekend: Weekend }
+pub data Schedule { first: CalendarDate, day: time.Day, repeat: Repeat, weekend: Weekend }
   where first.day == min(day, time.days_in_month(first.year, first.month))
 
 // One occurrence of a rule. It's known by `due`, and the money moves on `date`.
-pub data Slot { due: Date, date: Date }
+pub data Slot { due: Date, date: CalendarDate }
 
 // "monthly on the 31st, weekends move to Friday"
 pub fn Schedule.description(self) -> Text {
@@ -45,7 +42,7 @@ pub fn Schedule.description(self) -> Text {
 
 // Returns when an occurrence is due, counting from 0, or none if the rule has no such occurrence.
 // Each one is counted from `first`, so a short month doesn't pull the later ones forward.
-pub fn Schedule.due(self, index: Size) -> DueDate? {
+pub fn Schedule.due(self, index: Size) -> CalendarDate? {
   claim if index == 0 { result == @first }
   claim if @repeat is :once and index > 0 { result is none }
   claim if @repeat.days > 0 and result is some(due) {
@@ -73,7 +70,7 @@ pub fn Schedule.due(self, index: Size) -> DueDate? {
 }
 
 // Returns the day on which the money moves.
-pub fn Weekend.apply(self, due: DueDate) -> Date {
+pub fn Weekend.apply(self, due: CalendarDate) -> CalendarDate {
   claim if self is :stay or due.weekday() <= 5 { result == due }
   claim if self is :friday_before and due.weekday() > 5 {
     result.weekday() == 5 and 1 <= time.days_between(result, due) <= 2

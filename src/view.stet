@@ -11,10 +11,22 @@ import ./summary
 
 const weeks_per_page = 4
 
-pub data Screen { app: App, scroll: grid.Scroll, dialog: Dialog? = none }
+pub data Screen {
+  app: App,
+  scroll: grid.Scroll,
+  dialog: Dialog? = none,
+  // Why the file can't be read or written just now.
+  file_trouble: Text? = none,
+}
 
 pub fn Screen.new(budget: Budget, today: Date) -> Screen {
   Screen { app: App.new(budget, today), scroll: grid.Scroll { week: dates.week_of(today) } }
+}
+
+// Gives up the user's unsaved changes for a budget that someone else saved first, and says so.
+pub fn Screen.overrule(edit self, theirs: Budget) {
+  @app.reload(theirs)
+  @open(:overruled)
 }
 
 // This runs again after every key or timer, so it changes the app only inside a handler.
@@ -25,6 +37,7 @@ pub fn show(edit screen: Screen) {
     summary.outlook(screen.app.sheet)
     ui.separator()
     summary.selection(screen.app)
+    if screen.file_trouble is some(trouble) { ui.text(trouble, style: ui.theme().error) }
     ui.key_help()
   })
 
