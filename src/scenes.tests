@@ -1,0 +1,106 @@
+// These tests run whole copies of the program on a simulated machine, on Monday, March 1, 2027.
+import json
+import extra/tui
+import server/scenarios {
+  HostProcess, becomes_true, power_loss, read_file, set_disk_fault, start_command, wait, write_file,
+}
+import ./budget { Budget }
+import ./main
+
+with scenarios
+
+const add_rent = "aRent\t900\t\t2027-03-31\r"
+
+fn start_copy() -> HostProcess { start_command("budget.json", has_terminal: true) }
+
+fn screen_of(running: HostProcess) -> Text {
+  var pane = tui.Pane.new(80, 24, 0)
+  _ = pane.push(running.terminal_output().bytes)
+  pane.frame(0).text()
+}
+
+// Types the keys, and waits for the screen to show the text.
+fn press(running: HostProcess, keys: Str, expected: Str) {
+  running.type_text(keys)
+  expect becomes_true(3s, () => screen_of(running).contains(expected))
+}
+
+fn names_on_disk() -> List<Text> {
+  json.decode<Budget>(read_file("budget.json") else "\{}").rows.map(row => row.name)
+}
+
+test "two copies at once: the first to save wins, and the other is told" {
+  scenarios.run(main.main, autostart: false, () => {
+    first = start_copy()
+    second = start_copy()
+    press(second, "aGas\t40\t\t2027-03-05", "Falls on")
+    press(first, add_rent, "Rent: monthly")
+    press(second, "\rq", "Your change wasn't saved")
+    expect names_on_disk() == ["Rent"]
+
+    press(second, "\x1baGas\t40\t\t2027-03-05\r", "Gas: monthly")
+    press(first, "", "Gas")
+    expect names_on_disk() == ["Rent", "Gas"]
+  })
+}
+
+test "changes that met a full disk are saved once there's room" {
+  scenarios.run(main.main, autostart: false, () => {
+    running = start_copy()
+    set_disk_fault(:full)
+    press(running, add_rent + "aGas\t40\t\t2027-03-05\r", "NOT SAVED")
+    set_disk_fault(:ok)
+    expect becomes_true(3s, () => not screen_of(running).contains("NOT SAVED"))
+    expect names_on_disk() == ["Rent", "Gas"]
+  })
+}
+
+test "a file that's damaged while it runs isn't overwritten" {
+  scenarios.run(main.main, autostart: false, () => {
+    running = start_copy()
+    press(running, "", "quit")
+    write_file("budget.json", "shopping list")
+    press(running, "", "Can't read the file")
+    press(running, add_rent, "NOT SAVED")
+    expect read_file("budget.json") == "shopping list"
+  })
+}
+
+test "whatever fails, the file is whole, and has what the screen shows as saved" {
+  scenarios.run(main.main, autostart: false, () => {
+    earlier = start_copy()
+    earlier.type_text(add_rent + "q")
+    expect earlier.wait_for_exit(5s) == 0
+
+    var is_acknowledged = false
+    simulate(() => {
+      running = start_copy()
+      running.type_text("aGas\t40\t\t2027-03-05\raVet\t9\t\t2027-03-05\r")
+      wait(5s)
+      shown = screen_of(running)
+
+      // A panic undoes its key and can leave a form open, where q would only be a letter.
+      running.type_text("\x03")
+      exit_code = running.wait_for_exit(1m)
+      expect exit_code is not none
+      is_acknowledged =
+        shown.contains("Vet: monthly") and (exit_code == 130 or not shown.contains("NOT SAVED"))
+    })
+
+    power_loss()
+    all: List<Text> = ["Rent", "Gas", "Vet"]
+    kept = names_on_disk()
+    expect kept.size >= 1 and kept == all[..kept.size]
+    expect kept == all or not is_acknowledged
+  })
+}
+
+test "left running, it moves on at the local midnight" {
+  // It's just after 23:00 in this zone.
+  scenarios.run(main.main, autostart: false, settings: ["TZ=LINT-14"], () => {
+    running = start_copy()
+    press(running, "aGas\t40\t\t2027-03-01\r", "Mon 1 Mar 2027  ")
+    wait(1h)
+    press(running, "", "Tue 2 Mar 2027  1 overdue")
+  })
+}
