@@ -9,6 +9,12 @@ import ./sheet { Sheet }
 // `nth` picks one of the cell's occurrences.
 pub data Cursor { row: Size, week: Week, nth: Size = 0 }
 
+// Why a key did nothing.
+pub table Refusal   | message: Str {
+  nothing_due       | "Nothing is due in this cell."
+  balance_too_large | "That would take the balance to a billion."
+}
+
 pub type App {
   pub readonly sheet: Frozen<Sheet>,
   pub readonly cursor: Cursor,
@@ -87,4 +93,12 @@ pub fn App.add_row(edit self, added: Row) {
   var index = 0
   @change((edit changed) => index = changed.add(added))
   @move_to(index, @cursor.week)
+}
+
+pub fn App.toggle_paid(edit self) {
+  one = @selected() else fail Refusal.nothing_due
+  index = @cursor.row
+  @change((edit changed) => changed.toggle_paid(index, one)) catch _ {
+    fail Refusal.balance_too_large
+  }
 }

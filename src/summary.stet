@@ -52,9 +52,10 @@ pub fn outlook(sheet: Sheet) {
 }
 
 // Describes the row that the cursor is on, and the occurrence if there is one.
-pub fn selection(state: App) {
+pub fn selection(state: App, refusal: app.Refusal?) {
   listed = state.selected_row() else return
   ui.label("{listed.name}: {listed.schedule.description()}")
+  if refusal is some(reason) { return ui.label(reason.message, style: warning) }
   one = state.selected() else return ui.label("Nothing is due this week.")
   count = state.cell().size
   position = if count > 1 { " ({state.cursor.nth + 1} of {count}, Tab for the next)" } else { "" }

@@ -15,6 +15,8 @@ pub data Screen {
   app: App,
   scroll: grid.Scroll,
   dialog: Dialog? = none,
+  // Why the last key did nothing.
+  refusal: app.Refusal? = none,
   // Why the file can't be read or written just now.
   file_trouble: Text? = none,
 }
@@ -31,20 +33,29 @@ pub fn Screen.overrule(edit self, theirs: Budget) {
 
 // This runs again after every key or timer, so it changes the app only inside a handler.
 pub fn show(edit screen: Screen) {
+  ui.intercept_keys(_ => {
+    screen.refusal = none
+    false
+  })
+
   ui.column(padding: (1, 0), () => {
     summary.account(screen.app.sheet)
     if screen.app.has_rows() { grid.show(screen.app, edit screen.scroll) } else { welcome() }
     summary.outlook(screen.app.sheet)
     ui.separator()
-    summary.selection(screen.app)
+    summary.selection(screen.app, screen.refusal)
     if screen.file_trouble is some(trouble) { ui.text(trouble, style: ui.theme().error) }
     ui.key_help()
   })
 
   if edit screen.dialog is some(dialog) and dialog.show(edit screen.app) { screen.dialog = none }
 
-  editing_keys(edit screen)
-  if screen.app.has_rows() { movement_keys(edit screen.app) }
+  if screen.app.has_rows() {
+    row_keys(edit screen) catch refusal { screen.refusal = refusal }
+    movement_keys(edit screen.app)
+  }
+
+  budget_keys(edit screen)
   if ui.is_pressed(:char('q'), help: "quit") { ui.quit() }
 }
 
@@ -57,7 +68,11 @@ fn welcome() {
 
 fn Screen.open(edit self, take content: dialogs.Content) { @dialog = Dialog { content } }
 
-fn editing_keys(edit screen: Screen) {
+fn row_keys(edit screen: Screen) {
+  if ui.is_pressed(:char(' '), help: "paid") { screen.app.toggle_paid() }
+}
+
+fn budget_keys(edit screen: Screen) {
   if ui.is_pressed(:char('a'), help: "add bill") { screen.open(:new_row(RowForm.new(:bill))) }
   if ui.is_pressed(:char('i'), help: "add income") { screen.open(:new_row(RowForm.new(:income))) }
 }

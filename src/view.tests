@@ -136,3 +136,19 @@ test "Esc leaves a form without a change, and q in it is only a letter" {
   expect not driver.press("aq\t1\t\t2027-01-31{escape}").contains("New bill")
   expect driver.screen.app.sheet.budget == family() and not driver.session.has_quit()
 }
+
+test "Space marks an occurrence as paid, and again unmarks it" {
+  var driver = Driver()
+  expect driver.press(" ").contains("Nothing is due in this cell.")
+  shown = driver.press(down + down + " ")
+  expect shown.contains("Food 120.25✓ 120.25") and shown.contains("Sat 9 Jan 2027: paid")
+  expect shown.contains("Balance 1,079.75") and shown.contains("Safe to spend today 98.75")
+  expect driver.press(" ").contains("Balance 1,200.00")
+}
+
+test "pay that's late counts once it's marked as received" {
+  var driver = Driver(Budget { rows: [Row.new("Pay", :income, 50, rule("2027-01-05", :once))] })
+  expect driver.press("").contains("Safe to spend today 0.00")
+  shown = driver.press(" ")
+  expect shown.contains("Safe to spend today 50.00") and not shown.contains("overdue")
+}
