@@ -1,8 +1,10 @@
 // The state of the interface, and what the user can do to it. There are no ports here, so the
 // caller says what day it is.
 import time { Date }
+import ./amounts { Scope }
 import ./budget { Budget }
 import ./dates { Week }
+import ./money { Amount }
 import ./row { Occurrence, Row }
 import ./sheet { Sheet }
 
@@ -12,6 +14,7 @@ pub data Cursor { row: Size, week: Week, nth: Size = 0 }
 // Why a key did nothing.
 pub table Refusal   | message: Str {
   nothing_due       | "Nothing is due in this cell."
+  already_paid      | "That's marked as paid. To change it, unmark it with Space."
   balance_too_large | "That would take the balance to a billion."
 }
 
@@ -101,4 +104,16 @@ pub fn App.toggle_paid(edit self) {
   @change((edit changed) => changed.toggle_paid(index, one)) catch _ {
     fail Refusal.balance_too_large
   }
+}
+
+// Returns the occurrence under the cursor, if it can be overtyped.
+pub fn App.selected_to_overtype(self) -> Occurrence {
+  one = @selected() else fail Refusal.nothing_due
+  if one.is_paid { fail Refusal.already_paid }
+  one
+}
+
+pub fn App.overtype(edit self, due: Date, amount: Amount, scope: Scope) {
+  index = @cursor.row
+  @change((edit changed) => changed.rows[index].overtype(due, amount, scope))
 }

@@ -1,12 +1,18 @@
 // The boxes that open over the calendar.
 import extra/term_ui as ui
+import ./amounts { Scope }
 import ./app { App }
+import ./dates
 import ./fields { Mistake }
+import ./money
+import ./row { Occurrence }
 import ./row_form { RowForm }
 
 const width: ui.Length = :fixed(66)
 
-pub type Content = new_row(RowForm) | overruled
+pub type Content = new_row(RowForm) | overtype(Overtyping) | overruled
+
+pub data Overtyping { name: Text, occurrence: Occurrence, typed: Text }
 
 pub data Dialog { content: Content, mistake: Mistake? = none }
 
@@ -30,6 +36,7 @@ pub fn Dialog.show(edit self, edit state: App) -> Bool {
 fn Dialog.title(self) -> Text {
   match @content {
     :new_row(form) => "New {form.kind}"
+    :overtype(cell) => "{cell.name} on {dates.long(cell.occurrence.date)}"
     :overruled => "Your change wasn't saved"
   }
 }
@@ -37,6 +44,7 @@ fn Dialog.title(self) -> Text {
 fn Dialog.help(self) -> Str {
   match @content {
     :new_row(_) => "Enter save   Tab next field   ←→ choose   Esc cancel"
+    :overtype(_) => "Enter just this one   l this and all later   Esc cancel"
     :overruled => "Esc close"
   }
 }
@@ -48,6 +56,10 @@ fn show_content(edit content: Content, edit state: App) -> Bool {
       if not form.show(state.sheet.today) { return false }
       state.add_row(form.to_row())
     }
+    :overtype(cell) => {
+      scope = cell.show() else return false
+      state.overtype(cell.occurrence.due, fields.read_amount("Amount", cell.typed), scope)
+    }
     :overruled => {
       ui.text(
         "The file was changed somewhere else first. That version is shown now, so please make your change again."
@@ -57,4 +69,21 @@ fn show_content(edit content: Content, edit state: App) -> Bool {
   }
 
   true
+}
+
+// Returns what the amount is for, once the user has said.
+fn Overtyping.show(edit self) -> Scope? {
+  var scope: Scope? = none
+  if fields.text("Amount", edit @typed) { scope = :just_this }
+  ui.label(
+    "It's {money.format(@occurrence.amount)} now. Type 0 to skip it.",
+    style: ui.theme().muted,
+  )
+  ui.intercept_keys(event => {
+    if event is not :key(:char('l' | 'L'), :plain) { return false }
+    scope = :this_and_later
+    true
+  })
+
+  scope
 }

@@ -6,6 +6,7 @@ import ./budget { Budget }
 import ./dates
 import ./dialogs { Dialog }
 import ./grid
+import ./money
 import ./row_form { RowForm }
 import ./summary
 
@@ -68,7 +69,20 @@ fn welcome() {
 
 fn Screen.open(edit self, take content: dialogs.Content) { @dialog = Dialog { content } }
 
+// With no key to start from, it starts from the amount that's there.
+fn Screen.start_overtyping(edit self, first_key: Char?) {
+  occurrence = @app.selected_to_overtype()
+  name = @app.selected_row()?.name else panic("an occurrence has a row")
+  typed = if first_key is some(key) { "{key}" } else { money.format(occurrence.amount) }
+  @open(:overtype(dialogs.Overtyping { name, occurrence, typed }))
+}
+
 fn row_keys(edit screen: Screen) {
+  for key in "0123456789.$".chars {
+    if ui.is_pressed(:char(key)) { screen.start_overtyping(key) }
+  }
+
+  if ui.is_pressed(:enter, help: "overtype") { screen.start_overtyping(none) }
   if ui.is_pressed(:char(' '), help: "paid") { screen.app.toggle_paid() }
 }
 

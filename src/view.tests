@@ -152,3 +152,29 @@ test "pay that's late counts once it's marked as received" {
   shown = driver.press(" ")
   expect shown.contains("Safe to spend today 50.00") and not shown.contains("overdue")
 }
+
+test "typing over a cell changes that occurrence, or all later ones too" {
+  var driver = Driver()
+  expect driver.press(down + down + right + "99.5\r")
+    .contains("Food 120.25 99.50* 120.25 120.25 120.25\n")
+  expect driver.press(right + right + "130l").contains("Food 120.25 99.50* 120.25 130.00* 130.00\n")
+  expect driver.press(left + "0\r").contains("Food 120.25 99.50* skip* 130.00* 130.00\n")
+}
+
+test "Enter edits the amount that's there, and a mistake changes nothing" {
+  var driver = Driver()
+  expect driver.press(right + "\r5\r").contains("Amount isn't an amount like")
+  expect driver.screen.app.revision == 0
+  expect driver.press("\x7f\x7f5\r").contains("Pay · +1,000.05* · +1,000.00")
+}
+
+test "a cell that's paid or empty can't be overtyped" {
+  var driver = Driver()
+  expect driver.press("5").contains("Nothing is due in this cell.")
+  expect driver.press(right + " 5").contains("That's marked as paid.")
+}
+
+test "an overdue bill that's skipped is no longer overdue" {
+  var driver = Driver(Budget { rows: [Row.new("Vet", :bill, 80, rule("2027-01-04", :once))] })
+  expect not driver.press("0\r").contains("overdue")
+}
