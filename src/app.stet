@@ -34,7 +34,11 @@ pub fn App.new(budget: Budget, today: Date) -> App {
 
 pub fn App.has_rows(self) -> Bool { not @sheet.budget.rows.is_empty() }
 
-pub fn App.selected_row(self) -> read Row? { @sheet.budget.rows.get(@cursor.row) }
+pub fn App.selected_row(self) -> read Row {
+  require @has_rows()
+
+  @sheet.budget.rows[@cursor.row]
+}
 
 // Returns the occurrences in the cell that the cursor is on.
 pub fn App.cell(self) -> [Occurrence] {
@@ -96,6 +100,11 @@ pub fn App.add_row(edit self, added: Row) {
   var index = 0
   @change((edit changed) => index = changed.add(added))
   @move_to(index, @cursor.week)
+}
+
+pub fn App.replace_row(edit self, revised: Row) {
+  index = @cursor.row
+  @change((edit changed) => changed.rows[index] = revised)
 }
 
 pub fn App.toggle_paid(edit self) {

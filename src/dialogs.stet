@@ -10,7 +10,7 @@ import ./row_form { RowForm }
 
 const width: ui.Length = :fixed(66)
 
-pub type Content = new_row(RowForm) | overtype(Overtyping) | overruled
+pub type Content = new_row(RowForm) | edit_row(RowForm) | overtype(Overtyping) | overruled
 
 pub data Overtyping { name: Text, occurrence: Occurrence, typed: Text }
 
@@ -36,6 +36,7 @@ pub fn Dialog.show(edit self, edit state: App) -> Bool {
 fn Dialog.title(self) -> Text {
   match @content {
     :new_row(form) => "New {form.kind}"
+    :edit_row(form) => "Edit {form.kind}"
     :overtype(cell) => "{cell.name} on {dates.long(cell.occurrence.date)}"
     :overruled => "Your change wasn't saved"
   }
@@ -43,7 +44,7 @@ fn Dialog.title(self) -> Text {
 
 fn Dialog.help(self) -> Str {
   match @content {
-    :new_row(_) => "Enter save   Tab next field   ←→ choose   Esc cancel"
+    :new_row(_) | :edit_row(_) => "Enter save   Tab next field   ←→ choose   Esc cancel"
     :overtype(_) => "Enter just this one   l this and all later   Esc cancel"
     :overruled => "Esc close"
   }
@@ -55,6 +56,10 @@ fn show_content(edit content: Content, edit state: App) -> Bool {
     :new_row(form) => {
       if not form.show(state.sheet.today) { return false }
       state.add_row(form.to_row())
+    }
+    :edit_row(form) => {
+      if not form.show(state.sheet.today) { return false }
+      state.replace_row(form.revise(state.selected_row()))
     }
     :overtype(cell) => {
       scope = cell.show() else return false

@@ -1,9 +1,10 @@
-// The form in which a row is entered.
+// The form in which a row is entered or changed.
 import time { Date }
 import extra/term_ui as ui
 import extra/tui { Style }
 import ./dates { CalendarDate }
 import ./fields { Mistake }
+import ./money
 import ./row { Kind, Row }
 import ./schedule { Repeat, Schedule, Weekend }
 
@@ -15,6 +16,7 @@ pub type RowForm {
   pub readonly kind: Kind,
   name: Text = "",
   amount: Text = "",
+  amount_hint: Text = "",
   repeat: Repeat,
   due: Text = "",
   // This only matters when `due` is the last day of a short month.
@@ -30,8 +32,53 @@ pub fn RowForm.new(kind: Kind) -> RowForm {
   }
 }
 
+// The form starts from the first occurrence after the row's last payment. The amount is left
+// blank, so that changing something else doesn't wipe out what has been overtyped.
+pub fn RowForm.of(listed: Row) -> RowForm {
+  current = listed.schedule
+  var form = RowForm {
+    kind: listed.kind,
+    name: listed.name,
+    repeat: current.repeat,
+    day: current.day,
+    weekend: current.weekend,
+  }
+
+  if listed.remaining_schedule() is some(remaining) {
+    form.due = "{remaining.first}"
+    form.amount_hint =
+      "{money.format(listed.amounts.on(remaining.first))}, or type one for all to come"
+  }
+
+  form
+}
+
 pub fn RowForm.to_row(self) -> Row {
   Row.new(@read_name(), @kind, fields.read_amount(amount_label, @amount), @read_schedule())
+}
+
+pub fn RowForm.revise(self, take listed: Row) -> Row {
+  listed.name = @read_name()
+  remaining = listed.remaining_schedule()
+
+  // A one-off that has been paid can be renamed without being given another date.
+  if remaining is none and @due.is_blank() and @amount.is_blank() and @repeat is :once {
+    return listed
+  }
+
+  typed = @read_schedule()
+  if typed != remaining {
+    listed.reschedule(typed) catch early {
+      message = "has to be after {early.last_paid}, which is marked as paid"
+      fail Mistake { label: due_label, message }
+    }
+  }
+
+  if not @amount.is_blank() {
+    listed.overtype(typed.first, fields.read_amount(amount_label, @amount), :this_and_later)
+  }
+
+  listed
 }
 
 fn RowForm.read_name(self) -> Text {
@@ -63,7 +110,7 @@ fn RowForm.possible_days(self, first: Date) -> List<time.Day> {
 // Draws the fields, and returns true when Enter is pressed.
 pub fn RowForm.show(edit self, today: Date) -> Bool {
   var is_entered = fields.text(name_label, edit @name)
-  if fields.text(amount_label, edit @amount) { is_entered = true }
+  if fields.text(amount_label, edit @amount, placeholder: @amount_hint) { is_entered = true }
   @repeat = fields.choice("Repeats", Repeat.all, @repeat, repeat => repeat.title)
   if fields.text(due_label, edit @due, placeholder: "as in {today}") { is_entered = true }
   if @schedule() is some(typed) and @possible_days(typed.first).size > 1 {

@@ -53,7 +53,8 @@ pub fn outlook(sheet: Sheet) {
 
 // Describes the row that the cursor is on, and the occurrence if there is one.
 pub fn selection(state: App, refusal: app.Refusal?) {
-  listed = state.selected_row() else return
+  if not state.has_rows() { return }
+  listed = state.selected_row()
   ui.label("{listed.name}: {listed.schedule.description()}")
   if refusal is some(reason) { return ui.label(reason.message, style: warning) }
   one = state.selected() else return ui.label("Nothing is due this week.")

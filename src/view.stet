@@ -72,7 +72,7 @@ fn Screen.open(edit self, take content: dialogs.Content) { @dialog = Dialog { co
 // With no key to start from, it starts from the amount that's there.
 fn Screen.start_overtyping(edit self, first_key: Char?) {
   occurrence = @app.selected_to_overtype()
-  name = @app.selected_row()?.name else panic("an occurrence has a row")
+  name = @app.selected_row().name
   typed = if first_key is some(key) { "{key}" } else { money.format(occurrence.amount) }
   @open(:overtype(dialogs.Overtyping { name, occurrence, typed }))
 }
@@ -84,6 +84,9 @@ fn row_keys(edit screen: Screen) {
 
   if ui.is_pressed(:enter, help: "overtype") { screen.start_overtyping(none) }
   if ui.is_pressed(:char(' '), help: "paid") { screen.app.toggle_paid() }
+  if ui.is_pressed(:char('e'), help: "edit row") {
+    screen.open(:edit_row(RowForm.of(screen.app.selected_row())))
+  }
 }
 
 fn budget_keys(edit screen: Screen) {

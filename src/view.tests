@@ -178,3 +178,35 @@ test "an overdue bill that's skipped is no longer overdue" {
   var driver = Driver(Budget { rows: [Row.new("Vet", :bill, 80, rule("2027-01-04", :once))] })
   expect not driver.press("0\r").contains("overdue")
 }
+
+test "changing a repeat rule leaves a paid occurrence as it was" {
+  var driver = Driver()
+  _ = driver.press(down + down + " ")
+  expect driver.press("e").contains("Next due 2027-01-16")
+  expect driver.press("\t200\t{right}\r").contains("Food 120.25✓ 200.00* · 200.00 ·\n")
+}
+
+test "a new rule can't start before a payment, and one in the same week shares its cell" {
+  var driver = Driver()
+  _ = driver.press(down + down + " e\t\t\t")
+  expect driver.press("{erase}2027-01-09\r").contains("Next due has to be after 2027-01-09")
+  shown = driver.press("{erase}2027-01-10\r")
+  expect shown.contains("Food 240.50& 120.25") and shown.contains("Sat 9 Jan 2027: paid (1 of 2")
+  expect driver.press("\t ").contains("Sun 10 Jan 2027: paid (2 of 2")
+}
+
+test "renaming a row keeps its overtyped amounts, and its 31st when February is next" {
+  var driver = Driver()
+  _ = driver.press(down + right.repeat(3) + " " + right.repeat(9) + "7\r")
+  var expected = copy driver.screen.app.sheet.budget
+  expected.rows[1].name = "Rent!"
+  expect driver.press("e!").contains("Day of month ‹ 31st ›")
+  _ = driver.press("\r")
+  expect driver.screen.app.sheet.budget == expected
+}
+
+test "a one-off that's paid can be renamed, or given another date" {
+  var driver = Driver(Budget { rows: [Row.new("Vet", :bill, 80, rule("2027-01-07", :once))] })
+  expect driver.press(" es\r").contains("Vets 80.00✓ · ·")
+  expect driver.press("e\t\t\t2027-01-14\r").contains("Vets 80.00✓ 80.00 ·")
+}
