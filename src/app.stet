@@ -23,6 +23,8 @@ pub type App {
   pub readonly cursor: Cursor,
   // This goes up with each change that the user makes to the budget.
   pub readonly revision: Int = 0,
+  // How things were before each change, the latest last.
+  history: List<(Frozen<Budget>, Cursor)> = [],
 }
 
 pub fn App.new(budget: Budget, today: Date) -> App {
@@ -77,12 +79,27 @@ pub fn App.go_to_overdue(edit self) {
 fn App.change<E>(edit self, apply: fn(edit Budget) fails E) {
   var changed = copy @sheet.budget
   apply(edit changed)
+  if changed == @sheet.budget { return }
+  @history.push((Frozen.of(@sheet.budget), @cursor))
   @lay_out(changed, @sheet.today)
   @revision += 1
 }
 
-// Shows a budget that was saved by someone else.
-pub fn App.reload(edit self, budget: Budget) { @lay_out(budget, @sheet.today) }
+pub fn App.can_undo(self) -> Bool { not @history.is_empty() }
+
+// The cursor goes back to where the change was made, to show what has been undone.
+pub fn App.undo(edit self) {
+  (earlier, cursor) = @history.pop() else return
+  @lay_out(earlier, @sheet.today)
+  @move_to(cursor.row, cursor.week)
+  @revision += 1
+}
+
+// Shows a budget that was saved by someone else. An undo would now erase their work.
+pub fn App.reload(edit self, budget: Budget) {
+  @history.clear()
+  @lay_out(budget, @sheet.today)
+}
 
 pub fn App.set_today(edit self, today: Date) {
   if today != @sheet.today { @lay_out(copy @sheet.budget, today) }
@@ -105,6 +122,11 @@ pub fn App.add_row(edit self, added: Row) {
 pub fn App.replace_row(edit self, revised: Row) {
   index = @cursor.row
   @change((edit changed) => changed.rows[index] = revised)
+}
+
+pub fn App.delete_row(edit self) {
+  index = @cursor.row
+  @change((edit changed) => _ = changed.rows.remove(index))
 }
 
 pub fn App.toggle_paid(edit self) {

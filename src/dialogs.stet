@@ -10,7 +10,12 @@ import ./row_form { RowForm }
 
 const width: ui.Length = :fixed(66)
 
-pub type Content = new_row(RowForm) | edit_row(RowForm) | overtype(Overtyping) | overruled
+pub type Content =
+  | new_row(RowForm)
+  | edit_row(RowForm)
+  | delete_row
+  | overtype(Overtyping)
+  | overruled
 
 pub data Overtyping { name: Text, occurrence: Occurrence, typed: Text }
 
@@ -37,6 +42,7 @@ fn Dialog.title(self) -> Text {
   match @content {
     :new_row(form) => "New {form.kind}"
     :edit_row(form) => "Edit {form.kind}"
+    :delete_row => "Delete this row?"
     :overtype(cell) => "{cell.name} on {dates.long(cell.occurrence.date)}"
     :overruled => "Your change wasn't saved"
   }
@@ -45,6 +51,7 @@ fn Dialog.title(self) -> Text {
 fn Dialog.help(self) -> Str {
   match @content {
     :new_row(_) | :edit_row(_) => "Enter save   Tab next field   ←→ choose   Esc cancel"
+    :delete_row => "y delete   Esc keep"
     :overtype(_) => "Enter just this one   l this and all later   Esc cancel"
     :overruled => "Esc close"
   }
@@ -60,6 +67,13 @@ fn show_content(edit content: Content, edit state: App) -> Bool {
     :edit_row(form) => {
       if not form.show(state.sheet.today) { return false }
       state.replace_row(form.revise(state.selected_row()))
+    }
+    :delete_row => {
+      ui.text(
+        "{state.selected_row().name} will go, with its record of what was paid. The balance stays as it is."
+      )
+      if not ui.is_pressed(:char('y')) { return false }
+      state.delete_row()
     }
     :overtype(cell) => {
       scope = cell.show() else return false

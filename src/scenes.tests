@@ -40,6 +40,8 @@ test "two copies at once: the first to save wins, and the other is told" {
 
     press(second, "\x1baGas\t40\t\t2027-03-05\r", "Gas: monthly")
     press(first, "", "Gas")
+    first.type_text("uq")  // An undo mustn't take the other copy's work with it.
+    expect first.wait_for_exit(5s) == 0
     expect names_on_disk() == ["Rent", "Gas"]
   })
 }

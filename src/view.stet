@@ -87,11 +87,14 @@ fn row_keys(edit screen: Screen) {
   if ui.is_pressed(:char('e'), help: "edit row") {
     screen.open(:edit_row(RowForm.of(screen.app.selected_row())))
   }
+
+  if ui.is_pressed(:char('x'), help: "delete row") { screen.open(:delete_row) }
 }
 
 fn budget_keys(edit screen: Screen) {
   if ui.is_pressed(:char('a'), help: "add bill") { screen.open(:new_row(RowForm.new(:bill))) }
   if ui.is_pressed(:char('i'), help: "add income") { screen.open(:new_row(RowForm.new(:income))) }
+  if screen.app.can_undo() and ui.is_pressed(:char('u'), help: "undo") { screen.app.undo() }
 }
 
 fn movement_keys(edit state: App) {

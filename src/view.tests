@@ -210,3 +210,18 @@ test "a one-off that's paid can be renamed, or given another date" {
   expect driver.press(" es\r").contains("Vets 80.00✓ · ·")
   expect driver.press("e\t\t\t2027-01-14\r").contains("Vets 80.00✓ 80.00 ·")
 }
+
+test "a row is deleted only after y" {
+  var driver = Driver()
+  expect driver.press("x{escape}y").contains("\nPay ")
+  expect driver.press("{down.repeat(3)}xy").contains("Food: weekly")
+  expect driver.press("xyxyxy").contains("Press i to add a payday")
+}
+
+test "u undoes each change in turn" {
+  var driver = Driver()
+  _ = driver.press("{right} {down}{down}5l{up}xy{end}")
+  expect driver.press("u").contains("Rent: monthly")
+  _ = driver.press("uuu")
+  expect driver.screen.app.sheet.budget == family()
+}
