@@ -119,6 +119,10 @@ pub fn App.add_row(edit self, added: Row) {
   @move_to(index, @cursor.week)
 }
 
+pub fn App.replace_budget(edit self, revised: Budget) {
+  @change((edit changed) => changed = revised)
+}
+
 pub fn App.replace_row(edit self, revised: Row) {
   index = @cursor.row
   @change((edit changed) => changed.rows[index] = revised)

@@ -1,5 +1,6 @@
 // Everything that a household has entered.
 import json { Json }
+import time { Date }
 import ./money { Amount, Balance }
 import ./row { Occurrence, Row }
 
@@ -42,5 +43,25 @@ pub fn Budget.toggle_paid(edit self, index: Size, occurrence: Occurrence) {
     @balance = Balance.of(@balance + marked.kind.signed(occurrence.amount))
       else fail BalanceTooLarge {}
     marked.mark_paid(occurrence)
+  }
+}
+
+// Names the rows that have money due by this day, which isn't marked as paid.
+pub fn Budget.names_due(self, last: Date) -> List<Text> {
+  @rows.filter_map(listed => if listed.unpaid(last).any(one => one.amount > 0) {
+    listed.name
+  } else {
+    none
+  })
+}
+
+// Marks everything up to this day as paid, for a balance that already includes it.
+pub fn Budget.mark_included(edit self, last: Date) {
+  claim @balance == old @balance
+
+  for edit listed in @rows {
+    for one in listed.unpaid(last) {
+      if one.amount > 0 { listed.mark_paid(one) }
+    }
   }
 }

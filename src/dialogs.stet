@@ -2,6 +2,7 @@
 import extra/term_ui as ui
 import ./amounts { Scope }
 import ./app { App }
+import ./balance_form { BalanceForm }
 import ./dates
 import ./fields { Mistake }
 import ./money
@@ -15,6 +16,7 @@ pub type Content =
   | edit_row(RowForm)
   | delete_row
   | overtype(Overtyping)
+  | balance(BalanceForm)
   | overruled
 
 pub data Overtyping { name: Text, occurrence: Occurrence, typed: Text }
@@ -44,13 +46,15 @@ fn Dialog.title(self) -> Text {
     :edit_row(form) => "Edit {form.kind}"
     :delete_row => "Delete this row?"
     :overtype(cell) => "{cell.name} on {dates.long(cell.occurrence.date)}"
+    :balance(_) => "What's in the account now"
     :overruled => "Your change wasn't saved"
   }
 }
 
 fn Dialog.help(self) -> Str {
   match @content {
-    :new_row(_) | :edit_row(_) => "Enter save   Tab next field   ←→ choose   Esc cancel"
+    :new_row(_) | :edit_row(_) | :balance(_) =>
+      "Enter save   Tab next field   ←→ choose   Esc cancel"
     :delete_row => "y delete   Esc keep"
     :overtype(_) => "Enter just this one   l this and all later   Esc cancel"
     :overruled => "Esc close"
@@ -78,6 +82,10 @@ fn show_content(edit content: Content, edit state: App) -> Bool {
     :overtype(cell) => {
       scope = cell.show() else return false
       state.overtype(cell.occurrence.due, fields.read_amount("Amount", cell.typed), scope)
+    }
+    :balance(form) => {
+      if not form.show(state.sheet.budget, state.sheet.today) { return false }
+      state.replace_budget(form.revise(state.sheet.budget, state.sheet.today))
     }
     :overruled => {
       ui.text(

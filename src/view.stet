@@ -2,6 +2,7 @@
 import time { Date }
 import extra/term_ui as ui
 import ./app { App }
+import ./balance_form { BalanceForm }
 import ./budget { Budget }
 import ./dates
 import ./dialogs { Dialog }
@@ -63,7 +64,10 @@ pub fn show(edit screen: Screen) {
 fn welcome() {
   ui.separator()
   ui.column(height: :fill, padding: (2, 1), () => {
-    ui.text("Press i to add a payday, and a to add a bill.")
+    ui.text("""
+      Press b to enter what's in your account, and the cushion that you want to keep in it.
+      Press i to add a payday, and a to add a bill.
+      """)
   })
 }
 
@@ -94,6 +98,7 @@ fn row_keys(edit screen: Screen) {
 fn budget_keys(edit screen: Screen) {
   if ui.is_pressed(:char('a'), help: "add bill") { screen.open(:new_row(RowForm.new(:bill))) }
   if ui.is_pressed(:char('i'), help: "add income") { screen.open(:new_row(RowForm.new(:income))) }
+  if ui.is_pressed(:char('b'), help: "balance") { screen.open(:balance(BalanceForm.new())) }
   if screen.app.can_undo() and ui.is_pressed(:char('u'), help: "undo") { screen.app.undo() }
 }
 

@@ -225,3 +225,28 @@ test "u undoes each change in turn" {
   _ = driver.press("uuu")
   expect driver.screen.app.sheet.budget == family()
 }
+
+test "the balance and the cushion are entered, together or apart" {
+  var driver = Driver()
+  expect driver.press("b1,500\t100\r").contains("Safe to spend today 598.75")
+  expect driver.press("b\t200\r").contains("Balance 1,500.00 Cushion 200.00")
+  expect driver.press("b-12.5\r").contains("Balance -12.50 Cushion 200.00")
+  expect driver.press("bten\r").contains("Balance isn't an amount")
+}
+
+test "a new balance has to say whether it includes what's due" (is_included: Bool) {
+  var driver = Driver(Budget {
+    rows: [
+      Row.new("Pay", :income, 50, rule("2027-01-06", :once)),
+      Row.new("Gas", :bill, 20, rule("2026-12-01", :once)),
+      Row.new("Vet", :bill, 1, rule("2027-01-07", :once)),
+    ],
+  })
+
+  shown = driver.press("b100\r")
+  expect shown.contains("not marked as paid: Pay, Gas ") and shown.contains("needs a yes or a no")
+
+  _ = driver.press("{if is_included { right } else { left }}\r")
+  expect driver.screen.app.sheet.budget.balance == 100
+  expect driver.screen.app.sheet.forecast.tightest().balance == if is_included { 99 } else { 129 }
+}
