@@ -4,6 +4,7 @@ import ./amounts { Scope }
 import ./app { App }
 import ./balance_form { BalanceForm }
 import ./dates
+import ./days
 import ./fields { Mistake }
 import ./money
 import ./row { Occurrence }
@@ -17,6 +18,7 @@ pub type Content =
   | delete_row
   | overtype(Overtyping)
   | balance(BalanceForm)
+  | days
   | overruled
 
 pub data Overtyping { name: Text, occurrence: Occurrence, typed: Text }
@@ -47,6 +49,7 @@ fn Dialog.title(self) -> Text {
     :delete_row => "Delete this row?"
     :overtype(cell) => "{cell.name} on {dates.long(cell.occurrence.date)}"
     :balance(_) => "What's in the account now"
+    :days => "Day by day"
     :overruled => "Your change wasn't saved"
   }
 }
@@ -57,6 +60,7 @@ fn Dialog.help(self) -> Str {
       "Enter save   Tab next field   ←→ choose   Esc cancel"
     :delete_row => "y delete   Esc keep"
     :overtype(_) => "Enter just this one   l this and all later   Esc cancel"
+    :days => "←→ another week   Esc close"
     :overruled => "Esc close"
   }
 }
@@ -86,6 +90,12 @@ fn show_content(edit content: Content, edit state: App) -> Bool {
     :balance(form) => {
       if not form.show(state.sheet.budget, state.sheet.today) { return false }
       state.replace_budget(form.revise(state.sheet.budget, state.sheet.today))
+    }
+    :days => {
+      days.show(state.sheet, state.cursor.week)
+      if ui.is_pressed(:left) { state.move_by(0, -1) }
+      if ui.is_pressed(:right) { state.move_by(0, 1) }
+      return ui.is_pressed(:char('d'))
     }
     :overruled => {
       ui.text(

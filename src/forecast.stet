@@ -80,6 +80,10 @@ fn daily_balances(opening: Money, flows: [Flow], day_count: Size) -> List<Money>
   balances
 }
 
+pub fn Forecast.balance_on(self, date: Date) -> Money? {
+  @balances.get(time.days_between(@today, date))
+}
+
 fn Forecast.day(self, index: Size) -> Day {
   Day {
     date: @today.plus_days(index) else panic("it's in the calendar"),

@@ -104,7 +104,7 @@ fn occurrence_cell(sheet: Sheet, index: Size, week: Week) -> Cell {
   Cell { text, mark: if listed.amounts.is_overtyped(found[0].due) { "*" } else { " " }, style }
 }
 
-fn amount_text(kind: Kind, amount: Money) -> Text {
+pub fn amount_text(kind: Kind, amount: Money) -> Text {
   if amount == 0 { return "skip" }
   match kind {
     :income => "+{money.format(amount)}"

@@ -93,6 +93,7 @@ fn row_keys(edit screen: Screen) {
   }
 
   if ui.is_pressed(:char('x'), help: "delete row") { screen.open(:delete_row) }
+  if ui.is_pressed(:char('d'), help: "days") { screen.open(:days) }
 }
 
 fn budget_keys(edit screen: Screen) {

@@ -250,3 +250,15 @@ test "a new balance has to say whether it includes what's due" (is_included: Boo
   expect driver.screen.app.sheet.budget.balance == 100
   expect driver.screen.app.sheet.forecast.tightest().balance == if is_included { 99 } else { 129 }
 }
+
+test "d shows a week's balances day by day" {
+  var budget = family()
+  _ = budget.add(Row.new("Vet", :bill, 80, rule("2027-01-04", :once)))
+  var driver = Driver(budget)
+  shown = driver.press("d")
+  expect shown.contains("Mon 4 Jan Vet 80.00! │")
+    and shown.contains("Wed 6 Jan overdue Vet 80.00 1,120.00")
+  next = driver.press(right)
+  expect next.contains("Thu 14 Jan 999.75") and next.contains("Fri 15 Jan Pay +1,000.00 1,999.75")
+  expect not driver.press("d").contains("Day by day")
+}
