@@ -34,7 +34,8 @@ pub fn Schedule.description(self) -> Text {
   rule = match @repeat {
     :once => "once"
     :weekly | :two_weekly | :four_weekly => "{@repeat.title} on {dates.weekday_name(@first)}"
-    :monthly | :quarterly | :half_yearly | :yearly => "{@repeat.title} on the {dates.ordinal(@day)}"
+    :monthly | :quarterly | :half_yearly => "{@repeat.title} on the {dates.ordinal(@day)}"
+    :yearly => "yearly on the {dates.ordinal(@day)} of {time.month_names[@first.month - 1]}"
   }
 
   "{rule}, weekends {@weekend.title}"

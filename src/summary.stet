@@ -57,12 +57,19 @@ pub fn selection(state: App, refusal: app.Refusal?) {
   listed = state.selected_row()
   ui.label("{listed.name}: {listed.schedule.description()}")
   if refusal is some(reason) { return ui.label(reason.message, style: warning) }
-  one = state.selected() else return ui.label("Nothing is due this week.")
+  one = state.selected() else return ui.label(empty_cell(state))
   count = state.cell().size
   position = if count > 1 { " ({state.cursor.nth + 1} of {count}, Tab for the next)" } else { "" }
   moved = if one.date != one.due { ", moved from {dates.short(one.due)}" } else { "" }
   status = status_of(state.sheet, listed, one)
   ui.label("{money.format(one.amount)} on {dates.long(one.date)}{moved}{status}{position}")
+}
+
+fn empty_cell(state: App) -> Text {
+  next = state.sheet.lines[state.cursor.row].first_where(
+    one => dates.week_of(one.date) > state.cursor.week
+  ) else return "Nothing is due this week."
+  "Nothing is due this week. The next is on {dates.long(next.date)}."
 }
 
 fn status_of(sheet: Sheet, listed: Row, one: Occurrence) -> Str {

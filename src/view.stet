@@ -1,6 +1,7 @@
 // What the screen shows, and what each key does.
 import time { Date }
 import extra/term_ui as ui
+import extra/tui { Run, Style }
 import ./app { App }
 import ./balance_form { BalanceForm }
 import ./budget { Budget }
@@ -47,7 +48,7 @@ pub fn show(edit screen: Screen) {
     ui.separator()
     summary.selection(screen.app, screen.refusal)
     if screen.file_trouble is some(trouble) { ui.text(trouble, style: ui.theme().error) }
-    ui.key_help()
+    help(screen.app)
   })
 
   if edit screen.dialog is some(dialog) and dialog.show(edit screen.app) { screen.dialog = none }
@@ -58,14 +59,46 @@ pub fn show(edit screen: Screen) {
   }
 
   budget_keys(edit screen)
-  if ui.is_pressed(:char('q'), help: "quit") { ui.quit() }
+  if ui.is_pressed(:char('q')) { ui.quit() }
+}
+
+// Lists the keys that would do something now, in two lines that fit 80 columns.
+fn help(state: App) {
+  var moving = List<(Str, Str)>()
+  var changing: List<(Str, Str)> = [("a", "add bill"), ("i", "add income"), ("b", "balance")]
+  if state.has_rows() {
+    moving = [
+      ("←↑↓→", "move"),
+      ("0-9", "overtype"),
+      ("Space", "paid"),
+      ("d", "days"),
+      ("t", "tightest"),
+    ]
+    changing.extend([("e", "edit"), ("x", "delete")])
+  }
+
+  if state.sheet.oldest_overdue() is not none { moving.push(("o", "overdue")) }
+  if state.can_undo() { changing.push(("u", "undo")) }
+  changing.push(("q", "quit"))
+  help_line(moving)
+  help_line(changing)
+}
+
+fn help_line(keys: [(Str, Str)]) {
+  var runs = List<Run>()
+  for (key, action) in keys {
+    runs.push(Run { text: key, style: Style { bold: true } })
+    runs.push(Run { text: " {action}  ", style: ui.theme().muted })
+  }
+
+  ui.styled_text(runs)
 }
 
 fn welcome() {
   ui.separator()
   ui.column(height: :fill, padding: (2, 1), () => {
     ui.text("""
-      Press b to enter what's in your account, and the cushion that you want to keep in it.
+      Press b to enter your balance, and the cushion that you want to keep.
       Press i to add a payday, and a to add a bill.
       """)
   })
@@ -86,21 +119,21 @@ fn row_keys(edit screen: Screen) {
     if ui.is_pressed(:char(key)) { screen.start_overtyping(key) }
   }
 
-  if ui.is_pressed(:enter, help: "overtype") { screen.start_overtyping(none) }
-  if ui.is_pressed(:char(' '), help: "paid") { screen.app.toggle_paid() }
-  if ui.is_pressed(:char('e'), help: "edit row") {
+  if ui.is_pressed(:enter) { screen.start_overtyping(none) }
+  if ui.is_pressed(:char(' ')) { screen.app.toggle_paid() }
+  if ui.is_pressed(:char('e')) {
     screen.open(:edit_row(RowForm.of(screen.app.selected_row())))
   }
 
-  if ui.is_pressed(:char('x'), help: "delete row") { screen.open(:delete_row) }
-  if ui.is_pressed(:char('d'), help: "days") { screen.open(:days) }
+  if ui.is_pressed(:char('x')) { screen.open(:delete_row) }
+  if ui.is_pressed(:char('d')) { screen.open(:days) }
 }
 
 fn budget_keys(edit screen: Screen) {
-  if ui.is_pressed(:char('a'), help: "add bill") { screen.open(:new_row(RowForm.new(:bill))) }
-  if ui.is_pressed(:char('i'), help: "add income") { screen.open(:new_row(RowForm.new(:income))) }
-  if ui.is_pressed(:char('b'), help: "balance") { screen.open(:balance(BalanceForm.new())) }
-  if screen.app.can_undo() and ui.is_pressed(:char('u'), help: "undo") { screen.app.undo() }
+  if ui.is_pressed(:char('a')) { screen.open(:new_row(RowForm.new(:bill))) }
+  if ui.is_pressed(:char('i')) { screen.open(:new_row(RowForm.new(:income))) }
+  if ui.is_pressed(:char('b')) { screen.open(:balance(BalanceForm.new())) }
+  if ui.is_pressed(:char('u')) { screen.app.undo() }
 }
 
 fn movement_keys(edit state: App) {
@@ -113,8 +146,6 @@ fn movement_keys(edit state: App) {
   if ui.is_pressed(:home) { state.move_to(state.cursor.row, state.sheet.this_week()) }
   if ui.is_pressed(:end) { state.move_to(state.cursor.row, state.sheet.last_week()) }
   if ui.is_pressed(:tab) { state.select_next_in_cell() }
-  if ui.is_pressed(:char('t'), help: "tightest") { state.go_to_tightest() }
-  if state.sheet.overdue_count() > 0 and ui.is_pressed(:char('o'), help: "overdue") {
-    state.go_to_overdue()
-  }
+  if ui.is_pressed(:char('t')) { state.go_to_tightest() }
+  if ui.is_pressed(:char('o')) { state.go_to_overdue() }
 }

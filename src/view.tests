@@ -262,3 +262,18 @@ test "d shows a week's balances day by day" {
   expect next.contains("Thu 14 Jan 999.75") and next.contains("Fri 15 Jan Pay +1,000.00 1,999.75")
   expect not driver.press("d").contains("Day by day")
 }
+
+test "an empty cell says when the row is next due" {
+  var driver = Driver()
+  shown = driver.press(down.repeat(3))
+  expect shown.contains("Car: yearly on the 9th of February")
+  expect shown.contains("Nothing is due this week. The next is on Tue 9 Feb 2027.")
+}
+
+test "the help lists the keys that work now" {
+  var driver = Driver(Budget {})
+  expect driver.press("").contains("\na add bill i add income b balance q quit")
+  expect driver.press("aGas\t5\t\t2027-01-05\r").contains(
+    "t tightest o overdue\na add bill i add income b balance e edit x delete u undo q quit"
+  )
+}
