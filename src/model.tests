@@ -1,0 +1,206 @@
+// Checks the calendar against a plain model, which is written from SPEC.md and NOTES.md. It walks
+// through the days one at a time, keeps a list of every occurrence, and calls none of the rules.
+import json
+import time { Date }
+import ./amounts { Scope }
+import ./budget { Budget }
+import ./helpers { day }
+import ./money { Amount, Money }
+import ./row { Kind, Row }
+import ./schedule { Repeat, Schedule, Weekend }
+import ./sheet { Sheet }
+
+// A rule starts this many days into 2027.
+type Offset = Int where -40 <= it <= 200
+type Cents = Int where 0 <= it <= 500_000
+
+data Rule { start: Offset, is_month_end: Bool, repeat: Repeat, weekend: Weekend }
+
+// `which` picks an occurrence.
+type Step =
+  | toggle_paid(which: u8)
+  | overtype(which: u8, Cents, Scope)
+  | change_rule(Rule)
+  | wait(days: u8)
+
+data Entry { due: Date, date: Date, cents: Int, paid_cents: Int? = none }
+
+fn plus(date: Date, days: Int) -> Date { date.plus_days(days) else panic("it's near 2027") }
+
+fn Rule.first(self) -> Date {
+  date = plus(day("2027-01-01"), @start)
+  if @is_month_end { date.with_day(31) } else { date }
+}
+
+fn Rule.day(self) -> time.Day {
+  if @is_month_end { 31 } else { @first().day }
+}
+
+fn Rule.schedule(self) -> Schedule {
+  Schedule { first: @first(), day: @day(), repeat: @repeat, weekend: @weekend }
+}
+
+fn Rule.is_due(self, date: Date) -> Bool {
+  first = @first()
+  days = time.days_between(first, date)
+  months = (date.year - first.year) * 12 + date.month - first.month
+  is_its_day = date.day == @day() or (date.day < @day() and plus(date, 1).day == 1)
+  match @repeat {
+    :once => days == 0
+    :weekly => days % 7 == 0
+    :two_weekly => days % 14 == 0
+    :four_weekly => days % 28 == 0
+    :monthly => is_its_day
+    :quarterly => is_its_day and months % 3 == 0
+    :half_yearly => is_its_day and months % 6 == 0
+    :yearly => is_its_day and months % 12 == 0
+  }
+}
+
+fn Rule.entries(self, cents: Int) -> List<Entry> {
+  @first().through(day("2029-01-31")).filter(due => @is_due(due)).map(due => {
+    var date = due
+    while date.weekday() >= 6 and @weekend is not :stay {
+      date = plus(date, if @weekend is :friday_before { -1 } else { 1 })
+    }
+
+    Entry { due, date, cents }
+  })
+}
+
+type Model { kind: Kind, today: Date, cents: Int, rule: Rule, entries: List<Entry> }
+
+fn Model.sign(self) -> Int {
+  if @kind is :income { 1 } else { -1 }
+}
+
+fn Model.last_day(self) -> Date { plus(@today.monday(), 53 * 7 - 1) }
+
+fn Model.shown(self) -> List<Entry> {
+  @entries.filter(entry => entry.date <= @last_day()).sorted_by(entry => (entry.date, entry.due))
+}
+
+fn Model.toggle_paid(edit self, due: Date) {
+  sign = @sign()
+  edit entry = @entries.first_where(entry => entry.due == due) else panic("it was picked")
+  if entry.paid_cents is some(paid) {
+    @cents -= sign * paid
+    entry.paid_cents = none
+  } else {
+    @cents += sign * entry.cents
+    entry.paid_cents = entry.cents
+  }
+}
+
+fn Model.overtype(edit self, due: Date, cents: Int, scope: Scope) {
+  for edit entry in @entries {
+    if entry.due == due or (entry.due > due and scope is :this_and_later) { entry.cents = cents }
+  }
+}
+
+// Returns false if it's refused.
+fn Model.change_rule(edit self, rule: Rule, cents: Int) -> Bool {
+  paid = @entries.filter(entry => entry.paid_cents is not none).map(entry => entry.due)
+  if paid.any(due => due >= rule.first()) { return false }
+  replaced_from = @rule.first()
+  @entries.retain(entry => {
+    paid.any(due => due >= entry.due) or (entry.due < replaced_from and entry.due < rule.first())
+  })
+
+  @entries.append(rule.entries(cents))
+  @rule = rule
+  true
+}
+
+// Each day from today on, and its balance in cents.
+fn Model.days(self) -> List<(Date, Int)> {
+  var days = List<(Date, Int)>(), cents = @cents
+  for date in @today.through(@last_day()) {
+    for entry in @entries {
+      is_overdue_bill = @kind is :bill and date == @today and entry.date < date
+      if entry.paid_cents is none and (entry.date == date or is_overdue_bill) {
+        cents += @sign() * entry.cents
+      }
+    }
+
+    days.push((date, cents))
+  }
+
+  days
+}
+
+fn expect_agreement(model: Model, budget: Budget) {
+  sheet = Sheet.new(budget, model.today)
+  var in_cells = List<(Date, Int, Bool)>()
+  for week in sheet.first_week()..=sheet.last_week() {
+    in_cells.append(sheet.cell(0, week).map(one => (one.date, one.amount.units, one.is_paid)))
+  }
+
+  expect in_cells == model.shown().map(entry => {
+    (entry.date, entry.paid_cents else entry.cents, entry.paid_cents is not none)
+  })
+
+  days = model.days()
+  expect sheet.forecast.balances.map(balance => balance.units) == days.map(each_day => each_day.1)
+  var week = sheet.this_week()
+  for week_days in days.chunks_by(each_day => each_day.0.monday()) {
+    lowest = sheet.forecast.lowest_in(week) else panic("the week has a day")
+    expect (lowest.date, lowest.balance.units) == week_days.min_by(each_day => each_day.1)
+    week += 1
+  }
+
+  spare =
+    (days.map(each_day => each_day.1).min() else panic("there's today")) - budget.cushion.units
+  expect sheet.forecast.safe_to_spend(budget.cushion).units == max(spare, 0)
+}
+
+fn amount(cents: Cents) -> Amount { Money.units(cents) }
+
+test "the calendar agrees with a plain model" (
+  kind: Kind,
+  rule: Rule,
+  cents: Cents,
+  steps: [Step; 8],
+) {
+  var model = Model {
+    kind,
+    today: day("2027-01-06"),
+    cents: 900_000,
+    rule,
+    entries: rule.entries(cents),
+  }
+
+  var budget = Budget {
+    balance: 9000,
+    cushion: 250,
+    rows: [Row.new("", kind, amount(cents), rule.schedule())],
+  }
+
+  for step in steps {
+    shown = budget.rows[0].occurrences(model.last_day())
+    match step {
+      :toggle_paid(which) => {
+        one = shown[which % shown.size]
+        budget.toggle_paid(0, one)
+        model.toggle_paid(one.due)
+      }
+      :overtype(which, typed, scope) => {
+        due = shown[which % shown.size].due
+        budget.rows[0].overtype(due, amount(typed), scope)
+        model.overtype(due, typed, scope)
+      }
+      // How overtyped amounts follow a new rule is tested in row.tests. Here they're set afresh.
+      :change_rule(new_rule) => if model.change_rule(new_rule, cents) {
+        budget.rows[0].reschedule(new_rule.schedule())
+        budget.rows[0].overtype(new_rule.first(), amount(cents), :this_and_later)
+      } else {
+        expect budget.rows[0].reschedule(new_rule.schedule()) fails row.StartsTooEarly { .. }
+      }
+      :wait(days) => model.today = plus(model.today, days % 40)
+    }
+
+    expect_agreement(model, budget)
+  }
+
+  expect json.decode<Budget>(json.encode(budget)) == budget
+}
