@@ -26,12 +26,27 @@ pub fn Budget.add(edit self, take added: Row) -> Size {
   at
 }
 
+spec fn net_cents_paid(listed: Row) -> Int {
+  total = listed.paid.values().sum(payment => payment.amount.units)
+  if listed.kind is :income { total } else { -total }
+}
+
 // Marks an occurrence as paid, or unmarks one that is, and moves its money to match.
 pub fn Budget.toggle_paid(edit self, index: Size, occurrence: Occurrence) {
   require index < @rows.size
   claim if fails { identical(self, old self) }
+  claim if fails {
+    @balance.abs() + (@rows[index].paid.get(occurrence.due)?.amount else occurrence.amount)
+      >= 1_000_000_000
+  }
+
   claim if succeeds {
     @rows[index].paid.has(occurrence.due) != (old @rows)[index].paid.has(occurrence.due)
+  }
+
+  claim if succeeds {
+    @balance.units - (old @balance).units
+      == net_cents_paid(@rows[index]) - net_cents_paid((old @rows)[index])
   }
 
   edit marked = @rows[index]

@@ -50,6 +50,8 @@ pub fn Row.occurrences(self, last: Date) -> List<Occurrence> {
     result.has(Occurrence { due, date: payment.date, amount: payment.amount, is_paid: true })
   }
 
+  claim every one in result { one.is_paid == @paid.has(one.due) }
+
   var all = @paid.map((due, payment) => {
     Occurrence { due, date: payment.date, amount: payment.amount, is_paid: true }
   })

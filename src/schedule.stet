@@ -55,6 +55,10 @@ pub fn Schedule.due(self, index: Size) -> CalendarDate? {
       and due.day == min(@day, time.days_in_month(due.year, due.month))
   }
 
+  claim if @repeat.days > 0 {
+    (result is none) == (@first.plus_days(index * @repeat.days) is none)
+  }
+
   // No month is skipped for being short. A rule only runs out after the year 9999.
   claim if @repeat.months > 0
       and @first.year * 12 + @first.month + index * @repeat.months <= 120_000 {
@@ -93,12 +97,18 @@ pub fn Weekend.apply(self, due: CalendarDate) -> CalendarDate {
 }
 
 pub fn Schedule.slot(self, index: Size) -> Slot? {
+  claim result?.due == @due(index)
+  claim if @due(index) is some(due) { result?.date == @weekend.apply(due) }
+
   due = try @due(index)
   Slot { due, date: @weekend.apply(due) }
 }
 
 // Lists the occurrences whose money moves on or before `last`, in order.
 pub fn Schedule.slots_through(self, last: Date) -> List<Slot> {
+  claim every index, slot in result { slot == @slot(index) and slot.date <= last }
+  claim if @slot(result.size) is some(next) { next.date > last }
+
   var slots = List<Slot>()
   while @slot(slots.size) is some(slot) and slot.date <= last { slots.push(slot) }
   slots
