@@ -1,7 +1,6 @@
 // Types into the built program, PROGRAM, on a terminal of its own, and checks what it draws.
-//
-// Keep this to starting, a key or two and quitting. Test whole screens with a ui.Session.
 import exec
+import io
 import net
 import settings
 import tasks
@@ -10,12 +9,13 @@ import extra/tui
 // Plays the program's output on `screen`, which is a terminal emulator, until that shows `text`.
 fn wait_for(terminal: net.Conn, edit screen: tui.Pane, text: Str) {
   while not screen.frame(0).text().contains(text) {
-    output = tasks.limit_waits(10s, () => terminal.next()) catch _ { none }
+    output = tasks.limit_waits(30s, () => terminal.next()) catch _ { none }
     _ = screen.push(output else panic("it didn't show {text}, but {screen.frame(0).text()}"))
   }
 }
 
-fn main() {
+// Runs the program on budget.json. Each step is some keys, and what they should bring up.
+fn run_through(steps: [(Str, Str)]) {
   program = settings.program("PROGRAM") else panic("PROGRAM isn't set")
   options = exec.Start {
     input: :terminal,
@@ -29,9 +29,59 @@ fn main() {
   terminal = Exec.stream(child, :input) else panic("it has no terminal")
   var screen = tui.Pane.new(80, 24, 0)
   wait_for(terminal, edit screen, "quit")
-  terminal.add("q".bytes)
+  for (keys, expected) in steps {
+    terminal.add(keys.bytes)
+    wait_for(terminal, edit screen, expected)
+  }
 
   // Read to the end, since it can't end while the terminal's buffer is full.
-  while tasks.limit_waits(10s, () => terminal.next()) is not none {}
+  terminal.add("q".bytes)
+  while tasks.limit_waits(30s, () => terminal.next()) is not none {}
   if not exec.wait_for_end(child) is :exited(0) { panic("it didn't end cleanly") }
+}
+
+// The bill is overdue, so the figures don't depend on today's date.
+fn a_first_budget() {
+  run_through([
+    ("b1000\t100\r", "Safe to spend today 900.00"),
+    ("aVet\t80.25\t\x1b[D\x1b[D\x1b[D\x1b[D\t2020-01-31\r", "Safe to spend today 819.75"),
+    ("o90\r ", "Balance 910.00"),
+  ])
+  run_through([("", "Safe to spend today 810.00")])
+}
+
+fn weekly_row(name: Str, kind: Str, changes: Str) -> Text {
+  schedule = `{"first":"2020-01-06","day":6,"repeat":"weekly","weekend":"stay"}`
+  `{"name":"`
+    + name
+    + `","kind":"`
+    + kind
+    + `","schedule":`
+    + schedule
+    + `,"amounts":{"initial":1.01,"changes":[`
+    + changes
+    + "]}}"
+}
+
+// It has 500 weekly rows that go back years, and a bill that's been due since the year 1.
+fn a_huge_budget() {
+  stop = `{"due":"2021-01-01","amount":0,"scope":"this_and_later"}`
+  var rows = List.filled_by(250, at => weekly_row("Job {at}", "income", ""))
+  rows.append(List.filled_by(250, at => weekly_row("Bill {at}", "bill", "")))
+  rows.push(weekly_row("Tithe", "bill", stop).replace("2020-01-06", "0001-01-06"))
+  io.save("budget.json", `{"rows":[` + rows.join(",") + "]}")
+
+  // Once all that's due is in the balance, the jobs and the bills offset each other.
+  run_through([
+    ("o", "1.01 on Sat 6 Jan 1: overdue"),
+    ("b5000\t\t\x1b[C\r", "Safe to spend today 5,000.00"),
+    (" ", "Balance 5,001.01"),
+    ("e\t\t\x1b[C\r", "Tithe: every 2 weeks"),
+  ])
+  run_through([("", "Safe to spend today 5,000.00")])
+}
+
+fn main() {
+  a_first_budget()
+  a_huge_budget()
 }
