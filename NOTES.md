@@ -17,3 +17,30 @@
 5. Overtyping changes the one occurrence, or it and all later ones, and nothing else.
 6. A bill counts exactly once, whether it's paid, still to come or overdue.
 7. What we've entered isn't lost without our being told.
+
+## Other rules
+- Weeks run from Monday to Sunday. The year ahead is today to the end of the 52nd week after this
+  one, in the local time zone. Earlier weeks show what's paid or overdue, and have no balance.
+- When days tie for the lowest balance, the first is shown.
+- Safe to spend is never negative. When the cushion will be breached anyway it's 0, and the footer
+  says when that starts and how far it goes.
+- Only Saturdays and Sundays move an occurrence. Holidays don't.
+- Dates are typed as 2027-01-31. A next due date in the past makes overdue occurrences.
+- If a rule by months is next due on the last day of a short month, the form asks which day it means.
+- Amounts, the balance and the cushion are under a billion, and only the balance can be negative. A
+  fraction of a cent is refused, and so is a comma that isn't between thousands.
+- A cell that's empty or paid can't be overtyped. "All later" replaces earlier overtyping, and passes
+  over payments.
+- A changed rule has to start after the row's last payment. It replaces the old rule's occurrences
+  after that payment, even overdue ones. Unpaid ones from before that payment stay owed.
+- If a rule's date changes but not how often it repeats, overtyped amounts move with their
+  occurrences. Otherwise they stay with their dates, so one that was for a single occurrence only
+  applies if the new rule is due that day.
+- A new balance has to say whether it includes what's due by today and unmarked. If it does, all of
+  that is marked as paid, and the balance stays as typed.
+- Deleting a row deletes its payments, and leaves the balance alone.
+- Undo goes back to the start of the run, or to the last change that came from another copy.
+- A change that another copy saves shows within two seconds, unless a dialog is open. If both change
+  the budget, the first to save wins, and the other is told to make its change again.
+- A save that fails is shown and retried. If it still fails at exit, the budget is printed and the
+  exit code is 1. A file that isn't a budget is never overwritten.
