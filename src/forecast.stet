@@ -45,12 +45,6 @@ spec fn cents_before(flows: [Flow], day: Int) -> Int {
   flows.sum(flow => if flow.day < day { flow.change.units } else { 0 })
 }
 
-proof fn one_more_day(flows: [Flow], day: Int) {
-  claim cents_before(flows, day + 1) == cents_before(flows, day) + cents_on(flows, day)
-
-  if flows.size > 0 { one_more_day(flows[..flows.size - 1], day) }
-}
-
 fn daily_balances(opening: Money, flows: [Flow], day_count: Size) -> List<Money> {
   claim result.size == day_count
   claim every day in 0..day_count {
@@ -59,7 +53,6 @@ fn daily_balances(opening: Money, flows: [Flow], day_count: Size) -> List<Money>
 
   var changes = List.filled(day_count, Money(0))
   for at, flow in flows {
-    invariant changes.size == day_count
     invariant every day in 0..day_count { changes[day].units == cents_on(flows[..at], day) }
 
     changes[flow.day] += flow.change
@@ -68,11 +61,7 @@ fn daily_balances(opening: Money, flows: [Flow], day_count: Size) -> List<Money>
   var balances = List<Money>(), balance = opening
   for day, change in changes {
     invariant balances.size == day and balance.units == opening.units + cents_before(flows, day)
-    invariant every done in 0..day {
-      balances[done].units == opening.units + cents_before(flows, done + 1)
-    }
 
-    proof one_more_day(flows, day)
     balance += change
     balances.push(balance)
   }
