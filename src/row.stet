@@ -76,6 +76,11 @@ pub fn Row.unpaid(self, last: Date) -> List<Occurrence> {
 }
 
 pub fn Row.overtype(edit self, due: Date, amount: Amount, scope: Scope) {
+  claim every other: Date {
+    is_covered = other == due or (other > due and scope is :this_and_later)
+    @amounts.on(other) == if is_covered { amount } else { (old @amounts).on(other) }
+  }
+
   @amounts.overtype(due, amount, scope)
 }
 
