@@ -1,13 +1,7 @@
 # Notes
 
 ## Open questions
-- **What happens to an occurrence whose day passes without being marked?** For now the safer
-  answer is taken both ways: an overdue bill is still owed and counts today, and overdue income
-  isn't counted until it's marked as received.
-- **Is "safe to spend" one figure, or one for each week?** For now it's one figure, which has to
-  leave the cushion whole on every day of the year ahead.
-- **Does a bill leave before pay that arrives on the same day?** For now a day's balance is the
-  one at its end, so the two offset each other.
+None.
 
 ## Rules that must always hold
 1. Every day's balance is right to the cent, and a week's lowest balance is that of its worst day.
@@ -21,6 +15,10 @@
 ## Other rules
 - Weeks run from Monday to Sunday. The year ahead is today to the end of the 52nd week after this
   one, in the local time zone. Earlier weeks show what's paid or overdue, and have no balance.
+- An overdue bill is still owed and counts today. Overdue income isn't counted until it's marked as
+  received.
+- Safe to spend is one figure for the whole year ahead.
+- A day's balance is the one at its end, so pay and a bill on the same day offset each other.
 - When days tie for the lowest balance, the first is shown.
 - Safe to spend is never negative. When the cushion will be breached anyway it's 0, and the footer
   says when that starts and how far it goes.
