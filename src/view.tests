@@ -1,6 +1,8 @@
 // A Session runs the view with no terminal.
 import ./helpers { day, family, rule }
-import ./row { Row }
+import ./money { Amount }
+import ./row { Kind, Row }
+import ./schedule { Repeat }
 
 const up = "\x1b[A"
 const down = "\x1b[B"
@@ -209,6 +211,82 @@ test "a one-off that's paid can be renamed, or given another date" {
   var driver = Driver(Budget { rows: [Row.new("Vet", :bill, 80, rule("2027-01-07", :once))] })
   expect driver.press(" es\r").contains("Vets 80.00✓ · ·")
   expect driver.press("e\t\t\t2027-01-14\r").contains("Vets 80.00✓ 80.00 ·")
+}
+
+// A balance of 5,000, a cushion of 500 and one row.
+fn Driver.with_row(kind: Kind, amount: Amount, first: Str, repeat: Repeat) -> Driver {
+  Driver(Budget {
+    balance: 5000,
+    cushion: 500,
+    rows: [Row.new("Row", kind, amount, rule(first, repeat))],
+  })
+}
+
+// Types the keys in the cell for this date.
+fn Driver.press_on(edit self, date: Str, keys: Str) -> Text {
+  @press(home + right.repeat(dates.week_of(day(date)) - @screen.app.sheet.this_week()) + keys)
+}
+
+// Opens the row's form, and fills in a rule without saving it.
+fn Driver.type_rule(edit self, first: Str, repeat: Repeat) -> Text {
+  turns = (Int(repeat) - Int(@screen.app.selected_row().schedule.repeat)).floor_mod(Repeat.all.size)
+  @press("e\t\t{right.repeat(turns)}\t{erase}{first}")
+}
+
+fn Driver.save_rule(edit self, first: Str, repeat: Repeat) -> Text {
+  _ = @type_rule(first, repeat)
+  @press("\r")
+}
+
+// Lists each date in the calendar on which the row's amount changes.
+fn Driver.amounts(self) -> Text {
+  @screen.app.sheet.lines[0]
+    .chunks_by(one => one.amount)
+    .map(run => "{money.format(run[0].amount)} from {dates.day_and_month(run[0].date)}")
+    .join(", ")
+}
+
+// A bill of 100 a month, which is 2,400 on January 8.
+fn card() -> Driver {
+  var driver = Driver.with_row(:bill, 100, "2027-01-08", :monthly)
+  expect driver.press("2400\r").contains("Safe to spend today 900.00")
+  driver
+}
+
+test "an amount for just one occurrence goes with it to a new date" {
+  var driver = card()
+  expect driver.save_rule("2027-01-28", :monthly).contains("Safe to spend today 1,000.00")
+  expect driver.amounts() == "2,400.00 from 28 Jan, 100.00 from 28 Feb"
+}
+
+test "a loan has as many payments left after its date moves" {
+  var driver = Driver.with_row(:bill, 400, "2027-01-08", :monthly)
+  expect driver.press_on("2027-04-08", "0l").contains("Safe to spend today 3,300.00")
+  expect driver.save_rule("2027-01-28", :monthly).contains("Safe to spend today 3,300.00")
+  expect driver.amounts() == "400.00 from 28 Jan, 0.00 from 28 Apr"
+}
+
+test "the second occurrence is still the second after the date moves" {
+  var driver = Driver.with_row(:bill, 100, "2027-01-08", :monthly)
+  _ = driver.press_on("2027-02-08", "900\r")
+  _ = driver.save_rule("2027-01-28", :monthly)
+  expect driver.amounts() == "100.00 from 28 Jan, 900.00 from 28 Feb, 100.00 from 28 Mar"
+}
+
+test "a date can move by months, and back again" {
+  var driver = card()
+  _ = driver.save_rule("2027-03-10", :monthly)
+  expect driver.amounts() == "2,400.00 from 10 Mar, 100.00 from 10 Apr"
+  expect driver.save_rule("2027-01-08", :monthly).contains("Safe to spend today 900.00")
+  expect driver.amounts() == "2,400.00 from 8 Jan, 100.00 from 8 Feb"
+}
+
+test "moving a payday leaves what was received, and takes the next one's amount along" {
+  var driver = Driver.with_row(:income, 1000, "2027-01-07", :two_weekly)
+  _ = driver.press(" ")
+  _ = driver.press_on("2027-01-21", "1500\r")
+  expect driver.save_rule("2027-01-29", :two_weekly).contains("Row +1,000.00✓ · · +1,500.00*")
+  expect driver.amounts() == "1,000.00 from 7 Jan, 1,500.00 from 29 Jan, 1,000.00 from 12 Feb"
 }
 
 test "a row is deleted only after y" {
