@@ -21,9 +21,11 @@ type Step =
   | toggle_paid(which: u8)
   | overtype(which: u8, Cents, Scope)
   | change_rule(Rule)
+  | move_date(Rule)  // It keeps the repeat that the row has.
   | wait(days: u8)
 
-data Entry { due: Date, date: Date, cents: Int, paid_cents: Int? = none }
+data Entry { due: Date, date: Date, paid_cents: Int? = none }
+data Typed { due: Date, cents: Int }
 
 fn plus(date: Date, days: Int) -> Date { date.plus_days(days) else panic("it's near 2027") }
 
@@ -57,18 +59,52 @@ fn Rule.is_due(self, date: Date) -> Bool {
   }
 }
 
-fn Rule.entries(self, cents: Int) -> List<Entry> {
+// Lists the due dates from `start` up to the day before `end`.
+fn Rule.dues_between(self, start: Date, end: Date) -> List<Date> {
+  start.through(plus(end, -1)).filter(due => @is_due(due))
+}
+
+// Returns the first due date from this day on.
+fn Rule.next_due(self, start: Date) -> Date? {
+  from = max(start, @first())
+  from.through(plus(from, 366)).first_where(due => @is_due(due))
+}
+
+fn Rule.nth_due(self, position: Int) -> Date {
+  var due = @first()
+  for _ in 0..position { due = @next_due(plus(due, 1)) else panic("it repeats") }
+  due
+}
+
+fn Rule.entries(self) -> List<Entry> {
   @first().through(day("2029-01-31")).filter(due => @is_due(due)).map(due => {
     var date = due
     while date.weekday() >= 6 and @weekend is not :stay {
       date = plus(date, if @weekend is :friday_before { -1 } else { 1 })
     }
 
-    Entry { due, date, cents }
+    Entry { due, date }
   })
 }
 
-type Model { kind: Kind, today: Date, cents: Int, rule: Rule, entries: List<Entry> }
+type Model {
+  kind: Kind,
+  today: Date,
+  cents: Int,
+  rule: Rule,
+  entries: List<Entry>,
+  initial_cents: Int,
+  for_all_later: List<Typed> = [],
+  for_just_one: List<Typed> = [],
+}
+
+fn Model.regular_cents(self, due: Date) -> Int {
+  @for_all_later.last_where(typed => typed.due <= due)?.cents else @initial_cents
+}
+
+fn Model.cents_due(self, due: Date) -> Int {
+  @for_just_one.first_where(typed => typed.due == due)?.cents else @regular_cents(due)
+}
 
 fn Model.sign(self) -> Int {
   if @kind is :income { 1 } else { -1 }
@@ -82,32 +118,58 @@ fn Model.shown(self) -> List<Entry> {
 
 fn Model.toggle_paid(edit self, due: Date) {
   sign = @sign()
+  cents = @cents_due(due)
   edit entry = @entries.first_where(entry => entry.due == due) else panic("it was picked")
   if entry.paid_cents is some(paid) {
     @cents -= sign * paid
     entry.paid_cents = none
   } else {
-    @cents += sign * entry.cents
-    entry.paid_cents = entry.cents
+    @cents += sign * cents
+    entry.paid_cents = cents
   }
 }
 
 fn Model.overtype(edit self, due: Date, cents: Int, scope: Scope) {
-  for edit entry in @entries {
-    if entry.due == due or (entry.due > due and scope is :this_and_later) { entry.cents = cents }
+  match scope {
+    :just_this => {
+      @for_just_one.retain(typed => typed.due != due)
+      @for_just_one.push(Typed { due, cents })
+    }
+    :this_and_later => {
+      @for_just_one.retain(typed => typed.due < due)
+      @for_all_later.retain(typed => typed.due < due)
+      @for_all_later.push(Typed { due, cents })
+    }
   }
 }
 
+// Gives the first occurrence's amounts to the new rule's first, the second's to its second, and so
+// on. An amount that starts between two occurrences keeps its date, if that's still between them.
+fn Model.moved(self, amounts: [Typed], next_due: Date, rule: Rule) -> List<Typed> {
+  amounts.map(typed => {
+    position = @rule.dues_between(next_due, typed.due).size
+    is_between = typed.due < next_due or not @rule.is_due(typed.due)
+    if is_between and rule.dues_between(rule.first(), typed.due).size == position { return typed }
+    Typed { ..typed, due: rule.nth_due(position) }
+  })
+}
+
 // Returns false if it's refused.
-fn Model.change_rule(edit self, rule: Rule, cents: Int) -> Bool {
+fn Model.change_rule(edit self, rule: Rule) -> Bool {
   paid = @entries.filter(entry => entry.paid_cents is not none).map(entry => entry.due)
   if paid.any(due => due >= rule.first()) { return false }
   replaced_from = @rule.first()
+  next_due = @rule.next_due(paid.max().map(last => plus(last, 1)) else replaced_from)
+  if next_due is some(shown) and rule.repeat == @rule.repeat {
+    @for_all_later = @moved(@for_all_later, shown, rule)
+    @for_just_one = @moved(@for_just_one, shown, rule)
+  }
+
   @entries.retain(entry => {
     paid.any(due => due >= entry.due) or (entry.due < replaced_from and entry.due < rule.first())
   })
 
-  @entries.append(rule.entries(cents))
+  @entries.append(rule.entries())
   @rule = rule
   true
 }
@@ -119,7 +181,7 @@ fn Model.days(self) -> List<(Date, Int)> {
     for entry in @entries {
       is_overdue_bill = @kind is :bill and date == @today and entry.date < date
       if entry.paid_cents is none and (entry.date == date or is_overdue_bill) {
-        cents += @sign() * entry.cents
+        cents += @sign() * @cents_due(entry.due)
       }
     }
 
@@ -137,7 +199,7 @@ fn expect_agreement(model: Model, budget: Budget) {
   }
 
   expect in_cells == model.shown().map(entry => {
-    (entry.date, entry.paid_cents else entry.cents, entry.paid_cents is not none)
+    (entry.date, entry.paid_cents else model.cents_due(entry.due), entry.paid_cents is not none)
   })
 
   days = model.days()
@@ -156,6 +218,22 @@ fn expect_agreement(model: Model, budget: Budget) {
 
 fn amount(cents: Cents) -> Amount { Money.units(cents) }
 
+fn change_both(edit model: Model, edit listed: Row, rule: Rule) {
+  is_new_repeat = rule.repeat != model.rule.repeat
+  if not model.change_rule(rule) {
+    expect listed.reschedule(rule.schedule()) fails row.StartsTooEarly { .. }
+    return
+  }
+
+  listed.reschedule(rule.schedule())
+
+  // How overtyped amounts follow a new repeat is tested in row.tests. Here they're set afresh.
+  if is_new_repeat {
+    listed.overtype(rule.first(), amount(model.initial_cents), :this_and_later)
+    model.overtype(rule.first(), model.initial_cents, :this_and_later)
+  }
+}
+
 test "the calendar agrees with a plain model" (
   kind: Kind,
   rule: Rule,
@@ -167,7 +245,8 @@ test "the calendar agrees with a plain model" (
     today: day("2027-01-06"),
     cents: 900_000,
     rule,
-    entries: rule.entries(cents),
+    entries: rule.entries(),
+    initial_cents: cents,
   }
 
   var budget = Budget {
@@ -189,12 +268,9 @@ test "the calendar agrees with a plain model" (
         budget.rows[0].overtype(due, amount(typed), scope)
         model.overtype(due, typed, scope)
       }
-      // How overtyped amounts follow a new rule is tested in row.tests. Here they're set afresh.
-      :change_rule(new_rule) => if model.change_rule(new_rule, cents) {
-        budget.rows[0].reschedule(new_rule.schedule())
-        budget.rows[0].overtype(new_rule.first(), amount(cents), :this_and_later)
-      } else {
-        expect budget.rows[0].reschedule(new_rule.schedule()) fails row.StartsTooEarly { .. }
+      :change_rule(new_rule) => change_both(edit model, edit budget.rows[0], new_rule)
+      :move_date(new_rule) => {
+        change_both(edit model, edit budget.rows[0], Rule { ..new_rule, repeat: model.rule.repeat })
       }
       :wait(days) => model.today = plus(model.today, days % 40)
     }

@@ -109,6 +109,21 @@ pub fn Row.reschedule(edit self, schedule: Schedule) {
   claim fails == any due, _ in old @paid { schedule.first <= due }
   claim if fails { identical(self, old self) } else { @schedule == schedule }
 
+  // When only the date moves, the first to come keeps its amount, and the second, and so on.
+  claim if succeeds and (old self).remaining_schedule() is some(before)
+      and before.repeat == schedule.repeat {
+    every index: Size {
+      if before.due(index) is some(from) and schedule.due(index) is some(to) {
+        @amounts.on(to) == (old @amounts).on(from)
+      }
+    }
+  }
+
+  // No amount changes up to the last payment.
+  claim every last, _ in @paid {
+    every due: Date { if due <= last { @amounts.on(due) == (old @amounts).on(due) } }
+  }
+
   if @last_paid() is some(last_paid) and schedule.first <= last_paid {
     fail StartsTooEarly { last_paid }
   }
