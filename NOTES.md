@@ -11,6 +11,7 @@ None.
 5. Overtyping changes the one occurrence, or it and all later ones, and nothing else.
 6. A bill counts exactly once, whether it's paid, still to come or overdue.
 7. What we've entered isn't lost without our being told.
+8. Moving a row's date never changes the amounts that are still to come, or their order.
 
 ## Other rules
 - Weeks run from Monday to Sunday. The year ahead is today to the end of the 52nd week after this
@@ -31,9 +32,10 @@ None.
   over payments.
 - A changed rule has to start after the row's last payment. It replaces the old rule's occurrences
   after that payment, even overdue ones. Unpaid ones from before that payment stay owed.
-- If a rule's date changes but not how often it repeats, overtyped amounts move with their
-  occurrences. Otherwise they stay with their dates, so one that was for a single occurrence only
-  applies if the new rule is due that day.
+- When how often a row repeats changes, overtyped amounts stay with their dates, so one that was for
+  a single occurrence only applies if the new rule is due that day.
+- An amount for all later can then start between two occurrences. If the row's date moves, it keeps
+  its own date as long as that's still between the same two.
 - A new balance has to say whether it includes what's due by today and unmarked. If it does, all of
   that is marked as paid, and the balance stays as typed.
 - Deleting a row deletes its payments, and leaves the balance alone.

@@ -2,6 +2,7 @@
 import json { Json }
 import time { Date }
 import ./money { Amount }
+import ./schedule { Schedule }
 
 pub type Scope = just_this | this_and_later
 
@@ -26,14 +27,14 @@ pub fn Amounts.new(initial: Amount) -> Amounts {
   Amounts { initial }
 }
 
-pub fn Amounts.on(self, due: Date) -> Amount {
-  @changes.last_where(change => change.covers(due))?.amount else @initial
+fn latest(changes: [Change], due: Date) -> Change? {
+  changes.last_where(change => change.covers(due))
 }
 
+pub fn Amounts.on(self, due: Date) -> Amount { latest(@changes, due)?.amount else @initial }
+
 // Returns whether this is the occurrence whose cell was typed in to give it its amount.
-pub fn Amounts.is_overtyped(self, due: Date) -> Bool {
-  @changes.last_where(change => change.covers(due))?.due == due
-}
+pub fn Amounts.is_overtyped(self, due: Date) -> Bool { latest(@changes, due)?.due == due }
 
 pub fn Amounts.overtype(edit self, due: Date, amount: Amount, scope: Scope) {
   claim @on(due) == amount
@@ -50,7 +51,60 @@ pub fn Amounts.overtype(edit self, due: Date, amount: Amount, scope: Scope) {
   @changes.push(Change { due, amount, scope })
 }
 
-// Moves each change to the date that `destination` gives for it, if it gives one.
-pub fn Amounts.move_changes(edit self, destination: fn(Date) -> Date?) {
-  for edit change in @changes { change.due = destination(change.due) else change.due }
+// Makes the amounts of one rule's occurrences those of another's, in the same order.
+pub fn Amounts.move(edit self, before: Schedule, after: Schedule) {
+  claim every index: Size {
+    if before.due(index) is some(from) and after.due(index) is some(to) {
+      @on(to) == (old self).on(from)
+    }
+  }
+
+  claim every due: Date {
+    if due < before.first and due < after.first { @on(due) == (old self).on(due) }
+  }
+
+  var moved = List<Change>()
+  for at, change in @changes {
+    invariant every index: Size {
+      if before.due(index) is some(from) and after.due(index) is some(to) {
+        latest(moved, to)?.amount == latest(@changes[..at], from)?.amount
+      }
+    }
+
+    invariant every due: Date {
+      if due < before.first and due < after.first {
+        latest(moved, due)?.amount == latest(@changes[..at], due)?.amount
+      }
+    }
+
+    if change.moved(before, after) is some(same) { moved.push(same) }
+  }
+
+  @changes = moved
+}
+
+// Returns a change that reaches the same occurrences of `after` as this does of `before`.
+fn Change.moved(self, before: Schedule, after: Schedule) -> Change? {
+  claim if result is some(same) { same.amount == @amount }
+  claim every index: Size {
+    if before.due(index) is some(from) and after.due(index) is some(to) {
+      @covers(from) == (result is some(same) and same.covers(to))
+    }
+  }
+
+  claim every due: Date {
+    if due < before.first and due < after.first {
+      @covers(due) == (result is some(same) and same.covers(due))
+    }
+  }
+
+  if @due < before.first and @due < after.first { return self }
+  index = before.count_before(@due)
+  if before.due(index) != @due {
+    // It's between two occurrences, since it was typed under an earlier rule.
+    if @scope is :just_this { return none }
+    if after.count_before(@due) == index { return self }
+  }
+
+  Change { ..self, due: try after.due(index) }
 }

@@ -110,7 +110,8 @@ pub fn Row.reschedule(edit self, schedule: Schedule) {
   claim if fails { identical(self, old self) } else { @schedule == schedule }
 
   // When only the date moves, the first to come keeps its amount, and the second, and so on.
-  claim if succeeds and (old self).remaining_schedule() is some(before)
+  claim if succeeds
+      and (old self).remaining_schedule() is some(before)
       and before.repeat == schedule.repeat {
     every index: Size {
       if before.due(index) is some(from) and schedule.due(index) is some(to) {
@@ -121,7 +122,9 @@ pub fn Row.reschedule(edit self, schedule: Schedule) {
 
   // No amount changes up to the last payment.
   claim every last, _ in @paid {
-    every due: Date { if due <= last { @amounts.on(due) == (old @amounts).on(due) } }
+    every due: Date {
+      if due <= last { @amounts.on(due) == (old @amounts).on(due) }
+    }
   }
 
   if @last_paid() is some(last_paid) and schedule.first <= last_paid {
@@ -129,8 +132,8 @@ pub fn Row.reschedule(edit self, schedule: Schedule) {
   }
 
   (kept, remaining) = @split_schedule()
-  if remaining is some(replaced) {
-    @amounts.move_changes(due => replaced.counterpart(due, schedule))
+  if remaining is some(replaced) and replaced.repeat == schedule.repeat {
+    @amounts.move(replaced, schedule)
   }
 
   @former.retain(slot => slot.due < schedule.first)

@@ -84,7 +84,21 @@ test "overtyped amounts go with their occurrences when the date moves" {
   row.reschedule(rule("2026-12-28", :monthly))
   expect row.summary() == "12/28=900 1/28=1 2/28=900 3/28=950 4/28=950"
   row.reschedule(rule("2027-02-03", :monthly))
-  expect row.summary() == "2/3=1 3/3=900 4/3=950"
+  expect row.summary() == "2/3=900 3/3=1 4/3=900"
+}
+
+test "an amount that starts between two occurrences moves only as far as it has to" {
+  var row = rent()
+  row.overtype(day("2027-03-01"), 950, :this_and_later)
+  row.reschedule(rule("2027-01-01", :four_weekly))
+
+  var pushed_back = copy row
+  pushed_back.reschedule(rule("2027-01-08", :four_weekly))
+  expect pushed_back.summary() == "1/8=900 2/5=900 3/5=900 4/2=950 4/30=950"
+
+  row.reschedule(rule("2027-01-02", :four_weekly))
+  row.reschedule(rule("2027-01-01", :monthly))
+  expect row.summary() == "1/1=900 2/1=900 3/1=950 4/1=950"
 }
 
 test "overtyped amounts stay with their dates when the repeat changes" {

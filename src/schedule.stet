@@ -115,10 +115,21 @@ pub fn Schedule.slots_through(self, last: Date) -> List<Slot> {
 }
 
 // Returns how many occurrences are due before this date.
-fn Schedule.count_before(self, date: Date) -> Size {
-  var count = 0
-  while @due(count) is some(due) and due < date { count += 1 }
-  count
+pub fn Schedule.count_before(self, date: Date) -> Size {
+  claim every index: Size {
+    if @due(index) is some(due) { (due < date) == (index < result) }
+  }
+
+  if date <= @first { return 0 }
+  if @repeat.days > 0 {
+    return time.days_between(@first, date).ceil_div(@repeat.days)
+  }
+
+  if @repeat.months == 0 { return 1 }
+
+  months = (date.year - @first.year) * 12 + date.month - @first.month
+  is_past_its_day = date.day > @day
+  (months + if is_past_its_day { 1 } else { 0 }).ceil_div(@repeat.months)
 }
 
 // Splits the rule into the occurrences that are due by this date, and the rule for any after it.
@@ -127,21 +138,4 @@ pub fn Schedule.split_after(self, date: Date) -> (List<Slot>, Schedule?) {
   while @slot(slots.size) is some(slot) and slot.due <= date { slots.push(slot) }
   first = @due(slots.size) else return (slots, none)
   (slots, Schedule { ..self, first, day: if @repeat.months > 0 { @day } else { first.day } })
-}
-
-// If `moved` is this rule on other dates, returns where the occurrence that's due on `due` has
-// gone. The two are lined up at the occurrence nearest to the start of `moved`.
-pub fn Schedule.counterpart(self, due: Date, moved: Schedule) -> Date? {
-  index = @count_before(due)
-  if moved.repeat != @repeat or @due(index) != due { return none }
-  try moved.due(try Size.of(index - @nearest(moved.first)))
-}
-
-// Returns the index of the occurrence that's due nearest to this date.
-fn Schedule.nearest(self, date: Date) -> Size {
-  next = @count_before(date)
-  if next == 0 { return 0 }
-  before = @due(next - 1) else panic("it was just counted")
-  after = @due(next) else return next - 1
-  if time.days_between(before, date) <= time.days_between(date, after) { next - 1 } else { next }
 }
