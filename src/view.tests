@@ -289,6 +289,19 @@ test "moving a payday leaves what was received, and takes the next one's amount 
   expect driver.amounts() == "1,000.00 from 7 Jan, 1,500.00 from 29 Jan, 1,000.00 from 12 Feb"
 }
 
+test "a date can't move back over an occurrence that was unmarked after an earlier move" {
+  var driver = card()
+  _ = driver.press(" ")
+  _ = driver.save_rule("2027-02-20", :monthly)
+  _ = driver.press(" ")
+  shown = driver.save_rule(each("2027-01-05", "2027-01-08"), :monthly)
+  expect driver.amounts() == "2,400.00 from 8 Jan, 100.00 from 20 Feb"
+  expect shown.contains("Next due has to be after 2027-01-08, which is still to come.")
+
+  _ = driver.press("{erase}2027-01-09\r")
+  expect driver.amounts() == "2,400.00 from 8 Jan, 100.00 from 9 Jan"
+}
+
 test "a row is deleted only after y" {
   var driver = Driver()
   expect driver.press("x{escape}y").contains("\nPay ")
