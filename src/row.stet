@@ -120,6 +120,11 @@ pub fn Row.reschedule(edit self, schedule: Schedule) {
     }
   }
 
+  // What's left of earlier rules stays ahead of them.
+  claim if succeeds and schedule.repeat == (old @schedule).repeat {
+    every slot in old @former { @former.has(slot) and slot.due < schedule.first }
+  }
+
   // No amount changes up to the last payment.
   claim every last, _ in @paid {
     every due: Date {
