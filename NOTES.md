@@ -1,7 +1,10 @@
 # Notes
 
 ## Open questions
-None.
+- **May a date move back past an occurrence that's ahead of Next due?** That happens when we pay
+  one, change the rule, and then unmark it. It isn't the form's Next due, so it doesn't move, and
+  passing it would reorder the amounts to come (rule 8). For now the form refuses such a date, and
+  names the one that it has to be after. A change of how often it repeats isn't refused.
 
 ## Rules that must always hold
 1. Every day's balance is right to the cent, and a week's lowest balance is that of its worst day.

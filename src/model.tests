@@ -159,6 +159,8 @@ fn Model.change_rule(edit self, rule: Rule) -> Bool {
   paid = @entries.filter(entry => entry.paid_cents is not none).map(entry => entry.due)
   if paid.any(due => due >= rule.first()) { return false }
   replaced_from = @rule.first()
+  passes_earlier_rule = @entries.any(entry => rule.first() <= entry.due < replaced_from)
+  if passes_earlier_rule and rule.repeat == @rule.repeat { return false }
   next_due = @rule.next_due(paid.max().map(last => plus(last, 1)) else replaced_from)
   if next_due is some(shown) and rule.repeat == @rule.repeat {
     @for_all_later = @moved(@for_all_later, shown, rule)

@@ -4,7 +4,7 @@ import time { Date }
 import ./amounts { Amounts, Scope }
 import ./dates { CalendarDate }
 import ./money { Amount, Money }
-import ./schedule { Schedule, Slot }
+import ./schedule { Repeat, Schedule, Slot }
 
 pub type Kind = income | bill
 
@@ -22,7 +22,7 @@ pub data Occurrence { due: Date, date: CalendarDate, amount: Amount, is_paid: Bo
 // A payment keeps its own date and amount, so nothing that's done to the rule can reach it.
 pub data Payment { date: CalendarDate, amount: Amount }
 
-pub data StartsTooEarly { last_paid: Date }
+pub data StartsTooEarly { must_follow: Date }
 
 pub type Row {
   pub name: Text,
@@ -103,10 +103,21 @@ fn Row.split_schedule(self) -> (List<Slot>, Schedule?) {
 // Returns the rule as it goes on after the last payment, or none if it has run out.
 pub fn Row.remaining_schedule(self) -> Schedule? { @split_schedule().1 }
 
+// Returns the due date that a new rule has to start after. One that began earlier would charge
+// again for what has been paid. If only the date moves, it also can't pass an occurrence of an
+// earlier rule that has been unmarked, since that would reorder the amounts to come.
+fn Row.must_follow(self, repeat: Repeat) -> Date? {
+  if repeat != @schedule.repeat { return @last_paid() }
+  (@paid.keys() + @former.map(slot => slot.due)).max()
+}
+
 // Replaces the rule from the last payment on. Unpaid occurrences before that payment are still
-// owed, so they're kept. A rule that began earlier would charge again for what has been paid.
+// owed, so they're kept.
 pub fn Row.reschedule(edit self, schedule: Schedule) {
-  claim fails == any due, _ in old @paid { schedule.first <= due }
+  spec is_same_repeat = schedule.repeat == (old @schedule).repeat
+  claim fails
+    == ((any due, _ in old @paid { schedule.first <= due })
+      or (is_same_repeat and any slot in old @former { schedule.first <= slot.due }))
   claim if fails { identical(self, old self) } else { @schedule == schedule }
 
   // When only the date moves, the first to come keeps its amount, and the second, and so on.
@@ -121,7 +132,7 @@ pub fn Row.reschedule(edit self, schedule: Schedule) {
   }
 
   // What's left of earlier rules stays ahead of them.
-  claim if succeeds and schedule.repeat == (old @schedule).repeat {
+  claim if succeeds and is_same_repeat {
     every slot in old @former { @former.has(slot) and slot.due < schedule.first }
   }
 
@@ -132,8 +143,8 @@ pub fn Row.reschedule(edit self, schedule: Schedule) {
     }
   }
 
-  if @last_paid() is some(last_paid) and schedule.first <= last_paid {
-    fail StartsTooEarly { last_paid }
+  if @must_follow(schedule.repeat) is some(must_follow) and schedule.first <= must_follow {
+    fail StartsTooEarly { must_follow }
   }
 
   (kept, remaining) = @split_schedule()

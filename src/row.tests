@@ -70,7 +70,7 @@ test "after paying ahead, a new rule neither charges twice nor forgets what was 
   var row = rent()
   row.pay("2027-03-01")
   expect row.reschedule(rule(each("2027-02-05", "2027-03-01"), :monthly)) fails StartsTooEarly {
-    last_paid: day("2027-03-01"),
+    must_follow: day("2027-03-01"),
   }
 
   row.reschedule(rule("2027-04-05", :monthly))

@@ -69,7 +69,8 @@ pub fn RowForm.revise(self, take listed: Row) -> Row {
   typed = @read_schedule()
   if typed != remaining {
     listed.reschedule(typed) catch early {
-      message = "has to be after {early.last_paid}, which is marked as paid"
+      status = if listed.paid.has(early.must_follow) { "marked as paid" } else { "still to come" }
+      message = "has to be after {early.must_follow}, which is {status}"
       fail Mistake { label: due_label, message }
     }
   }

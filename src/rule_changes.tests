@@ -1,6 +1,5 @@
 // What a change of rule must never do to the amounts that were typed, whatever came before it.
 // These look only at a row's occurrences, and know nothing of how amounts are carried over.
-import time { Date }
 import ./amounts { Scope }
 import ./helpers { day, rule }
 import ./money { Amount, Money }
