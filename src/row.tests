@@ -109,6 +109,17 @@ test "overtyped amounts stay with their dates when the repeat changes" {
   expect row.summary() == "1/1=900 1/29=900 2/26=900 3/26=950 4/23=950"
 }
 
+test "what a new repeat puts before Next due has the regular amount, and not a one-time one" {
+  var row = rent()
+  row.pay("2027-01-01")
+  row.overtype(day("2027-02-01"), 950, :this_and_later)
+  row.overtype(day("2027-02-01"), 1, :just_this)
+  row.overtype(day("2027-04-01"), 990, :this_and_later)
+  row.reschedule(rule("2027-01-04", :four_weekly))
+  row.mark_unpaid(day("2027-01-01"))
+  expect row.summary() == "1/1=900 1/4=950 2/1=1 3/1=950 3/29=950 4/26=990"
+}
+
 test "a one-off keeps its overtyped amount however far it moves" {
   var row = Row.new("Vet", :bill, 80, rule("2027-01-10", :once))
   row.overtype(day("2027-01-10"), 95, :just_this)

@@ -302,6 +302,14 @@ test "a date can't move back over an occurrence that was unmarked after an earli
   expect driver.amounts() == "2,400.00 from 8 Jan, 100.00 from 9 Jan"
 }
 
+test "a new repeat that starts earlier has the amount that was given for all later" {
+  var driver = Driver.with_row(:bill, 100, "2027-01-20", :monthly)
+  _ = driver.press_on("2027-01-20", "150l")
+  expect driver.type_rule("2027-01-15", :four_weekly).contains("Amount 150.00, or type")
+  expect driver.press("\r").contains("Safe to spend today 2,550.00")
+  expect driver.amounts() == "150.00 from 15 Jan"
+}
+
 test "a row is deleted only after y" {
   var driver = Driver()
   expect driver.press("x{escape}y").contains("\nPay ")
