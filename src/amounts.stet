@@ -33,6 +33,15 @@ fn latest(changes: [Change], due: Date) -> Change? {
 
 pub fn Amounts.on(self, due: Date) -> Amount { latest(@changes, due)?.amount else @initial }
 
+fn latest_regular(changes: [Change], due: Date) -> Change? {
+  changes.last_where(change => change.scope is :this_and_later and change.covers(due))
+}
+
+// Returns the amount as of this date, apart from any that was typed for just one occurrence.
+pub spec fn Amounts.regular_on(self, due: Date) -> Amount {
+  latest_regular(@changes, due)?.amount else @initial
+}
+
 // Returns whether this is the occurrence whose cell was typed in to give it its amount.
 pub fn Amounts.is_overtyped(self, due: Date) -> Bool { latest(@changes, due)?.due == due }
 

@@ -136,6 +136,15 @@ pub fn Row.reschedule(edit self, schedule: Schedule) {
     every slot in old @former { @former.has(slot) and slot.due < schedule.first }
   }
 
+  // With a new repeat, whatever comes before the old Next due has the regular amount as of then.
+  claim if succeeds and not is_same_repeat and (old self).remaining_schedule() is some(before) {
+    every due: Date {
+      if schedule.first <= due < before.first {
+        @amounts.on(due) == (old @amounts).regular_on(before.first)
+      }
+    }
+  }
+
   // No amount changes up to the last payment.
   claim every last, _ in @paid {
     every due: Date {
