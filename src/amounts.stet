@@ -60,36 +60,47 @@ pub fn Amounts.overtype(edit self, due: Date, amount: Amount, scope: Scope) {
   @changes.push(Change { due, amount, scope })
 }
 
-// Makes the amounts of one rule's occurrences those of another's, in the same order.
-pub fn Amounts.move(edit self, before: Schedule, after: Schedule) {
-  claim every index: Size {
-    if before.due(index) is some(from) and after.due(index) is some(to) {
-      @on(to) == (old self).on(from)
-    }
-  }
+// Hands the amounts of the rule `before` on to the rule that replaces it.
+pub fn Amounts.carry_over(edit self, before: Schedule, after: Schedule) {
+  claim @initial == old @initial and is_carried(old @changes, @changes, before, after)
 
-  claim every due: Date {
-    if due < before.first and due < after.first { @on(due) == (old self).on(due) }
-  }
-
-  var moved = List<Change>()
+  var carried = List<Change>()
   for at, change in @changes {
-    invariant every index: Size {
-      if before.due(index) is some(from) and after.due(index) is some(to) {
-        latest(moved, to)?.amount == latest(@changes[..at], from)?.amount
-      }
-    }
+    invariant is_carried(@changes[..at], carried, before, after)
 
-    invariant every due: Date {
-      if due < before.first and due < after.first {
-        latest(moved, due)?.amount == latest(@changes[..at], due)?.amount
-      }
-    }
-
-    if change.moved(before, after) is some(same) { moved.push(same) }
+    if change.carried(before, after) is some(same) { carried.push(same) }
   }
 
-  @changes = moved
+  @changes = carried
+}
+
+spec fn is_carried(typed: [Change], carried: [Change], before: Schedule, after: Schedule) -> Bool {
+  keeps_earlier = every due: Date {
+    if due < before.first and due < after.first {
+      latest(carried, due)?.amount == latest(typed, due)?.amount
+    }
+  }
+
+  keeps_earlier
+    and if before.repeat == after.repeat {
+      every index: Size {
+        if before.due(index) is some(from) and after.due(index) is some(to) {
+          latest(carried, to)?.amount == latest(typed, from)?.amount
+        }
+      }
+    } else {
+      every due: Date {
+        if after.first <= due < before.first {
+          latest(carried, due)?.amount == latest_regular(typed, before.first)?.amount
+        }
+      }
+    }
+}
+
+// Returns what this becomes under the rule `after`, or none if it's dropped.
+fn Change.carried(self, before: Schedule, after: Schedule) -> Change? {
+  if @due < before.first and @due < after.first { return self }
+  if before.repeat == after.repeat { @moved(before, after) } else { @left_in_place(before, after) }
 }
 
 // Returns a change that reaches the same occurrences of `after` as this does of `before`.
@@ -101,14 +112,9 @@ fn Change.moved(self, before: Schedule, after: Schedule) -> Change? {
     }
   }
 
-  claim every due: Date {
-    if due < before.first and due < after.first {
-      @covers(due) == (result is some(same) and same.covers(due))
-    }
-  }
-
-  if @due < before.first and @due < after.first { return self }
   index = before.count_before(@due)
+  proof schedule.is_in_order(before, index)
+  proof schedule.is_in_order(after, index)
   if before.due(index) != @due {
     // It's between two occurrences, since it was typed under an earlier rule.
     if @scope is :just_this { return none }
@@ -116,4 +122,13 @@ fn Change.moved(self, before: Schedule, after: Schedule) -> Change? {
   }
 
   Change { ..self, due: try after.due(index) }
+}
+
+// An amount stays with its date, but the regular one reaches back to where the new rule starts.
+fn Change.left_in_place(self, before: Schedule, after: Schedule) -> Change? {
+  match @scope {
+    :this_and_later if @due <= before.first => Change { ..self, due: min(@due, after.first) }
+    :just_this if @due < before.first => none
+    else => self
+  }
 }

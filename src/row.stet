@@ -157,9 +157,7 @@ pub fn Row.reschedule(edit self, schedule: Schedule) {
   }
 
   (kept, remaining) = @split_schedule()
-  if remaining is some(replaced) and replaced.repeat == schedule.repeat {
-    @amounts.move(replaced, schedule)
-  }
+  if remaining is some(replaced) { @amounts.carry_over(replaced, schedule) }
 
   @former.retain(slot => slot.due < schedule.first)
   @former.append(kept)

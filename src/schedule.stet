@@ -74,6 +74,18 @@ pub fn Schedule.due(self, index: Size) -> CalendarDate? {
   none
 }
 
+// A rule's dates go up, and it has no gaps.
+pub proof fn is_in_order(rule: Schedule, index: Size) {
+  claim every other: Size {
+    if rule.due(other) is some(due) {
+      match rule.due(index) {
+        some(own) => (own < due) == (index < other) and (own == due) == (index == other)
+        none => other < index
+      }
+    }
+  }
+}
+
 // Returns the day on which the money moves.
 pub fn Weekend.apply(self, due: CalendarDate) -> CalendarDate {
   claim if self is :stay or due.weekday() <= 5 { result == due }
