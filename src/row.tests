@@ -120,6 +120,14 @@ test "what a new repeat puts before Next due has the regular amount, and not a o
   expect row.summary() == "1/1=900 1/4=950 2/1=1 3/1=950 3/29=950 4/26=990"
 }
 
+test "a one-time amount that a new repeat dropped stays dropped" {
+  var row = rent()
+  row.overtype(day("2027-02-01"), 1, :just_this)
+  row.reschedule(rule("2027-01-01", :quarterly))
+  row.reschedule(rule("2027-01-01", :monthly))
+  expect row.summary() == "1/1=900 2/1=900 3/1=900 4/1=900"
+}
+
 test "a one-off keeps its overtyped amount however far it moves" {
   var row = Row.new("Vet", :bill, 80, rule("2027-01-10", :once))
   row.overtype(day("2027-01-10"), 95, :just_this)

@@ -1,4 +1,5 @@
 // A Session runs the view with no terminal.
+import json
 import ./helpers { day, family, rule }
 import ./money { Amount }
 import ./row { Kind, Row }
@@ -308,6 +309,82 @@ test "a new repeat that starts earlier has the amount that was given for all lat
   expect driver.type_rule("2027-01-15", :four_weekly).contains("Amount 150.00, or type")
   expect driver.press("\r").contains("Safe to spend today 2,550.00")
   expect driver.amounts() == "150.00 from 15 Jan"
+}
+
+test "the form says what a new repeat will drop" {
+  var driver = card()
+  expect driver.type_rule("2027-01-15", :four_weekly)
+    .contains("2,400.00 on Fri 8 Jan 2027 will be dropped.")
+  expect driver.press("\r").contains("Safe to spend today 3,200.00")
+  expect driver.amounts() == "100.00 from 15 Jan"
+}
+
+test "an amount that was dropped comes back with undo, and not with the old rule" {
+  var driver = card()
+  _ = driver.save_rule("2027-01-15", :four_weekly)
+  expect not driver.type_rule("2027-01-08", :monthly).contains("dropped")
+  _ = driver.press("\r")
+  expect driver.amounts() == "100.00 from 8 Jan"
+  _ = driver.press("uu")
+  expect driver.amounts() == "2,400.00 from 8 Jan, 100.00 from 8 Feb"
+}
+
+test "nothing is dropped if the new repeat is due that day too" {
+  var driver = card()
+  expect not driver.type_rule("2027-01-08", :four_weekly).contains("dropped")
+  _ = driver.press("\r")
+  expect driver.amounts() == "2,400.00 from 8 Jan, 100.00 from 5 Feb"
+}
+
+test "the form names the first of several, and leaves out what's paid or was typed over" {
+  var driver = card()
+  _ = driver.press(" ")
+  for (date, keys) in [
+    ("2027-06-08", "6\r"),
+    ("2027-05-08", "100l"),
+    ("2027-04-08", "0\r"),
+    ("2027-03-08", "1\r3\r3\r"),
+    ("2027-02-08", "2\r"),
+  ] {
+    _ = driver.press_on(date, keys)
+  }
+
+  expect driver.type_rule("2027-02-08", :two_weekly)
+    .contains("0.00 on Thu 8 Apr 2027 will be dropped.")
+  expect driver.press("{erase}2027-02-09")
+    .contains("2.00 on Mon 8 Feb 2027 will be dropped, the first of 3.")
+}
+
+test "there's no notice for a move, a date that's refused, or an amount typed in the form" {
+  var driver = card()
+  _ = driver.press(" ")
+  _ = driver.press_on("2027-02-08", "900\r")
+  expect not driver.type_rule("2027-02-20", :monthly).contains("dropped")
+  expect driver.press("\x1b[Z{left}").contains("dropped")
+  expect not driver.press("\t{erase}2027-01-07").contains("dropped")
+  expect not driver.press("{erase}2027-02-20\x1b[Z\x1b[Z70").contains("dropped")
+  _ = driver.press("\r")
+  expect driver.amounts() == "2,400.00 from 8 Jan, 70.00 from 20 Feb"
+}
+
+test "the form says when no occurrence will have an amount that was for all later" {
+  var driver = Driver.with_row(:bill, 100, "2027-01-08", :monthly)
+  _ = driver.press_on("2027-02-08", "200l")
+  _ = driver.press_on("2027-03-08", "300l")
+  expect not driver.type_rule("2027-01-08", :weekly).contains("won't apply")
+  _ = driver.press(escape)
+  expect driver.type_rule("2027-01-08", :quarterly)
+    .contains("200.00 from Mon 8 Feb 2027 won't apply to anything.")
+}
+
+test "an amount that an earlier version dropped, and left in the file, doesn't come back" {
+  saved = `{"rows":[{"name":"Card","kind":"bill",`
+    + `"schedule":{"first":"2027-01-15","day":15,"repeat":"four_weekly","weekend":"stay"},`
+    + `"amounts":{"initial":100,"changes":[{"due":"2027-02-08","amount":2400,"scope":"just_this"}]}}]}`
+  var driver = Driver(json.decode<Budget>(saved))
+  expect not driver.type_rule("2027-02-08", each(Repeat.monthly, :four_weekly)).contains("dropped")
+  _ = driver.press("\r")
+  expect driver.amounts() == "100.00 from 8 Feb"
 }
 
 test "a row is deleted only after y" {
