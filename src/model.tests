@@ -165,6 +165,21 @@ fn Model.change_rule(edit self, rule: Rule) -> Bool {
   if next_due is some(shown) and rule.repeat == @rule.repeat {
     @for_all_later = @moved(@for_all_later, shown, rule)
     @for_just_one = @moved(@for_just_one, shown, rule)
+  } else if next_due is some(shown) {
+    @for_just_one.retain(typed => {
+      if typed.due < shown {
+        typed.due < rule.first()
+      } else {
+        rule.next_due(typed.due) == typed.due
+      }
+    })
+
+    if rule.first() < shown {
+      regular = Typed { due: rule.first(), cents: @regular_cents(shown) }
+      @for_all_later = @for_all_later.filter(typed => typed.due <= shown)
+        + [regular]
+        + @for_all_later.filter(typed => typed.due > shown)
+    }
   }
 
   @entries.retain(entry => {
@@ -221,18 +236,10 @@ fn expect_agreement(model: Model, budget: Budget) {
 fn amount(cents: Cents) -> Amount { Money.units(cents) }
 
 fn change_both(edit model: Model, edit listed: Row, rule: Rule) {
-  is_new_repeat = rule.repeat != model.rule.repeat
-  if not model.change_rule(rule) {
+  if model.change_rule(rule) {
+    listed.reschedule(rule.schedule())
+  } else {
     expect listed.reschedule(rule.schedule()) fails row.StartsTooEarly { .. }
-    return
-  }
-
-  listed.reschedule(rule.schedule())
-
-  // How overtyped amounts follow a new repeat is tested in row.tests. Here they're set afresh.
-  if is_new_repeat {
-    listed.overtype(rule.first(), amount(model.initial_cents), :this_and_later)
-    model.overtype(rule.first(), model.initial_cents, :this_and_later)
   }
 }
 

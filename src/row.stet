@@ -145,6 +145,20 @@ pub fn Row.reschedule(edit self, schedule: Schedule) {
     }
   }
 
+  // From then on amounts stay with their dates, and a one-time amount needs both rules to be due.
+  claim if succeeds and not is_same_repeat and (old self).remaining_schedule() is some(before) {
+    every due: Date {
+      if schedule.first <= due and before.first <= due {
+        @amounts.on(due)
+          == if before.is_due(due) and schedule.is_due(due) {
+            (old @amounts).on(due)
+          } else {
+            (old @amounts).regular_on(due)
+          }
+      }
+    }
+  }
+
   // No amount changes up to the last payment.
   claim every last, _ in @paid {
     every due: Date {

@@ -1,10 +1,15 @@
 // What a change of rule must never do to the amounts that were typed, whatever came before it.
-// These look only at a row's occurrences, and know nothing of how amounts are carried over.
+// These look only at a row's occurrences and its form, and not at how amounts are carried over.
+import time { Date }
+import extra/term_ui as ui
 import ./amounts { Scope }
+import ./budget { Budget }
+import ./dates
 import ./helpers { day, rule }
 import ./money { Amount, Money }
 import ./row { Occurrence, Row }
 import ./schedule { Repeat, Schedule }
+import ./view { Screen }
 
 // There are few of each, so that steps often meet.
 type Which = Int where 0 <= it <= 3
@@ -57,5 +62,71 @@ test "moving a date never changes the amounts to come, or their order" (
     before = next_amounts(listed)
     listed.reschedule(schedule) catch _ {}
     if is_move { expect next_amounts(listed) == before }
+  }
+}
+
+// Returns what the screen shows once the rule has been typed into the row's form.
+fn form_for(listed: Row, schedule: Schedule) -> Text {
+  var screen = Screen.new(Budget { rows: [listed] }, day("2027-01-06"))
+  var session = ui.Session.new((80, 24))
+  turns = (Int(schedule.repeat) - Int(listed.schedule.repeat)).floor_mod(Repeat.all.size)
+  session.send_keys("e\t\t{"\x1b[C".repeat(turns)}\t\x15{schedule.first}", uses_alt: false)
+  session.render((edit provider) => with ui.View = edit provider { view.show(edit screen) }).text()
+}
+
+// Lists each of these amounts that the row has, with the first date that has it. A payment counts
+// with what would be owed if it were unmarked.
+fn in_use(listed: Row, typed: [Amount]) -> List<(Date, Amount)> {
+  var found = listed.occurrences(horizon)
+    .map(one => (one.due, listed.amounts.on(one.due)))
+    .filter(((_, amount)) => typed.has(amount))
+  found.dedup_by(((_, amount)) => amount)
+  found
+}
+
+// Changes the rule, and lists which of these amounts the row then no longer has.
+fn lost_by(edit listed: Row, schedule: Schedule, typed: [Amount]) -> List<(Date, Amount)> {
+  before = in_use(listed, typed)
+  listed.reschedule(schedule) catch _ {}
+  after = in_use(listed, typed).map(((_, amount)) => amount)
+  before.filter(((_, amount)) => not after.has(amount))
+}
+
+test "the form names what a change of rule loses, and a one-time amount never comes back" (
+  repeat: Repeat,
+  steps: [Step; 16],
+) {
+  var listed = Row.new("", :bill, 100, starting(4, repeat))
+
+  // This twin has no one-time amounts, which would hide the regular ones.
+  var regular = copy listed
+  var for_just_one = List<Amount>(), for_all_later = List<Amount>(), dropped = List<Amount>()
+  for at, step in steps {
+    typed = Money.units(at)
+    if step is :overtype(_, :just_this) {
+      for_just_one.push(typed)
+    } else {
+      for_all_later.push(typed)
+      _ = take_step(edit regular, step, typed)
+    }
+
+    schedule = take_step(edit listed, step, typed) else continue
+    shown = form_for(listed, schedule)
+    lost = lost_by(edit listed, schedule, for_just_one)
+    if lost.first() is some((due, amount)) {
+      count = if lost.size > 1 { ", the first of {lost.size}" } else { "" }
+      expect shown.contains("{amount} on {dates.long(due)} will be dropped{count}.")
+    } else {
+      expect not shown.contains("dropped")
+    }
+
+    dropped.append(lost.map(((_, amount)) => amount))
+    expect in_use(listed, dropped).is_empty()
+
+    if lost_by(edit regular, schedule, for_all_later).first() is some((_, amount)) {
+      expect shown.contains("{amount} from ")
+    } else {
+      expect not shown.contains("won't apply")
+    }
   }
 }

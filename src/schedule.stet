@@ -144,6 +144,8 @@ pub fn Schedule.count_before(self, date: Date) -> Size {
   (months + if is_past_its_day { 1 } else { 0 }).ceil_div(@repeat.months)
 }
 
+pub fn Schedule.is_due(self, date: Date) -> Bool { @due(@count_before(date)) == date }
+
 // Splits the rule into the occurrences that are due by this date, and the rule for any after it.
 pub fn Schedule.split_after(self, date: Date) -> (List<Slot>, Schedule?) {
   var slots = List<Slot>()
