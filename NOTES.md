@@ -15,6 +15,8 @@
 6. A bill counts exactly once, whether it's paid, still to come or overdue.
 7. What we've entered isn't lost without our being told.
 8. Moving a row's date never changes the amounts that are still to come, or their order.
+9. No amount that we typed for an occurrence still to come is dropped by a change of rule without
+   our being told.
 
 ## Other rules
 - Weeks run from Monday to Sunday. The year ahead is today to the end of the 52nd week after this
@@ -35,10 +37,11 @@
   over payments.
 - A changed rule has to start after the row's last payment. It replaces the old rule's occurrences
   after that payment, even overdue ones. Unpaid ones from before that payment stay owed.
-- When how often a row repeats changes, overtyped amounts stay with their dates, so one that was for
-  a single occurrence only applies if the new rule is due that day.
-- An amount for all later can then start between two occurrences. If the row's date moves, it keeps
-  its own date as long as that's still between the same two.
+- After a change of repeat, an amount for all later can start between two occurrences. If the row's
+  date then moves, it keeps its own date as long as that's still between the same two.
+- An amount for all later that applies to no occurrence is kept, and a later repeat can reach it.
+- The form's notice gives an amount's due date, before any move for a weekend. A skip counts as an
+  amount of 0.00, and an overdue occurrence as one that's still to come.
 - A new balance has to say whether it includes what's due by today and unmarked. If it does, all of
   that is marked as paid, and the balance stays as typed.
 - Deleting a row deletes its payments, and leaves the balance alone.

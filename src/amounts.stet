@@ -7,7 +7,7 @@ import ./schedule { Schedule }
 pub type Scope = just_this | this_and_later
 
 // One overtyping of a cell.
-data Change { due: Date, amount: Amount, scope: Scope }
+pub data Change { due: Date, amount: Amount, scope: Scope }
 
 fn Change.covers(self, due: Date) -> Bool {
   match @scope {
@@ -45,6 +45,23 @@ pub spec fn Amounts.regular_on(self, due: Date) -> Amount {
 // Returns whether this is the occurrence whose cell was typed in to give it its amount.
 pub fn Amounts.is_overtyped(self, due: Date) -> Bool { latest(@changes, due)?.due == due }
 
+// Lists the changes that give some occurrence its amount, or its regular amount, in order of date.
+// `due_from` returns when the first occurrence from a date on is due.
+pub fn Amounts.in_use(self, due_from: fn(Date) -> Date?) -> List<Change> {
+  var used = List<Change>()
+  for change in @changes {
+    due = due_from(change.due) else continue
+    winner = match change.scope {
+      :just_this => latest(@changes, due)
+      :this_and_later => latest_regular(@changes, due)
+    }
+
+    if winner == change { used.push_unique(change) }
+  }
+
+  used.sorted_by(change => change.due)
+}
+
 pub fn Amounts.overtype(edit self, due: Date, amount: Amount, scope: Scope) {
   claim @on(due) == amount
   claim every other: Date {
@@ -60,45 +77,61 @@ pub fn Amounts.overtype(edit self, due: Date, amount: Amount, scope: Scope) {
   @changes.push(Change { due, amount, scope })
 }
 
-// Hands the amounts of the rule `before` on to the rule that replaces it.
-pub fn Amounts.carry_over(edit self, before: Schedule, after: Schedule) {
-  claim @initial == old @initial and is_carried(old @changes, @changes, before, after)
+// Hands the amounts on to a new rule. `remaining` is what's left of the old one, unless it has run
+// out.
+pub fn Amounts.carry_over(edit self, remaining: Schedule?, after: Schedule) {
+  claim @initial == old @initial and is_carried(old @changes, @changes, remaining, after)
 
   var carried = List<Change>()
   for at, change in @changes {
-    invariant is_carried(@changes[..at], carried, before, after)
+    invariant is_carried(@changes[..at], carried, remaining, after)
 
-    if change.carried(before, after) is some(same) { carried.push(same) }
+    if change.carried(remaining, after) is some(same) { carried.push(same) }
   }
 
   @changes = carried
 }
 
-spec fn is_carried(typed: [Change], carried: [Change], before: Schedule, after: Schedule) -> Bool {
+// This is what Row.reschedule claims, in a form that also holds of the first few changes.
+spec fn is_carried(
+  typed: [Change],
+  carried: [Change],
+  remaining: Schedule?,
+  after: Schedule,
+) -> Bool {
   keeps_earlier = every due: Date {
-    if due < before.first and due < after.first {
+    if due < after.first and due < (remaining else after).first {
       latest(carried, due)?.amount == latest(typed, due)?.amount
     }
   }
 
-  keeps_earlier
-    and if before.repeat == after.repeat {
-      every index: Size {
-        if before.due(index) is some(from) and after.due(index) is some(to) {
-          latest(carried, to)?.amount == latest(typed, from)?.amount
-        }
-      }
-    } else {
-      every due: Date {
-        if after.first <= due < before.first {
-          latest(carried, due)?.amount == latest_regular(typed, before.first)?.amount
-        }
-      }
+  before = remaining else return keeps_earlier
+  keeps_order = every index: Size {
+    if before.due(index) is some(from) and after.due(index) is some(to) {
+      latest(carried, to)?.amount == latest(typed, from)?.amount
     }
+  }
+
+  keeps_dates = every due: Date {
+    if due >= after.first {
+      latest(carried, due)?.amount
+        == if before.is_due(due) and after.is_due(due) {
+          latest(typed, due)?.amount
+        } else {
+          latest_regular(typed, max(due, before.first))?.amount
+        }
+    }
+  }
+
+  keeps_earlier and if before.repeat == after.repeat { keeps_order } else { keeps_dates }
 }
 
 // Returns what this becomes under the rule `after`, or none if it's dropped.
-fn Change.carried(self, before: Schedule, after: Schedule) -> Change? {
+pub fn Change.carried(self, remaining: Schedule?, after: Schedule) -> Change? {
+  before = remaining else {
+    return if @scope is :just_this and @due >= after.first { none } else { self }
+  }
+
   if @due < before.first and @due < after.first { return self }
   if before.repeat == after.repeat { @moved(before, after) } else { @left_in_place(before, after) }
 }
@@ -128,7 +161,7 @@ fn Change.moved(self, before: Schedule, after: Schedule) -> Change? {
 fn Change.left_in_place(self, before: Schedule, after: Schedule) -> Change? {
   match @scope {
     :this_and_later if @due <= before.first => Change { ..self, due: min(@due, after.first) }
-    :just_this if @due < before.first => none
+    :just_this if not (before.is_due(@due) and after.is_due(@due)) => none
     else => self
   }
 }

@@ -73,7 +73,9 @@ fn show_content(edit content: Content, edit state: App) -> Bool {
       state.add_row(form.to_row())
     }
     :edit_row(form) => {
-      if not form.show(state.sheet.today) { return false }
+      is_entered = form.show(state.sheet.today)
+      form.show_losses(state.selected_row())
+      if not is_entered { return false }
       state.replace_row(form.revise(state.selected_row()))
     }
     :delete_row => {

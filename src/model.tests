@@ -70,9 +70,9 @@ fn Rule.next_due(self, start: Date) -> Date? {
   from.through(plus(from, 366)).first_where(due => @is_due(due))
 }
 
-fn Rule.nth_due(self, position: Int) -> Date {
+fn Rule.nth_due(self, position: Int) -> Date? {
   var due = @first()
-  for _ in 0..position { due = @next_due(plus(due, 1)) else panic("it repeats") }
+  for _ in 0..position { due = try @next_due(plus(due, 1)) }
   due
 }
 
@@ -146,11 +146,11 @@ fn Model.overtype(edit self, due: Date, cents: Int, scope: Scope) {
 // Gives the first occurrence's amounts to the new rule's first, the second's to its second, and so
 // on. An amount that starts between two occurrences keeps its date, if that's still between them.
 fn Model.moved(self, amounts: [Typed], next_due: Date, rule: Rule) -> List<Typed> {
-  amounts.map(typed => {
+  amounts.filter_map(typed => {
     position = @rule.dues_between(next_due, typed.due).size
     is_between = typed.due < next_due or not @rule.is_due(typed.due)
     if is_between and rule.dues_between(rule.first(), typed.due).size == position { return typed }
-    Typed { ..typed, due: rule.nth_due(position) }
+    Typed { ..typed, due: try rule.nth_due(position) }
   })
 }
 

@@ -1,7 +1,7 @@
 // A bill or a source of income, and its occurrences.
 import json { Json }
 import time { Date }
-import ./amounts { Amounts, Scope }
+import ./amounts { Amounts, Change, Scope }
 import ./dates { CalendarDate }
 import ./money { Amount, Money }
 import ./schedule { Repeat, Schedule, Slot }
@@ -171,9 +171,27 @@ pub fn Row.reschedule(edit self, schedule: Schedule) {
   }
 
   (kept, remaining) = @split_schedule()
-  if remaining is some(replaced) { @amounts.carry_over(replaced, schedule) }
-
+  @amounts.carry_over(remaining, schedule)
   @former.retain(slot => slot.due < schedule.first)
   @former.append(kept)
   @schedule = schedule
+}
+
+// Lists the typed amounts that some occurrence has now, and that none would have under this rule,
+// in order of date. A rule that would be refused loses nothing.
+pub fn Row.amounts_lost_by(self, schedule: Schedule) -> List<Change> {
+  var revised = copy self
+  revised.reschedule(schedule) catch _ { return [] }
+  kept = revised.amounts_in_use()
+  remaining = @remaining_schedule()
+  @amounts_in_use().filter(change => {
+    not (change.carried(remaining, schedule) is some(same) and kept.has(same))
+  })
+}
+
+fn Row.amounts_in_use(self) -> List<Change> {
+  @amounts.in_use(date => {
+    @former.get(@former.partition_point(slot => slot.due < date))?.due
+      else @schedule.due(@schedule.count_before(date))
+  })
 }

@@ -2,6 +2,7 @@
 import time { Date }
 import extra/term_ui as ui
 import extra/tui { Style }
+import ./amounts { Scope }
 import ./dates { CalendarDate }
 import ./fields { Mistake }
 import ./money
@@ -11,6 +12,7 @@ import ./schedule { Repeat, Schedule, Weekend }
 const name_label = "Name"
 const amount_label = "Amount"
 const due_label = "Next due"
+const warning = Style { color: :yellow }
 
 pub type RowForm {
   pub readonly kind: Kind,
@@ -125,11 +127,29 @@ pub fn RowForm.show(edit self, today: Date) -> Bool {
   is_entered or ui.is_pressed(:enter)
 }
 
+// Says which typed amounts would be lost if the form were saved as it is. An amount in the form is
+// meant to replace them all.
+pub fn RowForm.show_losses(self, listed: Row) {
+  if not @amount.is_blank() { return }
+  lost = listed.amounts_lost_by(@schedule() else return)
+  for scope in Scope.all {
+    alike = lost.filter(change => change.scope == scope)
+    first = alike.first() else continue
+    fate = match scope {
+      :just_this => "on {dates.long(first.due)} will be dropped"
+      :this_and_later => "from {dates.long(first.due)} won't apply to anything"
+    }
+
+    count = if alike.size > 1 { ", the first of {alike.size}" } else { "" }
+    ui.text("{money.format(first.amount)} {fate}{count}.", style: warning)
+  }
+}
+
 fn preview(typed: Schedule, today: Date) {
   first = [0, 1, 2].filter_map(index => typed.slot(index)?.date)
   listed = first.map(dates.long).join(", ")
   if first[0] < today {
-    ui.text("It will be overdue: {listed}", style: Style { color: :yellow })
+    ui.text("It will be overdue: {listed}", style: warning)
   } else {
     ui.text("Falls on {listed}", style: ui.theme().muted)
   }
