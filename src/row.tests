@@ -101,6 +101,16 @@ test "an amount that starts between two occurrences moves only as far as it has 
   expect row.summary() == "1/1=900 2/1=900 3/1=950 4/1=950"
 }
 
+test "moving a one-off past an amount for all later doesn't uncover what that had replaced" {
+  var row = rent()
+  row.overtype(day("2027-04-01"), 1, :this_and_later)
+  row.overtype(day("2027-02-01"), 950, :this_and_later)
+  row.reschedule(rule("2027-01-01", :once))
+  row.reschedule(rule("2027-02-10", :once))
+  row.reschedule(rule("2027-02-10", :monthly))
+  expect row.summary() == "2/10=900 3/10=950 4/10=950"
+}
+
 test "overtyped amounts stay with their dates when the repeat changes" {
   var row = rent()
   row.overtype(day("2027-02-01"), 1, :just_this)
