@@ -38,7 +38,7 @@
 - A changed rule has to start after the row's last payment. It replaces the old rule's occurrences
   after that payment, even overdue ones. Unpaid ones from before that payment stay owed.
 - After a change of repeat, an amount for all later can start between two occurrences. If the row's
-  date then moves, it keeps its own date as long as that's still between the same two.
+  date then moves, it goes to the nearest day that's still between the same two.
 - An amount for all later that applies to no occurrence is kept, and a later repeat can reach it.
 - The form's notice gives an amount's due date, before any move for a weekend. A skip counts as an
   amount of 0.00, and an overdue occurrence as one that's still to come.

@@ -149,9 +149,15 @@ fn Change.moved(self, before: Schedule, after: Schedule) -> Change? {
   proof schedule.is_in_order(before, index)
   proof schedule.is_in_order(after, index)
   if before.due(index) != @due {
-    // It's between two occurrences, since it was typed under an earlier rule.
+    // It was typed under an earlier rule, and is between two occurrences. It goes to the nearest
+    // day between the same two, so that no change passes another that had replaced it.
     if @scope is :just_this { return none }
-    if after.count_before(@due) == index { return self }
+    passed = after.count_before(@due)
+    if passed == index { return self }
+    if passed < index {
+      proof schedule.is_in_order(after, index - 1)
+      return Change { ..self, due: try after.due(index - 1)?.plus_days(1) }
+    }
   }
 
   Change { ..self, due: try after.due(index) }

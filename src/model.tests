@@ -144,13 +144,22 @@ fn Model.overtype(edit self, due: Date, cents: Int, scope: Scope) {
 }
 
 // Gives the first occurrence's amounts to the new rule's first, the second's to its second, and so
-// on. An amount that starts between two occurrences keeps its date, if that's still between them.
+// on. An amount that starts between two occurrences goes to the nearest day between the same two.
 fn Model.moved(self, amounts: [Typed], next_due: Date, rule: Rule) -> List<Typed> {
-  amounts.filter_map(typed => {
+  amounts.map(typed => {
     position = @rule.dues_between(next_due, typed.due).size
     is_between = typed.due < next_due or not @rule.is_due(typed.due)
-    if is_between and rule.dues_between(rule.first(), typed.due).size == position { return typed }
-    Typed { ..typed, due: try rule.nth_due(position) }
+    latest = rule.nth_due(position)
+    if not is_between {
+      return Typed { ..typed, due: latest else panic("it repeats as before") }
+    }
+
+    var due = min(typed.due, latest else typed.due)
+    if position > 0 and rule.nth_due(position - 1) is some(previous) {
+      due = max(due, plus(previous, 1))
+    }
+
+    Typed { ..typed, due }
   })
 }
 
