@@ -377,6 +377,22 @@ test "the form says when no occurrence will have an amount that was for all late
     .contains("200.00 from Mon 8 Feb 2027 won't apply to anything.")
 }
 
+test "a move says what it would push past the last date that there is" {
+  var driver = card()
+  _ = driver.press_on("2027-02-08", "900\r")
+  expect driver.type_rule("9999-12-08", :monthly)
+    .contains("900.00 on Mon 8 Feb 2027 will be dropped.")
+}
+
+test "the longest notices fit in the form" {
+  var driver = Driver.with_row(:bill, 100, "2027-01-08", :weekly)
+  _ = driver.press("{right}999999999l999999998\r{right}2l3\r{right}4l")
+  shown = driver.type_rule("2027-02-28", :yearly)
+  expect shown.contains("999,999,998.00 on Fri 15 Jan 2027 will be dropped")
+  expect shown.contains("999,999,999.00 from Fri 15 Jan 2027 won't apply")
+  expect shown.contains("Day of month") and shown.contains("Esc cancel")
+}
+
 test "an amount that an earlier version dropped, and left in the file, doesn't come back" {
   saved = `{"rows":[{"name":"Card","kind":"bill",`
     + `"schedule":{"first":"2027-01-15","day":15,"repeat":"four_weekly","weekend":"stay"},`
