@@ -37,6 +37,8 @@
   over payments.
 - A changed rule has to start after the row's last payment. It replaces the old rule's occurrences
   after that payment, even overdue ones. Unpaid ones from before that payment stay owed.
+- If a new repeat replaces an unmarked occurrence that's ahead of Next due, its one-time amount is
+  dropped, with the notice, even if the new rule is due that day. That day has the regular amount.
 - After a change of repeat, an amount for all later can start between two occurrences. If the row's
   date then moves, it goes to the nearest day that's still between the same two.
 - An amount for all later that applies to no occurrence is kept, and a later repeat can reach it.
