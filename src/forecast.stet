@@ -91,11 +91,22 @@ pub fn Forecast.tightest(self) -> Day {
   claim @balances.get(time.days_between(@today, result.date)) == result.balance
   claim every balance in @balances { result.balance <= balance }
 
+  // Of days that tie, it's the first.
+  claim every day, balance in @balances {
+    if day < time.days_between(@today, result.date) { result.balance < balance }
+  }
+
   @lowest_between(0, @balances.size)
 }
 
 pub fn Forecast.first_day_below(self, cushion: Amount) -> Date? {
   claim (result is none) == every balance in @balances { balance >= cushion }
+  claim if result is some(date) {
+    first = time.days_between(@today, date)
+    0 <= first < @balances.size
+      and @balances[first] < cushion
+      and every day in 0..first { @balances[day] >= cushion }
+  }
 
   @day(try @balances.find_where(balance => balance < cushion)).date
 }
@@ -112,6 +123,15 @@ pub fn Forecast.lowest_in(self, week: Week) -> Day? {
       and every day, balance in @balances {
         if is_in_week(@today, day, week) { lowest.balance <= balance }
       }
+  }
+
+  // Of days that tie, it's the first.
+  claim if result is some(lowest) {
+    every day, balance in @balances {
+      if is_in_week(@today, day, week) and day < time.days_between(@today, lowest.date) {
+        lowest.balance < balance
+      }
+    }
   }
 
   start = max(time.days_between(@today, dates.monday_of(week)), 0)

@@ -46,3 +46,18 @@ test "a year of dimes adds up exactly" {
   forecast = forecast_of(5.30, [Row.new("", :bill, 0.10, rule("2027-01-07", :weekly))])
   expect forecast.tightest() == Day { date: day("2028-01-06"), balance: 0 }
 }
+
+test "of days that tie, the first is shown" {
+  forecast = forecast_of(500, [
+    once(:bill, 100, "2027-01-08"),
+    once(:bill, 300, "2027-01-12"),
+    once(:income, 300, "2027-01-13"),
+    once(:bill, 300, "2027-01-15"),
+  ])
+
+  expect forecast.tightest() == Day { date: day("2027-01-12"), balance: 100 }
+  expect forecast.lowest_around("2027-01-17") == forecast.tightest()
+  expect forecast.first_day_below(400.01) == day("2027-01-08")
+  expect forecast.first_day_below(400) == day("2027-01-12")
+  expect forecast.first_day_below(100) is none
+}
