@@ -2,6 +2,8 @@
 import time { Date }
 import ./dates { CalendarDate }
 
+part proofs/schedule
+
 // A rule goes by days or by months. One that has neither doesn't repeat.
 pub table Repeat | title: Str       | days: u8 | months: u8 {
   once           | "once"           | 0        | 0
@@ -28,6 +30,13 @@ pub data Schedule { first: CalendarDate, day: time.Day, repeat: Repeat, weekend:
 
 // One occurrence of a rule. It's known by `due`, and the money moves on `date`.
 pub data Slot { due: Date, date: CalendarDate }
+
+// Each is due after all those before it, so none is there twice.
+pub spec fn is_by_due(slots: [Slot]) -> Bool {
+  every later in 0..slots.size {
+    every earlier in 0..later { slots[earlier].due < slots[later].due }
+  }
+}
 
 // "monthly on the 31st, weekends move to Friday"
 pub fn Schedule.description(self) -> Text {
@@ -116,13 +125,29 @@ pub fn Schedule.slot(self, index: Size) -> Slot? {
   Slot { due, date: @weekend.apply(due) }
 }
 
+// Returns whether this is one of the rule's occurrences.
+pub spec fn Schedule.gives(self, slot: Slot) -> Bool {
+  any index: Size { @slot(index) == slot }
+}
+
 // Lists the occurrences whose money moves on or before `last`, in order.
 pub fn Schedule.slots_through(self, last: Date) -> List<Slot> {
   claim every index, slot in result { slot == @slot(index) and slot.date <= last }
   claim if @slot(result.size) is some(next) { next.date > last }
+  claim is_by_due(result)
+  claim every slot in result { @gives(slot) and @first <= slot.due }
+  claim every slot: Slot {
+    if @gives(slot) and slot.date <= last { result.has(slot) }
+  }
 
   var slots = List<Slot>()
-  while @slot(slots.size) is some(slot) and slot.date <= last { slots.push(slot) }
+  while @slot(slots.size) is some(slot) and slot.date <= last {
+    invariant every index, done in slots { done == @slot(index) and done.date <= last }
+
+    slots.push(slot)
+  }
+
+  proof first_slots(self, slots)
   slots
 }
 
@@ -144,12 +169,69 @@ pub fn Schedule.count_before(self, date: Date) -> Size {
   (months + if is_past_its_day { 1 } else { 0 }).ceil_div(@repeat.months)
 }
 
-pub fn Schedule.is_due(self, date: Date) -> Bool { @due(@count_before(date)) == date }
+pub fn Schedule.is_due(self, date: Date) -> Bool {
+  claim result == any index: Size { @due(index) == date }
+
+  proof is_in_order(self, @count_before(date))
+  @due(@count_before(date)) == date
+}
 
 // Splits the rule into the occurrences that are due by this date, and the rule for any after it.
 pub fn Schedule.split_after(self, date: Date) -> (List<Slot>, Schedule?) {
+  claim is_by_due(result.0)
+  claim every slot in result.0 { @gives(slot) and @first <= slot.due <= date }
+  claim every slot: Slot {
+    if @gives(slot) and slot.due <= date { result.0.has(slot) }
+  }
+
+  claim every slot: Slot {
+    (result.1 is some(rest) and rest.gives(slot)) == (@gives(slot) and slot.due > date)
+  }
+
+  claim if result.1 is some(rest) {
+    rest.first > date and rest.repeat == @repeat and rest.weekend == @weekend
+  }
+
   var slots = List<Slot>()
-  while @slot(slots.size) is some(slot) and slot.due <= date { slots.push(slot) }
-  first = @due(slots.size) else return (slots, none)
-  (slots, Schedule { ..self, first, day: if @repeat.months > 0 { @day } else { first.day } })
+  while @slot(slots.size) is some(slot) and slot.due <= date {
+    invariant every index, done in slots { done == @slot(index) and done.due <= date }
+
+    slots.push(slot)
+  }
+
+  proof first_slots(self, slots)
+  rest = @without_first(slots.size)
+  (slots, rest)
+}
+
+// Returns the rule for all but the first few occurrences, or none if it has no more.
+fn Schedule.without_first(self, count: Size) -> Schedule? {
+  claim result?.first == @due(count)
+  claim if result is some(rest) { rest.repeat == @repeat and rest.weekend == @weekend }
+  claim every slot: Slot {
+    (result is some(rest) and rest.gives(slot))
+      == (@due(count) is some(first) and @gives(slot) and slot.due >= first)
+  }
+
+  first = try @due(count)
+  rest = Schedule { ..self, first, day: if @repeat.months > 0 { @day } else { first.day } }
+  prove every index: Size {
+    if rest.slot(index) is some(slot) { @gives(slot) and slot.due >= first }
+  } by {
+    is_in_order(rest, 0)
+    is_short(rest, index)
+    is_short(self, count)
+    goes_on(self, rest, count, count + index)
+    prove @slot(count + index) == rest.slot(index)
+  }
+
+  prove every index: Size {
+    if @slot(index) is some(slot) and slot.due >= first { rest.gives(slot) }
+  } by {
+    is_in_order(self, count)
+    goes_on(self, rest, count, index)
+    prove @slot(index) == rest.slot(index - count)
+  }
+
+  rest
 }

@@ -44,3 +44,10 @@ test "the first and the last dates that there are" (weekend: Weekend) {
   expect rule("9999-12-18", :weekly, weekend).slots_through(day("9999-12-31")).size == 2
   expect rule("9999-10-31", :monthly, weekend).slots_through(day("9999-12-31")).size == 3
 }
+
+test "what's left of a rule after a date is back on the 31st" {
+  (done, rest) = rule("2027-01-31", :monthly).split_after(day(each("2027-01-31", "2027-02-27")))
+  expect done.map(slot => slot.due) == [day("2027-01-31")]
+  expect dates_of(rest else panic("it repeats"), "2027-03-31") == "2027-02-28 2027-03-31"
+  expect rule("2027-01-31", :once).split_after(day("2027-01-31")).1 is none
+}
