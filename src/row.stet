@@ -6,6 +6,8 @@ import ./dates { CalendarDate }
 import ./money { Amount, Money }
 import ./schedule { Repeat, Schedule, Slot }
 
+part proofs/row
+
 pub type Kind = income | bill
 
 // Returns what an occurrence for this amount adds to the balance.
@@ -28,12 +30,16 @@ pub type Row {
   pub name: Text,
   pub readonly kind: Kind,
   pub readonly schedule: Schedule,
-  // What's kept of earlier rules. These are all due before `schedule` starts.
+  // What's kept of earlier rules.
   pub readonly former: List<Slot> = [],
   pub readonly amounts: Amounts,
   // The key is when the occurrence was due.
   pub readonly paid: Map<Date, Payment> = Map(),
 }
+  // No two occurrences are due on one day. A file is tested against these as it's read.
+  claim every at in 1..@former.size { @former[at - 1].due < @former[at].due }
+  claim every slot in @former { slot.due < @schedule.first }
+
   // Only marking and unmarking can touch what has been paid.
   claim every method except [mark_paid, mark_unpaid] { identical(@paid, old @paid) }
 
@@ -41,6 +47,14 @@ pub Row is Json
 
 pub fn Row.new(name: Str, kind: Kind, amount: Amount, schedule: Schedule) -> Row {
   Row { name, kind, schedule, amounts: Amounts.new(amount) }
+}
+
+// Returns whether this is one of the row's occurrences, under its rule or an earlier one.
+pub spec fn Row.has(self, slot: Slot) -> Bool { @former.has(slot) or @schedule.gives(slot) }
+
+// Returns what the row lists for an occurrence that isn't paid.
+pub spec fn Row.owed_for(self, slot: Slot) -> Occurrence {
+  Occurrence { due: slot.due, date: slot.date, amount: @amounts.on(slot.due), is_paid: false }
 }
 
 // Lists what has been paid, and what's unpaid up to the day `last`, in order of date.
@@ -62,17 +76,41 @@ pub fn Row.occurrences(self, last: Date) -> List<Occurrence> {
 }
 
 pub fn Row.unpaid(self, last: Date) -> List<Occurrence> {
+  // Each is one of the row's own, with its date and its amount.
   claim every one in result {
-    not @paid.has(one.due) and one.amount == @amounts.on(one.due)
+    slot = Slot { due: one.due, date: one.date }
+    @has(slot) and one == @owed_for(slot) and one.date <= last and not @paid.has(one.due)
   }
 
-  slots = @former.filter(slot => slot.date <= last) + @schedule.slots_through(last)
-  slots.filter(slot => not @paid.has(slot.due)).map(slot => Occurrence {
+  // None is left out, and none is there twice.
+  claim every slot: Slot {
+    if @has(slot) and slot.date <= last and not @paid.has(slot.due) { result.has(@owed_for(slot)) }
+  }
+
+  claim every later in 0..result.size {
+    every earlier in 0..later { result[earlier].due < result[later].due }
+  }
+
+  @unpaid_slots(last).map(slot => Occurrence {
     due: slot.due,
     date: slot.date,
     amount: @amounts.on(slot.due),
     is_paid: false,
   })
+}
+
+fn Row.unpaid_slots(self, last: Date) -> List<Slot> {
+  claim every slot in result { @has(slot) and slot.date <= last and not @paid.has(slot.due) }
+  claim every slot: Slot {
+    if @has(slot) and slot.date <= last and not @paid.has(slot.due) { result.has(slot) }
+  }
+
+  claim schedule.is_by_due(result)
+
+  proof neighbors_in_order(@former)
+  slots = @former.filter(slot => slot.date <= last) + @schedule.slots_through(last)
+  prove schedule.is_by_due(slots)
+  slots.filter(slot => not @paid.has(slot.due))
 }
 
 pub fn Row.overtype(edit self, due: Date, amount: Amount, scope: Scope) {
@@ -95,8 +133,17 @@ pub fn Row.mark_unpaid(edit self, due: Date) { _ = @paid.swap_remove(due) }
 // Returns when the latest occurrence that has been paid was due.
 fn Row.last_paid(self) -> Date? { @paid.keys().max() }
 
+pub spec fn Row.follows_payments(self, due: Date) -> Bool {
+  every paid, _ in @paid { paid < due }
+}
+
 // Splits the rule after its last payment. A new rule can only replace the second part.
 fn Row.split_schedule(self) -> (List<Slot>, Schedule?) {
+  claim schedule.is_by_due(result.0)
+  claim every slot in result.0 {
+    @schedule.first <= slot.due and not @follows_payments(slot.due)
+  }
+
   @schedule.split_after(@last_paid() else return ([], @schedule))
 }
 
@@ -172,6 +219,7 @@ pub fn Row.reschedule(edit self, schedule: Schedule) {
 
   (kept, remaining) = @split_schedule()
   @amounts.carry_over(remaining, schedule)
+  proof neighbors_in_order(@former)
   @former.retain(slot => slot.due < schedule.first)
   @former.append(kept)
   @schedule = schedule

@@ -144,3 +144,15 @@ test "a one-off keeps its overtyped amount however far it moves" {
   row.reschedule(rule("2027-04-10", :once))
   expect row.summary() == "4/10=95"
 }
+
+test "a saved row isn't read if it would count an occurrence twice" {
+  var row = rent()
+  row.pay("2027-02-01")
+  row.reschedule(rule("2027-03-05", :monthly))
+  saved = json.encode(row)
+  expect json.decode<Row>(saved) == row
+
+  edited = saved.replace("2027-01-01", each("2027-02-01", "2027-03-05"))
+  expect json.try_decode<Row>(edited) is none
+  expect json.try_decode<Row>(saved.replace("2027-02-01", "2027-03-05")) is none
+}
