@@ -81,10 +81,12 @@ pub fn Amounts.overtype(edit self, due: Date, amount: Amount, scope: Scope) {
 // out.
 pub fn Amounts.carry_over(edit self, remaining: Schedule?, after: Schedule) {
   claim @initial == old @initial and is_carried(old @changes, @changes, remaining, after)
+  claim if remaining is none { is_regular_from(old @changes, @changes, after.first) }
 
   var carried = List<Change>()
   for at, change in @changes {
     invariant is_carried(@changes[..at], carried, remaining, after)
+    invariant if remaining is none { is_regular_from(@changes[..at], carried, after.first) }
 
     if change.carried(remaining, after) is some(same) { carried.push(same) }
   }
@@ -124,6 +126,14 @@ spec fn is_carried(
   }
 
   keeps_earlier and if before.repeat == after.repeat { keeps_order } else { keeps_dates }
+}
+
+spec fn is_regular_from(typed: [Change], carried: [Change], first: Date) -> Bool {
+  every due: Date {
+    if due >= first {
+      latest(carried, due)?.amount == latest_regular(typed, due)?.amount
+    }
+  }
 }
 
 // Returns what this becomes under the rule `after`, or none if it's dropped.

@@ -43,9 +43,18 @@ pub type Row {
   // Only marking and unmarking can touch what has been paid.
   claim every method except [mark_paid, mark_unpaid] { identical(@paid, old @paid) }
 
+  // Only a new rule changes which occurrences there are, and only it and overtyping their amounts.
+  claim every method except [reschedule] { @schedule == old @schedule and @former == old @former }
+  claim every method except [reschedule, overtype] { identical(@amounts, old @amounts) }
+  claim every method { @kind == old @kind }
+
 pub Row is Json
 
 pub fn Row.new(name: Str, kind: Kind, amount: Amount, schedule: Schedule) -> Row {
+  claim result.kind == kind and result.paid.is_empty()
+  claim every slot: Slot { result.has(slot) == schedule.gives(slot) }
+  claim every due: Date { result.amounts.on(due) == amount }
+
   Row { name, kind, schedule, amounts: Amounts.new(amount) }
 }
 
@@ -65,6 +74,15 @@ pub fn Row.occurrences(self, last: Date) -> List<Occurrence> {
   }
 
   claim every one in result { one.is_paid == @paid.has(one.due) }
+
+  // With what's unpaid, that's all. Nothing is listed twice.
+  claim result.size == @paid.size + @unpaid(last).size
+  claim every one in @unpaid(last) { result.has(one) }
+  claim every later in 0..result.size {
+    every earlier in 0..later {
+      result[earlier].due != result[later].due and result[earlier].date <= result[later].date
+    }
+  }
 
   var all = @paid.map((due, payment) => {
     Occurrence { due, date: payment.date, amount: payment.amount, is_paid: true }
@@ -137,18 +155,40 @@ pub spec fn Row.follows_payments(self, due: Date) -> Bool {
   every paid, _ in @paid { paid < due }
 }
 
+// Returns whether `rest` has just those of the rule's occurrences that follow the last payment.
+pub spec fn Row.is_remaining(self, rest: Schedule?) -> Bool {
+  is_alike = if rest is some(rule) {
+    rule.repeat == @schedule.repeat and rule.weekend == @schedule.weekend
+  }
+
+  is_alike and every slot: Slot {
+    (rest is some(rule) and rule.gives(slot))
+      == (@schedule.gives(slot) and @follows_payments(slot.due))
+  }
+}
+
 // Splits the rule after its last payment. A new rule can only replace the second part.
 fn Row.split_schedule(self) -> (List<Slot>, Schedule?) {
   claim schedule.is_by_due(result.0)
   claim every slot in result.0 {
-    @schedule.first <= slot.due and not @follows_payments(slot.due)
+    @schedule.gives(slot) and @schedule.first <= slot.due and not @follows_payments(slot.due)
   }
+
+  claim every slot: Slot {
+    if @schedule.gives(slot) and not @follows_payments(slot.due) { result.0.has(slot) }
+  }
+
+  claim @is_remaining(result.1)
 
   @schedule.split_after(@last_paid() else return ([], @schedule))
 }
 
 // Returns the rule as it goes on after the last payment, or none if it has run out.
-pub fn Row.remaining_schedule(self) -> Schedule? { @split_schedule().1 }
+pub fn Row.remaining_schedule(self) -> Schedule? {
+  claim @is_remaining(result)
+
+  @split_schedule().1
+}
 
 // Returns the due date that a new rule has to start after. One that began earlier would charge
 // again for what has been paid. If only the date moves, it also can't pass an occurrence of an
@@ -166,6 +206,21 @@ pub fn Row.reschedule(edit self, schedule: Schedule) {
     == ((any due, _ in old @paid { schedule.first <= due })
       or (is_same_repeat and any slot in old @former { schedule.first <= slot.due }))
   claim if fails { identical(self, old self) } else { @schedule == schedule }
+
+  // Up to the last payment, the row has just the occurrences that it had, paid or not.
+  claim every slot: Slot {
+    if not @follows_payments(slot.due) { @has(slot) == (old self).has(slot) }
+  }
+
+  // After it, the row has the new rule's, and those of still earlier rules that are ahead of them.
+  claim if succeeds {
+    every slot: Slot {
+      if @follows_payments(slot.due) {
+        @has(slot)
+          == (schedule.gives(slot) or ((old @former).has(slot) and slot.due < schedule.first))
+      }
+    }
+  }
 
   // When only the date moves, the first to come keeps its amount, and the second, and so on.
   claim if succeeds
@@ -203,6 +258,13 @@ pub fn Row.reschedule(edit self, schedule: Schedule) {
             (old @amounts).regular_on(due)
           }
       }
+    }
+  }
+
+  // A row that had run out starts again at its regular amount.
+  claim if succeeds and (old self).remaining_schedule() is none {
+    every due: Date {
+      if schedule.first <= due { @amounts.on(due) == (old @amounts).regular_on(due) }
     }
   }
 
