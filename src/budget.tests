@@ -37,3 +37,21 @@ test "a payment that would take the balance to a billion is refused" {
   expect budget.toggle_first(0) fails BalanceTooLarge {}
   expect budget.rows[0].paid.is_empty()
 }
+
+test "a balance that includes what's due marks it in every row, by the day that its money moves" {
+  var budget = Budget {
+    balance: 100,
+    rows: [
+      Row.new("Pay", :income, 50, rule("2027-01-10", :weekly, :friday_before)),
+      Row.new("Gas", :bill, 20, rule("2026-12-25", :weekly)),
+      Row.new("Vet", :bill, 80, rule("2027-01-09", :once)),
+    ],
+  }
+
+  budget.rows[1].overtype(day("2027-01-01"), 0, :just_this)
+  expect budget.names_due(day("2027-01-08")) == ["Pay", "Gas"]
+  budget.mark_included(day("2027-01-08"))
+  expect budget.rows.map(listed => listed.paid.keys())
+    == [[day("2027-01-10")], [day("2026-12-25"), day("2027-01-08")], []]
+  expect budget.balance == 100 and budget.names_due(day("2027-01-08")).is_empty()
+}
