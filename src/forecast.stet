@@ -3,7 +3,7 @@ import time { Date }
 import ./budget { Budget }
 import ./dates { Week }
 import ./money { Amount, Money }
-import ./row { Kind }
+import ./row { Kind, Occurrence, Row }
 
 // `balances[0]` is the balance at the end of today.
 pub data Forecast { today: Date, balances: List<Money> } where balances.size > 0
@@ -14,17 +14,60 @@ pub data Day { date: Date, balance: Money }
 data Flow { day: Size, change: Money }
 
 pub fn Forecast.new(budget: Budget, today: Date) -> Forecast {
+  // It runs from today to the Sunday of the 52nd week after this one.
+  claim result.today == today and result.balances.size == 8 - today.weekday() + 52 * 7
+
+  // A day's balance is the account's, with all that every row has to bring in or pay out by then.
+  claim today.plus_days(result.balances.size - 1) is some(end)
+    and every day, balance in result.balances {
+      balance.units == budget.balance.units + cents_due_by(budget.rows, today, end, day)
+    }
+
   last = dates.sunday_of(dates.last_week(today))
   var flows = List<Flow>()
-  for row in budget.rows {
-    for one in row.unpaid(last) {
-      day = counted_on(row.kind, time.days_between(today, one.date)) else continue
-      flows.push(Flow { day, change: row.kind.signed(one.amount) })
+  for at, listed in budget.rows {
+    invariant every day: Size {
+      cents_before(flows, day + 1) == cents_due_by(budget.rows[..at], today, last, day)
     }
+
+    add_flows(edit flows, listed.kind, listed.unpaid(last), today)
   }
 
   day_count = time.days_between(today, last) + 1
   Forecast { today, balances: daily_balances(budget.balance, flows, day_count) }
+}
+
+// Returns what the rows have added to the balance by the end of the day that's so many from today.
+spec fn cents_due_by(rows: [Row], today: Date, last: Date, day: Int) -> Int {
+  rows.sum(listed => listed.unpaid(last).sum(one => cents_counted(listed.kind, one, today, day)))
+}
+
+// A bill counts from its day on, even if that has passed. Income counts unless it's overdue.
+spec fn cents_counted(kind: Kind, one: Occurrence, today: Date, day: Int) -> Int {
+  days_ahead = time.days_between(today, one.date)
+  match kind {
+    :bill if days_ahead <= day => -one.amount.units
+    :income if 0 <= days_ahead <= day => one.amount.units
+    else => 0
+  }
+}
+
+fn add_flows(edit flows: List<Flow>, kind: Kind, unpaid: [Occurrence], today: Date) {
+  claim every day: Size {
+    cents_before(flows, day + 1)
+      == cents_before(old flows, day + 1) + unpaid.sum(one => cents_counted(kind, one, today, day))
+  }
+
+  for at, one in unpaid {
+    invariant every day: Size {
+      cents_before(flows, day + 1)
+        == cents_before(old flows, day + 1)
+          + unpaid[..at].sum(done => cents_counted(kind, done, today, day))
+    }
+
+    day = counted_on(kind, time.days_between(today, one.date)) else continue
+    flows.push(Flow { day, change: kind.signed(one.amount) })
+  }
 }
 
 // Returns the day on which something that's unpaid counts. An overdue bill is still owed, but
@@ -151,4 +194,15 @@ pub fn Forecast.safe_to_spend(self, cushion: Amount) -> Money {
   claim any balance in @balances { balance - result - 0.01 < cushion }
 
   max(@tightest().balance - cushion, 0)
+}
+
+// If up to the safe amount leaves the account, the calendar then has no day below the cushion.
+pub proof fn spending_keeps_the_cushion(budget: Budget, after: Budget, today: Date) {
+  require identical(after.rows, budget.rows), after.balance < budget.balance
+  claim if Forecast.new(budget, today) returns shown
+      and shown.safe_to_spend(budget.cushion) returns safe
+      and budget.balance - after.balance <= safe
+      and Forecast.new(after, today) returns then {
+    every balance in then.balances { balance >= budget.cushion }
+  }
 }
