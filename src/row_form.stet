@@ -7,7 +7,7 @@ import ./dates { CalendarDate }
 import ./fields { Mistake }
 import ./money
 import ./row { Kind, Row }
-import ./schedule { Repeat, Schedule, Weekend }
+import ./schedule { Repeat, Schedule, Slot, Weekend }
 
 const name_label = "Name"
 const amount_label = "Amount"
@@ -60,6 +60,17 @@ pub fn RowForm.to_row(self) -> Row {
 }
 
 pub fn RowForm.revise(self, take listed: Row) -> Row {
+  // Whatever is typed, the payments stay, and so does all that was due up to the last of them.
+  claim if succeeds { identical(result.paid, (old listed).paid) }
+  claim if succeeds {
+    every slot: Slot {
+      if not result.follows_payments(slot.due) {
+        result.has(slot) == (old listed).has(slot)
+          and result.amounts.on(slot.due) == (old listed).amounts.on(slot.due)
+      }
+    }
+  }
+
   listed.name = @read_name()
   remaining = listed.remaining_schedule()
 

@@ -16,8 +16,14 @@ pub type Sheet {
   // No cell and no balance is further from 0 than this.
   pub readonly largest_figure: Money,
 } where lines.size == budget.rows.size
+  // What's drawn is never out of date, and the cells and the balances end on the same day.
+  claim @forecast == Forecast.new(@budget, @today)
+  claim @today.plus_days(@forecast.balances.size - 1) is some(last)
+    and every at, line in @lines { line == @budget.rows[at].occurrences(last) }
 
 pub fn Sheet.new(budget: Budget, today: Date) -> Sheet {
+  claim identical(result.budget, budget) and result.today == today
+
   last = dates.sunday_of(dates.last_week(today))
   forecast = Forecast.new(budget, today)
   lines = budget.rows.map(listed => listed.occurrences(last))
@@ -48,6 +54,11 @@ pub fn Sheet.last_week(self) -> Week { dates.last_week(@today) }
 
 // A cell has more than one occurrence only in a week where the row's rule was changed.
 pub fn Sheet.cell(self, row: Size, week: Week) -> [Occurrence] {
+  claim every one in result { dates.week_of(one.date) == week and @lines[row].has(one) }
+  claim every one in @lines[row] {
+    if dates.week_of(one.date) == week { result.has(one) }
+  }
+
   line = @lines[row]
   start = line.partition_point(one => dates.week_of(one.date) < week)
   end = line.partition_point(one => dates.week_of(one.date) <= week)
