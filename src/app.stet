@@ -149,6 +149,18 @@ pub fn App.selected_to_overtype(self) -> Occurrence {
 }
 
 pub fn App.overtype(edit self, due: Date, amount: Amount, scope: Scope) {
+  // It reaches only the cursor's row, and there only the amounts that were chosen.
+  spec before = (old @sheet).budget
+  spec typed_in = (old @cursor).row
+  claim @sheet.budget.balance == before.balance and @sheet.budget.rows.size == before.rows.size
+  claim every at, listed in @sheet.budget.rows {
+    every other: Date {
+      is_covered = at == typed_in and (other == due or (other > due and scope is :this_and_later))
+      listed.amounts.on(other)
+        == if is_covered { amount } else { before.rows[at].amounts.on(other) }
+    }
+  }
+
   index = @cursor.row
   @change((edit changed) => changed.rows[index].overtype(due, amount, scope))
 }
