@@ -44,6 +44,8 @@
 - An amount for all later that applies to no occurrence is kept, and a later repeat can reach it.
 - The form's notice gives an amount's due date, before any move for a weekend. A skip counts as an
   amount of 0.00, and an overdue occurrence as one that's still to come.
+- On a screen under 66 columns or 17 lines, Enter in a form that has a notice shows the notice by
+  itself, and `y` then saves. If even that doesn't fit, `y` does nothing until the screen is larger.
 - A new balance has to say whether it includes what's due by today and unmarked. If it does, all of
   that is marked as paid, and the balance stays as typed.
 - Deleting a row deletes its payments, and leaves the balance alone.

@@ -1,5 +1,6 @@
 // The boxes that open over the calendar.
 import extra/term_ui as ui
+import extra/tui
 import ./amounts { Scope }
 import ./app { App }
 import ./balance_form { BalanceForm }
@@ -7,14 +8,22 @@ import ./dates
 import ./days
 import ./fields { Mistake }
 import ./money
-import ./row { Occurrence }
+import ./row { Occurrence, Row }
 import ./row_form { RowForm }
 
-const width: ui.Length = :fixed(66)
+const width = 66
+
+// A row's form never needs more lines than this, if it has its full width.
+const tallest_form = 17
+const confirm_help = "y save   Esc cancel"
+
+// The size of the screen. A dialog that's too tall for it scrolls.
+pub data Room { columns: Size, lines: Size }
 
 pub type Content =
   | new_row(RowForm)
   | edit_row(RowForm)
+  | confirm(Revision)
   | delete_row
   | overtype(Overtyping)
   | balance(BalanceForm)
@@ -23,13 +32,16 @@ pub type Content =
 
 pub data Overtyping { name: Text, occurrence: Occurrence, typed: Text }
 
+// A row that's ready to be saved, and what that would lose.
+pub data Revision { revised: Row, notices: List<Text> }
+
 pub data Dialog { content: Content, mistake: Mistake? = none }
 
 // Draws the dialog, and returns true when it should close.
-pub fn Dialog.show(edit self, edit state: App) -> Bool {
+pub fn Dialog.show(edit self, edit state: App, room: Room) -> Bool {
   var is_done = false
-  ui.dialog("dialog", @title(), width: width, () => ui.column(padding: (1, 0), () => {
-    is_done = show_content(edit @content, edit state) catch mistake {
+  ui.dialog("dialog", @title(room), width: :fixed(width), () => ui.column(padding: (1, 0), () => {
+    is_done = @show_content(edit state, room) catch mistake {
       ui.focus(mistake.label)
       @mistake = mistake
       false
@@ -42,10 +54,12 @@ pub fn Dialog.show(edit self, edit state: App) -> Bool {
   is_done
 }
 
-fn Dialog.title(self) -> Text {
+fn Dialog.title(self, room: Room) -> Text {
   match @content {
     :new_row(form) => "New {form.kind}"
     :edit_row(form) => "Edit {form.kind}"
+    :confirm(revision) if revision.fits(room) => "Save it anyway?"
+    :confirm(_) => "Enlarge the screen, or press Esc"
     :delete_row => "Delete this row?"
     :overtype(cell) => "{cell.name} on {dates.long(cell.occurrence.date)}"
     :balance(_) => "What's in the account now"
@@ -58,6 +72,7 @@ fn Dialog.help(self) -> Str {
   match @content {
     :new_row(_) | :edit_row(_) | :balance(_) =>
       "Enter save   Tab next field   ←→ choose   Esc cancel"
+    :confirm(_) => confirm_help
     :delete_row => "y delete   Esc keep"
     :overtype(_) => "Enter just this one   l this and all later   Esc cancel"
     :days => "←→ another week   Esc close"
@@ -66,17 +81,31 @@ fn Dialog.help(self) -> Str {
 }
 
 // Returns true when the user has accepted it, and the change has been made.
-fn show_content(edit content: Content, edit state: App) -> Bool {
-  match edit content {
+fn Dialog.show_content(edit self, edit state: App, room: Room) -> Bool {
+  match edit @content {
     :new_row(form) => {
       if not form.show(state.sheet.today) { return false }
       state.add_row(form.to_row())
     }
     :edit_row(form) => {
       is_entered = form.show(state.sheet.today)
-      form.show_losses(state.selected_row())
+      notices = form.notices(state.selected_row())
+      row_form.show_notices(notices)
       if not is_entered { return false }
-      state.replace_row(form.revise(state.selected_row()))
+      revised = form.revise(state.selected_row())
+
+      // If the notices may be out of sight, they get a dialog to themselves.
+      if not notices.is_empty() and (room.columns < width or room.lines < tallest_form) {
+        self = Dialog { content: :confirm(Revision { revised, notices }) }
+        return false
+      }
+
+      state.replace_row(revised)
+    }
+    :confirm(revision) => {
+      row_form.show_notices(revision.notices)
+      if not (ui.is_pressed(:char('y')) and revision.fits(room)) { return false }
+      state.replace_row(revision.revised)
     }
     :delete_row => {
       ui.text(
@@ -108,6 +137,14 @@ fn show_content(edit content: Content, edit state: App) -> Bool {
   }
 
   true
+}
+
+// Returns whether its whole dialog is in sight.
+fn Revision.fits(self, room: Room) -> Bool {
+  // The border and the padding take two columns on each side, and the border a line at each end.
+  columns = min(room.columns, width) - 4
+  text = "{@notices.join("\n")}\n\n{confirm_help}"
+  columns > 0 and tui.wrap([tui.Run { text }], columns).size + 2 <= room.lines
 }
 
 // Returns what the amount is for, once the user has said.

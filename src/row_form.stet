@@ -140,9 +140,10 @@ pub fn RowForm.show(edit self, today: Date) -> Bool {
 
 // Says which typed amounts would be lost if the form were saved as it is. An amount in the form is
 // meant to replace them all.
-pub fn RowForm.show_losses(self, listed: Row) {
-  if not @amount.is_blank() { return }
-  lost = listed.amounts_lost_by(@schedule() else return)
+pub fn RowForm.notices(self, listed: Row) -> List<Text> {
+  if not @amount.is_blank() { return [] }
+  lost = listed.amounts_lost_by(@schedule() else return [])
+  var notices = List<Text>()
   for scope in Scope.all {
     alike = lost.filter(change => change.scope == scope)
     first = alike.first() else continue
@@ -152,8 +153,14 @@ pub fn RowForm.show_losses(self, listed: Row) {
     }
 
     count = if alike.size > 1 { ", the first of {alike.size}" } else { "" }
-    ui.text("{money.format(first.amount)} {fate}{count}.", style: warning)
+    notices.push("{money.format(first.amount)} {fate}{count}.")
   }
+
+  notices
+}
+
+pub fn show_notices(notices: [Text]) {
+  for notice in notices { ui.text(notice, style: warning) }
 }
 
 fn preview(typed: Schedule, today: Date) {

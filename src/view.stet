@@ -41,6 +41,24 @@ pub fn show(edit screen: Screen) {
     false
   })
 
+  ui.with_size((columns, lines) => {
+    calendar(edit screen)
+    room = dialogs.Room { columns, lines }
+    if edit screen.dialog is some(dialog) and dialog.show(edit screen.app, room) {
+      screen.dialog = none
+    }
+  })
+
+  if screen.app.has_rows() {
+    row_keys(edit screen) catch refusal { screen.refusal = refusal }
+    movement_keys(edit screen.app)
+  }
+
+  budget_keys(edit screen)
+  if ui.is_pressed(:char('q')) { ui.quit() }
+}
+
+fn calendar(edit screen: Screen) {
   ui.column(padding: (1, 0), () => {
     summary.account(screen.app.sheet)
     if screen.app.has_rows() { grid.show(screen.app, edit screen.scroll) } else { welcome() }
@@ -50,16 +68,6 @@ pub fn show(edit screen: Screen) {
     if screen.file_trouble is some(trouble) { ui.text(trouble, style: ui.theme().error) }
     help(screen.app)
   })
-
-  if edit screen.dialog is some(dialog) and dialog.show(edit screen.app) { screen.dialog = none }
-
-  if screen.app.has_rows() {
-    row_keys(edit screen) catch refusal { screen.refusal = refusal }
-    movement_keys(edit screen.app)
-  }
-
-  budget_keys(edit screen)
-  if ui.is_pressed(:char('q')) { ui.quit() }
 }
 
 // Lists the keys that would do something now, in two lines that fit 80 columns.

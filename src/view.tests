@@ -512,3 +512,74 @@ test "no keys lose the cursor, and only Space, x and u alter a payment" (presses
     expect keys is :mark | :delete | :undo or before.all(payment => after.has(payment))
   }
 }
+
+// Returns what's between a dialog's borders, without spaces, so that wrapping makes no difference.
+fn in_dialog(shown: Str) -> Text {
+  shown.replace("┃", "│")
+    .lines()
+    .filter_map(line => line.split_text("│").get(1))
+    .join("")
+    .replace(" ", "")
+}
+
+test "on a screen of any size, no key drops an amount unless the notice is in sight" {
+  set_time_limit(120s)
+
+  // This makes the form as tall as it gets, with every field, a mistake and the longest notices.
+  var driver = Driver.with_row(:bill, 100, "2027-01-08", :weekly)
+  _ = driver.press("{right}999999999l999999998\r{right}2l3\r{right}4l")
+  (columns, lines) = (each(1, 5, 12, 30, 50, 65, 66, 80), each(1..=24))
+  driver.session.resize((columns, lines))
+  _ = driver.type_rule("2026-02-", :yearly)
+  var shown = driver.press("\r28")
+  before = driver.screen.app.revision
+  for key in ["\r", "\r", "y"] {
+    seen = in_dialog(shown)
+    shown = driver.press(key)
+    if driver.screen.app.revision == before { continue }
+    for notice in [
+      "999,999,998.00 on Fri 15 Jan 2027 will be dropped, the first of 2.",
+      "999,999,999.00 from Fri 15 Jan 2027 won't apply to anything, the first of 2.",
+    ] {
+      expect seen.contains(notice.replace(" ", ""))
+    }
+
+    return
+  }
+
+  // Only a very small screen keeps it from being saved.
+  expect columns < 30 or lines < 12
+}
+
+test "on a short screen, Enter shows what would be dropped, and y then saves" {
+  var driver = card()
+  driver.session.resize((80, 9))
+  _ = driver.type_rule("2027-01-15", :four_weekly)
+  shown = driver.press("\r")
+  expect shown.contains("2,400.00 on Fri 8 Jan 2027 will be dropped.") and shown.contains("y save")
+  _ = driver.press("\r{escape}")
+  expect driver.amounts() == "2,400.00 from 8 Jan, 100.00 from 8 Feb"
+
+  _ = driver.press("e\t\t{left}\t{erase}2027-01-15\ry")
+  expect driver.amounts() == "100.00 from 15 Jan"
+}
+
+test "on a short screen, a rule that drops nothing is saved at once" {
+  var driver = card()
+  driver.session.resize((80, 9))
+  _ = driver.save_rule("2027-01-08", :four_weekly)
+  expect driver.amounts() == "2,400.00 from 8 Jan, 100.00 from 5 Feb"
+}
+
+test "if even the notice doesn't fit, y waits for a larger screen" {
+  var driver = card()
+  _ = driver.type_rule("2027-01-15", :four_weekly)
+  driver.session.resize((80, 3))
+  expect driver.press("\ry").contains("Enlarge the screen")
+  expect driver.amounts() == "2,400.00 from 8 Jan, 100.00 from 8 Feb"
+
+  driver.session.resize((80, 5))
+  expect driver.press("").contains("will be dropped")
+  _ = driver.press("y")
+  expect driver.amounts() == "100.00 from 15 Jan"
+}
