@@ -185,7 +185,7 @@ fn Model.change_rule(edit self, rule: Rule) -> Bool {
 
     if rule.first() < shown {
       regular = Typed { due: rule.first(), cents: @regular_cents(shown) }
-      @for_all_later = @for_all_later.filter(typed => typed.due <= shown)
+      @for_all_later = @for_all_later.filter(typed => typed.due < rule.first())
         + [regular]
         + @for_all_later.filter(typed => typed.due > shown)
     }
@@ -297,4 +297,75 @@ test "the calendar agrees with a plain model" (
   }
 
   expect json.decode<Budget>(json.encode(budget)) == budget
+}
+
+// There are few of each, so that steps often meet.
+type Few = Int where 0 <= it <= 3
+type Nearby = Int where 0 <= it <= 9
+
+type CloseStep =
+  | toggle_paid(Few)
+  | type_one(Few)
+  | type_later(Few)
+  | change_rule(Nearby, Repeat)
+  | move_date(Nearby)
+
+// Two of these are month ends, and several are whole weeks apart.
+const nearby_starts: [Offset; 10] = [0, 7, 28, 30, 31, 40, 58, 59, 84, 100]
+
+fn nearby_rule(start: Nearby, repeat: Repeat) -> Rule {
+  Rule { start: nearby_starts[start], is_month_end: false, repeat, weekend: :stay }
+}
+
+// A slip can leave a wrong amount on a day when nothing is due, which only shows if a later repeat
+// reaches that day. So this looks at every day that a new rule could be due on.
+fn expect_same_amounts(model: Model, listed: Row) {
+  for date in model.rule.first().through(day("2027-06-30")) {
+    expect (date, listed.amounts.on(date).units) == (date, model.cents_due(date))
+  }
+
+  last = day("2028-12-31")
+  expect listed.occurrences(last).map(one => (one.due, one.amount.units, one.is_paid))
+    == model.entries.filter(entry => entry.date <= last).map(entry => {
+      (entry.due, entry.paid_cents else model.cents_due(entry.due), entry.paid_cents is not none)
+    })
+}
+
+test "long histories of one row, on a few dates, agree with the model on every day's amount" (
+  repeat: Repeat,
+  steps: [CloseStep; 32],
+) {
+  rule = nearby_rule(0, repeat)
+  var listed = Row.new("", :bill, 100, rule.schedule())
+  var model = Model {
+    kind: :bill,
+    today: day("2027-01-06"),
+    cents: 0,
+    rule,
+    entries: rule.entries(),
+    initial_cents: 10_000,
+  }
+
+  for at, step in steps {
+    shown = listed.occurrences(day("2028-12-31"))
+    match step {
+      :toggle_paid(which) => {
+        one = shown[which % shown.size]
+        if one.is_paid { listed.mark_unpaid(one.due) } else { listed.mark_paid(one) }
+        model.toggle_paid(one.due)
+      }
+      :type_one(which) | :type_later(which) => {
+        due = shown[which % shown.size].due
+        scope: Scope = if step is :type_one(_) { :just_this } else { :this_and_later }
+        listed.overtype(due, amount(at), scope)
+        model.overtype(due, at, scope)
+      }
+      :change_rule(start, new_repeat) =>
+        change_both(edit model, edit listed, nearby_rule(start, new_repeat))
+      :move_date(start) =>
+        change_both(edit model, edit listed, nearby_rule(start, model.rule.repeat))
+    }
+
+    expect_same_amounts(model, listed)
+  }
 }

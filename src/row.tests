@@ -111,6 +111,16 @@ test "moving a one-off past an amount for all later doesn't uncover what that ha
   expect row.summary() == "2/10=900 3/10=950 4/10=950"
 }
 
+test "two new repeats that each start earlier don't uncover an amount that was typed over" {
+  var row = Row.new("Gas", :bill, 100, rule("2027-01-31", :monthly))
+  row.overtype(day("2027-01-31"), 1, :this_and_later)
+  row.reschedule(rule("2027-02-01", :four_weekly))
+  row.overtype(day("2027-02-01"), 5, :this_and_later)
+  row.reschedule(rule("2027-01-29", :half_yearly))
+  row.reschedule(rule("2027-01-03", :four_weekly))
+  expect row.summary() == "1/3=5 1/31=5 2/28=5 3/28=5 4/25=5"
+}
+
 test "overtyped amounts stay with their dates when the repeat changes" {
   var row = rent()
   row.overtype(day("2027-02-01"), 1, :just_this)
