@@ -4,6 +4,8 @@ import time { Date }
 import ./money { Amount }
 import ./schedule { Schedule }
 
+part proofs/amounts
+
 pub type Scope = just_this | this_and_later
 
 // One overtyping of a cell.
@@ -179,5 +181,23 @@ fn Change.left_in_place(self, before: Schedule, after: Schedule) -> Change? {
     :this_and_later if @due <= before.first => Change { ..self, due: min(@due, after.first) }
     :just_this if not (before.is_due(@due) and after.is_due(@due)) => none
     else => self
+  }
+}
+
+// No new rule takes an amount for all later past another, so what was typed over stays covered.
+pub proof fn carrying_keeps_order(
+  first: Change,
+  second: Change,
+  remaining: Schedule?,
+  after: Schedule,
+) {
+  require first.scope is :this_and_later, second.scope is :this_and_later, first.due <= second.due
+  claim if second.carried(remaining, after) is some(later) {
+    first.carried(remaining, after) is some(earlier) and earlier.due <= later.due
+  }
+
+  if remaining is some(before) and before.repeat == after.repeat {
+    moving_keeps_order(first, second, before, after)
+    moving_stays_in_range(second, before, after)
   }
 }
