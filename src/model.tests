@@ -13,6 +13,10 @@ import ./sheet { Sheet }
 // A rule starts this many days into 2027.
 type Offset = Int where -40 <= it <= 200
 type Cents = Int where 0 <= it <= 500_000
+type Position = Int where 0 <= it <= 2
+
+// The model lists occurrences up to January 2029, which is a whole calendar from here.
+const latest_today = day("2027-12-31")
 
 data Rule { start: Offset, is_month_end: Bool, repeat: Repeat, weekend: Weekend }
 
@@ -22,6 +26,7 @@ type Step =
   | overtype(which: u8, Cents, Scope)
   | change_rule(Rule)
   | move_date(Rule)  // It keeps the repeat that the row has.
+  | mark_included
   | wait(days: u8)
 
 data Entry { due: Date, date: Date, paid_cents: Int? = none }
@@ -87,10 +92,8 @@ fn Rule.entries(self) -> List<Entry> {
   })
 }
 
-type Model {
+type RowModel {
   kind: Kind,
-  today: Date,
-  cents: Int,
   rule: Rule,
   entries: List<Entry>,
   initial_cents: Int,
@@ -98,38 +101,42 @@ type Model {
   for_just_one: List<Typed> = [],
 }
 
-fn Model.regular_cents(self, due: Date) -> Int {
+fn RowModel.new(kind: Kind, cents: Int, rule: Rule) -> RowModel {
+  RowModel { kind, rule, entries: rule.entries(), initial_cents: cents }
+}
+
+fn RowModel.regular_cents(self, due: Date) -> Int {
   @for_all_later.last_where(typed => typed.due <= due)?.cents else @initial_cents
 }
 
-fn Model.cents_due(self, due: Date) -> Int {
+fn RowModel.cents_due(self, due: Date) -> Int {
   @for_just_one.first_where(typed => typed.due == due)?.cents else @regular_cents(due)
 }
 
-fn Model.sign(self) -> Int {
+fn RowModel.sign(self) -> Int {
   if @kind is :income { 1 } else { -1 }
 }
 
-fn Model.last_day(self) -> Date { plus(@today.monday(), 53 * 7 - 1) }
-
-fn Model.shown(self) -> List<Entry> {
-  @entries.filter(entry => entry.date <= @last_day()).sorted_by(entry => (entry.date, entry.due))
+fn RowModel.shown(self, last: Date) -> List<Entry> {
+  @entries.filter(entry => entry.date <= last).sorted_by(entry => (entry.date, entry.due))
 }
 
-fn Model.toggle_paid(edit self, due: Date) {
+// Lists what isn't paid or skipped, up to this day.
+fn RowModel.open_entries(self, last: Date) -> List<Entry> {
+  @shown(last).filter(entry => entry.paid_cents is none and @cents_due(entry.due) > 0)
+}
+
+// Returns what that adds to the balance.
+fn RowModel.toggle_paid(edit self, due: Date) -> Int {
   sign = @sign()
   cents = @cents_due(due)
   edit entry = @entries.first_where(entry => entry.due == due) else panic("it was picked")
-  if entry.paid_cents is some(paid) {
-    @cents -= sign * paid
-    entry.paid_cents = none
-  } else {
-    @cents += sign * cents
-    entry.paid_cents = cents
-  }
+  if entry.paid_cents.take() is some(paid) { return -sign * paid }
+  entry.paid_cents = cents
+  sign * cents
 }
 
-fn Model.overtype(edit self, due: Date, cents: Int, scope: Scope) {
+fn RowModel.overtype(edit self, due: Date, cents: Int, scope: Scope) {
   match scope {
     :just_this => {
       @for_just_one.retain(typed => typed.due != due)
@@ -145,7 +152,7 @@ fn Model.overtype(edit self, due: Date, cents: Int, scope: Scope) {
 
 // Gives the first occurrence's amounts to the new rule's first, the second's to its second, and so
 // on. An amount that starts between two occurrences goes to the nearest day between the same two.
-fn Model.moved(self, amounts: [Typed], next_due: Date, rule: Rule) -> List<Typed> {
+fn RowModel.moved(self, amounts: [Typed], next_due: Date, rule: Rule) -> List<Typed> {
   amounts.map(typed => {
     position = @rule.dues_between(next_due, typed.due).size
     is_between = typed.due < next_due or not @rule.is_due(typed.due)
@@ -163,14 +170,20 @@ fn Model.moved(self, amounts: [Typed], next_due: Date, rule: Rule) -> List<Typed
   })
 }
 
+// Returns the rule's first due date after the last payment.
+fn RowModel.next_due(self) -> Date? {
+  last_paid = @entries.filter(entry => entry.paid_cents is not none).map(entry => entry.due).max()
+  @rule.next_due(last_paid.map(last => plus(last, 1)) else @rule.first())
+}
+
 // Returns false if it's refused.
-fn Model.change_rule(edit self, rule: Rule) -> Bool {
+fn RowModel.change_rule(edit self, rule: Rule) -> Bool {
   paid = @entries.filter(entry => entry.paid_cents is not none).map(entry => entry.due)
   if paid.any(due => due >= rule.first()) { return false }
   replaced_from = @rule.first()
   passes_earlier_rule = @entries.any(entry => rule.first() <= entry.due < replaced_from)
   if passes_earlier_rule and rule.repeat == @rule.repeat { return false }
-  next_due = @rule.next_due(paid.max().map(last => plus(last, 1)) else replaced_from)
+  next_due = @next_due()
   if next_due is some(shown) and rule.repeat == @rule.repeat {
     @for_all_later = @moved(@for_all_later, shown, rule)
     @for_just_one = @moved(@for_just_one, shown, rule)
@@ -200,33 +213,66 @@ fn Model.change_rule(edit self, rule: Rule) -> Bool {
   true
 }
 
+type Model { today: Date, cents: Int, cushion: Int, rows: List<RowModel> = [] }
+
+fn Model.last_day(self) -> Date { plus(@today.monday(), 53 * 7 - 1) }
+
+fn Model.add(edit self, take added: RowModel) {
+  @rows.push(added)
+  @rows.sort_by(listed => listed.kind is :bill)
+}
+
+fn Model.pick(self, at: Size, which: Int) -> Entry {
+  shown = @rows[at].shown(@last_day())
+  shown[which % shown.size]
+}
+
+fn Model.toggle_paid(edit self, at: Size, due: Date) {
+  moved = @rows[at].toggle_paid(due)
+  @cents += moved
+}
+
+fn Model.mark_included(edit self) {
+  for edit listed in @rows {
+    for entry in listed.open_entries(@today) { _ = listed.toggle_paid(entry.due) }
+  }
+}
+
 // Each day from today on, and its balance in cents.
 fn Model.days(self) -> List<(Date, Int)> {
-  var days = List<(Date, Int)>(), cents = @cents
-  for date in @today.through(@last_day()) {
-    for entry in @entries {
-      is_overdue_bill = @kind is :bill and date == @today and entry.date < date
-      if entry.paid_cents is none and (entry.date == date or is_overdue_bill) {
-        cents += @sign() * @cents_due(entry.due)
+  var by_date = Map<Date, Int>()
+  for listed in @rows {
+    for entry in listed.open_entries(@last_day()) {
+      if entry.date >= @today or listed.kind is :bill {
+        by_date.get_or_insert(max(entry.date, @today), 0) += listed.sign()
+          * listed.cents_due(entry.due)
       }
     }
+  }
 
+  var days = List<(Date, Int)>(), cents = @cents
+  for date in @today.through(@last_day()) {
+    cents += by_date.get(date) else 0
     days.push((date, cents))
   }
 
   days
 }
 
-fn expect_agreement(model: Model, budget: Budget) {
-  sheet = Sheet.new(budget, model.today)
-  var in_cells = List<(Date, Int, Bool)>()
-  for week in sheet.first_week()..=sheet.last_week() {
-    in_cells.append(sheet.cell(0, week).map(one => (one.date, one.amount.units, one.is_paid)))
-  }
+fn expect_agreement(model: Model, sheet: Sheet) {
+  budget = sheet.budget
+  expect (budget.balance.units, budget.cushion.units) == (model.cents, model.cushion)
+  expect budget.rows.map(listed => listed.kind) == model.rows.map(listed => listed.kind)
+  for at, listed in model.rows {
+    var in_cells = List<(Date, Int, Bool)>()
+    for week in sheet.first_week()..=sheet.last_week() {
+      in_cells.append(sheet.cell(at, week).map(one => (one.date, one.amount.units, one.is_paid)))
+    }
 
-  expect in_cells == model.shown().map(entry => {
-    (entry.date, entry.paid_cents else model.cents_due(entry.due), entry.paid_cents is not none)
-  })
+    expect in_cells == listed.shown(model.last_day()).map(entry => {
+      (entry.date, entry.paid_cents else listed.cents_due(entry.due), entry.paid_cents is not none)
+    })
+  }
 
   days = model.days()
   expect sheet.forecast.balances.map(balance => balance.units) == days.map(each_day => each_day.1)
@@ -244,7 +290,7 @@ fn expect_agreement(model: Model, budget: Budget) {
 
 fn amount(cents: Cents) -> Amount { Money.units(cents) }
 
-fn change_both(edit model: Model, edit listed: Row, rule: Rule) {
+fn change_both(edit model: RowModel, edit listed: Row, rule: Rule) {
   if model.change_rule(rule) {
     listed.reschedule(rule.schedule())
   } else {
@@ -253,47 +299,41 @@ fn change_both(edit model: Model, edit listed: Row, rule: Rule) {
 }
 
 test "the calendar agrees with a plain model" (
-  kind: Kind,
-  rule: Rule,
-  cents: Cents,
-  steps: [Step; 8],
+  rows: [(Kind, Cents, Rule); 3],
+  steps: [(Position, Step); 24],
 ) {
-  var model = Model {
-    kind,
-    today: day("2027-01-06"),
-    cents: 900_000,
-    rule,
-    entries: rule.entries(),
-    initial_cents: cents,
+  var model = Model { today: day("2027-01-06"), cents: 900_000, cushion: 25_000 }
+  var budget = Budget { balance: 9000, cushion: 250 }
+  for (kind, cents, rule) in rows {
+    model.add(RowModel.new(kind, cents, rule))
+    _ = budget.add(Row.new("", kind, amount(cents), rule.schedule()))
   }
 
-  var budget = Budget {
-    balance: 9000,
-    cushion: 250,
-    rows: [Row.new("", kind, amount(cents), rule.schedule())],
-  }
-
-  for step in steps {
-    shown = budget.rows[0].occurrences(model.last_day())
+  for (at, step) in steps {
+    shown = budget.rows[at].occurrences(model.last_day())
     match step {
       :toggle_paid(which) => {
-        one = shown[which % shown.size]
-        budget.toggle_paid(0, one)
-        model.toggle_paid(one.due)
+        model.toggle_paid(at, model.pick(at, which).due)
+        budget.toggle_paid(at, shown[which % shown.size])
       }
       :overtype(which, typed, scope) => {
         due = shown[which % shown.size].due
-        budget.rows[0].overtype(due, amount(typed), scope)
-        model.overtype(due, typed, scope)
+        budget.rows[at].overtype(due, amount(typed), scope)
+        model.rows[at].overtype(due, typed, scope)
       }
-      :change_rule(new_rule) => change_both(edit model, edit budget.rows[0], new_rule)
+      :change_rule(new_rule) => change_both(edit model.rows[at], edit budget.rows[at], new_rule)
       :move_date(new_rule) => {
-        change_both(edit model, edit budget.rows[0], Rule { ..new_rule, repeat: model.rule.repeat })
+        moved = Rule { ..new_rule, repeat: model.rows[at].rule.repeat }
+        change_both(edit model.rows[at], edit budget.rows[at], moved)
       }
-      :wait(days) => model.today = plus(model.today, days % 40)
+      :mark_included => {
+        budget.mark_included(model.today)
+        model.mark_included()
+      }
+      :wait(days) => model.today = min(plus(model.today, days % 40), latest_today)
     }
 
-    expect_agreement(model, budget)
+    expect_agreement(model, Sheet.new(budget, model.today))
   }
 
   expect json.decode<Budget>(json.encode(budget)) == budget
@@ -319,7 +359,7 @@ fn nearby_rule(start: Nearby, repeat: Repeat) -> Rule {
 
 // A slip can leave a wrong amount on a day when nothing is due, which only shows if a later repeat
 // reaches that day. So this looks at every day that a new rule could be due on.
-fn expect_same_amounts(model: Model, listed: Row) {
+fn expect_same_amounts(model: RowModel, listed: Row) {
   for date in model.rule.first().through(day("2027-06-30")) {
     expect (date, listed.amounts.on(date).units) == (date, model.cents_due(date))
   }
@@ -337,22 +377,14 @@ test "long histories of one row, on a few dates, agree with the model on every d
 ) {
   rule = nearby_rule(0, repeat)
   var listed = Row.new("", :bill, 100, rule.schedule())
-  var model = Model {
-    kind: :bill,
-    today: day("2027-01-06"),
-    cents: 0,
-    rule,
-    entries: rule.entries(),
-    initial_cents: 10_000,
-  }
-
+  var model = RowModel.new(:bill, 10_000, rule)
   for at, step in steps {
     shown = listed.occurrences(day("2028-12-31"))
     match step {
       :toggle_paid(which) => {
         one = shown[which % shown.size]
         if one.is_paid { listed.mark_unpaid(one.due) } else { listed.mark_paid(one) }
-        model.toggle_paid(one.due)
+        _ = model.toggle_paid(one.due)
       }
       :type_one(which) | :type_later(which) => {
         due = shown[which % shown.size].due
