@@ -12,46 +12,46 @@ import ./sheet { Sheet }
 
 // A rule starts this many days into 2027.
 type Offset = Int where -40 <= it <= 200
-type Cents = Int where 0 <= it <= 500_000
+pub type Cents = Int where 0 <= it <= 500_000
 type Position = Int where 0 <= it <= 2
 
 // The model lists occurrences up to January 2029, which is a whole calendar from here.
-const latest_today = day("2027-12-31")
+pub const latest_today = day("2027-12-31")
 
-data Rule { start: Offset, is_month_end: Bool, repeat: Repeat, weekend: Weekend }
+pub data Rule { first: Date, day: time.Day, repeat: Repeat, weekend: Weekend }
+
+// What's generated, to make a rule from.
+pub data Draw { start: Offset, is_month_end: Bool, repeat: Repeat, weekend: Weekend }
 
 // `which` picks an occurrence.
 type Step =
   | toggle_paid(which: u8)
   | overtype(which: u8, Cents, Scope)
-  | change_rule(Rule)
-  | move_date(Rule)  // It keeps the repeat that the row has.
+  | change_rule(Draw)
+  | move_date(Draw)  // It keeps the repeat that the row has.
   | mark_included
   | wait(days: u8)
 
-data Entry { due: Date, date: Date, paid_cents: Int? = none }
-data Typed { due: Date, cents: Int }
+pub data Entry { due: Date, date: Date, paid_cents: Int? = none }
+pub data Typed { due: Date, cents: Int }
 
-fn plus(date: Date, days: Int) -> Date { date.plus_days(days) else panic("it's near 2027") }
+pub fn plus(date: Date, days: Int) -> Date { date.plus_days(days) else panic("it's near 2027") }
 
-fn Rule.first(self) -> Date {
+pub fn Draw.rule(self) -> Rule {
   date = plus(day("2027-01-01"), @start)
-  if @is_month_end { date.with_day(31) } else { date }
-}
-
-fn Rule.day(self) -> time.Day {
-  if @is_month_end { 31 } else { @first().day }
+  aim = if @is_month_end { 31 } else { date.day }
+  Rule { first: date.with_day(aim), day: aim, repeat: @repeat, weekend: @weekend }
 }
 
 fn Rule.schedule(self) -> Schedule {
-  Schedule { first: @first(), day: @day(), repeat: @repeat, weekend: @weekend }
+  Schedule { first: @first, day: @day, repeat: @repeat, weekend: @weekend }
 }
 
 fn Rule.is_due(self, date: Date) -> Bool {
-  first = @first()
+  first = @first
   days = time.days_between(first, date)
   months = (date.year - first.year) * 12 + date.month - first.month
-  is_its_day = date.day == @day() or (date.day < @day() and plus(date, 1).day == 1)
+  is_its_day = date.day == @day or (date.day < @day and plus(date, 1).day == 1)
   match @repeat {
     :once => days == 0
     :weekly => days % 7 == 0
@@ -71,18 +71,18 @@ fn Rule.dues_between(self, start: Date, end: Date) -> List<Date> {
 
 // Returns the first due date from this day on.
 fn Rule.next_due(self, start: Date) -> Date? {
-  from = max(start, @first())
+  from = max(start, @first)
   from.through(plus(from, 366)).first_where(due => @is_due(due))
 }
 
 fn Rule.nth_due(self, position: Int) -> Date? {
-  var due = @first()
+  var due = @first
   for _ in 0..position { due = try @next_due(plus(due, 1)) }
   due
 }
 
 fn Rule.entries(self) -> List<Entry> {
-  @first().through(day("2029-01-31")).filter(due => @is_due(due)).map(due => {
+  @first.through(day("2029-01-31")).filter(due => @is_due(due)).map(due => {
     var date = due
     while date.weekday() >= 6 and @weekend is not :stay {
       date = plus(date, if @weekend is :friday_before { -1 } else { 1 })
@@ -92,7 +92,7 @@ fn Rule.entries(self) -> List<Entry> {
   })
 }
 
-type RowModel {
+pub data RowModel {
   kind: Kind,
   rule: Rule,
   entries: List<Entry>,
@@ -101,7 +101,7 @@ type RowModel {
   for_just_one: List<Typed> = [],
 }
 
-fn RowModel.new(kind: Kind, cents: Int, rule: Rule) -> RowModel {
+pub fn RowModel.new(kind: Kind, cents: Int, rule: Rule) -> RowModel {
   RowModel { kind, rule, entries: rule.entries(), initial_cents: cents }
 }
 
@@ -117,12 +117,12 @@ fn RowModel.sign(self) -> Int {
   if @kind is :income { 1 } else { -1 }
 }
 
-fn RowModel.shown(self, last: Date) -> List<Entry> {
+pub fn RowModel.shown(self, last: Date) -> List<Entry> {
   @entries.filter(entry => entry.date <= last).sorted_by(entry => (entry.date, entry.due))
 }
 
 // Lists what isn't paid or skipped, up to this day.
-fn RowModel.open_entries(self, last: Date) -> List<Entry> {
+pub fn RowModel.open_entries(self, last: Date) -> List<Entry> {
   @shown(last).filter(entry => entry.paid_cents is none and @cents_due(entry.due) > 0)
 }
 
@@ -136,7 +136,7 @@ fn RowModel.toggle_paid(edit self, due: Date) -> Int {
   sign * cents
 }
 
-fn RowModel.overtype(edit self, due: Date, cents: Int, scope: Scope) {
+pub fn RowModel.overtype(edit self, due: Date, cents: Int, scope: Scope) {
   match scope {
     :just_this => {
       @for_just_one.retain(typed => typed.due != due)
@@ -171,17 +171,17 @@ fn RowModel.moved(self, amounts: [Typed], next_due: Date, rule: Rule) -> List<Ty
 }
 
 // Returns the rule's first due date after the last payment.
-fn RowModel.next_due(self) -> Date? {
+pub fn RowModel.next_due(self) -> Date? {
   last_paid = @entries.filter(entry => entry.paid_cents is not none).map(entry => entry.due).max()
-  @rule.next_due(last_paid.map(last => plus(last, 1)) else @rule.first())
+  @rule.next_due(last_paid.map(last => plus(last, 1)) else @rule.first)
 }
 
 // Returns false if it's refused.
-fn RowModel.change_rule(edit self, rule: Rule) -> Bool {
+pub fn RowModel.change_rule(edit self, rule: Rule) -> Bool {
   paid = @entries.filter(entry => entry.paid_cents is not none).map(entry => entry.due)
-  if paid.any(due => due >= rule.first()) { return false }
-  replaced_from = @rule.first()
-  passes_earlier_rule = @entries.any(entry => rule.first() <= entry.due < replaced_from)
+  if paid.any(due => due >= rule.first) { return false }
+  replaced_from = @rule.first
+  passes_earlier_rule = @entries.any(entry => rule.first <= entry.due < replaced_from)
   if passes_earlier_rule and rule.repeat == @rule.repeat { return false }
   next_due = @next_due()
   if next_due is some(shown) and rule.repeat == @rule.repeat {
@@ -189,23 +189,19 @@ fn RowModel.change_rule(edit self, rule: Rule) -> Bool {
     @for_just_one = @moved(@for_just_one, shown, rule)
   } else if next_due is some(shown) {
     @for_just_one.retain(typed => {
-      if typed.due < shown {
-        typed.due < rule.first()
-      } else {
-        rule.next_due(typed.due) == typed.due
-      }
+      if typed.due < shown { typed.due < rule.first } else { rule.next_due(typed.due) == typed.due }
     })
 
-    if rule.first() < shown {
-      regular = Typed { due: rule.first(), cents: @regular_cents(shown) }
-      @for_all_later = @for_all_later.filter(typed => typed.due < rule.first())
+    if rule.first < shown {
+      regular = Typed { due: rule.first, cents: @regular_cents(shown) }
+      @for_all_later = @for_all_later.filter(typed => typed.due < rule.first)
         + [regular]
         + @for_all_later.filter(typed => typed.due > shown)
     }
   }
 
   @entries.retain(entry => {
-    paid.any(due => due >= entry.due) or (entry.due < replaced_from and entry.due < rule.first())
+    paid.any(due => due >= entry.due) or (entry.due < replaced_from and entry.due < rule.first)
   })
 
   @entries.append(rule.entries())
@@ -213,33 +209,33 @@ fn RowModel.change_rule(edit self, rule: Rule) -> Bool {
   true
 }
 
-type Model { today: Date, cents: Int, cushion: Int, rows: List<RowModel> = [] }
+pub data Model { today: Date, cents: Int, cushion: Int, rows: List<RowModel> = [] }
 
-fn Model.last_day(self) -> Date { plus(@today.monday(), 53 * 7 - 1) }
+pub fn Model.last_day(self) -> Date { plus(@today.monday(), 53 * 7 - 1) }
 
-fn Model.add(edit self, take added: RowModel) {
+pub fn Model.add(edit self, take added: RowModel) {
   @rows.push(added)
   @rows.sort_by(listed => listed.kind is :bill)
 }
 
-fn Model.pick(self, at: Size, which: Int) -> Entry {
+pub fn Model.pick(self, at: Size, which: Int) -> Entry {
   shown = @rows[at].shown(@last_day())
   shown[which % shown.size]
 }
 
-fn Model.toggle_paid(edit self, at: Size, due: Date) {
+pub fn Model.toggle_paid(edit self, at: Size, due: Date) {
   moved = @rows[at].toggle_paid(due)
   @cents += moved
 }
 
-fn Model.mark_included(edit self) {
+pub fn Model.mark_included(edit self) {
   for edit listed in @rows {
     for entry in listed.open_entries(@today) { _ = listed.toggle_paid(entry.due) }
   }
 }
 
 // Each day from today on, and its balance in cents.
-fn Model.days(self) -> List<(Date, Int)> {
+pub fn Model.days(self) -> List<(Date, Int)> {
   var by_date = Map<Date, Int>()
   for listed in @rows {
     for entry in listed.open_entries(@last_day()) {
@@ -259,7 +255,7 @@ fn Model.days(self) -> List<(Date, Int)> {
   days
 }
 
-fn expect_agreement(model: Model, sheet: Sheet) {
+pub fn expect_agreement(model: Model, sheet: Sheet) {
   budget = sheet.budget
   expect (budget.balance.units, budget.cushion.units) == (model.cents, model.cushion)
   expect budget.rows.map(listed => listed.kind) == model.rows.map(listed => listed.kind)
@@ -299,12 +295,13 @@ fn change_both(edit model: RowModel, edit listed: Row, rule: Rule) {
 }
 
 test "the calendar agrees with a plain model" (
-  rows: [(Kind, Cents, Rule); 3],
+  rows: [(Kind, Cents, Draw); 3],
   steps: [(Position, Step); 24],
 ) {
   var model = Model { today: day("2027-01-06"), cents: 900_000, cushion: 25_000 }
   var budget = Budget { balance: 9000, cushion: 250 }
-  for (kind, cents, rule) in rows {
+  for (kind, cents, drawn) in rows {
+    rule = drawn.rule()
     model.add(RowModel.new(kind, cents, rule))
     _ = budget.add(Row.new("", kind, amount(cents), rule.schedule()))
   }
@@ -321,9 +318,9 @@ test "the calendar agrees with a plain model" (
         budget.rows[at].overtype(due, amount(typed), scope)
         model.rows[at].overtype(due, typed, scope)
       }
-      :change_rule(new_rule) => change_both(edit model.rows[at], edit budget.rows[at], new_rule)
-      :move_date(new_rule) => {
-        moved = Rule { ..new_rule, repeat: model.rows[at].rule.repeat }
+      :change_rule(drawn) => change_both(edit model.rows[at], edit budget.rows[at], drawn.rule())
+      :move_date(drawn) => {
+        moved = Rule { ..drawn.rule(), repeat: model.rows[at].rule.repeat }
         change_both(edit model.rows[at], edit budget.rows[at], moved)
       }
       :mark_included => {
@@ -340,8 +337,8 @@ test "the calendar agrees with a plain model" (
 }
 
 // There are few of each, so that steps often meet.
-type Few = Int where 0 <= it <= 3
-type Nearby = Int where 0 <= it <= 9
+pub type Few = Int where 0 <= it <= 3
+pub type Nearby = Int where 0 <= it <= 9
 
 type CloseStep =
   | toggle_paid(Few)
@@ -353,14 +350,14 @@ type CloseStep =
 // Two of these are month ends, and several are whole weeks apart.
 const nearby_starts: [Offset; 10] = [0, 7, 28, 30, 31, 40, 58, 59, 84, 100]
 
-fn nearby_rule(start: Nearby, repeat: Repeat) -> Rule {
-  Rule { start: nearby_starts[start], is_month_end: false, repeat, weekend: :stay }
+pub fn nearby_rule(start: Nearby, repeat: Repeat, is_month_end: Bool = false) -> Rule {
+  Draw { start: nearby_starts[start], is_month_end, repeat, weekend: :stay }.rule()
 }
 
 // A slip can leave a wrong amount on a day when nothing is due, which only shows if a later repeat
 // reaches that day. So this looks at every day that a new rule could be due on.
 fn expect_same_amounts(model: RowModel, listed: Row) {
-  for date in model.rule.first().through(day("2027-06-30")) {
+  for date in model.rule.first.through(day("2027-06-30")) {
     expect (date, listed.amounts.on(date).units) == (date, model.cents_due(date))
   }
 

@@ -1,0 +1,247 @@
+// Keeps a household's budget by the keys and the forms alone, beside the plain model. After each
+// step the two have to agree, and so do the figures on the screen.
+import json
+import time { Date }
+import extra/term_ui as ui
+import ./amounts { Scope }
+import ./budget { Budget }
+import ./dates
+import ./helpers { day }
+import ./model { Cents, Draw, Entry, Few, Model, Nearby, RowModel, Rule, plus }
+import ./money { Money }
+import ./row { Kind }
+import ./schedule { Repeat, Weekend }
+import ./view { Screen }
+
+const up = "\x1b[A"
+const down = "\x1b[B"
+const left = "\x1b[D"
+const right = "\x1b[C"
+const home = "\x1b[H"
+const end = "\x1b[F"
+const escape = "\x1b"
+const erase = "\x15"
+
+// What's typed in a row's form. Whatever is none stays as the form had it.
+data Edit { start: (Nearby, Bool)?, repeat: Repeat?, weekend: Weekend?, cents: Cents? }
+
+fn Edit.applied_to(self, current: Rule, next_due: Date) -> Rule {
+  (repeat, weekend) = (@repeat else current.repeat, @weekend else current.weekend)
+  if @start is some((start, is_month_end)) {
+    return Rule { ..model.nearby_rule(start, repeat, is_month_end), weekend }
+  }
+
+  aim = if current.repeat.months > 0 { current.day } else { next_due.day }
+  Rule { first: next_due, day: aim, repeat, weekend }
+}
+
+// The first Few picks a row, and the second one of its occurrences.
+type Step =
+  | toggle_paid(Few, Few)
+  | overtype(Few, Few, Cents, Scope)
+  | edit_row(Few, Edit)
+  | add(Kind, Cents, Draw)
+  | delete(Few)
+  | set_balance(Cents, is_included: Bool)
+  | set_cushion(Cents)
+  | wait(days: Nearby)
+  | undo
+  | restart
+
+type Household { screen: Screen, session: ui.Session, model: Model, past: List<Model> = [] }
+
+fn Household.new() -> Household {
+  today = day("2027-01-06")
+  Household {
+    screen: Screen.new(Budget {}, today),
+    session: ui.Session.new((80, 24)),
+    model: Model { today, cents: 0, cushion: 0 },
+  }
+}
+
+// Types the keys, and returns the text on the screen with each run of spaces made into one.
+fn Household.press(edit self, keys: Str) -> Text {
+  @session.send_keys(keys, uses_alt: false)
+  frame =
+    @session.render((edit provider) => with ui.View = edit provider { view.show(edit @screen) })
+  frame.text().lines().map(line => line.words().list().join(" ")).join("\n")
+}
+
+fn figure(cents: Int) -> Text { money.format(Money.units(cents)) }
+
+// Returns the keys that go this far one way, or the other way if it's negative.
+fn moves(count: Int, back: Str, forward: Str) -> Text {
+  if count < 0 { back.repeat(-count) } else { forward.repeat(count) }
+}
+
+fn Household.go_to_row(edit self, at: Size) {
+  _ = @press(moves(at - @screen.app.cursor.row, up, down))
+}
+
+fn Household.go_to(edit self, at: Size, entry: Entry) {
+  @go_to_row(at)
+  weeks = time.days_between(@model.today.monday(), entry.date.monday()) / 7
+  in_cell = @model.rows[at].shown(@model.last_day())
+    .filter(other => other.date.monday() == entry.date.monday())
+  tabs = in_cell.find(entry) else panic("it's in its own week")
+  _ = @press(home + moves(weeks, left, right) + "\t".repeat(tabs))
+}
+
+// Fills in a row's form from the amount on. It had this repeat and this choice for weekends.
+fn Household.fill_in(edit self, cents: Int?, rule: Rule, repeat: Repeat, weekend: Weekend) {
+  amount = cents.map(figure) else ""
+  turns = moves(Int(rule.repeat) - Int(repeat), left, right)
+  var shown = @press("\t{amount}\t{turns}\t{erase}{rule.first}\t")
+  if shown.contains("Day of month") {
+    for _ in 0..3 {
+      if not shown.contains("‹ {dates.ordinal(rule.day)} ›") { shown = @press(right) }
+    }
+
+    _ = @press("\t")
+  }
+
+  _ = @press(moves(Int(rule.weekend) - Int(weekend), left, right))
+}
+
+fn Household.add(edit self, kind: Kind, cents: Int, rule: Rule) {
+  _ = @press(if kind is :bill { "aBill" } else { "iPay" })
+  match kind {
+    :bill => @fill_in(cents, rule, :monthly, :stay)
+    :income => @fill_in(cents, rule, :two_weekly, :friday_before)
+  }
+
+  _ = @press("\r")
+  @model.add(RowModel.new(kind, cents, rule))
+}
+
+// Returns whether that changed anything.
+fn Household.edit_row(edit self, at: Size, typed: Edit) -> Bool {
+  current = @model.rows[at].rule
+  next_due = @model.rows[at].next_due()
+  rule = typed.applied_to(current, next_due else current.first)
+  @go_to_row(at)
+  form = @press("e")
+  expect form.contains("Next due {next_due.map(due => "{due}") else "as in"}")
+  @fill_in(typed.cents, rule, current.repeat, current.weekend)
+  shown = @press("\r")
+
+  is_same_rule = rule.first == next_due
+    and rule.repeat == current.repeat
+    and rule.weekend == current.weekend
+    and (rule.repeat.months == 0 or rule.day == current.day)
+  if not is_same_rule and not @model.rows[at].change_rule(rule) {
+    expect shown.contains("Next due has to be after")
+    _ = @press(escape)
+    return false
+  }
+
+  if typed.cents is some(cents) { @model.rows[at].overtype(rule.first, cents, :this_and_later) }
+
+  not is_same_rule or typed.cents is not none
+}
+
+fn Household.set_balance(edit self, cents: Int, is_included: Bool) {
+  is_asked = @press("b{figure(cents)}\r").contains("needs a yes or a no")
+  expect is_asked == @model.rows.any(listed => not listed.open_entries(@model.today).is_empty())
+  if is_asked { _ = @press("{if is_included { right } else { left }}\r") }
+  @model.cents = cents
+  if is_included { @model.mark_included() }
+}
+
+// Takes a step in both, and returns whether it's one that can be undone.
+fn Household.take_step(edit self, step: Step) -> Bool {
+  before = copy @model
+  count = before.rows.size
+  match step {
+    :toggle_paid(_, _) | :overtype(_, _, _, _) | :edit_row(_, _) | :delete(_) if count == 0 => {}
+    :toggle_paid(which_row, which) => {
+      entry = @model.pick(which_row % count, which)
+      @go_to(which_row % count, entry)
+      _ = @press(" ")
+      @model.toggle_paid(which_row % count, entry.due)
+    }
+    :overtype(which_row, which, cents, scope) => {
+      entry = @model.pick(which_row % count, which)
+      @go_to(which_row % count, entry)
+      if entry.paid_cents is not none {
+        expect @press("1").contains("That's marked as paid.")
+        return false
+      }
+
+      _ = @press(figure(cents) + if scope is :just_this { "\r" } else { "l" })
+      @model.rows[which_row % count].overtype(entry.due, cents, scope)
+      return true
+    }
+    :edit_row(which_row, typed) => return @edit_row(which_row % count, typed)
+    :add(kind, cents, drawn) => @add(kind, cents, drawn.rule())
+    :delete(which_row) => {
+      @go_to_row(which_row % count)
+      _ = @press("xy")
+      _ = @model.rows.remove(which_row % count)
+    }
+    :set_balance(cents, is_included) => @set_balance(cents, is_included)
+    :set_cushion(cents) => {
+      _ = @press("b\t{figure(cents)}\r")
+      @model.cushion = cents
+    }
+    :wait(days) => {
+      @model.today = min(plus(@model.today, days * 3 + 1), model.latest_today)
+      @screen.app.set_today(@model.today)
+      return false
+    }
+    :undo => {
+      _ = @press("u")
+      if @past.pop() is some(earlier) { @model = Model { ..earlier, today: before.today } }
+      return false
+    }
+    :restart => {
+      saved = json.encode(@screen.app.sheet.budget)
+      @screen = Screen.new(json.decode_saved<Budget>(saved), @model.today)
+      @past.clear()
+    }
+  }
+
+  @model != before
+}
+
+fn Household.expect_figures(edit self) {
+  shown = @press(end + home)
+  days = @model.days()
+  (tightest, lowest) = days.min_by(((_, cents)) => cents) else panic("there's today")
+  expect shown.contains("Balance {figure(@model.cents)} Cushion {figure(@model.cushion)}")
+  expect shown.contains("Safe to spend today {figure(max(lowest - @model.cushion, 0))} ")
+  expect shown.contains("Tightest day {dates.long(tightest)}, at {figure(lowest)}\n")
+  if days.first_where(((_, cents)) => cents < @model.cushion) is some((first, _)) {
+    expect shown.contains(
+      "cushion on {dates.long(first)}, and at worst by {figure(@model.cushion - lowest)}."
+    )
+  } else {
+    expect not shown.contains("below your cushion")
+  }
+
+  yesterday = plus(@model.today, -1)
+  overdue = @model.rows.sum(listed => listed.open_entries(yesterday).size)
+  expect shown.lines()[0].contains(if overdue > 0 { " {overdue} overdue" } else { "2027 Balance" })
+
+  if @model.rows.is_empty() { return }
+  weekly = days.chunks_by(((date, _)) => date.monday()).first_items(3).map(week => {
+    least = week.map(((_, cents)) => cents).min() else panic("the week has a day")
+    figure(least) + if least < @model.cushion { "!" } else { "" }
+  })
+
+  expect shown.contains("Lowest balance {weekly.join(" ")} ")
+}
+
+test "a household that's kept by the keys agrees with the plain model" (
+  rows: [(Kind, Cents, Draw); 2],
+  steps: [Step; 20],
+) {
+  var household = Household()
+  for step in rows.map(((kind, cents, drawn)) => Step.add(kind, cents, drawn)) + steps {
+    before = copy household.model
+    if household.take_step(step) { household.past.push(before) }
+    expect household.screen.dialog is none
+    model.expect_agreement(household.model, household.screen.app.sheet)
+    household.expect_figures()
+  }
+}
