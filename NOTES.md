@@ -52,7 +52,7 @@
 - Undo goes back to the start of the run, or to the last change that came from another copy.
 - A change that another copy saves shows within two seconds, unless a dialog is open. If both change
   the budget, the first to save wins, and the other is told to make its change again.
-- A save that fails is shown and retried. If it still fails at exit, the budget is printed and the
-  exit code is 1. A file that isn't a budget is never overwritten.
+- A save that fails is shown on the top line, and retried. If it still fails at exit, the budget is
+  printed and the exit code is 1. A file that isn't a budget is never overwritten.
 - A file isn't a budget if it has been edited so that a row's occurrences from earlier rules are
   repeated, out of order, or not before its rule.

@@ -60,12 +60,13 @@ pub fn show(edit screen: Screen) {
 
 fn calendar(edit screen: Screen) {
   ui.column(padding: (1, 0), () => {
+    // This comes first, since a short screen loses its last lines.
+    if screen.file_trouble is some(trouble) { ui.text(trouble, style: ui.theme().error) }
     summary.account(screen.app.sheet)
     if screen.app.has_rows() { grid.show(screen.app, edit screen.scroll) } else { welcome() }
     summary.outlook(screen.app.sheet)
     ui.separator()
     summary.selection(screen.app, screen.refusal)
-    if screen.file_trouble is some(trouble) { ui.text(trouble, style: ui.theme().error) }
     help(screen.app)
   })
 }

@@ -583,3 +583,18 @@ test "if even the notice doesn't fit, y waits for a larger screen" {
   _ = driver.press("y")
   expect driver.amounts() == "100.00 from 15 Jan"
 }
+
+test "a save that failed is in sight on a short screen" {
+  var driver = Driver(Budget { ..family(), cushion: 1100 })
+  driver.screen.file_trouble = "NOT SAVED: the disk is full"
+  driver.session.resize((80, each(1..=12)))
+  expect driver.press("").contains("NOT SAVED")
+}
+
+test "Space says so if it would take the balance to a billion, and changes nothing" {
+  var driver = Driver.with_row(:bill, 100, "2027-01-08", :monthly)
+  _ = driver.press(" b999999999\r")
+  before = copy driver.screen.app.sheet.budget
+  expect driver.press(" ").contains("That would take the balance to a billion.")
+  expect driver.screen.app.sheet.budget == before
+}
