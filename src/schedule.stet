@@ -218,11 +218,8 @@ fn Schedule.without_first(self, count: Size) -> Schedule? {
   prove every index: Size {
     if rest.slot(index) is some(slot) { @gives(slot) and slot.due >= first }
   } by {
-    is_in_order(rest, 0)
     is_short(rest, index)
-    is_short(self, count)
     goes_on(self, rest, count, count + index)
-    prove @slot(count + index) == rest.slot(index)
   }
 
   prove every index: Size {

@@ -14,8 +14,6 @@ proof fn counts_are_exact(rule: Schedule, date: Date) {
 proof fn moving_stays_in_range(change: Change, before: Schedule, after: Schedule) {
   require change.scope is :this_and_later
   claim if change.moved(before, after) is some(same) { same.due >= min(change.due, after.first) }
-
-  schedule.is_in_order(after, 0)
 }
 
 proof fn moving_keeps_order(first: Change, second: Change, before: Schedule, after: Schedule) {

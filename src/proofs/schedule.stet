@@ -30,8 +30,6 @@ proof fn goes_on(rule: Schedule, rest: Schedule, count: Size, index: Size) {
   require rest.repeat == rule.repeat, rest.weekend == rule.weekend
   require rule.repeat.months == 0 or rest.day == rule.day
   claim rest.slot(index - count) == rule.slot(index)
-
-  prove rest.due(index - count) == rule.due(index) by { cases rule.repeat }
 }
 
 // What follows for a list of a rule's first few occurrences.
@@ -43,13 +41,6 @@ proof fn first_slots(rule: Schedule, slots: [Slot]) {
     if rule.gives(slot) and not slots.has(slot) {
       rule.slot(slots.size) is some(next) and next.due <= slot.due and next.date <= slot.date
     }
-  }
-
-  prove every index in 0..slots.size { rule.first <= slots[index].due } by { is_in_order(rule, 0) }
-  prove every later in 0..slots.size {
-    every earlier in 0..later { slots[earlier].due < slots[later].due }
-  } by {
-    is_in_order(rule, later)
   }
 
   prove every index: Size {
