@@ -24,7 +24,9 @@ pub type Amounts { initial: Amount, changes: List<Change> = [] }
 pub Amounts is Json
 
 pub fn Amounts.new(initial: Amount) -> Amounts {
-  claim every due: Date { result.on(due) == initial }
+  claim every due: Date {
+    result.on(due) == initial and result.regular_on(due) == initial
+  }
 
   Amounts { initial }
 }
@@ -74,6 +76,12 @@ pub fn Amounts.overtype(edit self, due: Date, amount: Amount, scope: Scope) {
     if other > due {
       @on(other) == if scope is :this_and_later { amount } else { (old self).on(other) }
     }
+  }
+
+  // Only an amount for all later becomes the regular one.
+  claim every other: Date {
+    is_covered = scope is :this_and_later and other >= due
+    @regular_on(other) == if is_covered { amount } else { (old self).regular_on(other) }
   }
 
   @changes.push(Change { due, amount, scope })

@@ -12,7 +12,12 @@ pub const weeks_in_calendar = 53
 
 const weekday_names: [Str; 7] = ["Mon", "Tue", "Wed", "Thu", "Fri", "Sat", "Sun"]
 
-pub fn week_of(date: Date) -> Week { (date.day_number() + 3).floor_div(7) }
+pub fn week_of(date: Date) -> Week {
+  // January 1, 1970 was the fourth day of its week.
+  claim date.day_number() == result * 7 + date.weekday() - 4
+
+  (date.day_number() + 3).floor_div(7)
+}
 
 pub fn monday_of(week: Week) -> Date { Date.from_day_number(week * 7 - 3) }
 
