@@ -303,6 +303,16 @@ test "a date can't move back over an occurrence that was unmarked after an earli
   expect driver.amounts() == "2,400.00 from 8 Jan, 100.00 from 9 Jan"
 }
 
+test "an amount in the form reaches an occurrence that was unmarked after an earlier move" {
+  var driver = Driver.with_row(:bill, 100, "2027-01-08", :monthly)
+  _ = driver.press(" ")
+  _ = driver.save_rule("2027-02-20", :monthly)
+  expect driver.press(" e").contains("100.00, or type one for all to come")
+  shown = driver.press("\t300\r")
+  expect driver.amounts() == "300.00 from 8 Jan"
+  expect shown.contains("Safe to spend today 900.00")
+}
+
 test "a new repeat that starts earlier has the amount that was given for all later" {
   var driver = Driver.with_row(:bill, 100, "2027-01-20", :monthly)
   _ = driver.press_on("2027-01-20", "150l")
