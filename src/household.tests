@@ -135,7 +135,7 @@ fn Household.edit_row(edit self, at: Size, typed: Edit) -> Bool {
     return false
   }
 
-  if typed.cents is some(cents) { @model.rows[at].overtype(rule.first, cents, :this_and_later) }
+  if typed.cents is some(cents) { @model.rows[at].overtype_all_to_come(cents) }
 
   not is_same_rule or typed.cents is not none
 }

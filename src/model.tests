@@ -150,6 +150,12 @@ pub fn RowModel.overtype(edit self, due: Date, cents: Int, scope: Scope) {
   }
 }
 
+// What's to come is whatever follows the last payment.
+pub fn RowModel.overtype_all_to_come(edit self, cents: Int) {
+  last_paid = @entries.find_last_where(entry => entry.paid_cents is not none) else -1
+  @overtype(@entries[last_paid + 1].due, cents, :this_and_later)
+}
+
 // Gives the first occurrence's amounts to the new rule's first, the second's to its second, and so
 // on. An amount that starts between two occurrences goes to the nearest day between the same two.
 fn RowModel.moved(self, amounts: [Typed], next_due: Date, rule: Rule) -> List<Typed> {

@@ -71,6 +71,15 @@ pub fn RowForm.revise(self, take listed: Row) -> Row {
     }
   }
 
+  // An amount that's typed replaces all to come, whichever rule they're from.
+  claim if succeeds and not @amount.is_blank() {
+    money.parse_amount(@amount) returns amount and every slot: Slot {
+      if result.has(slot) and result.follows_payments(slot.due) {
+        result.amounts.on(slot.due) == amount
+      }
+    }
+  }
+
   listed.name = @read_name()
   remaining = listed.remaining_schedule()
 
