@@ -190,6 +190,20 @@ pub fn Row.remaining_schedule(self) -> Schedule? {
   @split_schedule().1
 }
 
+// Returns when the first occurrence after the last payment is due. That's ahead of the rule's own
+// if one from an earlier rule has been unmarked.
+pub fn Row.first_to_come(self) -> Date? {
+  claim if result is some(first) { @follows_payments(first) }
+  claim every slot: Slot {
+    if @has(slot) and @follows_payments(slot.due) { result is some(first) and first <= slot.due }
+  }
+
+  proof neighbors_in_order(@former)
+  last_paid = @last_paid()
+  unmarked = @former.first_where(slot => not (last_paid is some(last) and slot.due <= last))
+  unmarked?.due else @remaining_schedule()?.first
+}
+
 // Returns the due date that a new rule has to start after. One that began earlier would charge
 // again for what has been paid. If only the date moves, it also can't pass an occurrence of an
 // earlier rule that has been unmarked, since that would reorder the amounts to come.

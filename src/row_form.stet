@@ -98,7 +98,8 @@ pub fn RowForm.revise(self, take listed: Row) -> Row {
   }
 
   if not @amount.is_blank() {
-    listed.overtype(typed.first, fields.read_amount(amount_label, @amount), :this_and_later)
+    first = listed.first_to_come() else panic("its rule goes on after the last payment")
+    listed.overtype(first, fields.read_amount(amount_label, @amount), :this_and_later)
   }
 
   listed
