@@ -2,7 +2,8 @@
 import json
 import extra/tui
 import server/scenarios {
-  HostProcess, becomes_true, power_loss, read_file, set_disk_fault, start_command, wait, write_file,
+  HostProcess, becomes_true, power_loss, read_file, remove_file, set_disk_fault, start_command,
+  wait, write_file,
 }
 import ./budget { Budget }
 import ./main
@@ -65,6 +66,31 @@ test "a file that's damaged while it runs isn't overwritten" {
     press(running, "", "Can't read the file")
     press(running, add_rent, "NOT SAVED")
     expect read_file("budget.json") == "shopping list"
+  })
+}
+
+test "a file that's removed while it runs is missed, and the budget is printed at the end" {
+  scenarios.run(main.main, autostart: false, () => {
+    running = start_copy()
+    press(running, add_rent, "Rent: monthly")
+    remove_file("budget.json")
+    press(running, "", "Can't read the file")
+    running.type_text("q")
+    expect running.wait_for_exit(5s) == 1
+    expect running.terminal_output().contains(`"name":"Rent"`)
+  })
+}
+
+test "a change that another copy overrules is reported, even if Ctrl-C comes right after it" {
+  scenarios.run(main.main, autostart: false, () => {
+    first = start_copy()
+    second = start_copy()
+    press(second, "aGas\t40\t\t2027-03-05", "Falls on")
+    press(first, add_rent, "Rent: monthly")
+    second.type_text("\r\x03")
+    expect second.wait_for_exit(5s) == 1
+    expect screen_of(second).contains("your last change wasn't saved")
+    expect names_on_disk() == ["Rent"]
   })
 }
 
