@@ -6,7 +6,9 @@ import server/scenarios {
   wait, write_file,
 }
 import ./budget { Budget }
+import ./helpers { rule }
 import ./main
+import ./row { Row }
 
 with scenarios
 
@@ -91,6 +93,58 @@ test "a change that another copy overrules is reported, even if Ctrl-C comes rig
     expect second.wait_for_exit(5s) == 1
     expect screen_of(second).contains("your last change wasn't saved")
     expect names_on_disk() == ["Rent"]
+  })
+}
+
+// What can happen while the program runs.
+type Event = enter_a_bill | open_a_dialog | pause | removed | cut_short | saved_elsewhere
+
+fn budget_on_disk() -> Budget? { json.try_decode<Budget>(try read_file("budget.json")) }
+
+fn bill_keys(name: Str) -> Text { "\x1ba{name}\t40\t\t2027-03-05\r" }
+
+test "whatever happens to the file, each bill is in it at the end, or we've been told" (
+  events: [Event; 5],
+  is_last_hurried: Bool,
+) {
+  scenarios.run(main.main, autostart: false, () => {
+    running = start_copy()
+    press(running, add_rent, "Rent: monthly")
+    var entered: List<Text> = ["Rent"]
+    for at, event in events {
+      match event {
+        :enter_a_bill => {
+          running.type_text(bill_keys("Bill {at}"))
+          wait(200ms)
+          if screen_of(running).contains("Your change wasn't saved") {
+            running.type_text("\x1b")
+            wait(200ms)
+          } else {
+            entered.push("Bill {at}")
+          }
+        }
+        :open_a_dialog => press(running, "\x1bd", "Day by day")
+        :pause => wait(3s)
+        :removed => remove_file("budget.json")
+        :cut_short => write_file("budget.json", `{"balance":`)
+        :saved_elsewhere => {
+          var theirs = budget_on_disk() else continue
+          _ = theirs.add(Row.new("Theirs", :bill, 1, rule("2027-03-05", :once)))
+          write_file("budget.json", json.encode(theirs))
+        }
+      }
+    }
+
+    if is_last_hurried { entered.push("Last") }
+    running.type_text(if is_last_hurried { bill_keys("Last") + "\x03" } else { "\x03" })
+    exit_code = running.wait_for_exit(5s)
+    kept = (budget_on_disk() else Budget {}).rows.map(listed => listed.name)
+    lost = entered.filter(name => not kept.has(name))
+    expect exit_code == if lost.is_empty() { 130 } else { 1 }
+    for name in lost {
+      is_printed = running.terminal_output().contains(`"name":"` + name + `"`)
+      expect is_printed or (name == "Last" and screen_of(running).contains("wasn't saved"))
+    }
   })
 }
 
