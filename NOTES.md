@@ -54,5 +54,8 @@
   the budget, the first to save wins, and the other is told to make its change again.
 - A save that fails is shown on the top line, and retried. If it still fails at exit, the budget is
   printed and the exit code is 1. A file that isn't a budget is never overwritten.
+- A file that goes missing or can't be read while the program runs is shown on the top line too, and
+  if it's still so at exit, the budget is printed in the same way. A change creates a missing file
+  again.
 - A file isn't a budget if it has been edited so that a row's occurrences from earlier rules are
   repeated, out of order, or not before its rule.

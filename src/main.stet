@@ -78,9 +78,14 @@ fn run_on_screen(edit state: State, path: Path, local: zone.Zone) -> ui.Ending {
 
 fn today_in(local: zone.Zone) -> Date { local.to_local(Clock.now()).date }
 
-// Makes a last try at a save that failed, and returns whether the file now has this budget.
-fn save_at_exit(edit state: State, path: Path) -> Bool {
-  if state.is_saved() { return true }
+// Makes a last try at a save that failed, and returns whether the file now has this budget, or one
+// that another copy has saved since.
+fn is_kept_at_exit(edit state: State, path: Path) -> Bool {
+  if state.is_saved() {
+    _ = state.storage.load_news(path) catch _ { return false }
+    return true
+  }
+
   (state.storage.save(path, state.screen.app.sheet.budget) catch _ { return false }) is none
 }
 
@@ -98,9 +103,9 @@ fn main() -> u8 {
     return io.report(1, "cash-calendar: can't use the terminal: {e}")
   }
 
-  if not save_at_exit(edit state, path) {
+  if not is_kept_at_exit(edit state, path) {
     Console.print(json.encode(state.screen.app.sheet.budget))
-    return io.report(1, "cash-calendar: the budget couldn't be saved, so it's printed above")
+    return io.report(1, "cash-calendar: the budget may not be in its file, so it's printed above")
   }
 
   match ending {

@@ -11,9 +11,13 @@ data ChangedElsewhere { contents: List<u8> }
 
 pub fn Storage.new() -> Storage { Storage {} }
 
-// Returns the budget in the file, unless the file is missing or holds nothing new.
+// Returns the budget in the file, unless the file holds nothing new or has yet to be created.
 pub fn Storage.load_news(edit self, path: Path) -> Budget? {
-  contents = io.read(path) catch io.Error { reason: :missing, .. } { return none }
+  contents = io.read(path) catch e {
+    if e.reason is :missing and @own_versions.is_empty() { return none }
+    fail e
+  }
+
   if @is_own(contents) { none } else { @adopt(contents) }
 }
 
