@@ -51,7 +51,8 @@
 - Deleting a row deletes its payments, and leaves the balance alone.
 - Undo goes back to the start of the run, or to the last change that came from another copy.
 - A change that another copy saves shows within two seconds, unless a dialog is open. If both change
-  the budget, the first to save wins, and the other is told to make its change again.
+  the budget, the first to save wins, and the other is told to make its change again. If it ends
+  with that still on the screen, it says so again, and the exit code is 1.
 - A save that fails is shown on the top line, and retried. If it still fails at exit, the budget is
   printed and the exit code is 1. A file that isn't a budget is never overwritten.
 - A file that goes missing or can't be read while the program runs is shown on the top line too, and

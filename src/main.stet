@@ -108,6 +108,14 @@ fn main() -> u8 {
     return io.report(1, "cash-calendar: the budget may not be in its file, so it's printed above")
   }
 
+  // Ctrl-C or a signal can close this dialog before it has been read.
+  if state.screen.dialog?.content is some(:overruled) {
+    return io.report(
+      1,
+      "cash-calendar: your last change wasn't saved, since the file was changed somewhere else first",
+    )
+  }
+
   match ending {
     :quit => 0
     :interrupted => 130  // as a shell reports Ctrl-C
