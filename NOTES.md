@@ -5,6 +5,16 @@
   one, change the rule, and then unmark it. It isn't the form's Next due, so it doesn't move, and
   passing it would reorder the amounts to come (rule 8). For now the form refuses such a date, and
   names the one that it has to be after. A change of how often it repeats isn't refused.
+  It's the due dates that are compared. So one that's due on a Saturday and moves to Monday can
+  still be passed, by a Next due on the Sunday between that doesn't move. Should that be refused too?
+- **Should a skip whose day has passed still be the form's Next due?** For now it is. If we skipped
+  20 December, and in January type 25 January as Next due, the skip moves there, and January's bill
+  is no longer counted. The alternative is for Next due to pass over past skips.
+- **Should the form say when a change of rule replaces overdue occurrences?** For now it names only
+  typed amounts. Three overdue bills at the regular amount go without a notice if Next due is put in
+  the future, and Safe to spend goes up by all three.
+- **Should the cursor follow its row when another copy adds or deletes one above it?** For now it
+  stays on the same line, so a Space just after that marks another row.
 
 ## Rules that must always hold
 1. Every day's balance is right to the cent, and a week's lowest balance is that of its worst day.
