@@ -218,7 +218,6 @@ fn Schedule.without_first(self, count: Size) -> Schedule? {
   prove every index: Size {
     if rest.slot(index) is some(slot) { @gives(slot) and slot.due >= first }
   } by {
-    is_short(rest, index)
     goes_on(self, rest, count, count + index)
   }
 

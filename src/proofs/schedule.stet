@@ -19,11 +19,6 @@ proof fn slots_are_in_order(rule: Schedule, earlier: Size, later: Size) {
   }
 }
 
-// The dates run out long before an index could overflow.
-proof fn is_short(rule: Schedule, index: Size) {
-  claim if rule.due(index) is not none { index < 1_000_000 }
-}
-
 // A rule that starts at one of another's occurrences has the same ones from there on.
 proof fn goes_on(rule: Schedule, rest: Schedule, count: Size, index: Size) {
   require count <= index, rule.due(count) == rest.first
