@@ -3,7 +3,7 @@ import json
 import ./helpers { day, family, rule }
 import ./money { Amount }
 import ./row { Kind, Row }
-import ./schedule { Repeat }
+import ./schedule { Repeat, Weekend }
 
 const up = "\x1b[A"
 const down = "\x1b[B"
@@ -225,7 +225,8 @@ fn Driver.with_row(kind: Kind, amount: Amount, first: Str, repeat: Repeat) -> Dr
 
 // Types the keys in the cell for this date.
 fn Driver.press_on(edit self, date: Str, keys: Str) -> Text {
-  @press(home + right.repeat(dates.week_of(day(date)) - @screen.app.sheet.this_week()) + keys)
+  weeks = dates.week_of(day(date)) - @screen.app.sheet.this_week()
+  @press(home + (if weeks < 0 { left } else { right }).repeat(weeks.abs()) + keys)
 }
 
 // Opens the row's form, and fills in a rule without saving it.
@@ -411,6 +412,93 @@ test "an amount that an earlier version dropped, and left in the file, doesn't c
   expect not driver.type_rule("2027-02-08", each(Repeat.monthly, :four_weekly)).contains("dropped")
   _ = driver.press("\r")
   expect driver.amounts() == "100.00 from 8 Feb"
+}
+
+// A bill of 100 a month.
+fn gym(first: Str) -> Driver { Driver.with_row(:bill, 100, first, :monthly) }
+
+fn gym_with_skip(first: Str, skipped: Str) -> Driver {
+  var driver = gym(first)
+  _ = driver.press_on(skipped, "0\r")
+  driver
+}
+
+test "a past skip stays where it is when the date moves" {
+  var driver = gym_with_skip("2026-12-20", "2026-12-20")
+  form = driver.press("e")
+  expect form.contains("Next due 2027-01-20") and form.contains("Amount 100.00, or type")
+  expect not driver.press("\t\t\t{erase}2027-01-25").contains(" will ")
+  shown = driver.press("\r")
+  expect shown.contains("Row skip* · ·") and shown.contains("Safe to spend today 3,300.00")
+  expect driver.amounts() == "0.00 from 20 Dec, 100.00 from 25 Jan"
+}
+
+test "an amount in the form doesn't bring back a past skip" {
+  var driver = gym_with_skip("2026-12-20", "2026-12-20")
+  shown = driver.press("e\t120\r")
+  expect driver.amounts() == "0.00 from 20 Dec, 120.00 from 20 Jan"
+  expect shown.contains("Safe to spend today 3,060.00") and not shown.contains("overdue")
+}
+
+test "Next due has to be after a past skip, until that's overtyped" {
+  var driver = gym_with_skip("2026-12-20", "2026-12-20")
+  expect driver.save_rule(each("2026-12-15", "2026-12-20"), each(Repeat.monthly, :weekly))
+    .contains("Next due has to be after 2026-12-20, which was skipped.")
+  expect driver.press("{escape}100\r").contains("100.00 on Sun 20 Dec 2026: overdue")
+  expect driver.press("e").contains("Next due 2026-12-20")
+}
+
+test "an overdue bill from before a past skip stays owed" {
+  var driver = gym_with_skip("2026-11-20", "2026-12-20")
+  expect driver.press("e").contains("Next due 2027-01-20")
+  expect not driver.press("\t\t\t{erase}2027-01-25").contains(" will ")
+  shown = driver.press("\r")
+  expect shown.contains("1 overdue") and shown.contains("Safe to spend today 3,200.00")
+  expect driver.amounts() == "100.00 from 20 Nov, 0.00 from 20 Dec, 100.00 from 25 Jan"
+}
+
+test "a skip for today still moves with its row" {
+  var driver = gym_with_skip("2027-01-06", "2027-01-06")
+  expect driver.press("e").contains("Next due 2027-01-06")
+  expect driver.press("\t\t\t{erase}2027-01-11\r").contains("Safe to spend today 3,400.00")
+  expect driver.amounts() == "0.00 from 11 Jan, 100.00 from 11 Feb"
+}
+
+test "an amount in the form replaces a skip that the same form moves into the past" {
+  var driver = gym_with_skip("2027-01-20", "2027-01-20")
+  _ = driver.press("e\t120\t\t{erase}2026-12-25\r")
+  expect driver.amounts() == "120.00 from 25 Dec"
+}
+
+test "a skip is past once its day is, after any move for a weekend" {
+  // It's due on a Sunday.
+  (weekend, today, next_due) = each(
+    (Weekend.friday_before, "2027-01-08", "2027-01-10"),
+    (:friday_before, "2027-01-09", "2027-02-10"),
+    (:monday_after, "2027-01-11", "2027-01-10"),
+    (:monday_after, "2027-01-12", "2027-02-10"),
+  )
+  var listed = Row.new("Gym", :bill, 100, rule("2027-01-10", :monthly, weekend))
+  listed.overtype(day("2027-01-10"), 0, :just_this)
+  var driver = Driver(Budget { rows: [listed] })
+  driver.screen.app.set_today(day(today))
+  expect driver.press("e").contains("Next due {next_due}")
+}
+
+test "a one-off that's a past skip can be renamed, or given another date" {
+  var driver = Driver.with_row(:bill, 80, "2027-01-04", :once)
+  expect driver.press("0\re").contains("Next due as in")
+  expect driver.press("s\r").contains("Rows skip* · ·")
+  expect driver.press("e\t\t\t2027-01-14\r").contains("Rows skip* 80.00 ·")
+}
+
+test "a skip that passes while a notice waits for y stays where it is" {
+  var driver = gym_with_skip("2027-01-06", "2027-01-06")
+  driver.session.resize((60, 16))
+  expect driver.save_rule("2027-01-11", :weekly).contains("y save")
+  driver.screen.app.set_today(day("2027-01-07"))
+  _ = driver.press("y\r")
+  expect driver.amounts() == "0.00 from 6 Jan, 100.00 from 11 Jan"
 }
 
 test "a row is deleted only after y" {
