@@ -92,7 +92,7 @@ fn Dialog.show_content(edit self, edit state: App, room: Room) -> Bool {
       notices = form.notices(state.selected_row())
       row_form.show_notices(notices)
       if not is_entered { return false }
-      revised = form.revise(state.selected_row())
+      revised = form.revise(state.selected_row(), state.sheet.today)
 
       // If the notices may be out of sight, they get a dialog to themselves.
       if not notices.is_empty() and (room.columns < width or room.lines < tallest_form) {

@@ -39,6 +39,7 @@ fn Edit.applied_to(self, current: Rule, next_due: Date) -> Rule {
 type Step =
   | toggle_paid(Few, Few)
   | overtype(Few, Few, Cents, Scope)
+  | skip(Few, Few)
   | edit_row(Few, Edit)
   | add(Kind, Cents, Draw)
   | delete(Few)
@@ -117,7 +118,8 @@ fn Household.add(edit self, kind: Kind, cents: Int, rule: Rule) {
 // Returns whether that changed anything.
 fn Household.edit_row(edit self, at: Size, typed: Edit) -> Bool {
   current = @model.rows[at].rule
-  next_due = @model.rows[at].next_due()
+  settled = @model.rows[at].settled(@model.today)
+  next_due = @model.rows[at].next_due(@model.today)
   rule = typed.applied_to(current, next_due else current.first)
   @go_to_row(at)
   form = @press("e")
@@ -129,13 +131,13 @@ fn Household.edit_row(edit self, at: Size, typed: Edit) -> Bool {
     and rule.repeat == current.repeat
     and rule.weekend == current.weekend
     and (rule.repeat.months == 0 or rule.day == current.day)
-  if not is_same_rule and not @model.rows[at].change_rule(rule) {
+  if not is_same_rule and not @model.rows[at].change_rule(rule, @model.today) {
     expect shown.contains("Next due has to be after")
     _ = @press(escape)
     return false
   }
 
-  if typed.cents is some(cents) { @model.rows[at].overtype_all_to_come(cents) }
+  if typed.cents is some(cents) { @model.rows[at].overtype_all_to_come(cents, settled) }
 
   not is_same_rule or typed.cents is not none
 }
@@ -172,6 +174,7 @@ fn Household.take_step(edit self, step: Step) -> Bool {
       @model.rows[which_row % count].overtype(entry.due, cents, scope)
       return true
     }
+    :skip(which_row, which) => return @take_step(:overtype(which_row, which, 0, :just_this))
     :edit_row(which_row, typed) => return @edit_row(which_row % count, typed)
     :add(kind, cents, drawn) => @add(kind, cents, drawn.rule())
     :delete(which_row) => {
@@ -243,5 +246,23 @@ test "a household that's kept by the keys agrees with the plain model" (
     expect household.screen.dialog is none
     model.expect_agreement(household.model, household.screen.app.sheet)
     household.expect_figures()
+  }
+}
+
+// A row that began some weeks ago has skips and overdue occurrences for its form to meet.
+test "a row with a past, whose form is filled in again and again, agrees with the plain model" (
+  kind: Kind,
+  repeat: Repeat,
+  weekend: Weekend,
+  days_late: Nearby,
+  rounds: [(Few, Edit); 4],
+) {
+  var household = Household()
+  household.add(kind, 10_000, Rule { ..model.nearby_rule(0, repeat), weekend })
+  for (skipped, typed) in rounds {
+    for step in [Step.wait(days_late), :skip(0, skipped), :edit_row(0, typed)] {
+      _ = household.take_step(step)
+      model.expect_agreement(household.model, household.screen.app.sheet)
+    }
   }
 }

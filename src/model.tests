@@ -150,10 +150,20 @@ pub fn RowModel.overtype(edit self, due: Date, cents: Int, scope: Scope) {
   }
 }
 
-// What's to come is whatever follows the last payment.
-pub fn RowModel.overtype_all_to_come(edit self, cents: Int) {
-  last_paid = @entries.find_last_where(entry => entry.paid_cents is not none) else -1
-  @overtype(@entries[last_paid + 1].due, cents, :this_and_later)
+// Lists the due dates of the payments and the past skips.
+pub fn RowModel.settled(self, today: Date) -> List<Date> {
+  @entries
+    .filter(entry => {
+      entry.paid_cents is not none or (entry.date < today and @cents_due(entry.due) == 0)
+    })
+    .map(entry => entry.due)
+}
+
+// What's to come is whatever follows all that was settled when the form was opened.
+pub fn RowModel.overtype_all_to_come(edit self, cents: Int, settled: [Date]) {
+  first = @entries.first_where(entry => settled.all(due => due < entry.due))
+    else panic("the form gave it a date")
+  @overtype(first.due, cents, :this_and_later)
 }
 
 // Gives the first occurrence's amounts to the new rule's first, the second's to its second, and so
@@ -176,20 +186,19 @@ fn RowModel.moved(self, amounts: [Typed], next_due: Date, rule: Rule) -> List<Ty
   })
 }
 
-// Returns the rule's first due date after the last payment.
-pub fn RowModel.next_due(self) -> Date? {
-  last_paid = @entries.filter(entry => entry.paid_cents is not none).map(entry => entry.due).max()
-  @rule.next_due(last_paid.map(last => plus(last, 1)) else @rule.first)
+// Returns the rule's first due date after the last payment or past skip.
+pub fn RowModel.next_due(self, today: Date) -> Date? {
+  @rule.next_due(@settled(today).max().map(last => plus(last, 1)) else @rule.first)
 }
 
 // Returns false if it's refused.
-pub fn RowModel.change_rule(edit self, rule: Rule) -> Bool {
-  paid = @entries.filter(entry => entry.paid_cents is not none).map(entry => entry.due)
-  if paid.any(due => due >= rule.first) { return false }
+pub fn RowModel.change_rule(edit self, rule: Rule, today: Date) -> Bool {
+  settled = @settled(today)
+  if settled.any(due => due >= rule.first) { return false }
   replaced_from = @rule.first
   passes_earlier_rule = @entries.any(entry => rule.first <= entry.due < replaced_from)
   if passes_earlier_rule and rule.repeat == @rule.repeat { return false }
-  next_due = @next_due()
+  next_due = @next_due(today)
   if next_due is some(shown) and rule.repeat == @rule.repeat {
     @for_all_later = @moved(@for_all_later, shown, rule)
     @for_just_one = @moved(@for_just_one, shown, rule)
@@ -207,7 +216,7 @@ pub fn RowModel.change_rule(edit self, rule: Rule) -> Bool {
   }
 
   @entries.retain(entry => {
-    paid.any(due => due >= entry.due) or (entry.due < replaced_from and entry.due < rule.first)
+    settled.any(due => due >= entry.due) or (entry.due < replaced_from and entry.due < rule.first)
   })
 
   @entries.append(rule.entries())
@@ -292,8 +301,8 @@ pub fn expect_agreement(model: Model, sheet: Sheet) {
 
 fn amount(cents: Cents) -> Amount { Money.units(cents) }
 
-fn change_both(edit model: RowModel, edit listed: Row, rule: Rule) {
-  if model.change_rule(rule) {
+fn change_both(edit model: RowModel, edit listed: Row, rule: Rule, today: Date) {
+  if model.change_rule(rule, today) {
     listed.reschedule(rule.schedule())
   } else {
     expect listed.reschedule(rule.schedule()) fails row.StartsTooEarly { .. }
@@ -324,10 +333,11 @@ test "the calendar agrees with a plain model" (
         budget.rows[at].overtype(due, amount(typed), scope)
         model.rows[at].overtype(due, typed, scope)
       }
-      :change_rule(drawn) => change_both(edit model.rows[at], edit budget.rows[at], drawn.rule())
+      :change_rule(drawn) =>
+        change_both(edit model.rows[at], edit budget.rows[at], drawn.rule(), model.today)
       :move_date(drawn) => {
         moved = Rule { ..drawn.rule(), repeat: model.rows[at].rule.repeat }
-        change_both(edit model.rows[at], edit budget.rows[at], moved)
+        change_both(edit model.rows[at], edit budget.rows[at], moved, model.today)
       }
       :mark_included => {
         budget.mark_included(model.today)
@@ -350,6 +360,8 @@ type CloseStep =
   | toggle_paid(Few)
   | type_one(Few)
   | type_later(Few)
+  | skip(Few, Scope)
+  | wait(days: Nearby)
   | change_rule(Nearby, Repeat)
   | move_date(Nearby)
 
@@ -381,6 +393,7 @@ test "long histories of one row, on a few dates, agree with the model on every d
   rule = nearby_rule(0, repeat)
   var listed = Row.new("", :bill, 100, rule.schedule())
   var model = RowModel.new(:bill, 10_000, rule)
+  var today = rule.first
   for at, step in steps {
     shown = listed.occurrences(day("2028-12-31"))
     match step {
@@ -395,10 +408,16 @@ test "long histories of one row, on a few dates, agree with the model on every d
         listed.overtype(due, amount(at), scope)
         model.overtype(due, at, scope)
       }
+      :skip(which, scope) => {
+        due = shown[which % shown.size].due
+        listed.overtype(due, 0, scope)
+        model.overtype(due, 0, scope)
+      }
+      :wait(days) => today = plus(today, days)
       :change_rule(start, new_repeat) =>
-        change_both(edit model, edit listed, nearby_rule(start, new_repeat))
+        change_both(edit model, edit listed, nearby_rule(start, new_repeat), today)
       :move_date(start) =>
-        change_both(edit model, edit listed, nearby_rule(start, model.rule.repeat))
+        change_both(edit model, edit listed, nearby_rule(start, model.rule.repeat), today)
     }
 
     expect_same_amounts(model, listed)

@@ -66,6 +66,11 @@ pub spec fn Row.owed_for(self, slot: Slot) -> Occurrence {
   Occurrence { due: slot.due, date: slot.date, amount: @amounts.on(slot.due), is_paid: false }
 }
 
+// Returns whether this is an unmarked occurrence of 0.00, whose day is before today.
+pub spec fn Row.is_past_skip(self, slot: Slot, today: Date) -> Bool {
+  @has(slot) and not @paid.has(slot.due) and @amounts.on(slot.due) == 0 and slot.date < today
+}
+
 // Lists what has been paid, and what's unpaid up to the day `last`, in order of date.
 pub fn Row.occurrences(self, last: Date) -> List<Occurrence> {
   // Whatever the rule is now, each payment is listed as it was made.

@@ -59,7 +59,14 @@ pub fn RowForm.to_row(self) -> Row {
   Row.new(@read_name(), @kind, fields.read_amount(amount_label, @amount), @read_schedule())
 }
 
-pub fn RowForm.revise(self, take listed: Row) -> Row {
+pub fn RowForm.revise(self, take listed: Row, today: Date) -> Row {
+  // Nothing that's typed moves a skip whose day has passed, or makes it owed.
+  claim if succeeds {
+    every slot: Slot {
+      if (old listed).is_past_skip(slot, today) { result.is_past_skip(slot, today) }
+    }
+  }
+
   // Whatever is typed, the payments stay, and so does all that was due up to the last of them.
   claim if succeeds { identical(result.paid, (old listed).paid) }
   claim if succeeds {
