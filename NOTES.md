@@ -1,15 +1,6 @@
 # Notes
 
 ## Open questions
-- **May a date move back past an occurrence that's ahead of Next due?** That happens when we pay
-  one, change the rule, and then unmark it. It isn't the form's Next due, so it doesn't move, and
-  passing it would reorder the amounts to come (rule 8). For now the form refuses such a date, and
-  names the one that it has to be after. A change of how often it repeats isn't refused.
-  It's the due dates that are compared. So one that's due on a Saturday and moves to Monday can
-  still be passed, by a Next due on the Sunday between that doesn't move. Should that be refused too?
-- **Should a skip whose day has passed still be the form's Next due?** For now it is. If we skipped
-  20 December, and in January type 25 January as Next due, the skip moves there, and January's bill
-  is no longer counted. The alternative is for Next due to pass over past skips.
 - **Should the form say when a change of rule replaces overdue occurrences?** For now it names only
   typed amounts. Three overdue bills at the regular amount go without a notice if Next due is put in
   the future, and Safe to spend goes up by all three.
@@ -27,6 +18,7 @@
 8. Moving a row's date never changes the amounts that are still to come, or their order.
 9. No amount that we typed for an occurrence still to come is dropped by a change of rule without
    our being told.
+10. Nothing typed in a row's form changes the date or the amount of a skip whose day has passed.
 
 ## Other rules
 - Weeks run from Monday to Sunday. The year ahead is today to the end of the 52nd week after this
@@ -45,17 +37,22 @@
   fraction of a cent is refused, and so is a comma that isn't between thousands.
 - A cell that's empty or paid can't be overtyped. "All later" replaces earlier overtyping, and passes
   over payments.
-- A changed rule has to start after the row's last payment. It replaces the old rule's occurrences
-  after that payment, even overdue ones. Unpaid ones from before that payment stay owed.
+- A changed rule has to start after the row's last payment or past skip. It replaces the old rule's
+  occurrences after that, even overdue ones. Unpaid ones from before it stay owed.
+- A one-off that's paid, or is a past skip, has run out. Its form has no Next due, and it can be
+  renamed without one.
+- A move can't pass an unmarked occurrence that's ahead of Next due, though a new repeat can. Only
+  due dates are compared, before any move for a weekend. A refusal names the latest date in the way.
 - If a new repeat replaces an unmarked occurrence that's ahead of Next due, its one-time amount is
   dropped, with the notice, even if the new rule is due that day. That day has the regular amount.
 - After a change of repeat, an amount for all later can start between two occurrences. If the row's
   date then moves, it goes to the nearest day that's still between the same two.
 - An amount for all later that applies to no occurrence is kept, and a later repeat can reach it.
-- The form's notice gives an amount's due date, before any move for a weekend. A skip counts as an
-  amount of 0.00, and an overdue occurrence as one that's still to come.
+- The form's notice gives an amount's due date, before any move for a weekend. A skip for today or
+  later counts as an amount of 0.00, and an overdue occurrence as one that's still to come.
 - On a screen under 66 columns or 17 lines, Enter in a form that has a notice shows the notice by
   itself, and `y` then saves. If even that doesn't fit, `y` does nothing until the screen is larger.
+  If midnight comes first, the form comes back.
 - A new balance has to say whether it includes what's due by today and unmarked. If it does, all of
   that is marked as paid, and the balance stays as typed.
 - Deleting a row deletes its payments, and leaves the balance alone.

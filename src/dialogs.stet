@@ -1,4 +1,5 @@
 // The boxes that open over the calendar.
+import time { Date }
 import extra/term_ui as ui
 import extra/tui
 import ./amounts { Scope }
@@ -32,8 +33,8 @@ pub type Content =
 
 pub data Overtyping { name: Text, occurrence: Occurrence, typed: Text }
 
-// A row that's ready to be saved, and what that would lose.
-pub data Revision { revised: Row, notices: List<Text> }
+// A row that's ready to be saved, and what that would lose, as a form gave them on one day.
+pub data Revision { form: RowForm, today: Date, revised: Row, notices: List<Text> }
 
 pub data Dialog { content: Content, mistake: Mistake? = none }
 
@@ -82,21 +83,28 @@ fn Dialog.help(self) -> Str {
 
 // Returns true when the user has accepted it, and the change has been made.
 fn Dialog.show_content(edit self, edit state: App, room: Room) -> Bool {
+  today = state.sheet.today
+
+  // At midnight a skip can pass, so what the form gave no longer stands.
+  if @content is :confirm(revision) and revision.today != today {
+    @content = :edit_row(revision.form)
+  }
+
   match edit @content {
     :new_row(form) => {
-      if not form.show(state.sheet.today) { return false }
+      if not form.show(today) { return false }
       state.add_row(form.to_row())
     }
     :edit_row(form) => {
-      is_entered = form.show(state.sheet.today)
-      notices = form.notices(state.selected_row())
+      is_entered = form.show(today)
+      notices = form.notices(state.selected_row(), today)
       row_form.show_notices(notices)
       if not is_entered { return false }
-      revised = form.revise(state.selected_row(), state.sheet.today)
+      revised = form.revise(state.selected_row(), today)
 
       // If the notices may be out of sight, they get a dialog to themselves.
       if not notices.is_empty() and (room.columns < width or room.lines < tallest_form) {
-        self = Dialog { content: :confirm(Revision { revised, notices }) }
+        self = Dialog { content: :confirm(Revision { form, today, revised, notices }) }
         return false
       }
 
@@ -119,8 +127,8 @@ fn Dialog.show_content(edit self, edit state: App, room: Room) -> Bool {
       state.overtype(cell.occurrence.due, fields.read_amount("Amount", cell.typed), scope)
     }
     :balance(form) => {
-      if not form.show(state.sheet.budget, state.sheet.today) { return false }
-      state.replace_budget(form.revise(state.sheet.budget, state.sheet.today))
+      if not form.show(state.sheet.budget, today) { return false }
+      state.replace_budget(form.revise(state.sheet.budget, today))
     }
     :days => {
       days.show(state.sheet, state.cursor.week)

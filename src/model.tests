@@ -303,9 +303,9 @@ fn amount(cents: Cents) -> Amount { Money.units(cents) }
 
 fn change_both(edit model: RowModel, edit listed: Row, rule: Rule, today: Date) {
   if model.change_rule(rule, today) {
-    listed.reschedule(rule.schedule())
+    listed.reschedule(rule.schedule(), today)
   } else {
-    expect listed.reschedule(rule.schedule()) fails row.StartsTooEarly { .. }
+    expect listed.reschedule(rule.schedule(), today) fails row.StartsTooEarly { .. }
   }
 }
 

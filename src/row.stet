@@ -153,88 +153,100 @@ pub fn Row.mark_paid(edit self, occurrence: Occurrence) {
 
 pub fn Row.mark_unpaid(edit self, due: Date) { _ = @paid.swap_remove(due) }
 
-// Returns when the latest occurrence that has been paid was due.
-fn Row.last_paid(self) -> Date? { @paid.keys().max() }
-
-pub spec fn Row.follows_payments(self, due: Date) -> Bool {
-  every paid, _ in @paid { paid < due }
+// Payments and past skips are settled, and the row's form only reaches what's due after them all.
+pub spec fn Row.follows_settled(self, due: Date, today: Date) -> Bool {
+  (every paid, _ in @paid { paid < due }) and every slot: Slot {
+    if @is_past_skip(slot, today) { slot.due < due }
+  }
 }
 
-// Returns whether `rest` has just those of the rule's occurrences that follow the last payment.
-pub spec fn Row.is_remaining(self, rest: Schedule?) -> Bool {
+// Returns when the last payment or past skip was due.
+pub fn Row.last_settled(self, today: Date) -> Date? {
+  claim every due: Date { is_after(due, result) == @follows_settled(due, today) }
+
+  skip = @unpaid(today).last_where(one => one.amount == 0 and one.date < today)
+  var dues = @paid.keys()
+  if skip is some(one) { dues.push(one.due) }
+  dues.max()
+}
+
+fn is_after(due: Date, last: Date?) -> Bool { not (last is some(date) and due <= date) }
+
+// Returns whether `rest` has just those of the rule's occurrences that follow what's settled.
+pub spec fn Row.is_remaining(self, rest: Schedule?, today: Date) -> Bool {
   is_alike = if rest is some(rule) {
     rule.repeat == @schedule.repeat and rule.weekend == @schedule.weekend
   }
 
   is_alike and every slot: Slot {
     (rest is some(rule) and rule.gives(slot))
-      == (@schedule.gives(slot) and @follows_payments(slot.due))
+      == (@schedule.gives(slot) and @follows_settled(slot.due, today))
   }
 }
 
-// Splits the rule after its last payment. A new rule can only replace the second part.
-fn Row.split_schedule(self) -> (List<Slot>, Schedule?) {
+// Splits the rule after what's settled. A new rule can only replace the second part.
+fn Row.split_schedule(self, today: Date) -> (List<Slot>, Schedule?) {
   claim schedule.is_by_due(result.0)
   claim every slot in result.0 {
-    @schedule.gives(slot) and @schedule.first <= slot.due and not @follows_payments(slot.due)
+    @schedule.gives(slot) and @schedule.first <= slot.due and not @follows_settled(slot.due, today)
   }
 
   claim every slot: Slot {
-    if @schedule.gives(slot) and not @follows_payments(slot.due) { result.0.has(slot) }
+    if @schedule.gives(slot) and not @follows_settled(slot.due, today) { result.0.has(slot) }
   }
 
-  claim @is_remaining(result.1)
+  claim @is_remaining(result.1, today)
 
-  @schedule.split_after(@last_paid() else return ([], @schedule))
+  @schedule.split_after(@last_settled(today) else return ([], @schedule))
 }
 
-// Returns the rule as it goes on after the last payment, or none if it has run out.
-pub fn Row.remaining_schedule(self) -> Schedule? {
-  claim @is_remaining(result)
+// Returns the rule as it goes on after what's settled, or none if it has run out.
+pub fn Row.remaining_schedule(self, today: Date) -> Schedule? {
+  claim @is_remaining(result, today)
 
-  @split_schedule().1
+  @split_schedule(today).1
 }
 
-// Returns when the first occurrence after the last payment is due. That's ahead of the rule's own
-// if one from an earlier rule has been unmarked.
-pub fn Row.first_to_come(self) -> Date? {
-  claim if result is some(first) { @follows_payments(first) }
+// Returns when the first occurrence after `last` is due, or the very first if that's none. It's
+// ahead of the rule's own if one from an earlier rule is no longer settled.
+pub fn Row.first_after(self, last: Date?) -> Date? {
+  claim if result is some(first) { is_after(first, last) }
   claim every slot: Slot {
-    if @has(slot) and @follows_payments(slot.due) { result is some(first) and first <= slot.due }
+    if @has(slot) and is_after(slot.due, last) { result is some(first) and first <= slot.due }
   }
 
   proof neighbors_in_order(@former)
-  last_paid = @last_paid()
-  unmarked = @former.first_where(slot => not (last_paid is some(last) and slot.due <= last))
-  unmarked?.due else @remaining_schedule()?.first
+  if @former.first_where(slot => is_after(slot.due, last)) is some(slot) { return slot.due }
+  @schedule.split_after(last else return @schedule.first).1?.first
 }
 
 // Returns the due date that a new rule has to start after. One that began earlier would charge
-// again for what has been paid. If only the date moves, it also can't pass an occurrence of an
-// earlier rule that has been unmarked, since that would reorder the amounts to come.
-fn Row.must_follow(self, repeat: Repeat) -> Date? {
-  if repeat != @schedule.repeat { return @last_paid() }
-  (@paid.keys() + @former.map(slot => slot.due)).max()
+// again for what's settled. If only the date moves, it also can't pass an occurrence of an earlier
+// rule that's no longer settled, since that would reorder the amounts to come.
+fn Row.must_follow(self, repeat: Repeat, today: Date) -> Date? {
+  last = @last_settled(today)
+  if repeat != @schedule.repeat { return last }
+  @former.last_where(slot => is_after(slot.due, last))?.due else last
 }
 
-// Replaces the rule from the last payment on. Unpaid occurrences before that payment are still
+// Replaces the rule after the last payment or past skip. Unpaid occurrences before that are still
 // owed, so they're kept.
-pub fn Row.reschedule(edit self, schedule: Schedule) {
+pub fn Row.reschedule(edit self, schedule: Schedule, today: Date) {
   spec is_same_repeat = schedule.repeat == (old @schedule).repeat
   claim fails
-    == ((any due, _ in old @paid { schedule.first <= due })
+    == (not (old self).follows_settled(schedule.first, today)
       or (is_same_repeat and any slot in old @former { schedule.first <= slot.due }))
   claim if fails { identical(self, old self) } else { @schedule == schedule }
 
-  // Up to the last payment, the row has just the occurrences that it had, paid or not.
+  // Up to the last that's settled, the row has just the occurrences that it had, paid or not.
   claim every slot: Slot {
-    if not @follows_payments(slot.due) { @has(slot) == (old self).has(slot) }
+    if not (old self).follows_settled(slot.due, today) { @has(slot) == (old self).has(slot) }
   }
 
   // After it, the row has the new rule's, and those of still earlier rules that are ahead of them.
   claim if succeeds {
     every slot: Slot {
-      if @follows_payments(slot.due) {
+      if (old self).follows_settled(slot.due, today) {
         @has(slot)
           == (schedule.gives(slot) or ((old @former).has(slot) and slot.due < schedule.first))
       }
@@ -243,7 +255,7 @@ pub fn Row.reschedule(edit self, schedule: Schedule) {
 
   // When only the date moves, the first to come keeps its amount, and the second, and so on.
   claim if succeeds
-      and (old self).remaining_schedule() is some(before)
+      and (old self).remaining_schedule(today) is some(before)
       and before.repeat == schedule.repeat {
     every index: Size {
       if before.due(index) is some(from) and schedule.due(index) is some(to) {
@@ -258,7 +270,9 @@ pub fn Row.reschedule(edit self, schedule: Schedule) {
   }
 
   // With a new repeat, whatever comes before the old Next due has the regular amount as of then.
-  claim if succeeds and not is_same_repeat and (old self).remaining_schedule() is some(before) {
+  claim if succeeds
+      and not is_same_repeat
+      and (old self).remaining_schedule(today) is some(before) {
     every due: Date {
       if schedule.first <= due < before.first {
         @amounts.on(due) == (old @amounts).regular_on(before.first)
@@ -267,7 +281,9 @@ pub fn Row.reschedule(edit self, schedule: Schedule) {
   }
 
   // From then on amounts stay with their dates, and a one-time amount needs both rules to be due.
-  claim if succeeds and not is_same_repeat and (old self).remaining_schedule() is some(before) {
+  claim if succeeds
+      and not is_same_repeat
+      and (old self).remaining_schedule(today) is some(before) {
     every due: Date {
       if schedule.first <= due and before.first <= due {
         @amounts.on(due)
@@ -281,24 +297,22 @@ pub fn Row.reschedule(edit self, schedule: Schedule) {
   }
 
   // A row that had run out starts again at its regular amount.
-  claim if succeeds and (old self).remaining_schedule() is none {
+  claim if succeeds and (old self).remaining_schedule(today) is none {
     every due: Date {
       if schedule.first <= due { @amounts.on(due) == (old @amounts).regular_on(due) }
     }
   }
 
-  // No amount changes up to the last payment.
-  claim every last, _ in @paid {
-    every due: Date {
-      if due <= last { @amounts.on(due) == (old @amounts).on(due) }
-    }
+  // No amount changes up to the last that's settled.
+  claim every due: Date {
+    if not (old self).follows_settled(due, today) { @amounts.on(due) == (old @amounts).on(due) }
   }
 
-  if @must_follow(schedule.repeat) is some(must_follow) and schedule.first <= must_follow {
+  if @must_follow(schedule.repeat, today) is some(must_follow) and schedule.first <= must_follow {
     fail StartsTooEarly { must_follow }
   }
 
-  (kept, remaining) = @split_schedule()
+  (kept, remaining) = @split_schedule(today)
   @amounts.carry_over(remaining, schedule)
   proof neighbors_in_order(@former)
   @former.retain(slot => slot.due < schedule.first)
@@ -308,11 +322,11 @@ pub fn Row.reschedule(edit self, schedule: Schedule) {
 
 // Lists the typed amounts that some occurrence has now, and that none would have under this rule,
 // in order of date. A rule that would be refused loses nothing.
-pub fn Row.amounts_lost_by(self, schedule: Schedule) -> List<Change> {
+pub fn Row.amounts_lost_by(self, schedule: Schedule, today: Date) -> List<Change> {
   var revised = copy self
-  revised.reschedule(schedule) catch _ { return [] }
+  revised.reschedule(schedule, today) catch _ { return [] }
   kept = revised.amounts_in_use()
-  remaining = @remaining_schedule()
+  remaining = @remaining_schedule(today)
   @amounts_in_use().filter(change => {
     not (change.carried(remaining, schedule) is some(same) and kept.has(same))
   })

@@ -1,5 +1,7 @@
 import ./helpers { day, rule }
 
+const today = day("2027-01-06")
+
 fn rent() -> Row { Row.new("Rent", :bill, 900, rule("2027-01-01", :monthly)) }
 
 // The occurrences up to the end of April, with a P after each that's paid.
@@ -50,7 +52,7 @@ test "overtyping all later occurrences passes over one that's paid" {
 test "a new rule leaves a payment as it was" {
   var row = rent()
   row.pay("2027-01-01")
-  row.reschedule(rule("2027-03-20", :two_weekly, :monday_after))
+  row.reschedule(rule("2027-03-20", :two_weekly, :monday_after), today)
   expect row.summary() == "1/1=900P 3/22=900 4/5=900 4/19=900"
 
   // It's still an occurrence of this row, so it's owed again if it's unmarked.
@@ -61,19 +63,20 @@ test "a new rule leaves a payment as it was" {
 test "a new weekend choice doesn't move a payment" {
   var row = Row.new("Gym", :bill, 30, rule("2027-01-31", :monthly, :friday_before))
   row.pay("2027-01-31")
-  remaining = row.remaining_schedule() else panic("it repeats")
-  row.reschedule(Schedule { ..remaining, weekend: :monday_after })
+  remaining = row.remaining_schedule(today) else panic("it repeats")
+  row.reschedule(Schedule { ..remaining, weekend: :monday_after }, today)
   expect row.summary() == "1/29=30P 3/1=30 3/31=30 4/30=30"
 }
 
 test "after paying ahead, a new rule neither charges twice nor forgets what was passed over" {
   var row = rent()
   row.pay("2027-03-01")
-  expect row.reschedule(rule(each("2027-02-05", "2027-03-01"), :monthly)) fails StartsTooEarly {
-    must_follow: day("2027-03-01"),
-  }
+  expect row.reschedule(
+    rule(each("2027-02-05", "2027-03-01"), :monthly),
+    today,
+  ) fails StartsTooEarly { must_follow: day("2027-03-01") }
 
-  row.reschedule(rule("2027-04-05", :monthly))
+  row.reschedule(rule("2027-04-05", :monthly), today)
   expect row.summary() == "1/1=900 2/1=900 3/1=900P 4/5=900"
 }
 
@@ -81,23 +84,23 @@ test "overtyped amounts go with their occurrences when the date moves" {
   var row = rent()
   row.overtype(day("2027-02-01"), 1, :just_this)
   row.overtype(day("2027-04-01"), 950, :this_and_later)
-  row.reschedule(rule("2026-12-28", :monthly))
+  row.reschedule(rule("2026-12-28", :monthly), today)
   expect row.summary() == "12/28=900 1/28=1 2/28=900 3/28=950 4/28=950"
-  row.reschedule(rule("2027-02-03", :monthly))
+  row.reschedule(rule("2027-02-03", :monthly), today)
   expect row.summary() == "2/3=900 3/3=1 4/3=900"
 }
 
 test "an amount that starts between two occurrences moves only as far as it has to" {
   var row = rent()
   row.overtype(day("2027-03-01"), 950, :this_and_later)
-  row.reschedule(rule("2027-01-01", :four_weekly))
+  row.reschedule(rule("2027-01-01", :four_weekly), today)
 
   var pushed_back = copy row
-  pushed_back.reschedule(rule("2027-01-08", :four_weekly))
+  pushed_back.reschedule(rule("2027-01-08", :four_weekly), today)
   expect pushed_back.summary() == "1/8=900 2/5=900 3/5=900 4/2=950 4/30=950"
 
-  row.reschedule(rule("2027-01-02", :four_weekly))
-  row.reschedule(rule("2027-01-01", :monthly))
+  row.reschedule(rule("2027-01-02", :four_weekly), today)
+  row.reschedule(rule("2027-01-01", :monthly), today)
   expect row.summary() == "1/1=900 2/1=900 3/1=950 4/1=950"
 }
 
@@ -105,19 +108,19 @@ test "moving a one-off past an amount for all later doesn't uncover what that ha
   var row = rent()
   row.overtype(day("2027-04-01"), 1, :this_and_later)
   row.overtype(day("2027-02-01"), 950, :this_and_later)
-  row.reschedule(rule("2027-01-01", :once))
-  row.reschedule(rule("2027-02-10", :once))
-  row.reschedule(rule("2027-02-10", :monthly))
+  row.reschedule(rule("2027-01-01", :once), today)
+  row.reschedule(rule("2027-02-10", :once), today)
+  row.reschedule(rule("2027-02-10", :monthly), today)
   expect row.summary() == "2/10=900 3/10=950 4/10=950"
 }
 
 test "two new repeats that each start earlier don't uncover an amount that was typed over" {
   var row = Row.new("Gas", :bill, 100, rule("2027-01-31", :monthly))
   row.overtype(day("2027-01-31"), 1, :this_and_later)
-  row.reschedule(rule("2027-02-01", :four_weekly))
+  row.reschedule(rule("2027-02-01", :four_weekly), today)
   row.overtype(day("2027-02-01"), 5, :this_and_later)
-  row.reschedule(rule("2027-01-29", :half_yearly))
-  row.reschedule(rule("2027-01-03", :four_weekly))
+  row.reschedule(rule("2027-01-29", :half_yearly), today)
+  row.reschedule(rule("2027-01-03", :four_weekly), today)
   expect row.summary() == "1/3=5 1/31=5 2/28=5 3/28=5 4/25=5"
 }
 
@@ -125,7 +128,7 @@ test "overtyped amounts stay with their dates when the repeat changes" {
   var row = rent()
   row.overtype(day("2027-02-01"), 1, :just_this)
   row.overtype(day("2027-03-01"), 950, :this_and_later)
-  row.reschedule(rule("2027-01-01", :four_weekly))
+  row.reschedule(rule("2027-01-01", :four_weekly), today)
   expect row.summary() == "1/1=900 1/29=900 2/26=900 3/26=950 4/23=950"
 }
 
@@ -135,7 +138,7 @@ test "what a new repeat puts before Next due has the regular amount, and not a o
   row.overtype(day("2027-02-01"), 950, :this_and_later)
   row.overtype(day("2027-02-01"), 1, :just_this)
   row.overtype(day("2027-04-01"), 990, :this_and_later)
-  row.reschedule(rule("2027-01-04", :four_weekly))
+  row.reschedule(rule("2027-01-04", :four_weekly), today)
   row.mark_unpaid(day("2027-01-01"))
   expect row.summary() == "1/1=900 1/4=950 2/1=1 3/1=950 3/29=950 4/26=990"
 }
@@ -143,22 +146,22 @@ test "what a new repeat puts before Next due has the regular amount, and not a o
 test "a one-time amount that a new repeat dropped stays dropped" {
   var row = rent()
   row.overtype(day("2027-02-01"), 1, :just_this)
-  row.reschedule(rule("2027-01-01", :quarterly))
-  row.reschedule(rule("2027-01-01", :monthly))
+  row.reschedule(rule("2027-01-01", :quarterly), today)
+  row.reschedule(rule("2027-01-01", :monthly), today)
   expect row.summary() == "1/1=900 2/1=900 3/1=900 4/1=900"
 }
 
 test "a one-off keeps its overtyped amount however far it moves" {
   var row = Row.new("Vet", :bill, 80, rule("2027-01-10", :once))
   row.overtype(day("2027-01-10"), 95, :just_this)
-  row.reschedule(rule("2027-04-10", :once))
+  row.reschedule(rule("2027-04-10", :once), today)
   expect row.summary() == "4/10=95"
 }
 
 test "a saved row isn't read if it would count an occurrence twice" {
   var row = rent()
   row.pay("2027-02-01")
-  row.reschedule(rule("2027-03-05", :monthly))
+  row.reschedule(rule("2027-03-05", :monthly), today)
   saved = json.encode(row)
   expect json.decode<Row>(saved) == row
 

@@ -34,9 +34,9 @@ pub fn RowForm.new(kind: Kind) -> RowForm {
   }
 }
 
-// The form starts from the first occurrence after the row's last payment. The amount is left
-// blank, so that changing something else doesn't wipe out what has been overtyped.
-pub fn RowForm.of(listed: Row) -> RowForm {
+// The form starts from the first occurrence after the row's last payment or past skip. The amount
+// is left blank, so that changing something else doesn't wipe out what has been overtyped.
+pub fn RowForm.of(listed: Row, today: Date) -> RowForm {
   current = listed.schedule
   var form = RowForm {
     kind: listed.kind,
@@ -46,7 +46,7 @@ pub fn RowForm.of(listed: Row) -> RowForm {
     weekend: current.weekend,
   }
 
-  if listed.remaining_schedule() is some(remaining) {
+  if listed.remaining_schedule(today) is some(remaining) {
     form.due = "{remaining.first}"
     form.amount_hint =
       "{money.format(listed.amounts.on(remaining.first))}, or type one for all to come"
@@ -67,11 +67,11 @@ pub fn RowForm.revise(self, take listed: Row, today: Date) -> Row {
     }
   }
 
-  // Whatever is typed, the payments stay, and so does all that was due up to the last of them.
+  // Whatever is typed, the payments stay, and so does all up to the last payment or past skip.
   claim if succeeds { identical(result.paid, (old listed).paid) }
   claim if succeeds {
     every slot: Slot {
-      if not result.follows_payments(slot.due) {
+      if not (old listed).follows_settled(slot.due, today) {
         result.has(slot) == (old listed).has(slot)
           and result.amounts.on(slot.due) == (old listed).amounts.on(slot.due)
       }
@@ -81,31 +81,42 @@ pub fn RowForm.revise(self, take listed: Row, today: Date) -> Row {
   // An amount that's typed replaces all to come, whichever rule they're from.
   claim if succeeds and not @amount.is_blank() {
     money.parse_amount(@amount) returns amount and every slot: Slot {
-      if result.has(slot) and result.follows_payments(slot.due) {
+      if result.has(slot) and (old listed).follows_settled(slot.due, today) {
         result.amounts.on(slot.due) == amount
       }
     }
   }
 
   listed.name = @read_name()
-  remaining = listed.remaining_schedule()
+  remaining = listed.remaining_schedule(today)
 
-  // A one-off that has been paid can be renamed without being given another date.
+  // A one-off that has run out can be renamed without being given another date.
   if remaining is none and @due.is_blank() and @amount.is_blank() and @repeat is :once {
     return listed
   }
 
+  // This comes first, since a new rule can move a skip that's still to come into the past.
+  last_settled = listed.last_settled(today)
   typed = @read_schedule()
   if typed != remaining {
-    listed.reschedule(typed) catch early {
-      status = if listed.paid.has(early.must_follow) { "marked as paid" } else { "still to come" }
-      message = "has to be after {early.must_follow}, which is {status}"
-      fail Mistake { label: due_label, message }
+    listed.reschedule(typed, today) catch early {
+      status = if listed.paid.has(early.must_follow) {
+        "is marked as paid"
+      } else if early.must_follow == last_settled {
+        "was skipped"
+      } else {
+        "is still to come"
+      }
+
+      fail Mistake {
+        label: due_label,
+        message: "has to be after {early.must_follow}, which {status}",
+      }
     }
   }
 
   if not @amount.is_blank() {
-    first = listed.first_to_come() else panic("its rule goes on after the last payment")
+    first = listed.first_after(last_settled) else panic("its rule goes on after what's settled")
     listed.overtype(first, fields.read_amount(amount_label, @amount), :this_and_later)
   }
 
@@ -157,9 +168,9 @@ pub fn RowForm.show(edit self, today: Date) -> Bool {
 
 // Says which typed amounts would be lost if the form were saved as it is. An amount in the form is
 // meant to replace them all.
-pub fn RowForm.notices(self, listed: Row) -> List<Text> {
+pub fn RowForm.notices(self, listed: Row, today: Date) -> List<Text> {
   if not @amount.is_blank() { return [] }
-  lost = listed.amounts_lost_by(@schedule() else return [])
+  lost = listed.amounts_lost_by(@schedule() else return [], today)
   var notices = List<Text>()
   for scope in Scope.all {
     alike = lost.filter(change => change.scope == scope)

@@ -17,6 +17,8 @@ type Weeks = Int where 0 <= it <= 12
 
 type Step = toggle_paid(Which) | overtype(Which, Scope) | move(Weeks) | change(Weeks, Repeat)
 
+const today = day("2027-01-06")
+
 // This is late enough for a yearly row to show all that the steps can type.
 const horizon = day("2040-12-31")
 
@@ -58,16 +60,16 @@ test "moving a date never changes the amounts to come, or their order" (
   var listed = Row.new("", :bill, 100, starting(4, repeat))
   for at, step in steps {
     schedule = take_step(edit listed, step, Money.units(at)) else continue
-    is_move = schedule.repeat == listed.remaining_schedule()?.repeat
+    is_move = schedule.repeat == listed.remaining_schedule(today)?.repeat
     before = next_amounts(listed)
-    listed.reschedule(schedule) catch _ {}
+    listed.reschedule(schedule, today) catch _ {}
     if is_move { expect next_amounts(listed) == before }
   }
 }
 
 // Returns what the screen shows once the rule has been typed into the row's form.
 fn form_for(listed: Row, schedule: Schedule) -> Text {
-  var screen = Screen.new(Budget { rows: [listed] }, day("2027-01-06"))
+  var screen = Screen.new(Budget { rows: [listed] }, today)
   var session = ui.Session.new((80, 24))
   turns = (Int(schedule.repeat) - Int(listed.schedule.repeat)).floor_mod(Repeat.all.size)
   session.send_keys("e\t\t{"\x1b[C".repeat(turns)}\t\x15{schedule.first}", uses_alt: false)
@@ -87,7 +89,7 @@ fn in_use(listed: Row, typed: [Amount]) -> List<(Date, Amount)> {
 // Changes the rule, and lists which of these amounts the row then no longer has.
 fn lost_by(edit listed: Row, schedule: Schedule, typed: [Amount]) -> List<(Date, Amount)> {
   before = in_use(listed, typed)
-  listed.reschedule(schedule) catch _ {}
+  listed.reschedule(schedule, today) catch _ {}
   after = in_use(listed, typed).map(((_, amount)) => amount)
   before.filter(((_, amount)) => not after.has(amount))
 }

@@ -131,7 +131,7 @@ fn row_keys(edit screen: Screen) {
   if ui.is_pressed(:enter) { screen.start_overtyping(none) }
   if ui.is_pressed(:char(' ')) { screen.app.toggle_paid() }
   if ui.is_pressed(:char('e')) {
-    screen.open(:edit_row(RowForm.of(screen.app.selected_row())))
+    screen.open(:edit_row(RowForm.of(screen.app.selected_row(), screen.app.sheet.today)))
   }
 
   if ui.is_pressed(:char('x')) { screen.open(:delete_row) }

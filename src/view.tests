@@ -497,7 +497,8 @@ test "a skip that passes while a notice waits for y stays where it is" {
   driver.session.resize((60, 16))
   expect driver.save_rule("2027-01-11", :weekly).contains("y save")
   driver.screen.app.set_today(day("2027-01-07"))
-  _ = driver.press("y\r")
+  expect driver.press("").contains("Edit bill")
+  _ = driver.press("\r")
   expect driver.amounts() == "0.00 from 6 Jan, 100.00 from 11 Jan"
 }
 

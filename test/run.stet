@@ -66,10 +66,13 @@ fn weekly_row(name: Str, kind: Str, changes: Str) -> Text {
 // It has 500 weekly rows that go back years, and a bill that's been due since the year 1.
 fn a_huge_budget() {
   stop = `{"due":"2021-01-01","amount":0,"scope":"this_and_later"}`
-  skip = `{"due":"2021-01-09","amount":0,"scope":"just_this"}`
+
+  // Whatever today is, a rule for every 2 weeks will miss just one of these.
+  skips = `{"due":"2999-01-05","amount":0,"scope":"just_this"},`
+    + `{"due":"2999-01-12","amount":0,"scope":"just_this"}`
   var rows = List.filled_by(250, at => weekly_row("Job {at}", "income", ""))
   rows.append(List.filled_by(250, at => weekly_row("Bill {at}", "bill", "")))
-  rows.push(weekly_row("Tithe", "bill", "{stop},{skip}").replace("2020-01-06", "0001-01-06"))
+  rows.push(weekly_row("Tithe", "bill", "{stop},{skips}").replace("2020-01-06", "0001-01-06"))
   io.save("budget.json", `{"rows":[` + rows.join(",") + "]}")
 
   // Once all that's due is in the balance, the jobs and the bills offset each other.
@@ -77,7 +80,7 @@ fn a_huge_budget() {
     ("o", "1.01 on Sat 6 Jan 1: overdue"),
     ("b5000\t\t\x1b[C\r", "Safe to spend today 5,000.00"),
     (" ", "Balance 5,001.01"),
-    ("e\t\t\x1b[C", "0.00 on Sat 9 Jan 2021 will be dropped."),
+    ("e\t\t\x1b[C", " Jan 2999 will be dropped."),
     ("\r", "Tithe: every 2 weeks"),
   ])
   run_through([("", "Safe to spend today 5,000.00")])
