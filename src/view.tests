@@ -502,6 +502,59 @@ test "a skip that passes while a notice waits for y stays where it is" {
   expect driver.amounts() == "0.00 from 6 Jan, 100.00 from 11 Jan"
 }
 
+// Three of its bills are overdue.
+fn gym_in_arrears() -> Driver {
+  var driver = gym("2026-10-20")
+  expect driver.press("").contains("Safe to spend today 3,000.00")
+  driver
+}
+
+test "the form says when overdue bills would go" {
+  var driver = gym_in_arrears()
+  expect driver.type_rule("2027-01-25", :monthly)
+    .contains("Overdue will go from 3 (300.00) to 0 (0.00).")
+  expect driver.press("\r").contains("Safe to spend today 3,300.00")
+}
+
+test "on a small screen, Enter shows what's overdue by itself, and only y saves" {
+  var driver = gym_in_arrears()
+  driver.session.resize((60, 16))
+  shown = driver.save_rule("2027-01-25", :monthly)
+  expect shown.contains("Overdue will go from 3 (300.00) to 0 (0.00).")
+  expect not shown.contains("Next due")
+  expect driver.press("\r n").contains("3 overdue")
+  expect driver.press("y").contains("Safe to spend today 3,300.00")
+}
+
+test "what will be overdue has the amount that's typed" {
+  var driver = gym_in_arrears()
+  expect driver.press("e\t120\t\t{erase}2026-12-25")
+    .contains("Overdue will go from 3 (300.00) to 1 (120.00).")
+  expect driver.press("\r").contains("Safe to spend today 2,940.00")
+}
+
+test "there's no notice if as many or more would be overdue" {
+  var driver = gym_in_arrears()
+  expect not driver.type_rule("2026-09-25", :monthly).contains("Overdue will")
+  expect not driver.press("{erase}2026-10-25").contains("Overdue will")
+  shown = driver.press("\r")
+  expect shown.contains("3 overdue") and shown.contains("Safe to spend today 3,000.00")
+  expect not driver.press("e\t1").contains("Overdue will")
+}
+
+test "the form says when an amount of 0 would skip overdue income" {
+  var driver = Driver.with_row(:income, 1000, "2026-12-23", :weekly)
+  expect driver.press("e\t0").contains("Overdue will go from 2 (2,000.00) to 0 (0.00).")
+}
+
+test "the form gives what's overdue along with what will be dropped" {
+  var driver = gym_in_arrears()
+  _ = driver.press("o250\r")
+  shown = driver.type_rule("2027-01-25", :weekly)
+  expect shown.contains("250.00 on Tue 20 Oct 2026 will be dropped.")
+  expect shown.contains("Overdue will go from 3 (450.00) to 0 (0.00).")
+}
+
 test "a row is deleted only after y" {
   var driver = Driver()
   expect driver.press("x{escape}y").contains("\nPay ")
