@@ -70,6 +70,8 @@ fn Household.press(edit self, keys: Str) -> Text {
 
 fn figure(cents: Int) -> Text { money.format(Money.units(cents)) }
 
+fn tally(cents: [Int]) -> Text { "{cents.size} ({figure(cents.sum())})" }
+
 // Returns the keys that go this far one way, or the other way if it's negative.
 fn moves(count: Int, back: Str, forward: Str) -> Text {
   if count < 0 { back.repeat(-count) } else { forward.repeat(count) }
@@ -125,19 +127,29 @@ fn Household.edit_row(edit self, at: Size, typed: Edit) -> Bool {
   form = @press("e")
   expect form.contains("Next due {next_due.map(due => "{due}") else "as in"}")
   @fill_in(typed.cents, rule, current.repeat, current.weekend)
+  filled_in = @press("")
   shown = @press("\r")
 
+  was_overdue = @model.rows[at].overdue(@model.today)
   is_same_rule = rule.first == next_due
     and rule.repeat == current.repeat
     and rule.weekend == current.weekend
     and (rule.repeat.months == 0 or rule.day == current.day)
   if not is_same_rule and not @model.rows[at].change_rule(rule, @model.today) {
-    expect shown.contains("Next due has to be after")
+    expect shown.contains("Next due has to be after") and not filled_in.contains("Overdue will")
     _ = @press(escape)
     return false
   }
 
   if typed.cents is some(cents) { @model.rows[at].overtype_all_to_come(cents, settled) }
+
+  // However it came about, we've been told if fewer are overdue, and only then.
+  overdue = @model.rows[at].overdue(@model.today)
+  if overdue.size < was_overdue.size {
+    expect filled_in.contains("Overdue will go from {tally(was_overdue)} to {tally(overdue)}.")
+  } else {
+    expect not filled_in.contains("Overdue will")
+  }
 
   not is_same_rule or typed.cents is not none
 }
@@ -222,8 +234,7 @@ fn Household.expect_figures(edit self) {
     expect not shown.contains("below your cushion")
   }
 
-  yesterday = plus(@model.today, -1)
-  overdue = @model.rows.sum(listed => listed.open_entries(yesterday).size)
+  overdue = @model.rows.sum(listed => listed.overdue(@model.today).size)
   expect shown.lines()[0].contains(if overdue > 0 { " {overdue} overdue" } else { "2027 Balance" })
 
   if @model.rows.is_empty() { return }

@@ -126,6 +126,11 @@ pub fn RowModel.open_entries(self, last: Date) -> List<Entry> {
   @shown(last).filter(entry => entry.paid_cents is none and @cents_due(entry.due) > 0)
 }
 
+// Lists the cents of each occurrence that's overdue.
+pub fn RowModel.overdue(self, today: Date) -> List<Int> {
+  @open_entries(plus(today, -1)).map(entry => @cents_due(entry.due))
+}
+
 // Returns what that adds to the balance.
 fn RowModel.toggle_paid(edit self, due: Date) -> Int {
   sign = @sign()

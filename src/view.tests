@@ -674,33 +674,56 @@ fn in_dialog(shown: Str) -> Text {
     .replace(" ", "")
 }
 
+// Types the last keys of a form, and returns whether it can then be saved. That mustn't happen
+// unless the notices are in sight.
+fn Driver.try_to_save(edit self, last_keys: Str, notices: [Str]) -> Bool {
+  var shown = @press(last_keys)
+  before = @screen.app.revision
+  for key in ["\r", "\r", "y"] {
+    seen = in_dialog(shown)
+    shown = @press(key)
+    if @screen.app.revision == before { continue }
+    for notice in notices { expect seen.contains(notice.replace(" ", "")) }
+    return true
+  }
+
+  false
+}
+
 test "on a screen of any size, no key drops an amount unless the notice is in sight" {
   set_time_limit(120s)
 
-  // This makes the form as tall as it gets, with every field, a mistake and the longest notices.
+  // The form has every field, a mistake and the longest notices of amounts.
   var driver = Driver.with_row(:bill, 100, "2027-01-08", :weekly)
   _ = driver.press("{right}999999999l999999998\r{right}2l3\r{right}4l")
   (columns, lines) = (each(1, 5, 12, 30, 50, 65, 66, 80), each(1..=24))
   driver.session.resize((columns, lines))
   _ = driver.type_rule("2026-02-", :yearly)
-  var shown = driver.press("\r28")
-  before = driver.screen.app.revision
-  for key in ["\r", "\r", "y"] {
-    seen = in_dialog(shown)
-    shown = driver.press(key)
-    if driver.screen.app.revision == before { continue }
-    for notice in [
-      "999,999,998.00 on Fri 15 Jan 2027 will be dropped, the first of 2.",
-      "999,999,999.00 from Fri 15 Jan 2027 won't apply to anything, the first of 2.",
-    ] {
-      expect seen.contains(notice.replace(" ", ""))
-    }
-
-    return
-  }
+  is_saved = driver.try_to_save("\r28", [
+    "999,999,998.00 on Fri 15 Jan 2027 will be dropped, the first of 2.",
+    "999,999,999.00 from Fri 15 Jan 2027 won't apply to anything, the first of 2.",
+  ])
 
   // Only a very small screen keeps it from being saved.
-  expect columns < 30 or lines < 12
+  expect is_saved or columns < 30 or lines < 12
+}
+
+test "on a screen of any size, no key leaves fewer overdue unless every notice is in sight" {
+  set_time_limit(120s)
+
+  // This makes the form as tall as it gets, with two lines for each kind of notice.
+  var driver = Driver.with_row(:bill, 999_999_999, "2026-12-04", :weekly)
+  _ = driver.press("{right}999999999l999999998\r{right}2l3\r{right}4l")
+  (columns, lines) = (each(1, 5, 12, 30, 50, 65, 66, 80), each(1..=24))
+  driver.session.resize((columns, lines))
+  _ = driver.type_rule("2025-02-", :yearly)
+  is_saved = driver.try_to_save("\r28", [
+    "999,999,998.00 on Fri 15 Jan 2027 will be dropped, the first of 2.",
+    "999,999,999.00 from Fri 15 Jan 2027 won't apply to anything, the first of 2.",
+    "Overdue will go from 5 (4,999,999,995.00) to 2 (1,999,999,998.00).",
+  ])
+
+  expect is_saved or columns < 30 or lines < 15
 }
 
 test "on a short screen, Enter shows what would be dropped, and y then saves" {
