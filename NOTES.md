@@ -1,9 +1,6 @@
 # Notes
 
 ## Open questions
-- **Should the form say when a change of rule replaces overdue occurrences?** For now it names only
-  typed amounts. Three overdue bills at the regular amount go without a notice if Next due is put in
-  the future, and Safe to spend goes up by all three.
 - **Should the cursor follow its row when another copy adds or deletes one above it?** For now it
   stays on the same line, so a Space just after that marks another row.
 
@@ -19,6 +16,7 @@
 9. No amount that we typed for an occurrence still to come is dropped by a change of rule without
    our being told.
 10. Nothing typed in a row's form changes the date or the amount of a skip whose day has passed.
+11. A row's form never leaves us with fewer things overdue without telling us first.
 
 ## Other rules
 - Weeks run from Monday to Sunday. The year ahead is today to the end of the 52nd week after this

@@ -14,8 +14,8 @@ import ./row_form { RowForm }
 
 const width = 66
 
-// A row's form never needs more lines than this, if it has its full width.
-const tallest_form = 17
+// A row's form shows all its notices within this many lines, if it has its full width.
+const lines_for_notices = 17
 const confirm_help = "y save   Esc cancel"
 
 // The size of the screen. A dialog that's too tall for it scrolls.
@@ -85,7 +85,7 @@ fn Dialog.help(self) -> Str {
 fn Dialog.show_content(edit self, edit state: App, room: Room) -> Bool {
   today = state.sheet.today
 
-  // At midnight a skip can pass, so what the form gave no longer stands.
+  // At midnight a skip can pass or a bill become overdue, so what the form gave no longer stands.
   if @content is :confirm(revision) and revision.today != today {
     @content = :edit_row(revision.form)
   }
@@ -103,7 +103,7 @@ fn Dialog.show_content(edit self, edit state: App, room: Room) -> Bool {
       revised = form.revise(state.selected_row(), today)
 
       // If the notices may be out of sight, they get a dialog to themselves.
-      if not notices.is_empty() and (room.columns < width or room.lines < tallest_form) {
+      if not notices.is_empty() and (room.columns < width or room.lines < lines_for_notices) {
         self = Dialog { content: :confirm(Revision { form, today, revised, notices }) }
         return false
       }

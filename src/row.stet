@@ -21,6 +21,11 @@ pub fn Kind.signed(self, amount: Amount) -> Money {
 // It's known by `due`, which is the date that its rule gave, and its money moves on `date`.
 pub data Occurrence { due: Date, date: CalendarDate, amount: Amount, is_paid: Bool }
 
+// One that's been overtyped with 0 is skipped, so it's never overdue.
+pub fn Occurrence.is_overdue(self, today: Date) -> Bool {
+  not @is_paid and @amount > 0 and @date < today
+}
+
 // A payment keeps its own date and amount, so nothing that's done to the rule can reach it.
 pub data Payment { date: CalendarDate, amount: Amount }
 
@@ -120,6 +125,16 @@ pub fn Row.unpaid(self, last: Date) -> List<Occurrence> {
     amount: @amounts.on(slot.due),
     is_paid: false,
   })
+}
+
+pub fn Row.overdue(self, today: Date) -> List<Occurrence> {
+  claim every one in result {
+    @unpaid(today).has(one) and one.amount > 0 and one.date < today
+  }
+
+  claim result.size == @unpaid(today).count(one => one.amount > 0 and one.date < today)
+
+  @unpaid(today).filter(one => one.is_overdue(today))
 }
 
 fn Row.unpaid_slots(self, last: Date) -> List<Slot> {

@@ -6,7 +6,7 @@ import ./amounts { Scope }
 import ./dates { CalendarDate }
 import ./fields { Mistake }
 import ./money
-import ./row { Kind, Row }
+import ./row { Kind, Occurrence, Row }
 import ./schedule { Repeat, Schedule, Slot, Weekend }
 
 const name_label = "Name"
@@ -166,9 +166,21 @@ pub fn RowForm.show(edit self, today: Date) -> Bool {
   is_entered or ui.is_pressed(:enter)
 }
 
-// Says which typed amounts would be lost if the form were saved as it is. An amount in the form is
-// meant to replace them all.
+// Says what would be lost if the form were saved as it is.
 pub fn RowForm.notices(self, listed: Row, today: Date) -> List<Text> {
+  // Whatever is typed, there's never less overdue without a notice.
+  claim if @revise(listed, today) returns revised
+      and revised.overdue(today).size < listed.overdue(today).size {
+    not result.is_empty()
+  }
+
+  var notices = @amount_notices(listed, today)
+  if @overdue_notice(listed, today) is some(notice) { notices.push(notice) }
+  notices
+}
+
+// Names the typed amounts that would be lost. An amount in the form is meant to replace them all.
+fn RowForm.amount_notices(self, listed: Row, today: Date) -> List<Text> {
   if not @amount.is_blank() { return [] }
   lost = listed.amounts_lost_by(@schedule() else return [], today)
   var notices = List<Text>()
@@ -185,6 +197,20 @@ pub fn RowForm.notices(self, listed: Row, today: Date) -> List<Text> {
   }
 
   notices
+}
+
+// There's a notice if fewer occurrences would be overdue. A form that would be refused has none.
+fn RowForm.overdue_notice(self, listed: Row, today: Date) -> Text? {
+  before = listed.overdue(today)
+  if before.is_empty() { return none }
+  after = (@revise(listed, today) catch _ { return none }).overdue(today)
+  if after.size >= before.size { return none }
+  "Overdue will go from {tally(before)} to {tally(after)}."
+}
+
+// "3 (300.00)"
+fn tally(overdue: [Occurrence]) -> Text {
+  "{overdue.size} ({money.format(overdue.sum(one => one.amount))})"
 }
 
 pub fn show_notices(notices: [Text]) {

@@ -65,10 +65,7 @@ pub fn Sheet.cell(self, row: Size, week: Week) -> [Occurrence] {
   line[start..end]
 }
 
-// An occurrence that's been overtyped with 0 is skipped, so it's never overdue.
-pub fn Sheet.is_overdue(self, one: Occurrence) -> Bool {
-  not one.is_paid and one.amount > 0 and one.date < @today
-}
+pub fn Sheet.is_overdue(self, one: Occurrence) -> Bool { one.is_overdue(@today) }
 
 pub fn Sheet.overdue_count(self) -> Int { @lines.sum(line => line.count(one => @is_overdue(one))) }
 

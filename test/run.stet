@@ -77,7 +77,8 @@ fn a_huge_budget() {
 
   // Once all that's due is in the balance, the jobs and the bills offset each other.
   run_through([
-    ("o", "1.01 on Sat 6 Jan 1: overdue"),
+    ("e\t0", " to 0 (0.00)."),
+    ("\x1bo", "1.01 on Sat 6 Jan 1: overdue"),
     ("b5000\t\t\x1b[C\r", "Safe to spend today 5,000.00"),
     (" ", "Balance 5,001.01"),
     ("e\t\t\x1b[C", " Jan 2999 will be dropped."),
