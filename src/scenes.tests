@@ -49,6 +49,29 @@ test "two copies at once: the first to save wins, and the other is told" {
   })
 }
 
+test "when another copy adds a payday above the cursor, Space still marks our bill" {
+  is_overruled = each(false, true)
+  scenarios.run(main.main, autostart: false, () => {
+    var budget = Budget { balance: 5000, cushion: 500 }
+    _ = budget.add(Row.new("Rent", :bill, 1000, rule("2027-03-04", :monthly)))
+    _ = budget.add(Row.new("Phone", :bill, 50, rule("2027-03-05", :monthly)))
+    write_file("budget.json", json.encode(budget))
+    running = start_copy()
+    press(running, "\x1b[B", "Phone: monthly")
+
+    _ = budget.add(Row.new("Wages", :income, 700, rule("2027-03-12", :two_weekly)))
+    write_file("budget.json", json.encode(budget))
+    if is_overruled {
+      press(running, " ", "Your change wasn't saved")
+      running.type_text("\x1b")
+    }
+
+    press(running, "", "Wages")
+    press(running, " ", "Balance 4,950.00")
+    expect screen_of(running).contains("50.00 on Fri 5 Mar 2027: paid")
+  })
+}
+
 test "changes that met a full disk are saved once there's room" {
   scenarios.run(main.main, autostart: false, () => {
     running = start_copy()
