@@ -95,8 +95,30 @@ pub fn App.undo(edit self) {
   @revision += 1
 }
 
+spec fn namesakes(rows: [Row], ours: Row) -> Int {
+  rows.count(other => other.kind == ours.kind and other.name == ours.name)
+}
+
 // Shows a budget that was saved by someone else. An undo would now erase their work.
 pub fn App.reload(edit self, budget: Budget) {
+  // The cursor keeps its place among the rows of its kind and name, as far as there are enough.
+  // If there are none, it keeps its line.
+  spec before = (old @sheet).budget.rows
+  spec line = (old @cursor).row
+  claim identical(@sheet.budget, budget)
+  claim if before.get(line) is some(ours) {
+    total = namesakes(budget.rows, ours)
+    if total > 0 {
+      budget.rows.get(@cursor.row) is some(found)
+        and found.kind == ours.kind
+        and found.name == ours.name
+        and namesakes(budget.rows[..@cursor.row], ours)
+          == min(namesakes(before[..line], ours), total - 1)
+    } else {
+      @cursor.row == min(line, max(budget.rows.size - 1, 0))
+    }
+  }
+
   @history.clear()
   @lay_out(budget, @sheet.today)
 }
