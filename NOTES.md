@@ -1,8 +1,9 @@
 # Notes
 
 ## Open questions
-- **Should the cursor follow its row when another copy adds or deletes one above it?** For now it
-  stays on the same line, so a Space just after that marks another row.
+- **If our own renaming of a row is overruled, should the cursor look for the old name?** For now it
+  looks for the name that we typed. No row has that, so it stays on its line, which is another row's
+  if the other copy added one above.
 
 ## Rules that must always hold
 1. Every day's balance is right to the cent, and a week's lowest balance is that of its worst day.
@@ -17,6 +18,7 @@
    our being told.
 10. Nothing typed in a row's form changes the date or the amount of a skip whose day has passed.
 11. A row's form never leaves us with fewer things overdue without telling us first.
+12. Another copy adding or deleting differently named rows never takes the cursor off our row.
 
 ## Other rules
 - Weeks run from Monday to Sunday. The year ahead is today to the end of the 52nd week after this
@@ -58,6 +60,7 @@
 - A change that another copy saves shows within two seconds, unless a dialog is open. If both change
   the budget, the first to save wins, and the other is told to make its change again. If it ends
   with that still on the screen, it says so again, and the exit code is 1.
+- If another copy's budget no longer goes back to the cursor's week, the cursor goes to its first.
 - A save that fails is shown on the top line, and retried. If it still fails at exit, the budget is
   printed and the exit code is 1. A file that isn't a budget is never overwritten.
 - A file that goes missing or can't be read while the program runs is shown on the top line too, and

@@ -120,18 +120,57 @@ pub fn App.reload(edit self, budget: Budget) {
   }
 
   @history.clear()
-  @lay_out(budget, @sheet.today)
+  row = if @has_rows() { find_again(@sheet.budget.rows, @cursor.row, budget.rows) } else { none }
+  @lay_out(budget, @sheet.today, row)
 }
+
+// Returns the line that a row has among other rows, where it's known by its kind and name. Of
+// several such rows the second stays the second, or becomes the last if there are now too few.
+fn find_again(before: [Row], line: Size, after: [Row]) -> Size? {
+  require line < before.size
+  claim (result is none) == (namesakes(after, before[line]) == 0)
+  claim if result is some(at) {
+    at < after.size
+      and is_namesake(after[at], before[line])
+      and namesakes(after[..at], before[line])
+        == min(namesakes(before[..line], before[line]), namesakes(after, before[line]) - 1)
+  }
+
+  ours = before[line]
+  place = before[..line].count(other => is_namesake(other, ours))
+  var found: Size? = none, passed = 0
+  for at, other in after {
+    invariant passed == namesakes(after[..at], ours) and passed <= place
+    invariant match found {
+      none => passed == 0
+      some(last) => last < at
+        and is_namesake(after[last], ours)
+        and namesakes(after[..last], ours) == passed - 1
+    }
+
+    if not is_namesake(other, ours) { continue }
+    if passed == place { return at }
+    found = at
+    passed += 1
+  }
+
+  found
+}
+
+fn is_namesake(a: Row, b: Row) -> Bool { a.kind == b.kind and a.name == b.name }
 
 pub fn App.set_today(edit self, today: Date) {
   if today != @sheet.today { @lay_out(copy @sheet.budget, today) }
 }
 
-// The cursor stays on its occurrence, if that's still there.
-fn App.lay_out(edit self, budget: Budget, today: Date) {
+// The cursor stays on its occurrence, if that's still there. `row` is its row's new line, if known.
+fn App.lay_out(edit self, budget: Budget, today: Date, row: Size? = none) {
+  claim identical(@sheet.budget, budget)
+  claim @cursor.row == min(row else (old @cursor).row, max(budget.rows.size - 1, 0))
+
   due = @selected()?.due
   @sheet = Frozen.of(Sheet.new(budget, today))
-  @move_by(0, 0)
+  @move_to(row else @cursor.row, @cursor.week)
   @cursor.nth = @cell().find_where(one => one.due == due) else 0
 }
 
