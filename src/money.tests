@@ -5,12 +5,20 @@ test parse_balance {
   "3."           => 3
   "$1,250.50"    => 1250.50
   "-$40"         => -40
+  "1,230"        => 1230
+  "0.12"         => 0.12
+  "0123"         => 123
   "999999999.99" => 999_999_999.99
 }
 
 test "text that could be misread is refused" {
   text = each("", "-", ".", "12,50", "1,2,3", ",100", "1.005", "1.2.3", "1e3", "--1", "1 0", "ten")
   expect parse_balance(text) fails :malformed
+}
+
+test "a comma after a first digit of 0 is refused" {
+  expect parse_amount(each("0,123", "012,345.00")) fails :malformed
+  expect parse_balance("-0,123") fails :malformed
 }
 
 test "a number that's out of range is refused" {
