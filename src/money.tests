@@ -26,6 +26,19 @@ test "a number that's out of range is refused" {
   expect parse_amount("-0.01") fails :negative
 }
 
+// This tries every run of up to 8 commas, zeros and other digits.
+test "a figure with a comma is read only if its commas are as the program would show them" {
+  (sign, cents) = (each("", "-", "$", " -$"), each("", ".50"))
+  var wholes: List<Text> = [""]
+  for _ in 0..8 {
+    wholes = wholes.flat_map(start => ["{start}0", "{start}7", "{start},"])
+    for whole in wholes.filter(whole => whole.has(',')) {
+      is_read = (parse_balance("{sign}{whole}{cents}").units catch _ { none }) is not none
+      expect (whole, is_read) == (whole, whole.replace(",", "").to_int()?.with_commas() == whole)
+    }
+  }
+}
+
 test "what's shown can be typed back" (balance: Balance) {
   expect parse_balance(format(balance)) == balance
 }
