@@ -34,7 +34,8 @@
 - Dates are typed as 2027-01-31. A next due date in the past makes overdue occurrences.
 - If a rule by months is next due on the last day of a short month, the form asks which day it means.
 - Amounts, the balance and the cushion are under a billion, and only the balance can be negative. A
-  fraction of a cent is refused, and so is a comma that isn't between thousands.
+  fraction of a cent is refused, and so is a comma that isn't between thousands, or that's in a
+  figure whose first digit is 0.
 - A cell that's empty or paid can't be overtyped. "All later" replaces earlier overtyping, and passes
   over payments.
 - A changed rule has to start after the row's last payment or past skip. It replaces the old rule's

@@ -15,14 +15,16 @@ pub table Problem | message: Str {
 pub fn format(money: Money) -> Text { money.text().with_commas() }
 
 // Reads text such as "12", "-0.5" or "$1,250.50". A comma may only come between thousands, so that
-// "12,50" isn't taken for 1,250.
+// "12,50" isn't taken for 1,250, or "0,123" for 123.
 pub fn parse_balance(typed: Str) -> Balance {
   text = typed.trim()
   (whole, cents) = text.trim_prefix("-").trim_prefix("$").cut('.')
   digits = whole.replace(",", "")
   fraction = cents else ""
   if not is_digits(digits + fraction) or fraction.size > 2 { fail Problem.malformed }
-  if whole != digits and whole != digits.with_commas() { fail Problem.malformed }
+  if whole != digits and (whole != digits.with_commas() or whole.starts_with("0")) {
+    fail Problem.malformed
+  }
 
   size = Money.read("{digits}.{fraction}") else fail Problem.too_large
   Balance.of(if text.starts_with("-") { -size } else { size }) else fail Problem.too_large
