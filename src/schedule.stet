@@ -226,7 +226,6 @@ fn Schedule.without_first(self, count: Size) -> Schedule? {
   } by {
     is_in_order(self, count)
     goes_on(self, rest, count, index)
-    prove @slot(index) == rest.slot(index - count)
   }
 
   rest
