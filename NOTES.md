@@ -1,9 +1,11 @@
 # Notes
 
 ## Open questions
-- **If our own renaming of a row is overruled, should the cursor look for the old name?** For now it
-  looks for the name that we typed. No row has that, so it stays on its line, which is another row's
-  if the other copy added one above.
+- **Should the row's form warn when an amount that's typed in it cuts moved money?** For now it
+  doesn't. We took that for overtyping, and not for a change of rule.
+- **What should happen to a move when a new repeat keeps its due date, but lowers its amount?** That
+  only happens to an unmarked occurrence that's ahead of Next due (see below). If the cut would come
+  off moved money, the move is dropped for now, with the notice, so that rule 14 holds.
 
 ## Rules that must always hold
 1. Every day's balance is right to the cent, and a week's lowest balance is that of its worst day.
@@ -19,6 +21,8 @@
 10. Nothing typed in a row's form changes the date or the amount of a skip whose day has passed.
 11. A row's form never leaves us with fewer things overdue without telling us first.
 12. Another copy adding or deleting differently named rows never takes the cursor off our row.
+13. Moving never changes how much we owe or are owed, and every cent of it is on exactly one day.
+14. A change of rule never takes moved money off the day that we chose without telling us first.
 
 ## Other rules
 - Weeks run from Monday to Sunday. The year ahead is today to the end of the 52nd week after this
@@ -38,14 +42,31 @@
   figure whose first digit is 0.
 - A cell that's empty or paid can't be overtyped. "All later" replaces earlier overtyping, and passes
   over payments.
-- A changed rule has to start after the row's last payment or past skip. It replaces the old rule's
-  occurrences after that, even overdue ones. Unpaid ones from before it stay owed.
-- A one-off that's paid, or is a past skip, has run out. Its form has no Next due, and it can be
-  renamed without one.
-- A move can't pass an unmarked occurrence that's ahead of Next due, though a new repeat can. Only
+- Money can be moved to any day from today to the calendar's last, even a weekend, or back to its own
+  day. Moved money belongs to its new day everywhere. A payment or a skip can't be moved.
+- Typing at the end of the date that Move to starts with replaces that date.
+- If money goes back to an own day that's beyond the calendar, the cursor goes to the last week.
+- Each part is marked, moved, split and overtyped by itself, and counts as one when overdue. Unmarked
+  parts of one occurrence that meet on a day become one, even when it's unmarking or a new date that
+  brings them together. What's then on its own day no longer counts as moved.
+- An occurrence that's moved whole, or is down to one part, isn't split, so `l` works on it. If it
+  falls to 0.00, it's a skip on the day where it was.
+- Overtyping a part overtypes its occurrence's total, which has to stay under a billion. So a part on
+  its own day has `*` whichever part was typed in, and a notice of a dropped amount gives the total.
+- An amount for all later goes by due dates, and becomes a split occurrence's total. If every part
+  is paid, nothing more is owed. Unmarking one then fits it to the total, as with a whole payment.
+- An occurrence is settled if any of it is paid, if it's a past skip, or if any of it is moved and
+  its own day has passed.
+- A changed rule has to start after the row's last settled occurrence. It replaces the old rule's
+  occurrences after that, even overdue ones. What's unpaid up to there stays owed, with its moves.
+- Moves go with their occurrences when the row's date changes. A new repeat drops them, with a notice,
+  unless it has that due date too. So does a date that pushes an occurrence past the year 9999.
+- A one-off that's settled has run out. Its form has no Next due, and it can be renamed without one.
+- A new date can't pass an unmarked occurrence that's ahead of Next due, though a new repeat can. Only
   due dates are compared, before any move for a weekend. A refusal names the latest date in the way.
 - If a new repeat replaces an unmarked occurrence that's ahead of Next due, its one-time amount is
   dropped, with the notice, even if the new rule is due that day. That day has the regular amount.
+  It keeps its moves, unless that amount would cut moved money.
 - After a change of repeat, an amount for all later can start between two occurrences. If the row's
   date then moves, it goes to the nearest day that's still between the same two.
 - An amount for all later that applies to no occurrence is kept, and a later repeat can reach it.
@@ -53,7 +74,7 @@
   later counts as an amount of 0.00, and an overdue occurrence as one that's still to come.
 - On a screen under 66 columns or 17 lines, Enter in a form that has a notice shows the notice by
   itself, and `y` then saves. If even that doesn't fit, `y` does nothing until the screen is larger.
-  If midnight comes first, the form comes back.
+  If midnight comes first, the form comes back. With all four notices, the limit is 19 lines.
 - A new balance has to say whether it includes what's due by today and unmarked. If it does, all of
   that is marked as paid, and the balance stays as typed.
 - Deleting a row deletes its payments, and leaves the balance alone.
@@ -61,6 +82,8 @@
 - A change that another copy saves shows within two seconds, unless a dialog is open. If both change
   the budget, the first to save wins, and the other is told to make its change again. If it ends
   with that still on the screen, it says so again, and the exit code is 1.
+- If our renaming of a row is overruled, the cursor looks for the name that the row had when we last
+  saved, and then for the one that we typed.
 - If another copy's budget no longer goes back to the cursor's week, the cursor goes to its first.
 - A save that fails is shown on the top line, and retried. If it still fails at exit, the budget is
   printed and the exit code is 1. A file that isn't a budget is never overwritten.
@@ -68,4 +91,5 @@
   if it's still so at exit, the budget is printed in the same way. A change creates a missing file
   again.
 - A file isn't a budget if it has been edited so that a row's occurrences from earlier rules are
-  repeated, out of order, or not before its rule.
+  repeated, out of order, or not before its rule, or so that a move has no occurrence, or its parts
+  don't add up.
