@@ -23,14 +23,26 @@ pub type App {
   pub readonly cursor: Cursor,
   // This goes up with each change that the user makes to the budget.
   pub readonly revision: Int = 0,
+  // Each row has a number, which tells it from the others whatever it's called.
+  row_ids: List<Int>,
+  next_row_id: Int,
   // How things were before each change, the latest last.
-  history: List<(Frozen<Budget>, Cursor)> = [],
+  history: List<(Frozen<Budget>, List<Int>, Cursor)> = [],
+  // How things were when the file last had our budget.
+  saved: Frozen<Sheet>,
+  saved_row_ids: List<Int>,
 }
 
 pub fn App.new(budget: Budget, today: Date) -> App {
+  sheet = Frozen.of(Sheet.new(budget, today))
+  row_ids = List.filled_by(budget.rows.size, at => at)
   App {
-    sheet: Frozen.of(Sheet.new(budget, today)),
+    sheet,
     cursor: Cursor { row: 0, week: dates.week_of(today) },
+    row_ids,
+    next_row_id: row_ids.size,
+    saved: sheet,
+    saved_row_ids: row_ids,
   }
 }
 
@@ -80,7 +92,7 @@ fn App.change<E>(edit self, apply: fn(edit Budget) fails E) {
   var changed = copy @sheet.budget
   apply(edit changed)
   if changed == @sheet.budget { return }
-  @history.push((Frozen.of(@sheet.budget), @cursor))
+  @history.push((Frozen.of(@sheet.budget), @row_ids, @cursor))
   @lay_out(changed, @sheet.today)
   @revision += 1
 }
@@ -89,7 +101,8 @@ pub fn App.can_undo(self) -> Bool { not @history.is_empty() }
 
 // The cursor goes back to where the change was made, to show what has been undone.
 pub fn App.undo(edit self) {
-  (earlier, cursor) = @history.pop() else return
+  (earlier, row_ids, cursor) = @history.pop() else return
+  @row_ids = row_ids
   @lay_out(earlier, @sheet.today)
   @move_to(cursor.row, cursor.week)
   @revision += 1
@@ -99,29 +112,62 @@ spec fn namesakes(rows: [Row], ours: Row) -> Int {
   rows.count(other => other.kind == ours.kind and other.name == ours.name)
 }
 
+// Returns whether the row at `line` of `before` is found at `at` in `after`. It keeps its place
+// among the rows of its kind and name, as far as there are enough.
+spec fn is_found_at(before: [Row], line: Int, after: [Row], at: Int) -> Bool {
+  before.get(line) is some(ours)
+    and after.get(at) is some(found)
+    and found.kind == ours.kind
+    and found.name == ours.name
+    and namesakes(after[..at], ours)
+      == min(namesakes(before[..line], ours), namesakes(after, ours) - 1)
+}
+
+pub fn App.note_saved(edit self) {
+  @saved = @sheet
+  @saved_row_ids = @row_ids
+}
+
+// If the cursor's row has been renamed since the last save, returns the line that it had then.
+fn App.line_before_renaming(self) -> Size? {
+  line = try @saved_row_ids.find(try @row_ids.get(@cursor.row))
+  if @saved.budget.rows[line].name != @selected_row().name { line } else { none }
+}
+
 // Shows a budget that was saved by someone else. An undo would now erase their work.
 pub fn App.reload(edit self, budget: Budget) {
-  // The cursor keeps its place among the rows of its kind and name, as far as there are enough.
-  // If there are none, it keeps its line.
+  // The cursor looks for its row by the name that we last saved, and then by the one that it has
+  // here. If there's neither, it keeps its line.
+  spec saved = (old @saved).budget.rows
   spec before = (old @sheet).budget.rows
   spec line = (old @cursor).row
   claim identical(@sheet.budget, budget)
-  claim if before.get(line) is some(ours) {
-    total = namesakes(budget.rows, ours)
-    if total > 0 {
-      budget.rows.get(@cursor.row) is some(found)
-        and found.kind == ours.kind
-        and found.name == ours.name
-        and namesakes(budget.rows[..@cursor.row], ours)
-          == min(namesakes(before[..line], ours), total - 1)
+  claim if (old self).line_before_renaming() is some(saved_line)
+      and saved.get(saved_line) is some(ours)
+      and namesakes(budget.rows, ours) > 0 {
+    is_found_at(saved, saved_line, budget.rows, @cursor.row)
+  } else if before.get(line) is some(ours) {
+    if namesakes(budget.rows, ours) > 0 {
+      is_found_at(before, line, budget.rows, @cursor.row)
     } else {
       @cursor.row == min(line, max(budget.rows.size - 1, 0))
     }
   }
 
-  @history.clear()
-  row = if @has_rows() { find_again(@sheet.budget.rows, @cursor.row, budget.rows) } else { none }
+  var row: Size? = none
+  if @line_before_renaming() is some(saved_line) {
+    row = find_again(@saved.budget.rows, saved_line, budget.rows)
+  }
+
+  if row is none and @has_rows() {
+    row = find_again(@sheet.budget.rows, @cursor.row, budget.rows)
+  }
+
   @lay_out(budget, @sheet.today, row)
+  @history.clear()
+  @row_ids = List.filled_by(budget.rows.size, at => at)
+  @next_row_id = @row_ids.size
+  @note_saved()
 }
 
 // Returns the line that a row has among other rows, where it's known by its kind and name. Of
@@ -177,6 +223,8 @@ fn App.lay_out(edit self, budget: Budget, today: Date, row: Size? = none) {
 pub fn App.add_row(edit self, added: Row) {
   var index = 0
   @change((edit changed) => index = changed.add(added))
+  @row_ids.insert(index, @next_row_id)
+  @next_row_id += 1
   @move_to(index, @cursor.week)
 }
 
@@ -192,6 +240,7 @@ pub fn App.replace_row(edit self, revised: Row) {
 pub fn App.delete_row(edit self) {
   index = @cursor.row
   @change((edit changed) => _ = changed.rows.remove(index))
+  _ = @row_ids.remove(index)
 }
 
 pub fn App.toggle_paid(edit self) {

@@ -60,3 +60,41 @@ test line_after_reload {
   "ABC", 2, ""        => 0
   "", 0, "AB"         => 0
 }
+
+// A letter renames the cursor's row, + adds a bill, - deletes one, < and > go up and down, u undoes
+// and s saves.
+fn line_after_overruling(before: Str, steps: Str, theirs: Str) -> Size {
+  var state = App.new(bills(before), today)
+  for step in steps.chars {
+    match step {
+      '+' => state.add_row(bills("N").rows[0])
+      '-' => state.delete_row()
+      '<' => state.move_by(-1, 0)
+      '>' => state.move_by(1, 0)
+      'u' => state.undo()
+      's' => state.note_saved()
+      else => state.replace_row(bills("{step}").rows[0])
+    }
+  }
+
+  state.reload(bills(theirs))
+  state.cursor.row
+}
+
+test line_after_overruling {
+  "AB", "X", "CAB"       => 1
+  "AB", "XY", "CAB"      => 1
+  "AB", "X", "XCAB"      => 2
+  "AB", "X", "CBX"       => 2
+  "AB", "X", "CD"        => 0
+  "AB", "X>", "CAB"      => 2
+  "AB", "B", "CAB"       => 1
+  "AA", ">X", "CAA"      => 2
+  "AB", "Xs", "ACX"      => 2
+  "AB", "XsY", "ACX"     => 2
+  "AB", "Xsu", "ACX"     => 2
+  "AB", "-X", "ACB"      => 2
+  "AB", "-su>X", "ACB"   => 2
+  "AB", "-+X", "BAC"     => 1
+  "AB", "+sX<Y>", "CABN" => 3
+}

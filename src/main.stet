@@ -41,6 +41,7 @@ fn State.sync(edit self, path: Path) {
   if not @is_saved() {
     if @storage.save(path, @screen.app.sheet.budget) is some(theirs) { @screen.overrule(theirs) }
     @saved = @attempted
+    @screen.app.note_saved()
   } else if @screen.dialog is none and @storage.load_news(path) is some(theirs) {
     @screen.app.reload(theirs)
   }

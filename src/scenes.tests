@@ -72,6 +72,23 @@ test "when another copy adds a payday above the cursor, Space still marks our bi
   })
 }
 
+test "if our renaming is overruled, the cursor is on the row under the name that we last saved" {
+  old_name = each("Rent", "Flat")
+  scenarios.run(main.main, autostart: false, () => {
+    rent = Row.new("Rent", :bill, 1200, rule("2027-03-15", :monthly))
+    write_file("budget.json", json.encode(Budget { rows: [rent] }))
+    running = start_copy()
+    press(running, "e\x15{old_name}\r", "{old_name}: monthly")
+    press(running, "e\x15Lease", "Lease")
+
+    other = start_copy()
+    press(other, "iWages\t700\t\t2027-03-12\r", "Wages: every 2 weeks")
+    press(running, "\r", "Your change wasn't saved")
+    press(running, "\x1b", "{old_name}: monthly")
+    expect names_on_disk() == ["Wages", old_name]
+  })
+}
+
 test "changes that met a full disk are saved once there's room" {
   scenarios.run(main.main, autostart: false, () => {
     running = start_copy()
