@@ -75,13 +75,12 @@ pub fn Budget.toggle_paid(edit self, index: Size, occurrence: Occurrence) {
   claim identical(@rows, (old @rows).with_item_at(index, @rows[index])) and @cushion == old @cushion
 
   edit marked = @rows[index]
-  if marked.paid.get(occurrence.due) is some(payment) {
-    @balance = Balance.of(@balance - marked.kind.signed(payment.amount))
-      else fail BalanceTooLarge {}
-    marked.mark_unpaid(occurrence.due)
+  change = marked.kind.signed(occurrence.amount)
+  if occurrence.is_paid {
+    @balance = Balance.of(@balance - change) else fail BalanceTooLarge {}
+    marked.mark_unpaid(occurrence)
   } else {
-    @balance = Balance.of(@balance + marked.kind.signed(occurrence.amount))
-      else fail BalanceTooLarge {}
+    @balance = Balance.of(@balance + change) else fail BalanceTooLarge {}
     marked.mark_paid(occurrence)
   }
 }

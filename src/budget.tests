@@ -1,4 +1,5 @@
 import ./helpers { day, rule }
+import ./money { Money }
 
 fn monthly(name: Str, kind: row.Kind, amount: Amount) -> Row {
   Row.new(name, kind, amount, rule("2027-01-01", :monthly))
@@ -54,4 +55,17 @@ test "a balance that includes what's due marks it in every row, by the day that 
   expect budget.rows.map(listed => listed.paid.keys())
     == [[day("2027-01-10")], [day("2026-12-25"), day("2027-01-08")], []]
   expect budget.balance == 100 and budget.names_due(day("2027-01-08")).is_empty()
+}
+
+test "a balance that includes what's due marks just the parts whose days have come" {
+  var budget = Budget { balance: 100, rows: [monthly("Gas", :bill, 20)] }
+  for (date, amount) in [("2027-01-06", Money(5)), ("2027-01-07", Money(3))] {
+    budget.rows[0].move(budget.rows[0].unpaid(day("2027-01-01"))[0], day(date), amount)
+  }
+
+  budget.mark_included(day("2027-01-06"))
+  expect budget.rows[0].occurrences(day("2027-01-31")).map(one => (one.amount.units, one.is_paid))
+    == [(1200, true), (500, true), (300, false)]
+  budget.toggle_first(0)
+  expect budget.balance == 112
 }

@@ -404,7 +404,7 @@ test "long histories of one row, on a few dates, agree with the model on every d
     match step {
       :toggle_paid(which) => {
         one = shown[which % shown.size]
-        if one.is_paid { listed.mark_unpaid(one.due) } else { listed.mark_paid(one) }
+        if one.is_paid { listed.mark_unpaid(one) } else { listed.mark_paid(one) }
         _ = model.toggle_paid(one.due)
       }
       :type_one(which) | :type_later(which) => {

@@ -4,9 +4,10 @@ import time { Date }
 import ./amounts { Amounts, Change, Scope }
 import ./dates { CalendarDate }
 import ./money { Amount, Money }
+import ./parts { Parts }
 import ./schedule { Repeat, Schedule, Slot }
 
-part proofs/row
+part moves, proofs/row
 
 pub type Kind = income | bill
 
@@ -18,7 +19,8 @@ pub fn Kind.signed(self, amount: Amount) -> Money {
   }
 }
 
-// It's known by `due`, which is the date that its rule gave, and its money moves on `date`.
+// It's known by `due`, which is the date that its rule gave, and its money moves on `date`. One
+// that's been split is listed once for each part.
 pub data Occurrence { due: Date, date: CalendarDate, amount: Amount, is_paid: Bool }
 
 // One that's been overtyped with 0 is skipped, so it's never overdue.
@@ -28,6 +30,8 @@ pub fn Occurrence.is_overdue(self, today: Date) -> Bool {
 
 // A payment keeps its own date and amount, so nothing that's done to the rule can reach it.
 pub data Payment { date: CalendarDate, amount: Amount }
+
+pub fn Occurrence.payment(self) -> Payment { Payment { date: @date, amount: @amount } }
 
 pub data StartsTooEarly { must_follow: Date }
 
@@ -40,13 +44,25 @@ pub type Row {
   pub readonly amounts: Amounts,
   // The key is when the occurrence was due.
   pub readonly paid: Map<Date, Payment> = Map(),
+  // The occurrences that have been moved or split, paid or not, by when they were due.
+  pub readonly moves: Map<Date, Parts> = Map(),
 }
   // No two occurrences are due on one day. A file is tested against these as it's read.
   claim every at in 1..@former.size { @former[at - 1].due < @former[at].due }
   claim every slot in @former { slot.due < @schedule.first }
 
+  // What's moved is one of the row's occurrences, counts only once, and has all of its amount.
+  claim every due, moved in @moves {
+    is_slot_of(@former, @schedule, Slot { due, date: moved.own_day })
+  }
+  claim every due, moved in @moves { not @paid.has(due) and not moved.is_back_in_place() }
+  claim every due, moved in @moves { moved.adds_up_to(@amounts.on(due)) }
+
   // Only marking and unmarking can touch what has been paid.
   claim every method except [mark_paid, mark_unpaid] { identical(@paid, old @paid) }
+  claim every method except [mark_paid, mark_unpaid] {
+    every due: Date { paid_parts(@moves, due) == paid_parts(old @moves, due) }
+  }
 
   // Only a new rule changes which occurrences there are, and only it and overtyping their amounts.
   claim every method except [reschedule] { @schedule == old @schedule and @former == old @former }
@@ -56,7 +72,7 @@ pub type Row {
 pub Row is Json
 
 pub fn Row.new(name: Str, kind: Kind, amount: Amount, schedule: Schedule) -> Row {
-  claim result.kind == kind and result.paid.is_empty()
+  claim result.kind == kind and result.paid.is_empty() and result.moves.is_empty()
   claim every slot: Slot { result.has(slot) == schedule.gives(slot) }
   claim every due: Date { result.amounts.on(due) == amount }
 
@@ -98,6 +114,7 @@ pub fn Row.occurrences(self, last: Date) -> List<Occurrence> {
     Occurrence { due, date: payment.date, amount: payment.amount, is_paid: true }
   })
 
+  all.append(@listed_paid_parts())
   all.append(@unpaid(last))
   all.sort_by(one => (one.date, one.due))
   all
@@ -119,12 +136,15 @@ pub fn Row.unpaid(self, last: Date) -> List<Occurrence> {
     every earlier in 0..later { result[earlier].due < result[later].due }
   }
 
-  @unpaid_slots(last).map(slot => Occurrence {
+  var all = @unpaid_slots(last).map(slot => Occurrence {
     due: slot.due,
     date: slot.date,
     amount: @amounts.on(slot.due),
     is_paid: false,
   })
+
+  all.append(@unmarked_parts(last))
+  all
 }
 
 pub fn Row.overdue(self, today: Date) -> List<Occurrence> {
@@ -148,7 +168,7 @@ fn Row.unpaid_slots(self, last: Date) -> List<Slot> {
   proof neighbors_in_order(@former)
   slots = @former.filter(slot => slot.date <= last) + @schedule.slots_through(last)
   prove schedule.is_by_due(slots)
-  slots.filter(slot => not @paid.has(slot.due))
+  slots.filter(slot => not @paid.has(slot.due) and not @moves.has(slot.due))
 }
 
 pub fn Row.overtype(edit self, due: Date, amount: Amount, scope: Scope) {
@@ -163,10 +183,23 @@ pub fn Row.overtype(edit self, due: Date, amount: Amount, scope: Scope) {
 pub fn Row.mark_paid(edit self, occurrence: Occurrence) {
   require not @paid.has(occurrence.due)
 
-  @paid[occurrence.due] = Payment { date: occurrence.date, amount: occurrence.amount }
+  if edit @moves.get(occurrence.due) is some(moved) {
+    moved.mark_paid(occurrence.date)
+  } else {
+    @paid[occurrence.due] = occurrence.payment()
+  }
 }
 
-pub fn Row.mark_unpaid(edit self, due: Date) { _ = @paid.swap_remove(due) }
+pub fn Row.mark_unpaid(edit self, occurrence: Occurrence) {
+  due = occurrence.due
+  var moved = @moves.get(due) else {
+    _ = @paid.swap_remove(due)
+    return
+  }
+
+  moved.mark_unpaid(occurrence.payment(), @amounts.on(due))
+  store(edit @moves, due, moved)
+}
 
 // Payments and past skips are settled, and the row's form only reaches what's due after them all.
 pub spec fn Row.follows_settled(self, due: Date, today: Date) -> Bool {

@@ -20,6 +20,13 @@ fn Row.pay(edit self, due: Str) {
   )
 }
 
+// Returns the first that's listed on this day.
+fn Row.on(self, date: Str) -> Occurrence {
+  @occurrences(day("2027-12-31")).first_where(one => one.date == day(date)) else panic("none is")
+}
+
+fn Row.unmark(edit self, date: Str) { @mark_unpaid(@on(date)) }
+
 test "overtyping changes just that occurrence" {
   var row = rent()
   row.overtype(day("2027-02-01"), 950.25, :just_this)
@@ -45,7 +52,7 @@ test "overtyping all later occurrences passes over one that's paid" {
   row.overtype(day("2027-02-01"), 950, :this_and_later)
   expect row.summary() == "1/1=900 2/1=950 3/1=900P 4/1=950"
 
-  row.mark_unpaid(day("2027-03-01"))
+  row.unmark("2027-03-01")
   expect row.summary() == "1/1=900 2/1=950 3/1=950 4/1=950"
 }
 
@@ -56,7 +63,7 @@ test "a new rule leaves a payment as it was" {
   expect row.summary() == "1/1=900P 3/22=900 4/5=900 4/19=900"
 
   // It's still an occurrence of this row, so it's owed again if it's unmarked.
-  row.mark_unpaid(day("2027-01-01"))
+  row.unmark("2027-01-01")
   expect row.summary() == "1/1=900 3/22=900 4/5=900 4/19=900"
 }
 
@@ -139,7 +146,7 @@ test "what a new repeat puts before Next due has the regular amount, and not a o
   row.overtype(day("2027-02-01"), 1, :just_this)
   row.overtype(day("2027-04-01"), 990, :this_and_later)
   row.reschedule(rule("2027-01-04", :four_weekly), today)
-  row.mark_unpaid(day("2027-01-01"))
+  row.unmark("2027-01-01")
   expect row.summary() == "1/1=900 1/4=950 2/1=1 3/1=950 3/29=950 4/26=990"
 }
 
@@ -169,3 +176,48 @@ test "a saved row isn't read if it would count an occurrence twice" {
   expect json.try_decode<Row>(edited) is none
   expect json.try_decode<Row>(saved.replace("2027-02-01", "2027-03-05")) is none
 }
+
+// 400 of February's is moved to the 20th.
+fn split_rent() -> Row {
+  var row = rent()
+  row.move(row.on("2027-02-01"), day("2027-02-20"), 400)
+  row
+}
+
+test "moved money is listed on its new day, and moving it back leaves no trace" {
+  var row = split_rent()
+  row.move(row.on("2027-01-01"), day("2027-02-20"), 900)
+  expect row.summary() == "2/1=500 2/20=900 2/20=400 3/1=900 4/1=900"
+  expect row.overdue(today).is_empty()
+  expect row.split_total(day("2027-02-01")) == 900 and row.split_total(day("2027-01-01")) is none
+
+  row.move(row.on("2027-02-20"), day("2027-01-01"), 900)
+  row.move(row.on("2027-02-20"), day("2027-02-01"), 400)
+  expect row == rent()
+}
+
+test "what's moved earlier is listed even if its own day is past the end" {
+  var row = rent()
+  row.move(row.on("2027-06-01"), day("2027-04-30"), 1)
+  row.move(row.on("2027-04-01"), day("2027-05-01"), 2)
+  expect row.summary() == "1/1=900 2/1=900 3/1=900 4/1=898 4/30=1"
+}
+
+test "each part is marked by itself, and is still moved when it's unmarked" {
+  var row = split_rent()
+  row.mark_paid(row.on("2027-02-20"))
+  expect row.summary() == "1/1=900 2/1=500 2/20=400P 3/1=900 4/1=900"
+  row.unmark("2027-02-20")
+  expect row == split_rent()
+  expect row.overdue(day("2027-02-21")).size == 3
+}
+
+test "a saved row isn't read if a move has no occurrence, or its parts don't add up" {
+  saved = json.encode(split_rent())
+  expect json.decode<Row>(saved) == split_rent()
+
+  (from, to) = each(("2027-02-01", "2027-02-02"), ("400.00", "400.01"), (`"paid":{}`, both_paid))
+  expect saved.contains(from) and json.try_decode<Row>(saved.replace(from, to)) is none
+}
+
+const both_paid = `"paid":{"2027-02-01":{"date":"2027-02-01","amount":900}}`

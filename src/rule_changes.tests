@@ -36,7 +36,7 @@ fn take_step(edit listed: Row, step: Step, typed: Amount) -> Schedule? {
   match step {
     :toggle_paid(which) => {
       one = pick(listed, which)
-      if one.is_paid { listed.mark_unpaid(one.due) } else { listed.mark_paid(one) }
+      if one.is_paid { listed.mark_unpaid(one) } else { listed.mark_paid(one) }
     }
     :overtype(which, scope) => {
       one = pick(listed, which)

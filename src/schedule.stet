@@ -176,6 +176,13 @@ pub fn Schedule.is_due(self, date: Date) -> Bool {
   @due(@count_before(date)) == date
 }
 
+// Returns the occurrence that's due on this date, if there is one.
+pub fn Schedule.slot_due(self, date: Date) -> Slot? {
+  claim every slot: Slot { (result == slot) == (@gives(slot) and slot.due == date) }
+
+  if @is_due(date) { @slot(@count_before(date)) } else { none }
+}
+
 // Splits the rule into the occurrences that are due by this date, and the rule for any after it.
 pub fn Schedule.split_after(self, date: Date) -> (List<Slot>, Schedule?) {
   claim is_by_due(result.0)

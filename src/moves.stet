@@ -1,0 +1,64 @@
+// A row's occurrences that have been moved to other days, whole or in parts.
+part of row
+
+// This is Row.has, in a form that can be run on a file.
+fn is_slot_of(former: [Slot], rule: Schedule, slot: Slot) -> Bool {
+  claim result == (former.has(slot) or rule.gives(slot))
+
+  rule.slot_due(slot.due) == slot or former.has(slot)
+}
+
+// What's back on its own day, whole and unmarked, no longer counts as moved.
+fn store(edit moves: Map<Date, Parts>, due: Date, take moved: Parts) {
+  if moved.is_back_in_place() { _ = moves.swap_remove(due) } else { moves[due] = moved }
+}
+
+pub spec fn paid_parts(moves: Map<Date, Parts>, due: Date) -> [Payment] {
+  moves.get(due)?.paid else []
+}
+
+fn Row.listed_paid_parts(self) -> List<Occurrence> {
+  var all = List<Occurrence>()
+  for due, moved in @moves {
+    for payment in moved.paid {
+      all.push(Occurrence { due, date: payment.date, amount: payment.amount, is_paid: true })
+    }
+  }
+
+  all
+}
+
+fn Row.unmarked_parts(self, last: Date) -> List<Occurrence> {
+  var all = List<Occurrence>()
+  for due, moved in @moves {
+    for date, amount in moved.unmarked {
+      if date <= last { all.push(Occurrence { due, date, amount, is_paid: false }) }
+    }
+  }
+
+  all
+}
+
+// Returns the day that the rule gives, after any move for a weekend.
+pub fn Row.own_day(self, one: Occurrence) -> CalendarDate {
+  @moves.get(one.due)?.own_day else one.date
+}
+
+pub fn Row.is_moved(self, one: Occurrence) -> Bool { one.date != @own_day(one) }
+
+// Returns what an occurrence's parts add up to, or none if it isn't split.
+pub fn Row.split_total(self, due: Date) -> Money? {
+  moved = try @moves.get(due)
+  if moved.is_split() { moved.total() } else { none }
+}
+
+// Moves this much of an occurrence, or of one of its parts, that isn't paid.
+pub fn Row.move(edit self, one: Occurrence, to: CalendarDate, amount: Amount) {
+  require not @paid.has(one.due), amount > 0
+  require @moves.has(one.due)
+    or is_slot_of(@former, @schedule, Slot { due: one.due, date: one.date })
+
+  var moved = @moves.get(one.due) else Parts.new(one.date, @amounts.on(one.due))
+  moved.move(one.date, to, amount)
+  store(edit @moves, one.due, moved)
+}
