@@ -1,6 +1,8 @@
 // A row's occurrences that have been moved to other days, whole or in parts.
 part of row
 
+pub data TotalTooLarge {}
+
 // This is Row.has, in a form that can be run on a file.
 fn is_slot_of(former: [Slot], rule: Schedule, slot: Slot) -> Bool {
   claim result == (former.has(slot) or rule.gives(slot))
@@ -61,4 +63,21 @@ pub fn Row.move(edit self, one: Occurrence, to: CalendarDate, amount: Amount) {
   var moved = @moves.get(one.due) else Parts.new(one.date, @amounts.on(one.due))
   moved.move(one.date, to, amount)
   store(edit @moves, one.due, moved)
+}
+
+// Changes just this part, so its occurrence has a new total.
+pub fn Row.overtype_part(edit self, one: Occurrence, amount: Amount) {
+  require @moves.has(one.due)
+
+  var moved = @moves[one.due]
+  moved.overtype(one.date, amount)
+  total = Amount.of(moved.total()) else fail TotalTooLarge {}
+  @amounts.overtype(one.due, total, :just_this)
+  store(edit @moves, one.due, moved)
+}
+
+// Makes each occurrence's amount the total of its parts.
+fn fit_to_amounts(edit moves: Map<Date, Parts>, totals: Amounts) {
+  for due, edit moved in moves { moved.set_total(totals.on(due)) }
+  moves.retain((_, moved) => not moved.is_back_in_place())
 }

@@ -66,7 +66,9 @@ pub type Row {
 
   // Only a new rule changes which occurrences there are, and only it and overtyping their amounts.
   claim every method except [reschedule] { @schedule == old @schedule and @former == old @former }
-  claim every method except [reschedule, overtype] { identical(@amounts, old @amounts) }
+  claim every method except [reschedule, overtype, overtype_part] {
+    identical(@amounts, old @amounts)
+  }
   claim every method { @kind == old @kind }
 
 pub Row is Json
@@ -178,6 +180,7 @@ pub fn Row.overtype(edit self, due: Date, amount: Amount, scope: Scope) {
   }
 
   @amounts.overtype(due, amount, scope)
+  fit_to_amounts(edit @moves, @amounts)
 }
 
 pub fn Row.mark_paid(edit self, occurrence: Occurrence) {

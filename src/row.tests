@@ -221,3 +221,31 @@ test "a saved row isn't read if a move has no occurrence, or its parts don't add
 }
 
 const both_paid = `"paid":{"2027-02-01":{"date":"2027-02-01","amount":900}}`
+
+test "an amount for all later goes by due dates, and becomes a split occurrence's total" {
+  var row = split_rent()
+  row.move(row.on("2027-01-01"), day("2027-03-10"), 900)
+  row.move(row.on("2027-04-01"), day("2027-01-10"), 900)
+  row.overtype(day("2027-02-01"), 950, :this_and_later)
+  expect row.summary() == "1/10=950 2/1=500 2/20=450 3/1=950 3/10=900"
+
+  // A part that has gone doesn't come back.
+  row.overtype(day("2027-02-01"), 500, :this_and_later)
+  row.overtype(day("2027-02-01"), 950, :this_and_later)
+  expect row.summary() == "1/10=950 2/1=950 3/1=950 3/10=900"
+}
+
+test "overtyping a part changes the total, which is still there when the parts meet again" {
+  var row = split_rent()
+  row.overtype_part(row.on("2027-02-01"), 525)
+  expect row.summary() == "1/1=900 2/1=525 2/20=400 3/1=900 4/1=900"
+  row.move(row.on("2027-02-20"), day("2027-02-01"), 400)
+  expect row.summary() == "1/1=900 2/1=925 3/1=900 4/1=900"
+}
+
+test "an occurrence's parts stay under a billion in all" {
+  var row = split_rent()
+  expect row.overtype_part(row.on("2027-02-01"), 999_999_600) fails TotalTooLarge {}
+  expect row == split_rent()
+  row.overtype_part(row.on("2027-02-01"), 999_999_599.99)
+}
