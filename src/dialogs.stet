@@ -13,9 +13,6 @@ import ./row { Occurrence, Row }
 import ./row_form { RowForm }
 
 const width = 66
-
-// A row's form shows all its notices within this many lines, if it has its full width.
-const lines_for_notices = 17
 const confirm_help = "y save   Esc cancel"
 
 // The size of the screen. A dialog that's too tall for it scrolls.
@@ -103,7 +100,7 @@ fn Dialog.show_content(edit self, edit state: App, room: Room) -> Bool {
       revised = form.revise(state.selected_row(), today)
 
       // If the notices may be out of sight, they get a dialog to themselves.
-      if not notices.is_empty() and (room.columns < width or room.lines < lines_for_notices) {
+      if not notices.is_empty() and (room.columns < width or room.lines < lines_for(notices)) {
         self = Dialog { content: :confirm(Revision { form, today, revised, notices }) }
         return false
       }
@@ -145,6 +142,11 @@ fn Dialog.show_content(edit self, edit state: App, room: Room) -> Bool {
   }
 
   true
+}
+
+// A row's form shows all its notices within this many lines, if it has its full width.
+fn lines_for(notices: [Text]) -> Int {
+  if notices.size <= 3 { 17 } else { 19 }
 }
 
 // Returns whether its whole dialog is in sight.

@@ -81,3 +81,42 @@ fn fit_to_amounts(edit moves: Map<Date, Parts>, totals: Amounts) {
   for due, edit moved in moves { moved.set_total(totals.on(due)) }
   moves.retain((_, moved) => not moved.is_back_in_place())
 }
+
+// A change of rule. `remaining` is what's left of the old one, unless it has run out.
+data Handover { remaining: Schedule?, after: Schedule }
+
+// Returns an occurrence's due date and its parts under the new rule, or none if they're dropped.
+fn Handover.carried(self, due: Date, take moved: Parts, totals: Amounts) -> (Date, Parts)? {
+  before = @remaining else return (due, moved)
+  if due < before.first and due < @after.first { return (due, moved) }
+  slot = try if before.repeat == @after.repeat {
+    @after.slot(before.count_before(due))
+  } else {
+    @after.slot_due(due)
+  }
+
+  // The total only changes for one that's ahead of Next due, which takes the regular amount.
+  var carried = copy moved
+  carried.follow_rule(slot.date)
+  carried.set_total(totals.on(slot.due))
+  if carried.keeps_moved(moved) { (slot.due, carried) } else { none }
+}
+
+fn carry_moves(moves: Map<Date, Parts>, handover: Handover, totals: Amounts) -> Map<Date, Parts> {
+  var kept = Map<Date, Parts>()
+  for due, moved in moves {
+    (new_due, carried) = handover.carried(due, moved, totals) else continue
+    store(edit kept, new_due, carried)
+  }
+
+  kept
+}
+
+// Lists the due dates whose moves this rule would drop, in order. One that's refused drops none.
+pub fn Row.moves_dropped_by(self, schedule: Schedule, today: Date) -> List<Date> {
+  if @moves.is_empty() { return [] }
+  var revised = copy self
+  revised.reschedule(schedule, today) catch _ { return [] }
+  handover = Handover { remaining: @remaining_schedule(today), after: schedule }
+  @moves.keys().filter(due => handover.carried(due, @moves[due], revised.amounts) is none).sorted()
+}

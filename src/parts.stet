@@ -1,5 +1,6 @@
 // Where one occurrence's money is, once some or all of it has been moved.
 import json { Json }
+import time { Date }
 import ./dates { CalendarDate }
 import ./money { Amount, Money }
 import ./row { Payment }
@@ -45,6 +46,16 @@ pub fn Parts.is_split(self) -> Bool { @unmarked.size + @paid.size > 1 }
 
 // Returns whether it's all unmarked and on its own day, like an occurrence that was never moved.
 pub fn Parts.is_back_in_place(self) -> Bool { not @is_split() and @unmarked.has(@own_day) }
+
+// It's settled once any of it is paid, or its own day has passed.
+pub fn Parts.is_settled(self, today: Date) -> Bool { not @paid.is_empty() or @own_day < today }
+
+// Returns whether all the money that was moved in `before` is still on its day.
+pub fn Parts.keeps_moved(self, before: Parts) -> Bool {
+  before.unmarked.all(
+    (day, amount) => day == before.own_day or (@unmarked.get(day) else 0) >= amount
+  )
+}
 
 pub fn Parts.total(self) -> Money {
   claim result.units == @cents_owed() + @cents_paid()

@@ -204,20 +204,25 @@ pub fn Row.mark_unpaid(edit self, occurrence: Occurrence) {
   store(edit @moves, due, moved)
 }
 
-// Payments and past skips are settled, and the row's form only reaches what's due after them all.
+// Payments and past skips are settled, and so are some moves. The row's form only reaches what's
+// due after them all.
 pub spec fn Row.follows_settled(self, due: Date, today: Date) -> Bool {
-  (every paid, _ in @paid { paid < due }) and every slot: Slot {
-    if @is_past_skip(slot, today) { slot.due < due }
-  }
+  (every paid, _ in @paid { paid < due })
+    and (every moved_due, moved in @moves { moved_due < due or not moved.is_settled(today) })
+    and every slot: Slot {
+      if @is_past_skip(slot, today) { slot.due < due }
+    }
 }
 
-// Returns when the last payment or past skip was due.
+// Returns when the last occurrence that's settled was due.
 pub fn Row.last_settled(self, today: Date) -> Date? {
   claim every due: Date { is_after(due, result) == @follows_settled(due, today) }
 
-  skip = @unpaid(today).last_where(one => one.amount == 0 and one.date < today)
   var dues = @paid.keys()
-  if skip is some(one) { dues.push(one.due) }
+  dues.append(
+    @unpaid(today).filter(one => one.amount == 0 and one.date < today).map(one => one.due)
+  )
+  dues.append(@moves.keys().filter(due => @moves[due].is_settled(today)))
   dues.max()
 }
 
@@ -280,8 +285,8 @@ fn Row.must_follow(self, repeat: Repeat, today: Date) -> Date? {
   @former.last_where(slot => is_after(slot.due, last))?.due else last
 }
 
-// Replaces the rule after the last payment or past skip. Unpaid occurrences before that are still
-// owed, so they're kept.
+// Replaces the rule after what's settled. Unpaid occurrences before that are still owed, so they're
+// kept.
 pub fn Row.reschedule(edit self, schedule: Schedule, today: Date) {
   spec is_same_repeat = schedule.repeat == (old @schedule).repeat
   claim fails
@@ -365,6 +370,7 @@ pub fn Row.reschedule(edit self, schedule: Schedule, today: Date) {
 
   (kept, remaining) = @split_schedule(today)
   @amounts.carry_over(remaining, schedule)
+  @moves = carry_moves(@moves, Handover { remaining, after: schedule }, @amounts)
   proof neighbors_in_order(@former)
   @former.retain(slot => slot.due < schedule.first)
   @former.append(kept)

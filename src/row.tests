@@ -249,3 +249,66 @@ test "an occurrence's parts stay under a billion in all" {
   expect row == split_rent()
   row.overtype_part(row.on("2027-02-01"), 999_999_599.99)
 }
+
+test "when the date changes, moves go with their occurrences, and moved money keeps its day" {
+  var row = split_rent()
+  row.reschedule(rule("2027-02-07", :monthly, :friday_before), today)
+  expect row.summary() == "2/5=900 2/20=400 3/5=500 4/7=900"
+
+  // It's listed even when the rest of it is years away.
+  row.reschedule(rule("2030-01-01", :monthly), today)
+  expect row.summary() == "2/20=400"
+}
+
+test "money that a new date puts on its own day is no longer moved" {
+  var row = split_rent()
+  row.reschedule(rule("2027-01-20", :monthly), today)
+  expect row.summary() == "1/20=900 2/20=900 3/20=900 4/20=900" and row.moves.is_empty()
+}
+
+test "a moved occurrence is settled once a part is paid, or its own day has passed" {
+  var row = split_rent()
+  expect row.last_settled(day("2027-02-01")) is none
+  expect row.last_settled(day("2027-02-02")) == day("2027-02-01")
+
+  row.mark_paid(row.on("2027-02-20"))
+  row.reschedule(rule("2027-03-05", :quarterly), today)
+  expect row.summary() == "1/1=900 2/1=500 2/20=400P 3/5=900"
+}
+
+test "a skip that was moved is past once its new day is" {
+  var row = rent()
+  row.move(row.on("2027-02-01"), day("2027-01-10"), 900)
+  row.overtype(day("2027-02-01"), 0, :just_this)
+  expect row.last_settled(day("2027-01-10")) is none
+  expect row.last_settled(day("2027-01-11")) == day("2027-02-01")
+}
+
+test "a new repeat drops the moves whose due dates it lacks, and they stay dropped" {
+  var row = split_rent()
+  row.move(row.on("2027-04-01"), day("2027-04-02"), 900)
+  row.move(row.on("2027-03-01"), day("2027-03-02"), 900)
+  quarterly = rule("2027-01-01", :quarterly)
+  expect row.moves_dropped_by(quarterly, today) == [day("2027-02-01"), day("2027-03-01")]
+  row.reschedule(quarterly, today)
+  row.reschedule(rule("2027-01-01", :monthly), today)
+  expect row.summary() == "1/1=900 2/1=900 3/1=900 4/2=900"
+}
+
+test "a date that pushes a moved occurrence past the last date that there is drops its move" {
+  expect split_rent().moves_dropped_by(rule("9999-12-01", :monthly), today) == [day("2027-02-01")]
+}
+
+test "one that's ahead of Next due keeps its move under a new repeat, unless that would be cut" {
+  var row = split_rent()
+  row.mark_paid(row.on("2027-02-01"))
+  row.reschedule(rule("2027-03-05", :monthly), today)
+  row.unmark("2027-02-01")
+  (regular, expected) = each((Money(950), "1/1=900 2/1=500 2/20=450"), (800, "1/1=900 2/1=800"))
+  row.overtype(day("2027-03-05"), regular, :this_and_later)
+
+  yearly = rule("2027-02-01", :yearly)
+  expect row.moves_dropped_by(yearly, today).is_empty() == (regular > 900)
+  row.reschedule(yearly, today)
+  expect row.summary() == expected
+}

@@ -34,8 +34,8 @@ pub fn RowForm.new(kind: Kind) -> RowForm {
   }
 }
 
-// The form starts from the first occurrence after the row's last payment or past skip. The amount
-// is left blank, so that changing something else doesn't wipe out what has been overtyped.
+// The form starts from the first occurrence after what's settled. The amount is left blank, so that
+// changing something else doesn't wipe out what has been overtyped.
 pub fn RowForm.of(listed: Row, today: Date) -> RowForm {
   current = listed.schedule
   var form = RowForm {
@@ -67,7 +67,7 @@ pub fn RowForm.revise(self, take listed: Row, today: Date) -> Row {
     }
   }
 
-  // Whatever is typed, the payments stay, and so does all up to the last payment or past skip.
+  // Whatever is typed, the payments stay, and so does all up to the last that's settled.
   claim if succeeds { identical(result.paid, (old listed).paid) }
   claim if succeeds {
     every slot: Slot {
@@ -100,18 +100,9 @@ pub fn RowForm.revise(self, take listed: Row, today: Date) -> Row {
   typed = @read_schedule()
   if typed != remaining {
     listed.reschedule(typed, today) catch early {
-      status = if listed.paid.has(early.must_follow) {
-        "is marked as paid"
-      } else if early.must_follow == last_settled {
-        "was skipped"
-      } else {
-        "is still to come"
-      }
-
-      fail Mistake {
-        label: due_label,
-        message: "has to be after {early.must_follow}, which {status}",
-      }
+      due = early.must_follow
+      status = if due == last_settled { why_settled(listed, due) } else { "is still to come" }
+      fail Mistake { label: due_label, message: "has to be after {due}, which {status}" }
     }
   }
 
@@ -121,6 +112,15 @@ pub fn RowForm.revise(self, take listed: Row, today: Date) -> Row {
   }
 
   listed
+}
+
+fn why_settled(listed: Row, due: Date) -> Str {
+  if listed.moves.get(due) is some(moved) {
+    if moved.paid.is_empty() { return "was moved" }
+    return if moved.unmarked.is_empty() { "is marked as paid" } else { "is partly paid" }
+  }
+
+  if listed.paid.has(due) { "is marked as paid" } else { "was skipped" }
 }
 
 fn RowForm.read_name(self) -> Text {
@@ -175,6 +175,7 @@ pub fn RowForm.notices(self, listed: Row, today: Date) -> List<Text> {
   }
 
   var notices = @amount_notices(listed, today)
+  if @move_notice(listed, today) is some(notice) { notices.push(notice) }
   if @overdue_notice(listed, today) is some(notice) { notices.push(notice) }
   notices
 }
@@ -192,11 +193,20 @@ fn RowForm.amount_notices(self, listed: Row, today: Date) -> List<Text> {
       :this_and_later => "from {dates.long(first.due)} won't apply to anything"
     }
 
-    count = if alike.size > 1 { ", the first of {alike.size}" } else { "" }
-    notices.push("{money.format(first.amount)} {fate}{count}.")
+    notices.push("{money.format(first.amount)} {fate}{first_of(alike.size)}.")
   }
 
   notices
+}
+
+// An amount in the form doesn't replace a move, so this is given even if one is typed.
+fn RowForm.move_notice(self, listed: Row, today: Date) -> Text? {
+  dropped = listed.moves_dropped_by(try @schedule(), today)
+  "The move of what's due {dates.long(try dropped.first())} will be dropped{first_of(dropped.size)}."
+}
+
+fn first_of(count: Size) -> Text {
+  if count > 1 { ", the first of {count}" } else { "" }
 }
 
 // There's a notice if fewer occurrences would be overdue. A form that would be refused has none.

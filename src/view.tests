@@ -711,7 +711,7 @@ test "on a screen of any size, no key drops an amount unless the notice is in si
 test "on a screen of any size, no key leaves fewer overdue unless every notice is in sight" {
   set_time_limit(120s)
 
-  // This makes the form as tall as it gets, with two lines for each kind of notice.
+  // This makes the form as tall as it gets without a move, with two lines for each kind of notice.
   var driver = Driver.with_row(:bill, 999_999_999, "2026-12-04", :weekly)
   _ = driver.press("{right}999999999l999999998\r{right}2l3\r{right}4l")
   (columns, lines) = (each(1, 5, 12, 30, 50, 65, 66, 80), each(1..=24))
@@ -724,6 +724,30 @@ test "on a screen of any size, no key leaves fewer overdue unless every notice i
   ])
 
   expect is_saved or columns < 30 or lines < 15
+}
+
+test "on a screen of any size, no key drops a move unless every notice is in sight" {
+  set_time_limit(120s)
+
+  // With all four notices, and two lines for each, the form is taller still.
+  var listed = Row.new("Row", :bill, 999_999_999, rule("2026-12-04", :weekly))
+  for one in listed.unpaid(day("2027-02-12")).last_items(2) {
+    listed.move(one, day("2027-02-15"), one.amount)
+  }
+
+  var driver = Driver(Budget { rows: [listed] })
+  _ = driver.press("{right}999999999l999999998\r{right}2l3\r{right}4l")
+  (columns, lines) = (each(12, 30, 65, 66, 80), each(10..=24))
+  driver.session.resize((columns, lines))
+  _ = driver.type_rule("2025-02-", :yearly)
+  is_saved = driver.try_to_save("\r28", [
+    "999,999,998.00 on Fri 15 Jan 2027 will be dropped, the first of 2.",
+    "999,999,999.00 from Fri 15 Jan 2027 won't apply to anything, the first of 2.",
+    "The move of what's due Fri 5 Feb 2027 will be dropped, the first of 2.",
+    "Overdue will go from 5 (4,999,999,995.00) to 2 (1,999,999,998.00).",
+  ])
+
+  expect is_saved or columns < 30 or lines < 18
 }
 
 test "on a short screen, Enter shows what would be dropped, and y then saves" {
