@@ -3,7 +3,7 @@
 import time { Date }
 import ./amounts { Scope }
 import ./budget { Budget }
-import ./dates { Week }
+import ./dates { CalendarDate, Week }
 import ./money { Amount }
 import ./row { Occurrence, Row }
 import ./sheet { Sheet }
@@ -15,6 +15,7 @@ pub data Cursor { row: Size, week: Week, nth: Size = 0 }
 pub table Refusal   | message: Str {
   nothing_due       | "Nothing is due in this cell."
   already_paid      | "That's marked as paid. To change it, unmark it with Space."
+  skipped           | "That's skipped, so there's nothing to move."
   balance_too_large | "That would take the balance to a billion."
 }
 
@@ -214,10 +215,22 @@ fn App.lay_out(edit self, budget: Budget, today: Date, row: Size? = none) {
   claim identical(@sheet.budget, budget)
   claim @cursor.row == min(row else (old @cursor).row, max(budget.rows.size - 1, 0))
 
-  due = @selected()?.due
+  one = @selected()
   @sheet = Frozen.of(Sheet.new(budget, today))
   @move_to(row else @cursor.row, @cursor.week)
-  @cursor.nth = @cell().find_where(one => one.due == due) else 0
+  if one is some(ours) { @select(ours) }
+}
+
+// Picks this occurrence in the cursor's cell, if it's there. Of its parts, it picks the most alike.
+fn App.select(edit self, ours: Occurrence) {
+  @cursor.nth = @cell().find_min_by(one => unlikeness(one, ours)) else 0
+}
+
+fn unlikeness(one: Occurrence, ours: Occurrence) -> Int {
+  if one.due != ours.due { return 4 }
+  if one.date != ours.date { return 3 }
+  if one.is_paid != ours.is_paid { return 2 }
+  if one.amount != ours.amount { 1 } else { 0 }
 }
 
 pub fn App.add_row(edit self, added: Row) {
@@ -249,6 +262,8 @@ pub fn App.toggle_paid(edit self) {
   @change((edit changed) => changed.toggle_paid(index, one)) catch _ {
     fail Refusal.balance_too_large
   }
+
+  @select(Occurrence { ..one, is_paid: not one.is_paid })
 }
 
 // Returns the occurrence under the cursor, if it can be overtyped.
@@ -273,4 +288,19 @@ pub fn App.overtype(edit self, due: Date, amount: Amount, scope: Scope) {
 
   index = @cursor.row
   @change((edit changed) => changed.rows[index].overtype(due, amount, scope))
+}
+
+// Returns the occurrence under the cursor, if it can be moved.
+pub fn App.selected_to_move(self) -> Occurrence {
+  one = @selected_to_overtype()
+  if one.amount == 0 { fail Refusal.skipped }
+  one
+}
+
+// The cursor goes with the money.
+pub fn App.move_money(edit self, one: Occurrence, to: CalendarDate, amount: Amount) {
+  index = @cursor.row
+  @change((edit changed) => changed.rows[index].move(one, to, amount))
+  @move_to(index, dates.week_of(to))
+  @select(Occurrence { ..one, date: to })
 }

@@ -5,6 +5,7 @@ import extra/tui { Style }
 import ./dates { Week }
 import ./grid
 import ./money
+import ./row { Occurrence, Row }
 import ./sheet { Sheet }
 
 pub fn show(sheet: Sheet, week: Week) {
@@ -24,7 +25,7 @@ fn happenings(sheet: Sheet, date: Date) -> List<Text> {
   for index, listed in sheet.budget.rows {
     for one in sheet.cell(index, dates.week_of(date)) {
       if one.date != date or one.amount == 0 { continue }
-      mark = if one.is_paid { "✓" } else if sheet.is_overdue(one) { "!" } else { "" }
+      mark = mark_of(sheet, listed, one)
       found.push("{listed.name} {grid.amount_text(listed.kind, one.amount)}{mark}")
     }
 
@@ -35,4 +36,10 @@ fn happenings(sheet: Sheet, date: Date) -> List<Text> {
   }
 
   found
+}
+
+fn mark_of(sheet: Sheet, listed: Row, one: Occurrence) -> Str {
+  if one.is_paid { return "✓" }
+  if sheet.is_overdue(one) { return "!" }
+  if listed.is_moved(one) { "→" } else { "" }
 }

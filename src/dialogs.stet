@@ -9,6 +9,7 @@ import ./dates
 import ./days
 import ./fields { Mistake }
 import ./money
+import ./move_form { MoveForm }
 import ./row { Occurrence, Row }
 import ./row_form { RowForm }
 
@@ -24,6 +25,7 @@ pub type Content =
   | confirm(Revision)
   | delete_row
   | overtype(Overtyping)
+  | move(MoveForm)
   | balance(BalanceForm)
   | days
   | overruled
@@ -60,6 +62,7 @@ fn Dialog.title(self, room: Room) -> Text {
     :confirm(_) => "Enlarge the screen, or press Esc"
     :delete_row => "Delete this row?"
     :overtype(cell) => "{cell.name} on {dates.long(cell.occurrence.date)}"
+    :move(form) => "Move {form.name} from {dates.long(form.occurrence.date)}"
     :balance(_) => "What's in the account now"
     :days => "Day by day"
     :overruled => "Your change wasn't saved"
@@ -73,6 +76,7 @@ fn Dialog.help(self) -> Str {
     :confirm(_) => confirm_help
     :delete_row => "y delete   Esc keep"
     :overtype(_) => "Enter just this one   l this and all later   Esc cancel"
+    :move(_) => "Enter move   Tab next field   Esc cancel"
     :days => "←→ another week   Esc close"
     :overruled => "Esc close"
   }
@@ -122,6 +126,10 @@ fn Dialog.show_content(edit self, edit state: App, room: Room) -> Bool {
     :overtype(cell) => {
       scope = cell.show() else return false
       state.overtype(cell.occurrence.due, fields.read_amount("Amount", cell.typed), scope)
+    }
+    :move(form) => {
+      if not form.show(state.sheet, state.cursor.row) { return false }
+      state.move_money(form.occurrence, form.read_day(today), form.read_amount())
     }
     :balance(form) => {
       if not form.show(state.sheet.budget, today) { return false }

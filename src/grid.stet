@@ -101,6 +101,7 @@ fn occurrence_cell(sheet: Sheet, index: Size, week: Week) -> Cell {
   if found.all(one => one.is_paid) { return Cell { text, mark: "✓", style: muted } }
   style = Style { color: if listed.kind is :income { :green } else { :usual } }
   if found.size > 1 { return Cell { text, mark: "&", style } }
+  if listed.is_moved(found[0]) { return Cell { text, mark: "→", style } }
   Cell { text, mark: if listed.amounts.is_overtyped(found[0].due) { "*" } else { " " }, style }
 }
 

@@ -52,7 +52,7 @@ pub fn Sheet.first_week(self) -> Week {
 
 pub fn Sheet.last_week(self) -> Week { dates.last_week(@today) }
 
-// A cell has more than one occurrence only in a week where the row's rule was changed.
+// A cell has more than one occurrence only where a rule was changed, or money was moved.
 pub fn Sheet.cell(self, row: Size, week: Week) -> [Occurrence] {
   claim every one in result { dates.week_of(one.date) == week and @lines[row].has(one) }
   claim every one in @lines[row] {

@@ -60,9 +60,21 @@ pub fn selection(state: App, refusal: app.Refusal?) {
   one = state.selected() else return ui.label(empty_cell(state))
   count = state.cell().size
   position = if count > 1 { " ({state.cursor.nth + 1} of {count}, Tab for the next)" } else { "" }
-  moved = if one.date != one.due { ", moved from {dates.short(one.due)}" } else { "" }
+  total = listed.split_total(one.due)
+  origin = if listed.is_moved(one) {
+    ", due {dates.long(one.due)}"
+  } else if one.date != one.due {
+    ", moved from {dates.short(one.due)}"
+  } else {
+    ""
+  }
+
+  share = total.map(whole => ", part of {money.format(whole)}") else ""
   status = status_of(state.sheet, listed, one)
-  ui.label("{money.format(one.amount)} on {dates.long(one.date)}{moved}{status}{position}")
+  line = "{money.format(one.amount)} on {dates.long(one.date)}{origin}{share}{status}{position}"
+
+  // There's more to say of moved money, which can take a second line.
+  if listed.moves.has(one.due) { ui.text(line) } else { ui.label(line) }
 }
 
 fn empty_cell(state: App) -> Text {

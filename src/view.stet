@@ -9,6 +9,7 @@ import ./dates
 import ./dialogs { Dialog }
 import ./grid
 import ./money
+import ./move_form { MoveForm }
 import ./row_form { RowForm }
 import ./summary
 
@@ -80,6 +81,7 @@ fn help(state: App) {
       ("←↑↓→", "move"),
       ("0-9", "overtype"),
       ("Space", "paid"),
+      ("m", "move it"),
       ("d", "days"),
       ("t", "tightest"),
     ]
@@ -130,6 +132,11 @@ fn row_keys(edit screen: Screen) {
 
   if ui.is_pressed(:enter) { screen.start_overtyping(none) }
   if ui.is_pressed(:char(' ')) { screen.app.toggle_paid() }
+  if ui.is_pressed(:char('m')) {
+    occurrence = screen.app.selected_to_move()
+    screen.open(:move(MoveForm.new(screen.app.selected_row(), occurrence, screen.app.sheet.today)))
+  }
+
   if ui.is_pressed(:char('e')) {
     screen.open(:edit_row(RowForm.of(screen.app.selected_row(), screen.app.sheet.today)))
   }

@@ -1,0 +1,230 @@
+// Moving money by the keys, on Wednesday, January 6, 2027.
+import json
+import extra/term_ui as ui
+import ./budget { Budget }
+import ./dates
+import ./helpers { day, rule }
+import ./money
+import ./row { Row }
+import ./view { Screen }
+
+const down = "\x1b[B"
+const left = "\x1b[D"
+const right = "\x1b[C"
+const home = "\x1b[H"
+const escape = "\x1b"
+const erase = "\x15"
+
+type Desk { screen: Screen, session: ui.Session }
+
+fn household(first_payday: Str = "2027-01-20") -> Budget {
+  Budget {
+    balance: 1400,
+    cushion: 500,
+    rows: [
+      Row.new("Pay", :income, 2000, rule(first_payday, :monthly)),
+      Row.new("Rent", :bill, 1200, rule("2027-01-15", :monthly)),
+    ],
+  }
+}
+
+// The cursor starts on the last row.
+fn Desk.new(budget: Budget = household()) -> Desk {
+  var desk = Desk {
+    screen: Screen.new(budget, day("2027-01-06")),
+    session: ui.Session.new((80, 24)),
+  }
+
+  _ = desk.press(down)
+  desk
+}
+
+// Types the keys, and returns the text on the screen with each run of spaces made into one.
+fn Desk.press(edit self, keys: Str) -> Text {
+  @session.send_keys(keys, uses_alt: false)
+  frame =
+    @session.render((edit provider) => with ui.View = edit provider { view.show(edit @screen) })
+  frame.text().lines().map(line => line.words().list().join(" ")).join("\n")
+}
+
+// Types the keys in the cell for this date.
+fn Desk.press_on(edit self, date: Str, keys: Str) -> Text {
+  weeks = dates.week_of(day(date)) - @screen.app.sheet.this_week()
+  @press(home + (if weeks < 0 { left } else { right }).repeat(weeks.abs()) + keys)
+}
+
+fn Desk.move(edit self, from: Str, to: Str, amount: Str = "") -> Text {
+  @press_on(from, "m{erase}{to}\t{amount}\r")
+}
+
+fn Desk.budget(self) -> Budget { @screen.app.sheet.budget }
+
+// Lists the cursor's row up to the end of March.
+fn Desk.listed(self) -> Text {
+  @screen.app.selected_row()
+    .occurrences(day("2027-03-31"))
+    .map(
+      one => "{dates.day_and_month(one.date)} {money.format(one.amount)}{if one.is_paid { "✓" } else { "" }}"
+    )
+    .join(", ")
+}
+
+test "a bill is moved, is still moved after a restart, and goes back with a blank date" {
+  var desk = Desk()
+  expect desk.press_on("2027-01-15", "m").contains("Move to 2027-01-15")
+  form = desk.press(each("", erase) + "2027-01-22")
+  expect form.contains("Safe to spend will go from 0.00 to 500.00.")
+  expect form.contains("Tightest day Mon 15 Feb 2027, at 1,000.00.")
+  expect desk.budget() == household()
+
+  shown = desk.press("\r")
+  expect shown.contains("Rent · · 1,200.00→ · ·\n")
+  expect shown.contains("\n1,200.00 on Fri 22 Jan 2027, due Fri 15 Jan 2027\n")
+  expect desk.listed() == "22 Jan 1,200.00, 15 Feb 1,200.00, 15 Mar 1,200.00"
+
+  desk = Desk(json.decode_saved<Budget>(json.encode(desk.budget())))
+  expect desk.press_on("2027-01-22", "") == shown.replace(" u undo", "")
+  back = desk.press("m{erase}\r")
+  expect back.contains("Rent · 1,200.00 · · ·\n") and back.contains("Safe to spend today 0.00")
+  expect desk.budget() == household()
+}
+
+test "the date that the form starts with can be edited too" {
+  var desk = Desk()
+  expect desk.press_on("2027-01-15", "m\x7f\x7f23\r").contains("on Sat 23 Jan 2027, due")
+}
+
+test "a bill is paid in halves, and the row's form leaves the second half alone" {
+  var desk = Desk()
+  shown = desk.move("2027-01-15", "2027-01-23", "500")
+  expect shown.contains("Rent · 700.00 500.00→ ·") and shown.contains("Safe to spend today 200.00")
+  expect shown.contains("500.00 on Sat 23 Jan 2027, due Fri 15 Jan 2027, part of 1,200.00\n")
+  expect desk.move("2027-01-15", "2027-01-23", "100").contains("Safe to spend today 300.00")
+
+  paid = desk.press_on("2027-01-15", " ")
+  expect paid.contains("Rent · 600.00✓ 600.00→ ·") and paid.contains("Balance 800.00")
+  expect desk.press("e").contains("Next due 2027-02-15")
+  expect desk.press("\t\t\t{erase}2027-01-15\r").contains("2027-01-15, which is partly paid.")
+  expect not desk.press("{escape}e\t1,600\t\t{erase}2027-02-10").contains(" will ")
+  expect desk.press("\r").contains("Safe to spend today 100.00")
+  expect desk.listed() == "15 Jan 600.00✓, 23 Jan 600.00, 10 Feb 1,600.00, 10 Mar 1,600.00"
+}
+
+test "a day outside the calendar is refused, and so is nothing or too much" {
+  (to, amount, mistake) = each(
+    ("2027-01-05", "", "Move to has to be from 2027-01-06 to 2028-01-09."),
+    ("2028-01-10", "", "Move to has to be from 2027-01-06 to 2028-01-09."),
+    ("2027-02-30", "", "Move to isn't a date"),
+    ("2027-01-22", "0", "Amount has to be from 0.01 to 1,200.00."),
+    ("2027-01-22", "1,200.01", "Amount has to be from 0.01 to 1,200.00."),
+    ("2027-01-22", "-1", "Amount can't be negative."),
+  )
+  var desk = Desk()
+  shown = desk.move("2027-01-15", to, amount)
+  expect shown.contains(mistake) and not shown.contains("will go from")
+  expect desk.budget() == household()
+}
+
+test "the whole amount can be typed, and moved to the calendar's last day" {
+  var desk = Desk()
+  shown = desk.move("2027-01-15", "2028-01-09", "1,200")
+  expect shown.contains("Safe to spend today 900.00")
+  expect shown.contains("1,200.00 on Sun 9 Jan 2028, due Fri 15 Jan 2027\n")
+}
+
+test "an empty cell, a payment and a skip can't be moved" {
+  var desk = Desk()
+  expect desk.press("m").contains("Nothing is due in this cell.")
+  expect desk.press("{right} m").contains("That's marked as paid.")
+  expect desk.press(" 0\rm").contains("That's skipped, so there's nothing to move.")
+}
+
+test "late pay that's moved is counted again, and goes back to being overdue with a blank date" {
+  var desk = Desk(household("2027-01-04"))
+  shown = desk.press("o")
+  expect shown.contains("1 overdue") and shown.contains("Safe to spend today 0.00")
+  expect desk.press("m").contains("Move to 2027-01-06")
+  moved = desk.press("2027-01-08\r")
+  expect not moved.contains("overdue") and moved.contains("Safe to spend today 900.00")
+  expect desk.press("e").contains("Next due 2027-02-04")
+  expect desk.press("\t\t\t{erase}2027-01-04\r").contains("after 2027-01-04, which was moved.")
+  expect desk.press("{escape}d").contains("Fri 8 Jan Pay +2,000.00→ 3,400.00")
+  expect desk.press("db1500\r").contains("Balance 1,500.00") and desk.screen.dialog is none
+  expect desk.press("m{erase}\r").contains("2,000.00 on Mon 4 Jan 2027: overdue")
+}
+
+test "a weekend's own day is where the rule moves it, and its due date is a move" {
+  gym = Row.new("Gym", :bill, 30, rule("2027-01-31", :monthly, :friday_before))
+  var desk = Desk(Budget { rows: [gym] })
+  shown = desk.move("2027-01-29", "2027-01-31")
+  expect shown.contains("30.00→") and shown.contains("on Sun 31 Jan 2027, due Sun 31 Jan 2027\n")
+  _ = desk.move("2027-01-31", each("", "2027-01-29"))
+  expect desk.budget().rows == [gym]
+}
+
+test "each part that's overdue counts as one, and the line below has room to say it all" {
+  var desk = Desk()
+  _ = desk.move("2027-01-15", "2027-01-16", "500")
+  desk.screen.app.set_today(day("2027-01-17"))
+  shown = desk.press("")
+  expect shown.contains("2 overdue") and shown.contains("Rent 1,200.00!")
+  expect shown.replace("\n", " ").contains(
+    "500.00 on Sat 16 Jan 2027, due Fri 15 Jan 2027, part of 1,200.00: overdue, so it counts today (2 of 2, Tab for the next)"
+  )
+}
+
+test "the cursor stays on its part, among others on the same day" {
+  var desk = Desk()
+  _ = desk.move("2027-01-15", "2027-01-22", "100")
+  _ = desk.press(" ")
+  expect desk.move("2027-01-15", "2027-01-22", "200").contains("\n200.00 on Fri 22 Jan")
+  expect desk.press(" ").contains("\n200.00 on Fri 22 Jan")
+  expect desk.press(" ").contains("\n200.00 on Fri 22 Jan")
+  expect desk.press("\t ").contains("\n300.00 on Fri 22 Jan")
+  expect desk.budget().balance == 1400
+}
+
+test "a move is undone, and one to the same day is no change" {
+  var desk = Desk()
+  expect not desk.move("2027-01-15", "2027-01-15", each("", "500")).contains("undo")
+  _ = desk.move("2027-01-15", "2027-03-01", "500")
+  expect desk.press("u").contains("\n1,200.00 on Fri 15 Jan 2027\n")
+  expect desk.budget() == household()
+}
+
+// 500 of February's rent is on the 22nd.
+fn split_february() -> Desk {
+  var desk = Desk()
+  _ = desk.move("2027-02-15", "2027-02-22", "500")
+  desk
+}
+
+test "a new date takes a split along, and the moved part keeps its day" {
+  var desk = split_february()
+  expect not desk.press("e\t\t\t{erase}2027-01-21").contains(" will ")
+  _ = desk.press("\r")
+  expect desk.listed() == "21 Jan 1,200.00, 21 Feb 700.00, 22 Feb 500.00, 21 Mar 1,200.00"
+}
+
+test "the form says when a new repeat will drop a move, even if an amount is typed" {
+  var desk = split_february()
+  expect desk.press("e\t{each("", "1200")}\t{right}")
+    .contains("The move of what's due Mon 15 Feb 2027 will be dropped.")
+  _ = desk.press("\r")
+  expect desk.listed() == "15 Jan 1,200.00"
+}
+
+test "a new repeat that has the same due date keeps the move" {
+  var desk = split_february()
+  expect not desk.press("e\t\t{right}\t{erase}2027-02-15").contains(" will ")
+  _ = desk.press("\r")
+  expect desk.listed() == "15 Feb 700.00, 22 Feb 500.00"
+}
+
+test "the help has the key for moving, and is still two lines" {
+  expect Desk(household("2027-01-04"))
+    .press("")
+    .ends_with(
+      "Space paid m move it d days t tightest o overdue\na add bill i add income b balance e edit x delete q quit"
+    )
+}
