@@ -290,6 +290,11 @@ pub fn App.overtype(edit self, due: Date, amount: Amount, scope: Scope) {
   @change((edit changed) => changed.rows[index].overtype(due, amount, scope))
 }
 
+pub fn App.overtype_part(edit self, one: Occurrence, amount: Amount) {
+  index = @cursor.row
+  @change((edit changed) => changed.rows[index].overtype_part(one, amount))
+}
+
 // Returns the occurrence under the cursor, if it can be moved.
 pub fn App.selected_to_move(self) -> Occurrence {
   one = @selected_to_overtype()

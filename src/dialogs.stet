@@ -30,7 +30,7 @@ pub type Content =
   | days
   | overruled
 
-pub data Overtyping { name: Text, occurrence: Occurrence, typed: Text }
+pub data Overtyping { name: Text, occurrence: Occurrence, is_part: Bool, typed: Text }
 
 // A row that's ready to be saved, and what that would lose, as a form gave them on one day.
 pub data Revision { form: RowForm, today: Date, revised: Row, notices: List<Text> }
@@ -75,6 +75,7 @@ fn Dialog.help(self) -> Str {
       "Enter save   Tab next field   ←→ choose   Esc cancel"
     :confirm(_) => confirm_help
     :delete_row => "y delete   Esc keep"
+    :overtype(cell) if cell.is_part => "Enter just this part   Esc cancel"
     :overtype(_) => "Enter just this one   l this and all later   Esc cancel"
     :move(_) => "Enter move   Tab next field   Esc cancel"
     :days => "←→ another week   Esc close"
@@ -125,7 +126,7 @@ fn Dialog.show_content(edit self, edit state: App, room: Room) -> Bool {
     }
     :overtype(cell) => {
       scope = cell.show() else return false
-      state.overtype(cell.occurrence.due, fields.read_amount("Amount", cell.typed), scope)
+      cell.apply(edit state, scope)
     }
     :move(form) => {
       if not form.show(state.sheet, state.cursor.row) { return false }
@@ -169,8 +170,9 @@ fn Revision.fits(self, room: Room) -> Bool {
 fn Overtyping.show(edit self) -> Scope? {
   var scope: Scope? = none
   if fields.text("Amount", edit @typed) { scope = :just_this }
+  action = if @is_part { "drop this part" } else { "skip it" }
   ui.label(
-    "It's {money.format(@occurrence.amount)} now. Type 0 to skip it.",
+    "It's {money.format(@occurrence.amount)} now. Type 0 to {action}.",
     style: ui.theme().muted,
   )
   ui.intercept_keys(event => {
@@ -180,4 +182,16 @@ fn Overtyping.show(edit self) -> Scope? {
   })
 
   scope
+}
+
+fn Overtyping.apply(self, edit state: App, scope: Scope) {
+  amount = fields.read_amount("Amount", @typed)
+  if not @is_part { return state.overtype(@occurrence.due, amount, scope) }
+  if scope is :this_and_later {
+    fail Mistake { label: "Amount", message: "of a part can't be for all later" }
+  }
+
+  state.overtype_part(@occurrence, amount) catch _ {
+    fail Mistake { label: "Amount", message: "has to leave the parts under a billion in all" }
+  }
 }

@@ -199,6 +199,50 @@ fn split_february() -> Desk {
   desk
 }
 
+fn after_all_later(typed: Str) -> Text {
+  var desk = split_february()
+  _ = desk.press_on("2027-01-15", "{typed}l")
+  desk.listed()
+}
+
+test after_all_later {
+  "1,300" => "15 Jan 1,300.00, 15 Feb 700.00, 22 Feb 600.00, 15 Mar 1,300.00"
+  "600"   => "15 Jan 600.00, 15 Feb 600.00, 15 Mar 600.00"
+  "0"     => "15 Jan 0.00, 15 Feb 0.00, 15 Mar 0.00"
+}
+
+test "on a part, l is refused, and Enter changes only that part" {
+  var desk = split_february()
+  before = desk.budget()
+  expect desk.press("525l").contains("Amount of a part can't be for all later.")
+  expect desk.budget() == before
+  expect desk.press("\r")
+    .contains("525.00 on Mon 22 Feb 2027, due Mon 15 Feb 2027, part of 1,225.00")
+  expect desk.listed() == "15 Jan 1,200.00, 15 Feb 700.00, 22 Feb 525.00, 15 Mar 1,200.00"
+  expect desk.press("999999999\r").contains("has to leave the parts under a billion in all.")
+}
+
+test "the last part that's left is whole again, and can be skipped where it is" {
+  var desk = split_february()
+  _ = desk.press_on("2027-02-15", "0\r")
+  expect desk.press_on("2027-02-22", "0l").contains(" skip→")
+  expect desk.listed() == "15 Jan 1,200.00, 22 Feb 0.00, 15 Mar 0.00"
+}
+
+test "all later doesn't reach an earlier bill that was moved later" {
+  var desk = Desk()
+  shown = desk.move("2027-01-15", "2027-02-17")
+  expect shown.contains("2,400.00&") and shown.contains("due Fri 15 Jan 2027 (2 of 2")
+  expect desk.press("\t1,300l").contains("Safe to spend today 400.00")
+  expect desk.listed() == "15 Feb 1,300.00, 17 Feb 1,200.00, 15 Mar 1,300.00"
+}
+
+test "an amount in the row's form becomes the total of a split that's to come" {
+  var desk = split_february()
+  _ = desk.press("e\t1,000\r")
+  expect desk.listed() == "15 Jan 1,000.00, 15 Feb 700.00, 22 Feb 300.00, 15 Mar 1,000.00"
+}
+
 test "a new date takes a split along, and the moved part keeps its day" {
   var desk = split_february()
   expect not desk.press("e\t\t\t{erase}2027-01-21").contains(" will ")

@@ -122,7 +122,8 @@ fn Screen.start_overtyping(edit self, first_key: Char?) {
   occurrence = @app.selected_to_overtype()
   name = @app.selected_row().name
   typed = if first_key is some(key) { "{key}" } else { money.format(occurrence.amount) }
-  @open(:overtype(dialogs.Overtyping { name, occurrence, typed }))
+  is_part = @app.selected_row().split_total(occurrence.due) is not none
+  @open(:overtype(dialogs.Overtyping { name, occurrence, is_part, typed }))
 }
 
 fn row_keys(edit screen: Screen) {
