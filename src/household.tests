@@ -7,7 +7,7 @@ import ./amounts { Scope }
 import ./budget { Budget }
 import ./dates
 import ./helpers { day }
-import ./model { Cents, Draw, Entry, Few, Model, Nearby, RowModel, Rule, plus }
+import ./model { Cents, Draw, Entry, Few, Model, Move, Nearby, RowModel, Rule, plus }
 import ./money { Money }
 import ./row { Kind }
 import ./schedule { Repeat, Weekend }
@@ -40,6 +40,7 @@ type Step =
   | toggle_paid(Few, Few)
   | overtype(Few, Few, Cents, Scope)
   | skip(Few, Few)
+  | move(Few, Few, Move)
   | edit_row(Few, Edit)
   | add(Kind, Cents, Draw)
   | delete(Few)
@@ -135,10 +136,20 @@ fn Household.edit_row(edit self, at: Size, typed: Edit) -> Bool {
     and rule.repeat == current.repeat
     and rule.weekend == current.weekend
     and (rule.repeat.months == 0 or rule.day == current.day)
-  if not is_same_rule and not @model.rows[at].change_rule(rule, @model.today) {
-    expect shown.contains("Next due has to be after") and not filled_in.contains("Overdue will")
-    _ = @press(escape)
-    return false
+  var dropped = List<Date>()
+  if not is_same_rule {
+    dropped = @model.rows[at].change_rule(rule, @model.today) else {
+      expect shown.contains("Next due has to be after")
+      expect not filled_in.contains("Overdue will") and not filled_in.contains("The move of")
+      _ = @press(escape)
+      return false
+    }
+  }
+
+  if dropped.first() is some(due) {
+    expect filled_in.contains("The move of what's due {dates.long(due)} will be dropped")
+  } else {
+    expect not filled_in.contains("The move of")
   }
 
   if typed.cents is some(cents) { @model.rows[at].overtype_all_to_come(cents, settled) }
@@ -154,6 +165,40 @@ fn Household.edit_row(edit self, at: Size, typed: Edit) -> Bool {
   not is_same_rule or typed.cents is not none
 }
 
+fn Household.move(edit self, at: Size, entry: Entry, move: Move) {
+  @go_to(at, entry)
+  there = @model.rows[at].cents(entry)
+  if entry.paid_cents is not none or there == 0 {
+    expect @press("m")
+      .contains(if entry.paid_cents is none { "That's skipped" } else { "as paid." })
+    return
+  }
+
+  (to, cents) = (move.day(@model.today), move.share_of(there))
+  expect @press("m").contains("Move to {max(entry.date, @model.today)}")
+  form = @press(
+    "{erase}{to.map(date => "{date}") else ""}\t{if cents < there { figure(cents) } else { "" }}"
+  )
+  was_safe = @safe_to_spend()
+  @model.rows[at].move(entry, to, cents)
+  (tightest, lowest) = @tightest()
+  expect form.contains("Safe to spend will go from {was_safe} to {@safe_to_spend()}.")
+  expect form.contains("Tightest day {dates.long(tightest)}, at {figure(lowest)}.")
+
+  _ = @press("\r")
+  date = to else entry.own_day
+  if date <= @model.last_day() {
+    expect @screen.app.selected().map(one => (one.due, one.date, one.is_paid))
+      == (entry.due, date, false)
+  }
+}
+
+fn Household.tightest(self) -> (Date, Int) {
+  @model.days().min_by(((_, cents)) => cents) else panic("there's today")
+}
+
+fn Household.safe_to_spend(self) -> Text { figure(max(@tightest().1 - @model.cushion, 0)) }
+
 fn Household.set_balance(edit self, cents: Int, is_included: Bool) {
   is_asked = @press("b{figure(cents)}\r").contains("needs a yes or a no")
   expect is_asked == @model.rows.any(listed => not listed.open_entries(@model.today).is_empty())
@@ -167,12 +212,13 @@ fn Household.take_step(edit self, step: Step) -> Bool {
   before = copy @model
   count = before.rows.size
   match step {
-    :toggle_paid(_, _) | :overtype(_, _, _, _) | :edit_row(_, _) | :delete(_) if count == 0 => {}
+    :toggle_paid(_, _) | :overtype(_, _, _, _) | :move(_, _, _) | :edit_row(_, _) | :delete(_)
+      if count == 0 => {}
     :toggle_paid(which_row, which) => {
       entry = @model.pick(which_row % count, which)
       @go_to(which_row % count, entry)
       _ = @press(" ")
-      @model.toggle_paid(which_row % count, entry.due)
+      @model.toggle_paid(which_row % count, entry)
     }
     :overtype(which_row, which, cents, scope) => {
       entry = @model.pick(which_row % count, which)
@@ -182,10 +228,13 @@ fn Household.take_step(edit self, step: Step) -> Bool {
         return false
       }
 
-      _ = @press(figure(cents) + if scope is :just_this { "\r" } else { "l" })
-      @model.rows[which_row % count].overtype(entry.due, cents, scope)
-      return true
+      shown = @press(figure(cents) + if scope is :just_this { "\r" } else { "l" })
+      if @model.rows[which_row % count].type_in(entry, cents, scope) { return true }
+      expect shown.contains("can't be for all later")
+      _ = @press(escape)
     }
+    :move(which_row, which, move) =>
+      @move(which_row % count, @model.pick(which_row % count, which), move)
     :skip(which_row, which) => return @take_step(:overtype(which_row, which, 0, :just_this))
     :edit_row(which_row, typed) => return @edit_row(which_row % count, typed)
     :add(kind, cents, drawn) => @add(kind, cents, drawn.rule())
@@ -273,6 +322,26 @@ test "a row with a past, whose form is filled in again and again, agrees with th
   for (skipped, typed) in rounds {
     for step in [Step.wait(days_late), :skip(0, skipped), :edit_row(0, typed)] {
       _ = household.take_step(step)
+      model.expect_agreement(household.model, household.screen.app.sheet)
+    }
+  }
+}
+
+// Most steps move money, so that there are parts for marking, overtyping and the form to meet.
+test "a row whose money is moved again and again agrees with the plain model" (
+  kind: Kind,
+  repeat: Repeat,
+  weekend: Weekend,
+  rounds: [([(Few, Move); 2], Step, Edit); 3],
+) {
+  var household = Household()
+  household.past.push(household.model)
+  household.add(kind, 10_000, Rule { ..model.nearby_rule(1, repeat), weekend })
+  for (money_moves, other, typed) in rounds {
+    for step in money_moves.map(((which, move)) => Step.move(0, which, move))
+        + [other, :edit_row(0, typed)] {
+      before = copy household.model
+      if household.take_step(step) { household.past.push(before) }
       model.expect_agreement(household.model, household.screen.app.sheet)
     }
   }

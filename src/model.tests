@@ -6,7 +6,7 @@ import ./amounts { Scope }
 import ./budget { Budget }
 import ./helpers { day }
 import ./money { Amount, Money }
-import ./row { Kind, Row }
+import ./row { Kind, Occurrence, Row }
 import ./schedule { Repeat, Schedule, Weekend }
 import ./sheet { Sheet }
 
@@ -29,13 +29,31 @@ type Step =
   | overtype(which: u8, Cents, Scope)
   | change_rule(Draw)
   | move_date(Draw)  // It keeps the repeat that the row has.
+  | move_money(which: u8, Move)
   | mark_included
   | wait(days: u8)
 
-pub data Entry { due: Date, date: Date, paid_cents: Int? = none }
+// Money goes so many days from today, or else to its own day. It's so many quarters, or else all.
+pub data Move { weeks: Nearby?, days: Few, quarters: Few }
+
+// A split occurrence has an entry for each part, and those that are unmarked have `part_cents`.
+pub data Entry {
+  due: Date,
+  own_day: Date,
+  date: Date,
+  paid_cents: Int? = none,
+  part_cents: Int? = none,
+}
+
 pub data Typed { due: Date, cents: Int }
 
 pub fn plus(date: Date, days: Int) -> Date { date.plus_days(days) else panic("it's near 2027") }
+
+pub fn Move.day(self, today: Date) -> Date? { plus(today, (try @weeks) * 7 + @days) }
+
+pub fn Move.share_of(self, cents: Int) -> Int {
+  if @quarters == 0 { cents } else { (cents * @quarters).ceil_div(4) }
+}
 
 pub fn Draw.rule(self) -> Rule {
   date = plus(day("2027-01-01"), @start)
@@ -81,15 +99,17 @@ fn Rule.nth_due(self, position: Int) -> Date? {
   due
 }
 
-fn Rule.entries(self) -> List<Entry> {
-  @first.through(day("2029-01-31")).filter(due => @is_due(due)).map(due => {
-    var date = due
-    while date.weekday() >= 6 and @weekend is not :stay {
-      date = plus(date, if @weekend is :friday_before { -1 } else { 1 })
-    }
+fn Rule.entry(self, due: Date) -> Entry {
+  var date = due
+  while date.weekday() >= 6 and @weekend is not :stay {
+    date = plus(date, if @weekend is :friday_before { -1 } else { 1 })
+  }
 
-    Entry { due, date }
-  })
+  Entry { due, own_day: date, date }
+}
+
+fn Rule.entries(self) -> List<Entry> {
+  @first.through(day("2029-01-31")).filter(due => @is_due(due)).map(due => @entry(due))
 }
 
 pub data RowModel {
@@ -113,6 +133,12 @@ fn RowModel.cents_due(self, due: Date) -> Int {
   @for_just_one.first_where(typed => typed.due == due)?.cents else @regular_cents(due)
 }
 
+pub fn RowModel.cents(self, entry: Entry) -> Int {
+  entry.paid_cents else entry.part_cents else @cents_due(entry.due)
+}
+
+pub fn RowModel.parts(self, due: Date) -> List<Entry> { @entries.filter(entry => entry.due == due) }
+
 fn RowModel.sign(self) -> Int {
   if @kind is :income { 1 } else { -1 }
 }
@@ -123,22 +149,54 @@ pub fn RowModel.shown(self, last: Date) -> List<Entry> {
 
 // Lists what isn't paid or skipped, up to this day.
 pub fn RowModel.open_entries(self, last: Date) -> List<Entry> {
-  @shown(last).filter(entry => entry.paid_cents is none and @cents_due(entry.due) > 0)
+  @shown(last).filter(entry => entry.paid_cents is none and @cents(entry) > 0)
 }
 
 // Lists the cents of each occurrence that's overdue.
 pub fn RowModel.overdue(self, today: Date) -> List<Int> {
-  @open_entries(plus(today, -1)).map(entry => @cents_due(entry.due))
+  @open_entries(plus(today, -1)).map(entry => @cents(entry))
+}
+
+fn RowModel.replace(edit self, entry: Entry, others: [Entry]) {
+  _ = @entries.remove(@entries.find(entry) else panic("it was picked"))
+  @entries.extend(others)
+}
+
+// Makes an occurrence's parts add up to its amount, as far as those that are unmarked can.
+fn RowModel.fit(edit self, due: Date) {
+  parts = @parts(due)
+  paid = parts.filter(entry => entry.paid_cents is not none)
+  by_day = parts.filter(entry => entry.paid_cents is none).sorted_by(entry => entry.date)
+  var change = @cents_due(due) - parts.sum(entry => @cents(entry))
+  var unmarked = List<Entry>()
+  for same_day in by_day.chunks_by(entry => entry.date).reversed() {
+    had = same_day.sum(entry => @cents(entry))
+    cents = max(had + change, 0)
+    change -= cents - had
+    if cents > 0 { unmarked.push(Entry { ..same_day[0], part_cents: cents }) }
+  }
+
+  if paid.is_empty() and unmarked.size <= 1 {
+    unmarked = [Entry { ..(unmarked.first() else by_day[0]), part_cents: none }]
+  }
+
+  @entries = @entries.filter(entry => entry.due != due) + paid + unmarked
+  @entries.sort_by(entry => (entry.due, entry.date))
 }
 
 // Returns what that adds to the balance.
-fn RowModel.toggle_paid(edit self, due: Date) -> Int {
-  sign = @sign()
-  cents = @cents_due(due)
-  edit entry = @entries.first_where(entry => entry.due == due) else panic("it was picked")
-  if entry.paid_cents.take() is some(paid) { return -sign * paid }
-  entry.paid_cents = cents
-  sign * cents
+fn RowModel.toggle_paid(edit self, entry: Entry) -> Int {
+  cents = @cents(entry)
+  is_paid = entry.paid_cents is not none
+  toggled = if is_paid {
+    Entry { ..entry, paid_cents: none, part_cents: cents }
+  } else {
+    Entry { ..entry, paid_cents: cents, part_cents: none }
+  }
+
+  @replace(entry, [toggled])
+  @fit(entry.due)
+  @sign() * if is_paid { -cents } else { cents }
 }
 
 pub fn RowModel.overtype(edit self, due: Date, cents: Int, scope: Scope) {
@@ -153,13 +211,37 @@ pub fn RowModel.overtype(edit self, due: Date, cents: Int, scope: Scope) {
       @for_all_later.push(Typed { due, cents })
     }
   }
+
+  for entry in @entries.filter(entry => entry.part_cents is not none) { @fit(entry.due) }
 }
 
-// Lists the due dates of the payments and the past skips.
+// Returns false if it's refused.
+pub fn RowModel.type_in(edit self, entry: Entry, cents: Int, scope: Scope) -> Bool {
+  if @parts(entry.due).size == 1 {
+    @overtype(entry.due, cents, scope)
+    return true
+  }
+
+  if scope is :this_and_later { return false }
+  total = @parts(entry.due).sum(other => @cents(other)) - @cents(entry) + cents
+  @replace(entry, [Entry { ..entry, part_cents: cents }])
+  @overtype(entry.due, total, :just_this)
+  true
+}
+
+pub fn RowModel.move(edit self, entry: Entry, to: Date?, cents: Int) {
+  moved = Entry { ..entry, date: to else entry.own_day, part_cents: cents }
+  @replace(entry, [Entry { ..entry, part_cents: @cents(entry) - cents }, moved])
+  @fit(entry.due)
+}
+
+// Lists the due dates of the payments, the past skips, and what's moved from a day that has passed.
 pub fn RowModel.settled(self, today: Date) -> List<Date> {
   @entries
     .filter(entry => {
-      entry.paid_cents is not none or (entry.date < today and @cents_due(entry.due) == 0)
+      entry.paid_cents is not none
+        or (entry.date < today and @cents(entry) == 0)
+        or (entry.date != entry.own_day and entry.own_day < today)
     })
     .map(entry => entry.due)
 }
@@ -191,18 +273,19 @@ fn RowModel.moved(self, amounts: [Typed], next_due: Date, rule: Rule) -> List<Ty
   })
 }
 
-// Returns the rule's first due date after the last payment or past skip.
+// Returns the rule's first due date after what's settled.
 pub fn RowModel.next_due(self, today: Date) -> Date? {
   @rule.next_due(@settled(today).max().map(last => plus(last, 1)) else @rule.first)
 }
 
-// Returns false if it's refused.
-pub fn RowModel.change_rule(edit self, rule: Rule, today: Date) -> Bool {
+// Returns the due dates whose moves were dropped, or none if it's refused.
+pub fn RowModel.change_rule(edit self, rule: Rule, today: Date) -> List<Date>? {
+  before = copy self
   settled = @settled(today)
-  if settled.any(due => due >= rule.first) { return false }
+  if settled.any(due => due >= rule.first) { return none }
   replaced_from = @rule.first
   passes_earlier_rule = @entries.any(entry => rule.first <= entry.due < replaced_from)
-  if passes_earlier_rule and rule.repeat == @rule.repeat { return false }
+  if passes_earlier_rule and rule.repeat == @rule.repeat { return none }
   next_due = @next_due(today)
   if next_due is some(shown) and rule.repeat == @rule.repeat {
     @for_all_later = @moved(@for_all_later, shown, rule)
@@ -224,9 +307,47 @@ pub fn RowModel.change_rule(edit self, rule: Rule, today: Date) -> Bool {
     settled.any(due => due >= entry.due) or (entry.due < replaced_from and entry.due < rule.first)
   })
 
+  kept = @entries.map(entry => entry.due)
   @entries.append(rule.entries())
   @rule = rule
-  true
+
+  var moved = before.entries.filter(entry => entry.date != entry.own_day).map(entry => entry.due)
+  moved.dedup()
+  var dropped = List<Date>()
+  for due in moved.filter(due => not kept.has(due)) {
+    new_due = if rule.repeat == before.rule.repeat {
+      rule.nth_due(before.rule.dues_between(next_due else panic("it's to come"), due).size)
+    } else if rule.next_due(due) == due {
+      due
+    } else {
+      none
+    }
+
+    if not (new_due is some(found) and @take_over(before, due, found)) { dropped.push(due) }
+  }
+
+  dropped
+}
+
+// Gives an occurrence the moves that another had before, unless that would cut moved money.
+fn RowModel.take_over(edit self, before: RowModel, old_due: Date, due: Date) -> Bool {
+  fresh = @rule.entry(due)
+  var trial = copy self
+  trial.entries.retain(entry => entry.due != due)
+  for entry in before.parts(old_due) {
+    date = if entry.date == entry.own_day { fresh.date } else { entry.date }
+    trial.entries.push(Entry { ..fresh, date, part_cents: before.cents(entry) })
+  }
+
+  trial.fit(due)
+  is_kept = before.parts(old_due).all(entry => {
+    entry.date == entry.own_day
+      or trial.parts(due).filter(other => other.date == entry.date).sum(other => trial.cents(other))
+        >= before.cents(entry)
+  })
+
+  if is_kept { self = trial }
+  is_kept
 }
 
 pub data Model { today: Date, cents: Int, cushion: Int, rows: List<RowModel> = [] }
@@ -243,14 +364,14 @@ pub fn Model.pick(self, at: Size, which: Int) -> Entry {
   shown[which % shown.size]
 }
 
-pub fn Model.toggle_paid(edit self, at: Size, due: Date) {
-  moved = @rows[at].toggle_paid(due)
+pub fn Model.toggle_paid(edit self, at: Size, entry: Entry) {
+  moved = @rows[at].toggle_paid(entry)
   @cents += moved
 }
 
 pub fn Model.mark_included(edit self) {
   for edit listed in @rows {
-    for entry in listed.open_entries(@today) { _ = listed.toggle_paid(entry.due) }
+    for entry in listed.open_entries(@today) { _ = listed.toggle_paid(entry) }
   }
 }
 
@@ -260,8 +381,7 @@ pub fn Model.days(self) -> List<(Date, Int)> {
   for listed in @rows {
     for entry in listed.open_entries(@last_day()) {
       if entry.date >= @today or listed.kind is :bill {
-        by_date.get_or_insert(max(entry.date, @today), 0) += listed.sign()
-          * listed.cents_due(entry.due)
+        by_date.get_or_insert(max(entry.date, @today), 0) += listed.sign() * listed.cents(entry)
       }
     }
   }
@@ -275,19 +395,27 @@ pub fn Model.days(self) -> List<(Date, Int)> {
   days
 }
 
+fn expect_same_entries(model: RowModel, last: Date, listed: Row, shown: [Occurrence]) {
+  var found = List<(Date, Date, Int, Bool, Bool)>()
+  for one in shown {
+    found.push((one.due, one.date, one.amount.units, one.is_paid, listed.is_moved(one)))
+  }
+
+  expect found == model.shown(last).map(entry => {
+    is_moved = entry.date != entry.own_day
+    (entry.due, entry.date, model.cents(entry), entry.paid_cents is not none, is_moved)
+  })
+}
+
 pub fn expect_agreement(model: Model, sheet: Sheet) {
   budget = sheet.budget
   expect (budget.balance.units, budget.cushion.units) == (model.cents, model.cushion)
   expect budget.rows.map(listed => listed.kind) == model.rows.map(listed => listed.kind)
   for at, listed in model.rows {
-    var in_cells = List<(Date, Int, Bool)>()
-    for week in sheet.first_week()..=sheet.last_week() {
-      in_cells.append(sheet.cell(at, week).map(one => (one.date, one.amount.units, one.is_paid)))
-    }
+    var in_cells = List<Occurrence>()
+    for week in sheet.first_week()..=sheet.last_week() { in_cells.extend(sheet.cell(at, week)) }
 
-    expect in_cells == listed.shown(model.last_day()).map(entry => {
-      (entry.date, entry.paid_cents else listed.cents_due(entry.due), entry.paid_cents is not none)
-    })
+    expect_same_entries(listed, model.last_day(), budget.rows[at], in_cells)
   }
 
   days = model.days()
@@ -304,14 +432,47 @@ pub fn expect_agreement(model: Model, sheet: Sheet) {
   expect sheet.forecast.safe_to_spend(budget.cushion).units == max(spare, 0)
 }
 
-fn amount(cents: Cents) -> Amount { Money.units(cents) }
+fn amount(cents: Int) -> Amount { Money.units(cents) }
 
 fn change_both(edit model: RowModel, edit listed: Row, rule: Rule, today: Date) {
-  if model.change_rule(rule, today) {
+  if model.change_rule(rule, today) is some(dropped) {
+    expect listed.moves_dropped_by(rule.schedule(), today) == dropped
     listed.reschedule(rule.schedule(), today)
   } else {
     expect listed.reschedule(rule.schedule(), today) fails row.StartsTooEarly { .. }
   }
+}
+
+// `entry` is the model's, and `one` is the same in the row.
+fn type_in_both(
+  edit model: RowModel,
+  edit listed: Row,
+  entry: Entry,
+  one: Occurrence,
+  cents: Int,
+  scope: Scope,
+) {
+  is_part = listed.split_total(one.due) is not none
+  if (is_part and one.is_paid) or not model.type_in(entry, cents, scope) { return }
+  if is_part {
+    listed.overtype_part(one, amount(cents))
+  } else {
+    listed.overtype(one.due, amount(cents), scope)
+  }
+}
+
+fn move_both(
+  edit model: RowModel,
+  edit listed: Row,
+  entry: Entry,
+  one: Occurrence,
+  move: Move,
+  today: Date,
+) {
+  if one.is_paid or one.amount == 0 { return }
+  (to, cents) = (move.day(today), move.share_of(one.amount.units))
+  model.move(entry, to, cents)
+  listed.move(one, to else listed.own_day(one), amount(cents))
 }
 
 test "the calendar agrees with a plain model" (
@@ -330,13 +491,16 @@ test "the calendar agrees with a plain model" (
     shown = budget.rows[at].occurrences(model.last_day())
     match step {
       :toggle_paid(which) => {
-        model.toggle_paid(at, model.pick(at, which).due)
+        model.toggle_paid(at, model.pick(at, which))
         budget.toggle_paid(at, shown[which % shown.size])
       }
       :overtype(which, typed, scope) => {
-        due = shown[which % shown.size].due
-        budget.rows[at].overtype(due, amount(typed), scope)
-        model.rows[at].overtype(due, typed, scope)
+        (entry, one) = (model.pick(at, which), shown[which % shown.size])
+        type_in_both(edit model.rows[at], edit budget.rows[at], entry, one, typed, scope)
+      }
+      :move_money(which, move) => {
+        (entry, one) = (model.pick(at, which), shown[which % shown.size])
+        move_both(edit model.rows[at], edit budget.rows[at], entry, one, move, model.today)
       }
       :change_rule(drawn) =>
         change_both(edit model.rows[at], edit budget.rows[at], drawn.rule(), model.today)
@@ -369,6 +533,7 @@ type CloseStep =
   | wait(days: Nearby)
   | change_rule(Nearby, Repeat)
   | move_date(Nearby)
+  | move_money(Few, Move)
 
 // Two of these are month ends, and several are whole weeks apart.
 const nearby_starts: [Offset; 10] = [0, 7, 28, 30, 31, 40, 58, 59, 84, 100]
@@ -385,10 +550,7 @@ fn expect_same_amounts(model: RowModel, listed: Row) {
   }
 
   last = day("2028-12-31")
-  expect listed.occurrences(last).map(one => (one.due, one.amount.units, one.is_paid))
-    == model.entries.filter(entry => entry.date <= last).map(entry => {
-      (entry.due, entry.paid_cents else model.cents_due(entry.due), entry.paid_cents is not none)
-    })
+  expect_same_entries(model, last, listed, listed.occurrences(last))
 }
 
 test "long histories of one row, on a few dates, agree with the model on every day's amount" (
@@ -401,22 +563,25 @@ test "long histories of one row, on a few dates, agree with the model on every d
   var today = rule.first
   for at, step in steps {
     shown = listed.occurrences(day("2028-12-31"))
+    entries = model.shown(day("2028-12-31"))
     match step {
       :toggle_paid(which) => {
         one = shown[which % shown.size]
         if one.is_paid { listed.mark_unpaid(one) } else { listed.mark_paid(one) }
-        _ = model.toggle_paid(one.due)
+        _ = model.toggle_paid(entries[which % shown.size])
       }
       :type_one(which) | :type_later(which) => {
-        due = shown[which % shown.size].due
+        (entry, one) = (entries[which % shown.size], shown[which % shown.size])
         scope: Scope = if step is :type_one(_) { :just_this } else { :this_and_later }
-        listed.overtype(due, amount(at), scope)
-        model.overtype(due, at, scope)
+        type_in_both(edit model, edit listed, entry, one, at, scope)
       }
       :skip(which, scope) => {
-        due = shown[which % shown.size].due
-        listed.overtype(due, 0, scope)
-        model.overtype(due, 0, scope)
+        (entry, one) = (entries[which % shown.size], shown[which % shown.size])
+        type_in_both(edit model, edit listed, entry, one, 0, scope)
+      }
+      :move_money(which, move) => {
+        (entry, one) = (entries[which % shown.size], shown[which % shown.size])
+        move_both(edit model, edit listed, entry, one, move, today)
       }
       :wait(days) => today = plus(today, days)
       :change_rule(start, new_repeat) =>
@@ -426,5 +591,6 @@ test "long histories of one row, on a few dates, agree with the model on every d
     }
 
     expect_same_amounts(model, listed)
+    expect listed.moves.is_empty() or json.decode<Row>(json.encode(listed)) == listed
   }
 }
