@@ -32,8 +32,7 @@ pub fn Budget.add(edit self, take added: Row) -> Size {
 }
 
 spec fn net_cents_paid(listed: Row) -> Int {
-  total = listed.paid.values().sum(payment => payment.amount.units)
-  if listed.kind is :income { total } else { -total }
+  if listed.kind is :income { listed.cents_paid() } else { -listed.cents_paid() }
 }
 
 spec fn is_same_but_for_payments(a: Row, b: Row) -> Bool {
@@ -48,29 +47,24 @@ spec fn is_same_but_for_payments(a: Row, b: Row) -> Bool {
 pub fn Budget.toggle_paid(edit self, index: Size, occurrence: Occurrence) {
   require index < @rows.size
   claim if fails { identical(self, old self) }
-  claim if fails {
-    @balance.abs() + (@rows[index].paid.get(occurrence.due)?.amount else occurrence.amount)
-      >= 1_000_000_000
-  }
-
-  claim if succeeds {
-    @rows[index].paid.has(occurrence.due) != (old @rows)[index].paid.has(occurrence.due)
-  }
-
+  claim if fails { @balance.abs() + occurrence.amount >= 1_000_000_000 }
   claim if succeeds {
     @balance.units - (old @balance).units
       == net_cents_paid(@rows[index]) - net_cents_paid((old @rows)[index])
   }
 
-  // The payment has the occurrence's date and amount, and nothing else changes.
-  claim if succeeds and @rows[index].paid.get(occurrence.due) is some(payment) {
-    payment.date == occurrence.date and payment.amount == occurrence.amount
+  // The payment that comes or goes has the occurrence's date and amount, and nothing else changes.
+  claim if succeeds {
+    (before, after) =
+      ((old @rows)[index].payments(occurrence.due), @rows[index].payments(occurrence.due))
+    if occurrence.is_paid {
+      is_permutation(after + [occurrence.payment()], before)
+    } else {
+      after == before + [occurrence.payment()]
+    }
   }
 
-  claim every due: Date {
-    due == occurrence.due or @rows[index].paid.get(due) == (old @rows)[index].paid.get(due)
-  }
-
+  claim @rows[index].is_same_but_for(occurrence.due, (old @rows)[index])
   claim is_same_but_for_payments(@rows[index], (old @rows)[index])
   claim identical(@rows, (old @rows).with_item_at(index, @rows[index])) and @cushion == old @cushion
 
@@ -108,41 +102,35 @@ fn mark_through(edit listed: Row, last: Date) {
   unpaid = listed.unpaid(last)
   for at, one in unpaid {
     invariant is_same_but_for_payments(listed, old listed)
-    invariant every due, payment in (old listed).paid { listed.paid.get(due) == payment }
-    invariant every done in unpaid[..at] {
-      if done.amount > 0 {
-        listed.paid.get(done.due) == Payment { date: done.date, amount: done.amount }
-      }
+    invariant every other: Occurrence {
+      listed.owes(other)
+        == ((old listed).owes(other) and not (other.amount > 0 and unpaid[..at].has(other)))
     }
 
-    invariant every due, payment in listed.paid {
-      (old listed).paid.has(due)
-        or (payment.amount > 0 and any done in unpaid[..at] {
-          done.due == due and done.date == payment.date and done.amount == payment.amount
-        })
-    }
+    invariant has_paid_what_went(old listed, listed)
 
     if one.amount > 0 { listed.mark_paid(one) }
   }
 }
 
-// Returns whether `after` has the payments of `before`, and one for just each of its occurrences
-// that had money due by the day `last`, with that date and amount.
+// Returns whether `after` has paid just what `before` had money due for by the day `last`.
 spec fn is_marked_through(before: Row, after: Row, last: Date) -> Bool {
-  keeps_payments = every due, payment in before.paid { after.paid.get(due) == payment }
-  marks_all = every slot: Slot {
-    amount = before.amounts.on(slot.due)
-    if before.has(slot) and not before.paid.has(slot.due) and slot.date <= last and amount > 0 {
-      after.paid.get(slot.due) == Payment { date: slot.date, amount }
-    }
+  marks_all = every one: Occurrence {
+    after.owes(one) == (before.owes(one) and not (one.amount > 0 and one.date <= last))
   }
 
-  marks_no_others = every due, payment in after.paid {
-    before.paid.has(due)
-      or (before.has(Slot { due, date: payment.date })
-        and payment.date <= last
-        and payment.amount > 0)
-  }
+  is_same_but_for_payments(after, before) and marks_all and has_paid_what_went(before, after)
+}
 
-  is_same_but_for_payments(after, before) and keeps_payments and marks_all and marks_no_others
+// Returns whether `after` has the payments of `before`, and one for just each thing that it no
+// longer owes, with that date and amount.
+spec fn has_paid_what_went(before: Row, after: Row) -> Bool {
+  every one: Occurrence {
+    went = if before.owes(one) and not after.owes(one) { 1 } else { 0 }
+    one.is_paid or times_paid(after, one) == times_paid(before, one) + went
+  }
+}
+
+spec fn times_paid(listed: Row, one: Occurrence) -> Int {
+  listed.payments(one.due).count(payment => payment == one.payment())
 }

@@ -12,6 +12,16 @@ fn is_slot_of(former: [Slot], rule: Schedule, slot: Slot) -> Bool {
 
 // What's back on its own day, whole and unmarked, no longer counts as moved.
 fn store(edit moves: Map<Date, Parts>, due: Date, take moved: Parts) {
+  claim if (old moved).is_back_in_place() {
+    not moves.has(due)
+  } else {
+    identical(moves.get(due), old moved)
+  }
+
+  claim every other: Date {
+    other == due or identical(moves.get(other), (old moves).get(other))
+  }
+
   if moved.is_back_in_place() { _ = moves.swap_remove(due) } else { moves[due] = moved }
 }
 
@@ -20,6 +30,17 @@ pub spec fn paid_parts(moves: Map<Date, Parts>, due: Date) -> [Payment] {
 }
 
 fn Row.listed_paid_parts(self) -> List<Occurrence> {
+  claim result.size == @moves.values().sum(moved => moved.paid.size)
+  claim every one in result {
+    one.is_paid and paid_parts(@moves, one.due).has(one.payment())
+  }
+
+  claim every due, moved in @moves {
+    every payment in moved.paid {
+      result.has(Occurrence { due, date: payment.date, amount: payment.amount, is_paid: true })
+    }
+  }
+
   var all = List<Occurrence>()
   for due, moved in @moves {
     for payment in moved.paid {
@@ -31,14 +52,44 @@ fn Row.listed_paid_parts(self) -> List<Occurrence> {
 }
 
 fn Row.unmarked_parts(self, last: Date) -> List<Occurrence> {
+  claim every one in result { @moves.has(one.due) and @owes(one) and one.date <= last }
+  claim every one: Occurrence {
+    if @moves.has(one.due) and @owes(one) and one.date <= last { result.has(one) }
+  }
+
+  claim is_distinct(result)
+
   var all = List<Occurrence>()
   for due, moved in @moves {
-    for date, amount in moved.unmarked {
-      if date <= last { all.push(Occurrence { due, date, amount, is_paid: false }) }
+    invariant is_distinct(all) and every one in all { not _rest.has(one.due) }
+    invariant every one: Occurrence {
+      if @moves.has(one.due) and not _rest.has(one.due) and @owes(one) and one.date <= last {
+        all.has(one)
+      }
     }
+
+    all.append(list_unmarked(due, moved, last))
   }
 
   all
+}
+
+fn list_unmarked(due: Date, moved: Parts, last: Date) -> List<Occurrence> {
+  claim is_distinct(result)
+  claim every one in result {
+    one.due == due
+      and not one.is_paid
+      and moved.unmarked.get(one.date) == one.amount
+      and one.date <= last
+  }
+
+  claim every date, amount in moved.unmarked {
+    if date <= last { result.has(Occurrence { due, date, amount, is_paid: false }) }
+  }
+
+  moved.unmarked
+    .map((date, amount) => Occurrence { due, date, amount, is_paid: false })
+    .filter(one => one.date <= last)
 }
 
 // Returns the day that the rule gives, after any move for a weekend.
@@ -54,20 +105,49 @@ pub fn Row.split_total(self, due: Date) -> Money? {
   if moved.is_split() { moved.total() } else { none }
 }
 
+pub spec fn Row.cents_on(self, due: Date, day: CalendarDate) -> Int {
+  @owed_on(due, day)?.units else 0
+}
+
 // Moves this much of an occurrence, or of one of its parts, that isn't paid.
 pub fn Row.move(edit self, one: Occurrence, to: CalendarDate, amount: Amount) {
   require not @paid.has(one.due), amount > 0
   require @moves.has(one.due)
     or is_slot_of(@former, @schedule, Slot { due: one.due, date: one.date })
 
+  // The amount leaves the one day and is on the other, and nothing else changes.
+  claim @is_same_but_for(one.due, old self)
+  claim every day: CalendarDate {
+    @cents_on(one.due, day)
+      == (old self).cents_on(one.due, day)
+        - (if day == one.date { amount.units } else { 0 })
+        + (if day == to { amount.units } else { 0 })
+  }
+
   var moved = @moves.get(one.due) else Parts.new(one.date, @amounts.on(one.due))
+  proof is_owed_as_stored(self, one.due, moved)
   moved.move(one.date, to, amount)
+  spec after = moved
   store(edit @moves, one.due, moved)
+  proof is_owed_as_stored(self, one.due, after)
 }
 
 // Changes just this part, so its occurrence has a new total.
 pub fn Row.overtype_part(edit self, one: Occurrence, amount: Amount) {
   require @moves.has(one.due)
+  claim if fails { identical(self, old self) }
+  claim if succeeds {
+    every due: Date {
+      every day: CalendarDate {
+        @cents_on(due, day)
+          == if due == one.due and day == one.date {
+            amount.units
+          } else {
+            (old self).cents_on(due, day)
+          }
+      }
+    }
+  }
 
   var moved = @moves[one.due]
   moved.overtype(one.date, amount)
@@ -78,6 +158,19 @@ pub fn Row.overtype_part(edit self, one: Occurrence, amount: Amount) {
 
 // Makes each occurrence's amount the total of its parts.
 fn fit_to_amounts(edit moves: Map<Date, Parts>, totals: Amounts) {
+  claim every due: Date { paid_parts(moves, due) == paid_parts(old moves, due) }
+  claim every due, moved in moves {
+    (old moves).get(due)?.own_day == moved.own_day
+      and moved.adds_up_to(totals.on(due))
+      and not moved.is_back_in_place()
+  }
+
+  claim every due, moved in old moves {
+    if moved.adds_up_to(totals.on(due)) and not moved.is_back_in_place() {
+      identical(moves.get(due), moved)
+    }
+  }
+
   for due, edit moved in moves { moved.set_total(totals.on(due)) }
   moves.retain((_, moved) => not moved.is_back_in_place())
 }
@@ -85,31 +178,176 @@ fn fit_to_amounts(edit moves: Map<Date, Parts>, totals: Amounts) {
 // A change of rule. `remaining` is what's left of the old one, unless it has run out.
 data Handover { remaining: Schedule?, after: Schedule }
 
-// Returns an occurrence's due date and its parts under the new rule, or none if they're dropped.
-fn Handover.carried(self, due: Date, take moved: Parts, totals: Amounts) -> (Date, Parts)? {
-  before = @remaining else return (due, moved)
-  if due < before.first and due < @after.first { return (due, moved) }
-  slot = try if before.repeat == @after.repeat {
-    @after.slot(before.count_before(due))
-  } else {
-    @after.slot_due(due)
+// What's due before both rules stays as it is.
+fn Handover.leaves(self, due: Date) -> Bool {
+  not (@remaining is some(before) and (due >= before.first or due >= @after.first))
+}
+
+// Returns which of the new rule's occurrences takes over from the one that's due on this date.
+fn Handover.successor(self, due: Date) -> Slot? {
+  claim if result is some(slot) { @after.gives(slot) and @after.first <= slot.due }
+
+  before = try @remaining
+  if before.repeat != @after.repeat { return @after.slot_due(due) }
+  if before.is_due(due) { @after.slot(before.count_before(due)) } else { none }
+}
+
+// Returns an occurrence's parts under the new rule, or none if its moves are dropped.
+fn Handover.carried(self, due: Date, moved: Parts, totals: Amounts) -> Parts? {
+  claim if result is some(carried) {
+    @successor(due) is some(slot)
+      and carried.own_day == slot.date
+      and carried.paid == moved.paid
+      and carried.adds_up_to(totals.on(slot.due))
+      and carried.keeps_moved(moved)
   }
 
-  // The total only changes for one that's ahead of Next due, which takes the regular amount.
+  claim if @successor(due) is some(slot) and moved.adds_up_to(totals.on(slot.due)) {
+    result is not none
+  }
+
+  slot = try @successor(due)
   var carried = copy moved
   carried.follow_rule(slot.date)
+
+  // The total only changes for one that's ahead of Next due, which takes the regular amount.
+  spec followed = carried
   carried.set_total(totals.on(slot.due))
-  if carried.keeps_moved(moved) { (slot.due, carried) } else { none }
+  prove if moved.adds_up_to(totals.on(slot.due)) {
+    every day: CalendarDate { carried.cents_on(day) == followed.cents_on(day) }
+  }
+
+  if carried.keeps_moved(moved) { carried } else { none }
+}
+
+fn Handover.drops(self, due: Date, moved: Parts, totals: Amounts) -> Bool {
+  not @leaves(due) and @carried(due, moved, totals) is none
+}
+
+// Returns whether the occurrence that has taken over from these parts owes what was moved, on its
+// day.
+spec fn Row.has_moved_money(self, handover: Handover, due: Date, moved: Parts) -> Bool {
+  opaque
+
+  new_due: Date? = if handover.leaves(due) { due } else { handover.successor(due)?.due }
+  heir = new_due else return false
+  every day: CalendarDate {
+    day == moved.own_day or @cents_on(heir, day) >= moved.cents_on(day)
+  }
+}
+
+// Returns what the row's moves are under a new rule, whose amounts are `totals`.
+fn Row.moves_under(self, handover: Handover, totals: Amounts, today: Date) -> Map<Date, Parts> {
+  proved require @is_remaining(handover.remaining, today)
+    and @follows_settled(handover.after.first, today)
+  claim every due: Date { paid_parts(result, due) == paid_parts(@moves, due) }
+  claim every due: Date {
+    if not @follows_settled(due, today) { identical(result.get(due), @moves.get(due)) }
+  }
+
+  claim every due, kept in result {
+    slot = Slot { due, date: kept.own_day }
+    not kept.is_back_in_place()
+      and not @paid.has(due)
+      and if due < handover.after.first {
+        handover.leaves(due)
+          and kept.adds_up_to(@amounts.on(due))
+          and (@former.has(slot) or (@schedule.gives(slot) and not @follows_settled(due, today)))
+      } else {
+        handover.after.gives(slot) and kept.adds_up_to(totals.on(due))
+      }
+  }
+
+  claim every due, moved in @moves { is_handed_over(due, moved, result, handover, totals) }
+
+  proof settled_comes_first(self, handover.after.first, today)
+  prove every due, moved in @moves {
+    handover.leaves(due)
+      == (not @follows_settled(due, today)
+        or (due < @schedule.first and due < handover.after.first))
+  } by {
+    leaves_what_is_kept(self, handover, Slot { due, date: moved.own_day }, today)
+  }
+
+  prove every due, moved in @moves {
+    if due < @schedule.first { @former.has(Slot { due, date: moved.own_day }) }
+  } by {
+    schedule.one_slot_for_each_due(@schedule, due)
+  }
+
+  carry_moves(@moves, handover, totals)
 }
 
 fn carry_moves(moves: Map<Date, Parts>, handover: Handover, totals: Amounts) -> Map<Date, Parts> {
+  proved require every due, moved in moves {
+    not moved.is_back_in_place()
+      and if handover.leaves(due) { due < handover.after.first } else { moved.paid.is_empty() }
+  }
+
+  claim every due, kept in result { is_accounted_for(due, kept, moves, handover, totals) }
+  claim every due, moved in moves { is_handed_over(due, moved, result, handover, totals) }
+
   var kept = Map<Date, Parts>()
   for due, moved in moves {
-    (new_due, carried) = handover.carried(due, moved, totals) else continue
-    store(edit kept, new_due, carried)
+    invariant every new_due, one in kept { is_accounted_for(new_due, one, moves, handover, totals) }
+    invariant every done, one in moves {
+      _rest.has(done) or is_handed_over(done, one, kept, handover, totals)
+    }
+
+    invariant every next, _ in moves {
+      if _rest.has(next) and not handover.leaves(next) and handover.successor(next) is some(slot) {
+        not kept.has(slot.due)
+      }
+    }
+
+    proof successors_differ(handover, due)
+    if handover.leaves(due) {
+      kept[due] = moved
+    } else if handover.successor(due) is some(slot)
+        and handover.carried(due, moved, totals) is some(carried) {
+      store(edit kept, slot.due, carried)
+    }
   }
 
   kept
+}
+
+// Returns whether these parts are as they were, or else are those of one of the new rule's
+// occurrences.
+spec fn is_accounted_for(
+  due: Date,
+  kept: Parts,
+  moves: Map<Date, Parts>,
+  handover: Handover,
+  totals: Amounts,
+) -> Bool {
+  not kept.is_back_in_place()
+    and if due < handover.after.first {
+      handover.leaves(due) and identical(moves.get(due), kept)
+    } else {
+      handover.after.gives(Slot { due, date: kept.own_day })
+        and kept.paid.is_empty()
+        and kept.adds_up_to(totals.on(due))
+    }
+}
+
+// Returns whether `kept` has what becomes of these parts.
+spec fn is_handed_over(
+  due: Date,
+  moved: Parts,
+  kept: Map<Date, Parts>,
+  handover: Handover,
+  totals: Amounts,
+) -> Bool {
+  if handover.leaves(due) { return identical(kept.get(due), moved) }
+  if handover.successor(due) is some(slot)
+      and handover.carried(due, moved, totals) is some(carried) {
+    if carried.is_back_in_place() {
+      not kept.has(slot.due)
+    } else {
+      identical(kept.get(slot.due), carried)
+    }
+  }
 }
 
 // Lists the due dates whose moves this rule would drop, in order. One that's refused drops none.
@@ -118,5 +356,5 @@ pub fn Row.moves_dropped_by(self, schedule: Schedule, today: Date) -> List<Date>
   var revised = copy self
   revised.reschedule(schedule, today) catch _ { return [] }
   handover = Handover { remaining: @remaining_schedule(today), after: schedule }
-  @moves.keys().filter(due => handover.carried(due, @moves[due], revised.amounts) is none).sorted()
+  @moves.keys().filter(due => handover.drops(due, @moves[due], revised.amounts)).sorted()
 }

@@ -52,6 +52,10 @@ pub fn Parts.is_settled(self, today: Date) -> Bool { not @paid.is_empty() or @ow
 
 // Returns whether all the money that was moved in `before` is still on its day.
 pub fn Parts.keeps_moved(self, before: Parts) -> Bool {
+  claim result == every day: CalendarDate {
+    day == before.own_day or @cents_on(day) >= before.cents_on(day)
+  }
+
   before.unmarked.all(
     (day, amount) => day == before.own_day or (@unmarked.get(day) else 0) >= amount
   )
@@ -116,7 +120,7 @@ pub fn Parts.set_total(edit self, total: Amount) {
     }
   }
 
-  claim if (old self).adds_up_to(total) { @unmarked == old @unmarked }
+  claim if (old self).adds_up_to(total) { identical(self, old self) }
 
   while @unmarked.keys().max() is some(latest) {
     invariant every day, amount in @unmarked { (old @unmarked).get(day) == amount }
@@ -165,4 +169,12 @@ pub fn Parts.mark_unpaid(edit self, payment: Payment, total: Amount) {
   _ = @paid.remove(@paid.find(payment) else panic("it's paid"))
   @unmarked[payment.date] = (@unmarked.get(payment.date) else 0) + payment.amount
   @set_total(total)
+}
+
+pub proof fn is_one_part(moved: Parts) {
+  claim if moved.is_back_in_place() {
+    moved.cents_paid() == 0
+      and moved.cents_owed() == moved.cents_on(moved.own_day)
+      and every day, _ in moved.unmarked { day == moved.own_day }
+  }
 }

@@ -84,14 +84,30 @@ pub fn Row.new(name: Str, kind: Kind, amount: Amount, schedule: Schedule) -> Row
 // Returns whether this is one of the row's occurrences, under its rule or an earlier one.
 pub spec fn Row.has(self, slot: Slot) -> Bool { @former.has(slot) or @schedule.gives(slot) }
 
-// Returns what the row lists for an occurrence that isn't paid.
-pub spec fn Row.owed_for(self, slot: Slot) -> Occurrence {
-  Occurrence { due: slot.due, date: slot.date, amount: @amounts.on(slot.due), is_paid: false }
+// Returns whether this is one of the row's occurrences, and is neither paid nor moved.
+spec fn Row.is_untouched(self, slot: Slot) -> Bool {
+  @has(slot) and not @paid.has(slot.due) and not @moves.has(slot.due)
 }
 
-// Returns whether this is an unmarked occurrence of 0.00, whose day is before today.
+// Returns how much of the occurrence with this due date is unmarked on this day, if any of it is.
+pub spec fn Row.owed_on(self, due: Date, day: CalendarDate) -> Amount? {
+  if @moves.get(due) is some(moved) { return moved.unmarked.get(day) }
+  if @is_untouched(Slot { due, date: day }) { @amounts.on(due) } else { none }
+}
+
+// Returns whether this is an occurrence, or a part of one, that isn't paid.
+pub spec fn Row.owes(self, one: Occurrence) -> Bool {
+  not one.is_paid and @owed_on(one.due, one.date) == one.amount
+}
+
+// Lists what has been paid of the occurrence with this due date.
+pub spec fn Row.payments(self, due: Date) -> [Payment] {
+  if @paid.get(due) is some(payment) { [payment] } else { paid_parts(@moves, due) }
+}
+
+// Returns whether an unmarked occurrence of 0.00 is on this day, which is before today.
 pub spec fn Row.is_past_skip(self, slot: Slot, today: Date) -> Bool {
-  @has(slot) and not @paid.has(slot.due) and @amounts.on(slot.due) == 0 and slot.date < today
+  @owed_on(slot.due, slot.date) == 0 and slot.date < today
 }
 
 // Lists what has been paid, and what's unpaid up to the day `last`, in order of date.
@@ -101,14 +117,24 @@ pub fn Row.occurrences(self, last: Date) -> List<Occurrence> {
     result.has(Occurrence { due, date: payment.date, amount: payment.amount, is_paid: true })
   }
 
-  claim every one in result { one.is_paid == @paid.has(one.due) }
+  claim every due, moved in @moves {
+    every payment in moved.paid {
+      result.has(Occurrence { due, date: payment.date, amount: payment.amount, is_paid: true })
+    }
+  }
 
-  // With what's unpaid, that's all. Nothing is listed twice.
-  claim result.size == @paid.size + @unpaid(last).size
+  claim every one in result {
+    if one.is_paid { @payments(one.due).has(one.payment()) } else { @owes(one) }
+  }
+
+  // With what's unpaid, that's all. Nothing is listed twice, though a split has several parts.
+  claim result.size
+    == @paid.size + @moves.values().sum(moved => moved.paid.size) + @unpaid(last).size
   claim every one in @unpaid(last) { result.has(one) }
   claim every later in 0..result.size {
     every earlier in 0..later {
-      result[earlier].due != result[later].due and result[earlier].date <= result[later].date
+      (result[earlier].due != result[later].due or @moves.has(result[later].due))
+        and result[earlier].date <= result[later].date
     }
   }
 
@@ -122,20 +148,29 @@ pub fn Row.occurrences(self, last: Date) -> List<Occurrence> {
   all
 }
 
+// No two are of one occurrence and on one day.
+pub spec fn is_distinct(all: [Occurrence]) -> Bool {
+  every later in 0..all.size {
+    every earlier in 0..later {
+      all[earlier].due != all[later].due or all[earlier].date != all[later].date
+    }
+  }
+}
+
 pub fn Row.unpaid(self, last: Date) -> List<Occurrence> {
   // Each is one of the row's own, with its date and its amount.
-  claim every one in result {
-    slot = Slot { due: one.due, date: one.date }
-    @has(slot) and one == @owed_for(slot) and one.date <= last and not @paid.has(one.due)
-  }
+  claim every one in result { @owes(one) and one.date <= last }
 
   // None is left out, and none is there twice.
-  claim every slot: Slot {
-    if @has(slot) and slot.date <= last and not @paid.has(slot.due) { result.has(@owed_for(slot)) }
+  claim every one: Occurrence {
+    if @owes(one) and one.date <= last { result.has(one) }
   }
 
+  claim is_distinct(result)
   claim every later in 0..result.size {
-    every earlier in 0..later { result[earlier].due < result[later].due }
+    every earlier in 0..later {
+      result[earlier].due != result[later].due or @moves.has(result[later].due)
+    }
   }
 
   var all = @unpaid_slots(last).map(slot => Occurrence {
@@ -160,9 +195,9 @@ pub fn Row.overdue(self, today: Date) -> List<Occurrence> {
 }
 
 fn Row.unpaid_slots(self, last: Date) -> List<Slot> {
-  claim every slot in result { @has(slot) and slot.date <= last and not @paid.has(slot.due) }
+  claim every slot in result { @is_untouched(slot) and slot.date <= last }
   claim every slot: Slot {
-    if @has(slot) and slot.date <= last and not @paid.has(slot.due) { result.has(slot) }
+    if @is_untouched(slot) and slot.date <= last { result.has(slot) }
   }
 
   claim schedule.is_by_due(result)
@@ -179,12 +214,49 @@ pub fn Row.overtype(edit self, due: Date, amount: Amount, scope: Scope) {
     @amounts.on(other) == if is_covered { amount } else { (old @amounts).on(other) }
   }
 
+  // What it doesn't cover is still owed on the same days, in the same parts.
+  claim every slot: Slot {
+    if slot.due < due or (slot.due > due and scope is :just_this) {
+      @owed_on(slot.due, slot.date) == (old self).owed_on(slot.due, slot.date)
+    }
+  }
+
   @amounts.overtype(due, amount, scope)
   fit_to_amounts(edit @moves, @amounts)
 }
 
+pub spec fn Row.cents_paid(self) -> Int {
+  @paid.values().sum(payment => payment.amount.units)
+    + @moves.values().sum(moved => moved.cents_paid())
+}
+
+// Returns whether every other occurrence has the same payments and parts in both rows.
+pub spec fn Row.is_same_but_for(self, due: Date, before: Row) -> Bool {
+  every other: Date {
+    other == due
+      or (@paid.get(other) == before.paid.get(other)
+        and identical(@moves.get(other), before.moves.get(other)))
+  }
+}
+
 pub fn Row.mark_paid(edit self, occurrence: Occurrence) {
   require not @paid.has(occurrence.due)
+  require if @moves.get(occurrence.due) is some(moved) {
+    moved.unmarked.get(occurrence.date) == occurrence.amount
+  }
+
+  claim @payments(occurrence.due) == (old self).payments(occurrence.due) + [occurrence.payment()]
+  claim @cents_paid() == (old self).cents_paid() + occurrence.amount.units
+  claim @is_same_but_for(occurrence.due, old self)
+
+  // It's no longer owed, but any other parts are.
+  claim if (old self).owes(occurrence) {
+    every one: Occurrence { @owes(one) == ((old self).owes(one) and one != occurrence) }
+  }
+
+  proof if @is_untouched(Slot { due: occurrence.due, date: occurrence.date }) {
+    one_day_for_each_due(self, Slot { due: occurrence.due, date: occurrence.date })
+  }
 
   if edit @moves.get(occurrence.due) is some(moved) {
     moved.mark_paid(occurrence.date)
@@ -194,6 +266,19 @@ pub fn Row.mark_paid(edit self, occurrence: Occurrence) {
 }
 
 pub fn Row.mark_unpaid(edit self, occurrence: Occurrence) {
+  require if @moves.get(occurrence.due) is some(moved) {
+    moved.paid.has(occurrence.payment())
+  } else {
+    @paid.get(occurrence.due) == occurrence.payment()
+  }
+
+  claim is_permutation(
+    @payments(occurrence.due) + [occurrence.payment()],
+    (old self).payments(occurrence.due),
+  )
+  claim @cents_paid() == (old self).cents_paid() - occurrence.amount.units
+  claim @is_same_but_for(occurrence.due, old self)
+
   due = occurrence.due
   var moved = @moves.get(due) else {
     _ = @paid.swap_remove(due)
@@ -207,6 +292,8 @@ pub fn Row.mark_unpaid(edit self, occurrence: Occurrence) {
 // Payments and past skips are settled, and so are some moves. The row's form only reaches what's
 // due after them all.
 pub spec fn Row.follows_settled(self, due: Date, today: Date) -> Bool {
+  opaque
+
   (every paid, _ in @paid { paid < due })
     and (every moved_due, moved in @moves { moved_due < due or not moved.is_settled(today) })
     and every slot: Slot {
@@ -219,11 +306,20 @@ pub fn Row.last_settled(self, today: Date) -> Date? {
   claim every due: Date { is_after(due, result) == @follows_settled(due, today) }
 
   var dues = @paid.keys()
-  dues.append(
-    @unpaid(today).filter(one => one.amount == 0 and one.date < today).map(one => one.due)
-  )
+  dues.append(@past_skips(today).map(one => one.due))
   dues.append(@moves.keys().filter(due => @moves[due].is_settled(today)))
   dues.max()
+}
+
+fn Row.past_skips(self, today: Date) -> List<Occurrence> {
+  claim every one in result { @is_past_skip(Slot { due: one.due, date: one.date }, today) }
+  claim every slot: Slot {
+    if @is_past_skip(slot, today) {
+      result.has(Occurrence { due: slot.due, date: slot.date, amount: 0, is_paid: false })
+    }
+  }
+
+  @unpaid(today).filter(one => one.amount == 0 and one.date < today)
 }
 
 fn is_after(due: Date, last: Date?) -> Bool { not (last is some(date) and due <= date) }
@@ -359,9 +455,23 @@ pub fn Row.reschedule(edit self, schedule: Schedule, today: Date) {
     }
   }
 
-  // No amount changes up to the last that's settled.
+  // No amount changes up to the last that's settled, and nor does any part.
   claim every due: Date {
     if not (old self).follows_settled(due, today) { @amounts.on(due) == (old @amounts).on(due) }
+  }
+
+  claim every due: Date {
+    if not (old self).follows_settled(due, today) {
+      identical(@moves.get(due), (old @moves).get(due))
+    }
+  }
+
+  // Moved money is still on its day, unless its move is dropped, which moves_dropped_by reports.
+  claim if succeeds {
+    handover = Handover { remaining: (old self).remaining_schedule(today), after: schedule }
+    every due, moved in old @moves {
+      handover.drops(due, moved, @amounts) or @has_moved_money(handover, due, moved)
+    }
   }
 
   if @must_follow(schedule.repeat, today) is some(must_follow) and schedule.first <= must_follow {
@@ -369,12 +479,16 @@ pub fn Row.reschedule(edit self, schedule: Schedule, today: Date) {
   }
 
   (kept, remaining) = @split_schedule(today)
-  @amounts.carry_over(remaining, schedule)
-  @moves = carry_moves(@moves, Handover { remaining, after: schedule }, @amounts)
+  proof settled_comes_first(self, schedule.first, today)
+  var totals = copy @amounts
+  totals.carry_over(remaining, schedule)
+  @moves = @moves_under(Handover { remaining, after: schedule }, totals, today)
+  @amounts = totals
   proof neighbors_in_order(@former)
   @former.retain(slot => slot.due < schedule.first)
   @former.append(kept)
   @schedule = schedule
+  proof moved_money_stays(old self, self, Handover { remaining, after: schedule })
 }
 
 // Lists the typed amounts that some occurrence has now, and that none would have under this rule,

@@ -70,10 +70,15 @@ pub fn RowForm.revise(self, take listed: Row, today: Date) -> Row {
   // Whatever is typed, the payments stay, and so does all up to the last that's settled.
   claim if succeeds { identical(result.paid, (old listed).paid) }
   claim if succeeds {
+    every due: Date { result.payments(due) == (old listed).payments(due) }
+  }
+
+  claim if succeeds {
     every slot: Slot {
       if not (old listed).follows_settled(slot.due, today) {
         result.has(slot) == (old listed).has(slot)
           and result.amounts.on(slot.due) == (old listed).amounts.on(slot.due)
+          and result.owed_on(slot.due, slot.date) == (old listed).owed_on(slot.due, slot.date)
       }
     }
   }
@@ -87,11 +92,13 @@ pub fn RowForm.revise(self, take listed: Row, today: Date) -> Row {
     }
   }
 
-  listed.name = @read_name()
+  name = @read_name()
+  proof row.past_skips_are_settled(listed, today)
   remaining = listed.remaining_schedule(today)
 
   // A one-off that has run out can be renamed without being given another date.
   if remaining is none and @due.is_blank() and @amount.is_blank() and @repeat is :once {
+    listed.name = name
     return listed
   }
 
@@ -111,6 +118,7 @@ pub fn RowForm.revise(self, take listed: Row, today: Date) -> Row {
     listed.overtype(first, fields.read_amount(amount_label, @amount), :this_and_later)
   }
 
+  listed.name = name
   listed
 }
 
