@@ -79,8 +79,12 @@ fn a_huge_budget() {
   run_through([
     ("e\t0", " to 0 (0.00)."),
     ("\x1bo", "1.01 on Sat 6 Jan 1: overdue"),
+    ("m", "Safe to spend will go from"),
+    ("\t0.50\r", ", due Sat 6 Jan 1, part of 1.01"),
+    ("o", "0.51 on Sat 6 Jan 1, part of 1.01: overdue"),
     ("b5000\t\t\x1b[C\r", "Safe to spend today 5,000.00"),
-    (" ", "Balance 5,001.01"),
+    (" ", "Balance 5,000.51"),
+    ("\x1b[C ", "Balance 5,001.52"),
     ("e\t\t\x1b[C", " Jan 2999 will be dropped."),
     ("\r", "Tithe: every 2 weeks"),
   ])
