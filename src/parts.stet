@@ -122,13 +122,14 @@ pub fn Parts.set_total(edit self, total: Amount) {
 
   claim if (old self).adds_up_to(total) { identical(self, old self) }
 
+  if @total() == total { return }
   while @unmarked.keys().max() is some(latest) {
     invariant every day, amount in @unmarked { (old @unmarked).get(day) == amount }
     invariant every later, _ in @unmarked {
       every day, _ in old @unmarked { later <= day or @unmarked.has(day) }
     }
 
-    invariant if (old self).adds_up_to(total) { identical(self, old self) }
+    invariant if (old @unmarked).is_empty() { identical(self, old self) }
     invariant if @unmarked.is_empty() and not (old @unmarked).is_empty() {
       total.units <= @cents_paid()
     }
