@@ -211,12 +211,7 @@ fn Handover.carried(self, due: Date, moved: Parts, totals: Amounts) -> Parts? {
   carried.follow_rule(slot.date)
 
   // The total only changes for one that's ahead of Next due, which takes the regular amount.
-  spec followed = carried
   carried.set_total(totals.on(slot.due))
-  prove if moved.adds_up_to(totals.on(slot.due)) {
-    every day: CalendarDate { carried.cents_on(day) == followed.cents_on(day) }
-  }
-
   if carried.keeps_moved(moved) { carried } else { none }
 }
 
@@ -271,8 +266,6 @@ fn Row.moves_under(self, handover: Handover, totals: Amounts, today: Date) -> Ma
 
   prove every due, moved in @moves {
     if due < @schedule.first { @former.has(Slot { due, date: moved.own_day }) }
-  } by {
-    schedule.one_slot_for_each_due(@schedule, due)
   }
 
   carry_moves(@moves, handover, totals)

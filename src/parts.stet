@@ -171,11 +171,3 @@ pub fn Parts.mark_unpaid(edit self, payment: Payment, total: Amount) {
   @unmarked[payment.date] = (@unmarked.get(payment.date) else 0) + payment.amount
   @set_total(total)
 }
-
-pub proof fn is_one_part(moved: Parts) {
-  claim if moved.is_back_in_place() {
-    moved.cents_paid() == 0
-      and moved.cents_owed() == moved.cents_on(moved.own_day)
-      and every day, _ in moved.unmarked { day == moved.own_day }
-  }
-}

@@ -187,8 +187,6 @@ pub proof fn one_slot_for_each_due(rule: Schedule, due: Date) {
   claim every day: CalendarDate {
     if rule.gives(Slot { due, date: day }) { rule.first <= due and day == rule.weekend.apply(due) }
   }
-
-  is_in_order(rule, 0)
 }
 
 // Splits the rule into the occurrences that are due by this date, and the rule for any after it.

@@ -32,7 +32,6 @@ proof fn one_day_for_each_due(listed: Row, slot: Slot) {
   }
 
   neighbors_in_order(listed.former)
-  schedule.one_slot_for_each_due(listed.schedule, slot.due)
 }
 
 // A new rule leaves just what's settled, and those of still earlier rules that are ahead of it.
@@ -43,13 +42,11 @@ proof fn leaves_what_is_kept(listed: Row, handover: Handover, slot: Slot, today:
     == (not listed.follows_settled(slot.due, today)
       or (slot.due < listed.schedule.first and slot.due < handover.after.first))
 
-  schedule.one_slot_for_each_due(listed.schedule, slot.due)
   if listed.schedule.slot(0) is some(first) { prove listed.schedule.gives(first) }
   if handover.remaining is some(rest) and rest.slot(0) is some(next) {
     prove rest.gives(next)
     schedule.one_slot_for_each_due(listed.schedule, next.due)
     schedule.one_slot_for_each_due(rest, slot.due)
-    if listed.schedule.slot(0) is some(first) { schedule.one_slot_for_each_due(rest, first.due) }
   }
 }
 
@@ -72,7 +69,6 @@ proof fn is_owed_as_stored(listed: Row, due: Date, moved: Parts) {
   claim every day: CalendarDate { listed.owed_on(due, day) == moved.unmarked.get(day) }
 
   one_day_for_each_due(listed, Slot { due, date: moved.own_day })
-  parts.is_one_part(moved)
 }
 
 pub proof fn past_skips_are_settled(listed: Row, today: Date) {
@@ -101,17 +97,10 @@ proof fn one_move_stays(due: Date, moved: Parts, after: Row, handover: Handover)
   require is_handed_over(due, moved, after.moves, handover, after.amounts)
   claim handover.drops(due, moved, after.amounts) or after.has_moved_money(handover, due, moved)
 
-  if handover.leaves(due) {
-    prove every day: CalendarDate { after.cents_on(due, day) == moved.cents_on(day) }
-    prove after.has_moved_money(handover, due, moved)
-  } else if handover.successor(due) is some(slot)
+  if not handover.leaves(due)
+      and handover.successor(due) is some(slot)
       and handover.carried(due, moved, after.amounts) is some(carried) {
     is_owed_as_stored(after, slot.due, carried)
     prove every day: CalendarDate { after.cents_on(slot.due, day) == carried.cents_on(day) }
-    prove every day: CalendarDate {
-      day == moved.own_day or carried.cents_on(day) >= moved.cents_on(day)
-    }
-
-    prove after.has_moved_money(handover, due, moved)
   }
 }
