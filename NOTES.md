@@ -1,11 +1,10 @@
 # Notes
 
 ## Open questions
-- **Should the row's form warn when an amount that's typed in it cuts moved money?** For now it
-  doesn't. We took that for overtyping, and not for a change of rule.
-- **What should happen to a move when a new repeat keeps its due date, but lowers its amount?** That
-  only happens to an unmarked occurrence that's ahead of Next due (see below). If the cut would come
-  off moved money, the move is dropped for now, with the notice, so that rule 14 holds.
+- **Should a row's form be able to go back over what's been cleared?** For now it can't. A cleared
+  occurrence stays settled, since a rule that began before it would charge for it again (rule 6).
+- **Does a cleared part still count toward its occurrence's total?** For now it does, so what's left
+  is still "part of" the whole bill, and an amount for all later doesn't charge the paid part again.
 
 ## Rules that must always hold
 1. Every day's balance is right to the cent, and a week's lowest balance is that of its worst day.
@@ -23,6 +22,8 @@
 12. Another copy adding or deleting differently named rows never takes the cursor off our row.
 13. Moving never changes how much we owe or are owed, and every cent of it is on exactly one day.
 14. A change of rule never takes moved money off the day that we chose without telling us first.
+15. Clearing never removes a payment or a skip that's in this week or a later one.
+16. Clearing never changes the account's balance or the cushion.
 
 ## Other rules
 - Weeks run from Monday to Sunday. The year ahead is today to the end of the 52nd week after this
@@ -55,8 +56,9 @@
   its own day has `*` whichever part was typed in, and a notice of a dropped amount gives the total.
 - An amount for all later goes by due dates, and becomes a split occurrence's total. If every part
   is paid, nothing more is owed. Unmarking one then fits it to the total, as with a whole payment.
-- An occurrence is settled if any of it is paid, if it's a past skip, or if any of it is moved and
-  its own day has passed.
+- An amount that's typed in the row's form is overtyping, so it can cut a moved part with no notice.
+- An occurrence is settled if any of it is paid or cleared, if it's a past skip, or if any of it is
+  moved and its own day has passed.
 - A changed rule has to start after the row's last settled occurrence. It replaces the old rule's
   occurrences after that, even overdue ones. What's unpaid up to there stays owed, with its moves.
 - Moves go with their occurrences when the row's date changes. A new repeat drops them, with a notice,
@@ -66,7 +68,7 @@
   due dates are compared, before any move for a weekend. A refusal names the latest date in the way.
 - If a new repeat replaces an unmarked occurrence that's ahead of Next due, its one-time amount is
   dropped, with the notice, even if the new rule is due that day. That day has the regular amount.
-  It keeps its moves, unless that amount would cut moved money.
+  It keeps its moves, unless that amount would cut moved money. Then they're dropped, with the notice.
 - After a change of repeat, an amount for all later can start between two occurrences. If the row's
   date then moves, it goes to the nearest day that's still between the same two.
 - An amount for all later that applies to no occurrence is kept, and a later repeat can reach it.
@@ -78,6 +80,14 @@
 - A new balance has to say whether it includes what's due by today and unmarked. If it does, all of
   that is marked as paid, and the balance stays as typed.
 - Deleting a row deletes its payments, and leaves the balance alone.
+- Clearing goes by the day on which a payment or a skip is shown, and not by its due date. What's
+  overdue stays, and so does its week.
+- In clearing's counts, each paid part is one payment, and so is a skip that's marked as paid.
+- An occurrence with a cleared part is still split. If its last part falls to 0.00, that part goes,
+  and isn't a skip. A one-off that's left empty in this way goes at the next clearing.
+- A one-off is a row whose rule is now "once". It stays while it has anything from an earlier rule,
+  or anything that's due beyond the calendar.
+- If a new week begins while `c` is asking, the question changes to that week's date and counts.
 - Undo goes back to the start of the run, or to the last change that came from another copy.
 - A change that another copy saves shows within two seconds, unless a dialog is open. If both change
   the budget, the first to save wins, and the other is told to make its change again. If it ends
