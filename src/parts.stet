@@ -11,17 +11,21 @@ pub type Parts {
   // These are kept by day, so two that meet become one.
   pub readonly unmarked: Map<CalendarDate, Amount>,
   pub readonly paid: List<Payment> = [],
+  // The sum of the paid parts that have been cleared. They still count toward the total.
+  pub readonly cleared: Amount = 0,
 }
   // There's always a part, and one of 0.00 is the only one. A file is tested against these.
-  claim @unmarked.size + @paid.size > 0
-  claim every _, amount in @unmarked { amount > 0 or @unmarked.size + @paid.size == 1 }
-  claim every payment in @paid { payment.amount > 0 or @unmarked.size + @paid.size == 1 }
+  claim @unmarked.size + @paid.size > 0 or @cleared > 0
+  claim every _, amount in @unmarked { amount > 0 or not @is_split() }
+  claim every payment in @paid { payment.amount > 0 or not @is_split() }
+
+  claim every method except [clear_before] { @cleared == old @cleared }
 
 pub Parts is Json
 
 // An occurrence that hasn't been moved yet.
 pub fn Parts.new(own_day: CalendarDate, amount: Amount) -> Parts {
-  claim result.own_day == own_day and result.paid.is_empty() and result.adds_up_to(amount)
+  claim result.own_day == own_day and not result.is_any_paid() and result.adds_up_to(amount)
   claim every day: CalendarDate {
     result.unmarked.get(day) == if day == own_day { amount } else { none }
   }
@@ -33,7 +37,9 @@ pub fn Parts.new(own_day: CalendarDate, amount: Amount) -> Parts {
 
 pub spec fn Parts.cents_owed(self) -> Int { @unmarked.values().sum(amount => amount.units) }
 
-pub spec fn Parts.cents_paid(self) -> Int { @paid.sum(payment => payment.amount.units) }
+pub spec fn Parts.cents_paid(self) -> Int {
+  @cleared.units + @paid.sum(payment => payment.amount.units)
+}
 
 pub spec fn Parts.cents_on(self, day: CalendarDate) -> Int { @unmarked.get(day)?.units else 0 }
 
@@ -42,13 +48,15 @@ pub spec fn Parts.adds_up_to(self, total: Amount) -> Bool {
   @unmarked.is_empty() or @cents_owed() + @cents_paid() == total.units
 }
 
-pub fn Parts.is_split(self) -> Bool { @unmarked.size + @paid.size > 1 }
+pub fn Parts.is_split(self) -> Bool { @unmarked.size + @paid.size > 1 or @cleared > 0 }
+
+pub fn Parts.is_any_paid(self) -> Bool { not @paid.is_empty() or @cleared > 0 }
 
 // Returns whether it's all unmarked and on its own day, like an occurrence that was never moved.
 pub fn Parts.is_back_in_place(self) -> Bool { not @is_split() and @unmarked.has(@own_day) }
 
 // It's settled once any of it is paid, or its own day has passed.
-pub fn Parts.is_settled(self, today: Date) -> Bool { not @paid.is_empty() or @own_day < today }
+pub fn Parts.is_settled(self, today: Date) -> Bool { @is_any_paid() or @own_day < today }
 
 // Returns whether all the money that was moved in `before` is still on its day.
 pub fn Parts.keeps_moved(self, before: Parts) -> Bool {
@@ -64,7 +72,7 @@ pub fn Parts.keeps_moved(self, before: Parts) -> Bool {
 pub fn Parts.total(self) -> Money {
   claim result.units == @cents_owed() + @cents_paid()
 
-  Money.units(
+  @cleared + Money.units(
     @unmarked.values().sum(amount => amount.units) + @paid.sum(payment => payment.amount.units)
   )
 }
@@ -170,4 +178,21 @@ pub fn Parts.mark_unpaid(edit self, payment: Payment, total: Amount) {
   _ = @paid.remove(@paid.find(payment) else panic("it's paid"))
   @unmarked[payment.date] = (@unmarked.get(payment.date) else 0) + payment.amount
   @set_total(total)
+}
+
+// Returns whether there's nothing here but payments from before this day.
+pub fn Parts.is_all_paid_before(self, day: Date) -> Bool {
+  @unmarked.is_empty() and @paid.all(payment => payment.date < day)
+}
+
+// Keeps only the sum of the payments from before this day. Some other part has to be left.
+pub fn Parts.clear_before(edit self, day: Date) {
+  require not @is_all_paid_before(day)
+  claim @paid == (old @paid).filter(payment => payment.date >= day)
+  claim @own_day == old @own_day and identical(@unmarked, old @unmarked)
+  claim @cents_paid() == (old self).cents_paid()
+  claim @is_split() == (old self).is_split() and @is_any_paid() == (old self).is_any_paid()
+
+  @cleared += @paid.filter(payment => payment.date < day).sum(payment => payment.amount)
+  @paid.retain(payment => payment.date >= day)
 }

@@ -77,3 +77,26 @@ test "only what's on its own day follows the rule" {
   parts.follow_rule(on(22))
   expect parts.summary() == "10=100 22=1100"
 }
+
+test "a part that's cleared still counts toward the total" {
+  var parts = in_thirds()
+  parts.mark_paid(on(10))
+  parts.mark_paid(on(15))
+  parts.clear_before(on(15))
+  expect parts.summary() == "22=500 15=600P" and parts.total() == 1200
+
+  parts.clear_before(on(16))
+  parts.set_total(1300)
+  expect parts.summary() == "22=600" and parts.is_settled(on(10))
+}
+
+test "what's left after clearing is still a part, even on its own day" {
+  var parts = Parts.new(on(15), 1200)
+  parts.move(on(15), on(10), 100)
+  parts.mark_paid(on(10))
+  parts.clear_before(on(11))
+  expect parts.summary() == "15=1100" and not parts.is_back_in_place()
+
+  parts.overtype(on(15), 0)
+  expect parts.summary() == "" and parts.is_all_paid_before(on(11))
+}
