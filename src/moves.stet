@@ -4,10 +4,10 @@ part of row
 pub data TotalTooLarge {}
 
 // This is Row.has, in a form that can be run on a file.
-fn is_slot_of(former: [Slot], rule: Schedule, slot: Slot) -> Bool {
-  claim result == (former.has(slot) or rule.gives(slot))
+fn is_slot_of(former: [Slot], rule: Schedule, last_cleared: Date?, slot: Slot) -> Bool {
+  claim result == (former.has(slot) or (rule.gives(slot) and is_after(slot.due, last_cleared)))
 
-  rule.slot_due(slot.due) == slot or former.has(slot)
+  (rule.slot_due(slot.due) == slot and is_after(slot.due, last_cleared)) or former.has(slot)
 }
 
 // What's back on its own day, whole and unmarked, no longer counts as moved.
@@ -113,7 +113,7 @@ pub spec fn Row.cents_on(self, due: Date, day: CalendarDate) -> Int {
 pub fn Row.move(edit self, one: Occurrence, to: CalendarDate, amount: Amount) {
   require not @paid.has(one.due), amount > 0
   require @moves.has(one.due)
-    or is_slot_of(@former, @schedule, Slot { due: one.due, date: one.date })
+    or is_slot_of(@former, @schedule, @last_cleared, Slot { due: one.due, date: one.date })
 
   // The amount leaves the one day and is on the other, and nothing else changes.
   claim @is_same_but_for(one.due, old self)
@@ -247,7 +247,7 @@ fn Row.moves_under(self, handover: Handover, totals: Amounts, today: Date) -> Ma
       and if due < handover.after.first {
         handover.leaves(due)
           and kept.adds_up_to(@amounts.on(due))
-          and (@former.has(slot) or (@schedule.gives(slot) and not @follows_settled(due, today)))
+          and (@former.has(slot) or (@rule_gives(slot) and not @follows_settled(due, today)))
       } else {
         handover.after.gives(slot) and kept.adds_up_to(totals.on(due))
       }

@@ -7,7 +7,7 @@ import ./money { Amount, Money }
 import ./parts { Parts }
 import ./schedule { Repeat, Schedule, Slot }
 
-part moves, proofs/row
+part clearing, moves, proofs/row
 
 pub type Kind = income | bill
 
@@ -39,33 +39,43 @@ pub type Row {
   pub name: Text,
   pub readonly kind: Kind,
   pub readonly schedule: Schedule,
-  // What's kept of earlier rules.
+  // What's kept of earlier rules, or of this one from before what's been cleared.
   pub readonly former: List<Slot> = [],
   pub readonly amounts: Amounts,
   // The key is when the occurrence was due.
   pub readonly paid: Map<Date, Payment> = Map(),
   // The occurrences that have been moved or split, paid or not, by when they were due.
   pub readonly moves: Map<Date, Parts> = Map(),
+  // When the latest occurrence that's been cleared was due. The rule gives nothing up to then.
+  pub readonly last_cleared: Date? = none,
 }
   // No two occurrences are due on one day. A file is tested against these as it's read.
   claim every at in 1..@former.size { @former[at - 1].due < @former[at].due }
-  claim every slot in @former { slot.due < @schedule.first }
+  claim every slot in @former {
+    slot.due < @schedule.first or not is_after(slot.due, @last_cleared)
+  }
 
   // What's moved is one of the row's occurrences, counts only once, and has all of its amount.
   claim every due, moved in @moves {
-    is_slot_of(@former, @schedule, Slot { due, date: moved.own_day })
+    is_slot_of(@former, @schedule, @last_cleared, Slot { due, date: moved.own_day })
   }
   claim every due, moved in @moves { not @paid.has(due) and not moved.is_back_in_place() }
   claim every due, moved in @moves { moved.adds_up_to(@amounts.on(due)) }
 
-  // Only marking and unmarking can touch what has been paid.
-  claim every method except [mark_paid, mark_unpaid] { identical(@paid, old @paid) }
-  claim every method except [mark_paid, mark_unpaid] {
+  // Only marking, unmarking and clearing can touch what has been paid.
+  claim every method except [mark_paid, mark_unpaid, clear_before, forget] {
+    identical(@paid, old @paid)
+  }
+  claim every method except [mark_paid, mark_unpaid, clear_before, forget] {
     every due: Date { paid_parts(@moves, due) == paid_parts(old @moves, due) }
   }
 
-  // Only a new rule changes which occurrences there are, and only it and overtyping their amounts.
-  claim every method except [reschedule] { @schedule == old @schedule and @former == old @former }
+  // Only a new rule and clearing change which occurrences there are, and only they and overtyping
+  // their amounts.
+  claim every method except [reschedule, clear_before, forget] {
+    @schedule == old @schedule and @former == old @former
+  }
+  claim every method except [clear_before, forget] { @last_cleared == old @last_cleared }
   claim every method except [reschedule, overtype, overtype_part] {
     identical(@amounts, old @amounts)
   }
@@ -82,7 +92,12 @@ pub fn Row.new(name: Str, kind: Kind, amount: Amount, schedule: Schedule) -> Row
 }
 
 // Returns whether this is one of the row's occurrences, under its rule or an earlier one.
-pub spec fn Row.has(self, slot: Slot) -> Bool { @former.has(slot) or @schedule.gives(slot) }
+pub spec fn Row.has(self, slot: Slot) -> Bool { @former.has(slot) or @rule_gives(slot) }
+
+// Clearing starts the rule later where it can. One that has run out keeps its date.
+spec fn Row.rule_gives(self, slot: Slot) -> Bool {
+  @schedule.gives(slot) and is_after(slot.due, @last_cleared)
+}
 
 // Returns whether this is one of the row's occurrences, and is neither paid nor moved.
 spec fn Row.is_untouched(self, slot: Slot) -> Bool {
@@ -203,7 +218,8 @@ fn Row.unpaid_slots(self, last: Date) -> List<Slot> {
   claim schedule.is_by_due(result)
 
   proof neighbors_in_order(@former)
-  slots = @former.filter(slot => slot.date <= last) + @schedule.slots_through(last)
+  slots = @former.filter(slot => slot.date <= last)
+    + @schedule.slots_through(last).filter(slot => is_after(slot.due, @last_cleared))
   prove schedule.is_by_due(slots)
   slots.filter(slot => not @paid.has(slot.due) and not @moves.has(slot.due))
 }
@@ -289,12 +305,13 @@ pub fn Row.mark_unpaid(edit self, occurrence: Occurrence) {
   store(edit @moves, due, moved)
 }
 
-// Payments and past skips are settled, and so are some moves. The row's form only reaches what's
-// due after them all.
+// Payments and past skips are settled, even once they're cleared, and so are some moves. The row's
+// form only reaches what's due after them all.
 pub spec fn Row.follows_settled(self, due: Date, today: Date) -> Bool {
   opaque
 
-  (every paid, _ in @paid { paid < due })
+  is_after(due, @last_cleared)
+    and (every paid, _ in @paid { paid < due })
     and (every moved_due, moved in @moves { moved_due < due or not moved.is_settled(today) })
     and every slot: Slot {
       if @is_past_skip(slot, today) { slot.due < due }
@@ -308,6 +325,7 @@ pub fn Row.last_settled(self, today: Date) -> Date? {
   var dues = @paid.keys()
   dues.append(@past_skips(today).map(one => one.due))
   dues.append(@moves.keys().filter(due => @moves[due].is_settled(today)))
+  if @last_cleared is some(cleared) { dues.push(cleared) }
   dues.max()
 }
 
@@ -340,16 +358,22 @@ pub spec fn Row.is_remaining(self, rest: Schedule?, today: Date) -> Bool {
 fn Row.split_schedule(self, today: Date) -> (List<Slot>, Schedule?) {
   claim schedule.is_by_due(result.0)
   claim every slot in result.0 {
-    @schedule.gives(slot) and @schedule.first <= slot.due and not @follows_settled(slot.due, today)
+    @rule_gives(slot) and @schedule.first <= slot.due and not @follows_settled(slot.due, today)
   }
 
   claim every slot: Slot {
-    if @schedule.gives(slot) and not @follows_settled(slot.due, today) { result.0.has(slot) }
+    if @rule_gives(slot) and not @follows_settled(slot.due, today) { result.0.has(slot) }
   }
 
   claim @is_remaining(result.1, today)
 
-  @schedule.split_after(@last_settled(today) else return ([], @schedule))
+  @split_rule_after(@last_settled(today) else return ([], @schedule))
+}
+
+// This is Schedule.split_after, without what's been cleared.
+fn Row.split_rule_after(self, date: Date) -> (List<Slot>, Schedule?) {
+  (passed, rest) = @schedule.split_after(date)
+  (passed.filter(slot => is_after(slot.due, @last_cleared)), rest)
 }
 
 // Returns the rule as it goes on after what's settled, or none if it has run out.
@@ -505,7 +529,11 @@ pub fn Row.amounts_lost_by(self, schedule: Schedule, today: Date) -> List<Change
 
 fn Row.amounts_in_use(self) -> List<Change> {
   @amounts.in_use(date => {
-    @former.get(@former.partition_point(slot => slot.due < date))?.due
-      else @schedule.due(@schedule.count_before(date))
+    if @former.get(@former.partition_point(slot => slot.due < date)) is some(slot) {
+      return slot.due
+    }
+
+    due = try @schedule.due(@schedule.count_before(date))
+    if is_after(due, @last_cleared) { due } else { none }
   })
 }

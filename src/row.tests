@@ -312,3 +312,92 @@ test "one that's ahead of Next due keeps its move under a new repeat, unless tha
   row.reschedule(yearly, today)
   expect row.summary() == expected
 }
+
+test "what's cleared isn't owed again, and what's overdue among it stays" {
+  var row = rent()
+  row.pay("2027-02-01")
+  row.overtype(day("2027-03-01"), 0, :just_this)
+  row.clear_before(day("2027-03-01"))
+  expect row.summary() == "1/1=900 3/1=0 4/1=900"
+  row.clear_before(day("2027-03-02"))
+  expect row.summary() == "1/1=900 4/1=900"
+
+  row.pay("2027-01-01")
+  row.clear_before(day("2027-03-02"))
+  expect row.summary() == "4/1=900" and json.decode<Row>(json.encode(row)) == row
+}
+
+test "a bill on the 31st is back on the 31st after January's is cleared" {
+  var row = Row.new("Gym", :bill, 30, rule("2027-01-31", :monthly))
+  row.pay("2027-01-31")
+  row.clear_before(day("2027-02-01"))
+  expect row.summary() == "2/28=30 3/31=30 4/30=30"
+}
+
+test "clearing goes by the day that's shown, and not by the due date" {
+  var row = Row.new("Gym", :bill, 30, rule("2027-01-03", :monthly, :monday_after))
+  row.pay("2027-01-03")
+  row.move(row.on("2027-03-03"), day("2027-01-02"), 30)
+  row.pay("2027-03-03")
+  row.clear_before(day("2027-01-04"))
+  expect row.summary() == "1/4=30P 2/3=30 4/5=30"
+
+  row.unmark("2027-01-04")
+  expect row.summary() == "1/4=30 2/3=30 4/5=30"
+}
+
+test "an amount for all later doesn't charge again for a part that's been cleared" {
+  var row = split_rent()
+  row.mark_paid(row.on("2027-02-01"))
+  row.clear_before(day("2027-02-08"))
+  expect row.summary() == "1/1=900 2/20=400 3/1=900 4/1=900"
+  row.overtype(day("2027-01-01"), 950, :this_and_later)
+  expect row.summary() == "1/1=950 2/20=450 3/1=950 4/1=950"
+}
+
+test "a new rule can't go back over what's been cleared, or replace what's overdue before it" {
+  var row = rent()
+  row.pay("2027-02-01")
+  row.clear_before(day("2027-02-08"))
+  expect row.reschedule(
+    rule("2027-02-01", each(Repeat.all)),
+    day("2027-02-08"),
+  ) fails StartsTooEarly { must_follow: day("2027-02-01") }
+
+  row.reschedule(rule("2027-02-02", :quarterly), day("2027-02-08"))
+  expect row.summary() == "1/1=900 2/2=900"
+}
+
+test "a one-off that's cleared is spent only when nothing is left from an earlier rule" {
+  var row = rent()
+  row.pay("2027-02-01")
+  row.reschedule(rule("2027-02-05", :once), today)
+  row.pay("2027-02-05")
+  row.clear_before(day("2027-02-08"))
+  expect row.summary() == "1/1=900" and not row.is_spent()
+  expect row.remaining_schedule(today) is none
+
+  row.pay("2027-01-01")
+  row.clear_before(day("2027-02-08"))
+  expect row.summary() == "" and row.is_spent()
+}
+
+test "a rule whose very last occurrence is cleared still owes those before it" {
+  var row = rent()
+  row.move(row.on("2027-02-01"), day("2027-01-07"), 900)
+  row.reschedule(rule("9999-11-01", :monthly), today)
+  row.pay("9999-12-01")
+  row.clear_before(day("2027-01-11"))
+  expect row.occurrences(day("9999-12-31")).map(one => one.due) == [day("9999-11-01")]
+  expect json.decode<Row>(json.encode(row)) == row
+}
+
+test "a row that was saved before there was clearing opens as it was" {
+  saved = `{"name":"Rent","kind":"bill","amounts":{"initial":900.00,"changes":[]},`
+    + `"schedule":{"first":"2027-02-01","day":1,"repeat":"monthly","weekend":"stay"},`
+    + `"former":[{"due":"2027-01-05","date":"2027-01-05"}],`
+    + `"paid":{"2027-01-05":{"date":"2027-01-05","amount":900.00}},`
+    + `"moves":{"2027-02-01":{"own_day":"2027-02-01","unmarked":{"2027-02-20":400.00},`
+    + `"paid":[{"date":"2027-02-01","amount":500.00}]}}}`
+  expect json.decode<Row>(saved).summary() == "1/5=900P 2/1=500P 2/20=400 3/1=900 4/1=900"
+}

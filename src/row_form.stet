@@ -123,6 +123,7 @@ pub fn RowForm.revise(self, take listed: Row, today: Date) -> Row {
 }
 
 fn why_settled(listed: Row, due: Date) -> Str {
+  if listed.last_cleared == due { return "was cleared" }
   if listed.moves.get(due) is some(moved) {
     if not moved.is_any_paid() { return "was moved" }
     return if moved.unmarked.is_empty() { "is marked as paid" } else { "is partly paid" }
