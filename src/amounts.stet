@@ -87,6 +87,22 @@ pub fn Amounts.overtype(edit self, due: Date, amount: Amount, scope: Scope) {
   @changes.push(Change { due, amount, scope })
 }
 
+// Forgets what was typed for dates up to `last`, unless it still gives an amount to a later date,
+// or to one of `kept`.
+pub fn Amounts.forget_through(edit self, last: Date, kept: [Date]) {
+  claim every due: Date {
+    if due > last or kept.has(due) { @on(due) == (old self).on(due) }
+  }
+
+  claim every due: Date {
+    if due > last { @regular_on(due) == (old self).regular_on(due) }
+  }
+
+  var needed = Set.of(kept.filter_map(due => latest(@changes, due)))
+  if latest_regular(@changes, last) is some(regular) { needed.add(regular) }
+  @changes.retain(change => change.due > last or needed.has(change))
+}
+
 // Hands the amounts on to a new rule. `remaining` is what's left of the old one, unless it has run
 // out.
 pub fn Amounts.carry_over(edit self, remaining: Schedule?, after: Schedule) {

@@ -44,6 +44,7 @@ fn Row.forget(edit self, dues: [Date]) {
   @former.retain(slot => not gone.has(slot.due))
   @paid.retain((due, _) => not gone.has(due))
   @moves.retain((due, _) => not gone.has(due))
+  @amounts.forget_through(last, @former.map(slot => slot.due))
   @schedule = rest else @schedule
   @last_cleared = last
 }

@@ -76,7 +76,7 @@ pub type Row {
     @schedule == old @schedule and @former == old @former
   }
   claim every method except [clear_before, forget] { @last_cleared == old @last_cleared }
-  claim every method except [reschedule, overtype, overtype_part] {
+  claim every method except [reschedule, overtype, overtype_part, clear_before, forget] {
     identical(@amounts, old @amounts)
   }
   claim every method { @kind == old @kind }

@@ -401,3 +401,29 @@ test "a row that was saved before there was clearing opens as it was" {
     + `"paid":[{"date":"2027-02-01","amount":500.00}]}}}`
   expect json.decode<Row>(saved).summary() == "1/5=900P 2/1=500P 2/20=400 3/1=900 4/1=900"
 }
+
+test "what was typed for cleared occurrences isn't saved, unless another still has that amount" {
+  var row = Row.new("Food", :bill, 100, rule("2027-01-01", :weekly))
+  row.overtype(day("2027-01-01"), 101, :this_and_later)
+  row.overtype(day("2027-01-08"), 102, :just_this)
+  row.overtype(day("2027-01-22"), 0, :this_and_later)
+  row.overtype(day("2027-01-29"), 103, :this_and_later)
+  row.overtype(day("2027-01-29"), 104, :just_this)
+  row.pay("2027-01-01")
+  row.pay("2027-01-29")
+  row.clear_before(day("2027-02-01"))
+  expect row.summary().starts_with("1/8=102 1/15=101 2/5=103 2/12=103 ")
+  expect row.amounts.is_overtyped(day("2027-01-08"))
+  saved = json.encode(row)
+  expect not saved.contains("2027-01-22") and not saved.contains("104")
+}
+
+test "a one-off that's been cleared has no amount to lose when it's given a new date" {
+  var row = Row.new("Vet", :bill, 80, rule("2027-01-01", :once))
+  row.overtype(day("2027-01-01"), 90, :this_and_later)
+  row.pay("2027-01-01")
+  row.clear_before(day("2027-01-04"))
+  expect row.amounts_in_use().is_empty()
+  row.reschedule(rule("2027-02-01", :once), today)
+  expect row.summary() == "2/1=90"
+}
