@@ -1,6 +1,7 @@
 // Everything that a household has entered.
 import json { Json }
 import time { Date }
+import ./dates
 import ./money { Amount, Balance }
 import ./row { Occurrence, Payment, Row }
 import ./schedule { Slot }
@@ -133,4 +134,46 @@ spec fn has_paid_what_went(before: Row, after: Row) -> Bool {
 
 spec fn times_paid(listed: Row, one: Occurrence) -> Int {
   listed.payments(one.due).count(payment => payment == one.payment())
+}
+
+// Clears the payments and skips from before this week, and the one-offs that have nothing else.
+// Returns the line that each row that's left had before.
+pub fn Budget.clear_past(edit self, today: Date) -> List<Size> {
+  claim @balance == old @balance and @cushion == old @cushion
+
+  // The rows that are left keep their order, and all but their past.
+  claim result.size == @rows.size and every at in 1..result.size { result[at - 1] < result[at] }
+  claim every at, line in result {
+    line < (old @rows).size and row.is_cleared_before((old @rows)[line], @rows[at], today.monday())
+  }
+
+  // A row only goes if it's a one-off, and takes nothing with it that's owed or isn't past.
+  claim every line, listed in old @rows {
+    result.has(line) or (listed.schedule.repeat is :once and is_all_past(listed, today))
+  }
+
+  var rows = List<Row>(), lines = List<Size>()
+  for line, listed in @rows {
+    var cleared = copy listed
+    cleared.clear_before(today.monday())
+    if cleared.is_spent() { continue }
+    rows.push(cleared)
+    lines.push(line)
+  }
+
+  @rows = rows
+  lines
+}
+
+// Returns whether the row has only payments and skips, and all of them are in earlier weeks.
+spec fn is_all_past(listed: Row, today: Date) -> Bool {
+  has_only_past_payments = every due: Date {
+    every payment in listed.payments(due) { dates.week_of(payment.date) < dates.week_of(today) }
+  }
+
+  has_only_past_payments and every slot: Slot {
+    if listed.owed_on(slot.due, slot.date) is some(amount) {
+      amount == 0 and dates.week_of(slot.date) < dates.week_of(today)
+    }
+  }
 }

@@ -69,3 +69,21 @@ test "a balance that includes what's due marks just the parts whose days have co
   budget.toggle_first(0)
   expect budget.balance == 112
 }
+
+test "clearing takes just the one-offs that have nothing left, and leaves the balance" {
+  var budget = Budget { balance: 100, cushion: 10 }
+  for (name, due, amount) in [
+    ("Paid", "2027-01-03", Money(5)),
+    ("Paid on Monday", "2027-01-04", Money(5)),
+    ("Skipped", "2027-01-03", Money(0)),
+    ("Overdue", "2027-01-03", Money(5)),
+    ("Far off", "2040-01-01", Money(0)),
+  ] {
+    at = budget.add(Row.new(name, :bill, amount, rule(due, :once)))
+    if name.starts_with("Paid") { budget.toggle_first(at) }
+  }
+
+  expect budget.clear_past(day(each("2027-01-04", "2027-01-10"))) == [1, 3, 4]
+  expect budget.rows.map(listed => listed.name) == ["Paid on Monday", "Overdue", "Far off"]
+  expect (budget.balance, budget.cushion) == (90, 10)
+}

@@ -215,13 +215,13 @@ fn Household.take_step(edit self, step: Step) -> Bool {
     :toggle_paid(_, _) | :overtype(_, _, _, _) | :move(_, _, _) | :edit_row(_, _) | :delete(_)
       if count == 0 => {}
     :toggle_paid(which_row, which) => {
-      entry = @model.pick(which_row % count, which)
+      entry = @model.pick(which_row % count, which) else return false
       @go_to(which_row % count, entry)
       _ = @press(" ")
       @model.toggle_paid(which_row % count, entry)
     }
     :overtype(which_row, which, cents, scope) => {
-      entry = @model.pick(which_row % count, which)
+      entry = @model.pick(which_row % count, which) else return false
       @go_to(which_row % count, entry)
       if entry.paid_cents is not none {
         expect @press("1").contains("That's marked as paid.")
@@ -233,8 +233,10 @@ fn Household.take_step(edit self, step: Step) -> Bool {
       expect shown.contains("can't be for all later")
       _ = @press(escape)
     }
-    :move(which_row, which, move) =>
-      @move(which_row % count, @model.pick(which_row % count, which), move)
+    :move(which_row, which, move) => {
+      entry = @model.pick(which_row % count, which) else return false
+      @move(which_row % count, entry, move)
+    }
     :skip(which_row, which) => return @take_step(:overtype(which_row, which, 0, :just_this))
     :edit_row(which_row, typed) => return @edit_row(which_row % count, typed)
     :add(kind, cents, drawn) => @add(kind, cents, drawn.rule())

@@ -31,18 +31,21 @@ type Step =
   | move_date(Draw)  // It keeps the repeat that the row has.
   | move_money(which: u8, Move)
   | mark_included
+  | clear
   | wait(days: u8)
 
 // Money goes so many days from today, or else to its own day. It's so many quarters, or else all.
 pub data Move { weeks: Nearby?, days: Few, quarters: Few }
 
 // A split occurrence has an entry for each part, and those that are unmarked have `part_cents`.
+// One that's cleared is only hidden, so it goes on counting as a payment, which for a skip is of 0.
 pub data Entry {
   due: Date,
   own_day: Date,
   date: Date,
   paid_cents: Int? = none,
   part_cents: Int? = none,
+  is_cleared: Bool = false,
 }
 
 pub data Typed { due: Date, cents: Int }
@@ -144,7 +147,9 @@ fn RowModel.sign(self) -> Int {
 }
 
 pub fn RowModel.shown(self, last: Date) -> List<Entry> {
-  @entries.filter(entry => entry.date <= last).sorted_by(entry => (entry.date, entry.due))
+  @entries
+    .filter(entry => entry.date <= last and not entry.is_cleared)
+    .sorted_by(entry => (entry.date, entry.due))
 }
 
 // Lists what isn't paid or skipped, up to this day.
@@ -233,6 +238,19 @@ pub fn RowModel.move(edit self, entry: Entry, to: Date?, cents: Int) {
   moved = Entry { ..entry, date: to else entry.own_day, part_cents: cents }
   @replace(entry, [Entry { ..entry, part_cents: @cents(entry) - cents }, moved])
   @fit(entry.due)
+}
+
+// Returns how many payments and skips went.
+fn RowModel.clear(edit self, monday: Date) -> (Int, Int) {
+  past =
+    @shown(plus(monday, -1)).filter(entry => entry.paid_cents is not none or @cents(entry) == 0)
+  for entry in past {
+    at = @entries.find(entry) else panic("it's shown")
+    @entries[at] = Entry { ..entry, paid_cents: @cents(entry), is_cleared: true }
+  }
+
+  skips = past.count(entry => entry.paid_cents is none)
+  (past.size - skips, skips)
 }
 
 // Lists the due dates of the payments, the past skips, and what's moved from a day that has passed.
@@ -359,9 +377,9 @@ pub fn Model.add(edit self, take added: RowModel) {
   @rows.sort_by(listed => listed.kind is :bill)
 }
 
-pub fn Model.pick(self, at: Size, which: Int) -> Entry {
+pub fn Model.pick(self, at: Size, which: Int) -> Entry? {
   shown = @rows[at].shown(@last_day())
-  shown[which % shown.size]
+  if shown.is_empty() { none } else { shown[which % shown.size] }
 }
 
 pub fn Model.toggle_paid(edit self, at: Size, entry: Entry) {
@@ -373,6 +391,24 @@ pub fn Model.mark_included(edit self) {
   for edit listed in @rows {
     for entry in listed.open_entries(@today) { _ = listed.toggle_paid(entry) }
   }
+}
+
+// Returns how many payments, skips and rows went.
+pub fn Model.clear(edit self) -> (Int, Int, Int) {
+  monday = plus(@today, 1 - @today.weekday())
+  var payments = 0, skips = 0
+  for edit listed in @rows {
+    (its_payments, its_skips) = listed.clear(monday)
+    payments += its_payments
+    skips += its_skips
+  }
+
+  count = @rows.size
+  @rows.retain(listed => {
+    listed.rule.repeat is not :once or listed.entries.any(entry => not entry.is_cleared)
+  })
+
+  (payments, skips, count - @rows.size)
 }
 
 // Each day from today on, and its balance in cents.
@@ -487,19 +523,23 @@ test "the calendar agrees with a plain model" (
     _ = budget.add(Row.new("", kind, amount(cents), rule.schedule()))
   }
 
-  for (at, step) in steps {
+  for (position, step) in steps {
+    if budget.rows.is_empty() { break }
+    at = position % budget.rows.size
     shown = budget.rows[at].occurrences(model.last_day())
     match step {
       :toggle_paid(which) => {
-        model.toggle_paid(at, model.pick(at, which))
+        model.toggle_paid(at, model.pick(at, which) else continue)
         budget.toggle_paid(at, shown[which % shown.size])
       }
       :overtype(which, typed, scope) => {
-        (entry, one) = (model.pick(at, which), shown[which % shown.size])
+        entry = model.pick(at, which) else continue
+        one = shown[which % shown.size]
         type_in_both(edit model.rows[at], edit budget.rows[at], entry, one, typed, scope)
       }
       :move_money(which, move) => {
-        (entry, one) = (model.pick(at, which), shown[which % shown.size])
+        entry = model.pick(at, which) else continue
+        one = shown[which % shown.size]
         move_both(edit model.rows[at], edit budget.rows[at], entry, one, move, model.today)
       }
       :change_rule(drawn) =>
@@ -511,6 +551,10 @@ test "the calendar agrees with a plain model" (
       :mark_included => {
         budget.mark_included(model.today)
         model.mark_included()
+      }
+      :clear => {
+        _ = budget.clear_past(model.today)
+        _ = model.clear()
       }
       :wait(days) => model.today = min(plus(model.today, days % 40), latest_today)
     }
@@ -534,6 +578,7 @@ type CloseStep =
   | change_rule(Nearby, Repeat)
   | move_date(Nearby)
   | move_money(Few, Move)
+  | clear(days_later: Nearby)
 
 // Two of these are month ends, and several are whole weeks apart.
 const nearby_starts: [Offset; 10] = [0, 7, 28, 30, 31, 40, 58, 59, 84, 100]
@@ -543,9 +588,13 @@ pub fn nearby_rule(start: Nearby, repeat: Repeat, is_month_end: Bool = false) ->
 }
 
 // A slip can leave a wrong amount on a day when nothing is due, which only shows if a later repeat
-// reaches that day. So this looks at every day that a new rule could be due on.
+// reaches that day. So this looks at every day that a new rule could be due on, which is
+// never by a due date that's been cleared.
 fn expect_same_amounts(model: RowModel, listed: Row) {
-  for date in model.rule.first.through(day("2027-06-30")) {
+  after_cleared =
+    model.entries.last_where(entry => entry.is_cleared).map(entry => plus(entry.due, 1))
+  for date in max(model.rule.first, after_cleared else model.rule.first)
+      .through(day("2027-06-30")) {
     expect (date, listed.amounts.on(date).units) == (date, model.cents_due(date))
   }
 
@@ -565,6 +614,8 @@ test "long histories of one row, on a few dates, agree with the model on every d
     shown = listed.occurrences(day("2028-12-31"))
     entries = model.shown(day("2028-12-31"))
     match step {
+      :toggle_paid(_) | :type_one(_) | :type_later(_) | :skip(_, _) | :move_money(_, _)
+        if entries.is_empty() => {}
       :toggle_paid(which) => {
         one = shown[which % shown.size]
         if one.is_paid { listed.mark_unpaid(one) } else { listed.mark_paid(one) }
@@ -584,6 +635,11 @@ test "long histories of one row, on a few dates, agree with the model on every d
         move_both(edit model, edit listed, entry, one, move, today)
       }
       :wait(days) => today = plus(today, days)
+      :clear(days_later) => {
+        today = plus(today, days_later)
+        listed.clear_before(today.monday())
+        _ = model.clear(today.monday())
+      }
       :change_rule(start, new_repeat) =>
         change_both(edit model, edit listed, nearby_rule(start, new_repeat), today)
       :move_date(start) =>
