@@ -17,6 +17,7 @@ pub table Refusal   | message: Str {
   already_paid      | "That's marked as paid. To change it, unmark it with Space."
   skipped           | "That's skipped, so there's nothing to move."
   balance_too_large | "That would take the balance to a billion."
+  nothing_to_clear  | "There's nothing to clear."
 }
 
 pub type App {
@@ -88,13 +89,14 @@ pub fn App.go_to_overdue(edit self) {
   @cursor.nth = @cell().find(one) else panic("it's in its own week")
 }
 
-// Every change to the budget goes through here. One that fails leaves it as it was.
-fn App.change<E>(edit self, apply: fn(edit Budget) fails E) {
+// Every change to the budget goes through here. One that fails leaves it as it was. `row` is the
+// new line of the cursor's row, if that changes.
+fn App.change<E>(edit self, apply: fn(edit Budget) fails E, row: Size? = none) {
   var changed = copy @sheet.budget
   apply(edit changed)
   if changed == @sheet.budget { return }
   @history.push((Frozen.of(@sheet.budget), @row_ids, @cursor))
-  @lay_out(changed, @sheet.today)
+  @lay_out(changed, @sheet.today, row)
   @revision += 1
 }
 
@@ -254,6 +256,15 @@ pub fn App.delete_row(edit self) {
   index = @cursor.row
   @change((edit changed) => _ = changed.rows.remove(index))
   _ = @row_ids.remove(index)
+}
+
+// If the cursor's row goes, the cursor goes to the next that's left, or else to the last.
+pub fn App.clear_past(edit self) {
+  var cleared = copy @sheet.budget
+  lines = cleared.clear_past(@sheet.today)
+  row = lines.count(line => line < @cursor.row)
+  @change((edit changed) => changed = copy cleared, row)
+  @row_ids = lines.map(line => @row_ids[line])
 }
 
 pub fn App.toggle_paid(edit self) {

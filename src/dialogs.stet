@@ -12,6 +12,7 @@ import ./money
 import ./move_form { MoveForm }
 import ./row { Occurrence, Row }
 import ./row_form { RowForm }
+import ./sheet { Clearable }
 
 const width = 66
 const confirm_help = "y save   Esc cancel"
@@ -24,6 +25,7 @@ pub type Content =
   | edit_row(RowForm)
   | confirm(Revision)
   | delete_row
+  | clear(Clearable)
   | overtype(Overtyping)
   | move(MoveForm)
   | balance(BalanceForm)
@@ -39,6 +41,11 @@ pub data Dialog { content: Content, mistake: Mistake? = none }
 
 // Draws the dialog, and returns true when it should close.
 pub fn Dialog.show(edit self, edit state: App, room: Room) -> Bool {
+  // In another week there's something else to clear, so it has to ask about that.
+  if @content is :clear(past) and past.monday != state.sheet.today.monday() {
+    @content = :clear(state.sheet.clearable() else return true)
+  }
+
   var is_done = false
   ui.dialog("dialog", @title(room), width: :fixed(width), () => ui.column(padding: (1, 0), () => {
     is_done = @show_content(edit state, room) catch mistake {
@@ -61,6 +68,7 @@ fn Dialog.title(self, room: Room) -> Text {
     :confirm(revision) if revision.fits(room) => "Save it anyway?"
     :confirm(_) => "Enlarge the screen, or press Esc"
     :delete_row => "Delete this row?"
+    :clear(past) => "Clear the past before {dates.long(past.monday)}?"
     :overtype(cell) => "{cell.name} on {dates.long(cell.occurrence.date)}"
     :move(form) => "Move {form.name} from {dates.long(form.occurrence.date)}"
     :balance(_) => "What's in the account now"
@@ -75,6 +83,7 @@ fn Dialog.help(self) -> Str {
       "Enter save   Tab next field   ←→ choose   Esc cancel"
     :confirm(_) => confirm_help
     :delete_row => "y delete   Esc keep"
+    :clear(_) => "y clear   Esc keep"
     :overtype(cell) if cell.is_part => "Enter just this part   Esc cancel"
     :overtype(_) => "Enter just this one   l this and all later   Esc cancel"
     :move(_) => "Enter move   Tab next field   Esc cancel"
@@ -123,6 +132,11 @@ fn Dialog.show_content(edit self, edit state: App, room: Room) -> Bool {
       )
       if not ui.is_pressed(:char('y')) { return false }
       state.delete_row()
+    }
+    :clear(past) => {
+      ui.text("Payments: {past.payments}   Skips: {past.skips}   Rows: {past.rows}")
+      if not ui.is_pressed(:char('y')) { return false }
+      state.clear_past()
     }
     :overtype(cell) => {
       scope = cell.show() else return false

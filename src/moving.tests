@@ -269,6 +269,6 @@ test "the help has the key for moving, and is still two lines" {
   expect Desk(household("2027-01-04"))
     .press("")
     .ends_with(
-      "Space paid m move it d days t tightest o overdue\na add bill i add income b balance e edit x delete q quit"
+      "Space paid m move it d days t tightest o overdue\na add bill i add income b balance e edit x delete c clear q quit"
     )
 }

@@ -65,6 +65,20 @@ pub fn Sheet.cell(self, row: Size, week: Week) -> [Occurrence] {
   line[start..end]
 }
 
+// How much clearing the past before this Monday would take away.
+pub data Clearable { monday: Date, payments: Size, skips: Size, rows: Size }
+
+// Returns none if there's nothing to clear.
+pub fn Sheet.clearable(self) -> Clearable? {
+  monday = @today.monday()
+  payments = @lines.sum(line => line.count(one => one.date < monday and one.is_paid))
+  skips =
+    @lines.sum(line => line.count(one => one.date < monday and not one.is_paid and one.amount == 0))
+  var cleared = copy @budget
+  rows = @budget.rows.size - cleared.clear_past(@today).size
+  if payments + skips + rows == 0 { none } else { Clearable { monday, payments, skips, rows } }
+}
+
 pub fn Sheet.is_overdue(self, one: Occurrence) -> Bool { one.is_overdue(@today) }
 
 pub fn Sheet.overdue_count(self) -> Int { @lines.sum(line => line.count(one => @is_overdue(one))) }

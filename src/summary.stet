@@ -53,10 +53,13 @@ pub fn outlook(sheet: Sheet) {
 
 // Describes the row that the cursor is on, and the occurrence if there is one.
 pub fn selection(state: App, refusal: app.Refusal?) {
+  if state.has_rows() {
+    ui.label("{state.selected_row().name}: {state.selected_row().schedule.description()}")
+  }
+
+  if refusal is some(reason) { return ui.label(reason.message, style: warning) }
   if not state.has_rows() { return }
   listed = state.selected_row()
-  ui.label("{listed.name}: {listed.schedule.description()}")
-  if refusal is some(reason) { return ui.label(reason.message, style: warning) }
   one = state.selected() else return ui.label(empty_cell(state))
   count = state.cell().size
   position = if count > 1 { " ({state.cursor.nth + 1} of {count}, Tab for the next)" } else { "" }

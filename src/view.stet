@@ -85,7 +85,7 @@ fn help(state: App) {
       ("d", "days"),
       ("t", "tightest"),
     ]
-    changing.extend([("e", "edit"), ("x", "delete")])
+    changing.extend([("e", "edit"), ("x", "delete"), ("c", "clear")])
   }
 
   if state.sheet.oldest_overdue() is not none { moving.push(("o", "overdue")) }
@@ -126,6 +126,13 @@ fn Screen.start_overtyping(edit self, first_key: Char?) {
   @open(:overtype(dialogs.Overtyping { name, occurrence, is_part, typed }))
 }
 
+fn Screen.start_clearing(edit self) {
+  match @app.sheet.clearable() {
+    some(past) => @open(:clear(past))
+    none => @refusal = :nothing_to_clear
+  }
+}
+
 fn row_keys(edit screen: Screen) {
   for key in "0123456789.$".chars {
     if ui.is_pressed(:char(key)) { screen.start_overtyping(key) }
@@ -150,6 +157,7 @@ fn budget_keys(edit screen: Screen) {
   if ui.is_pressed(:char('a')) { screen.open(:new_row(RowForm.new(:bill))) }
   if ui.is_pressed(:char('i')) { screen.open(:new_row(RowForm.new(:income))) }
   if ui.is_pressed(:char('b')) { screen.open(:balance(BalanceForm.new())) }
+  if ui.is_pressed(:char('c')) { screen.start_clearing() }
   if ui.is_pressed(:char('u')) { screen.app.undo() }
 }
 

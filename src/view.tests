@@ -618,7 +618,7 @@ test "the help lists the keys that work now" {
   var driver = Driver(Budget {})
   expect driver.press("").contains("\na add bill i add income b balance q quit")
   expect driver.press("aGas\t5\t\t2027-01-05\r").contains(
-    "t tightest o overdue\na add bill i add income b balance e edit x delete u undo q quit"
+    "t tightest o overdue\na add bill i add income b balance e edit x delete c clear u undo q quit"
   )
 }
 
