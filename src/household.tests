@@ -47,6 +47,7 @@ type Step =
   | set_balance(Cents, is_included: Bool)
   | set_cushion(Cents)
   | wait(days: Nearby)
+  | clear(Few)
   | undo
   | restart
 
@@ -207,6 +208,28 @@ fn Household.set_balance(edit self, cents: Int, is_included: Bool) {
   if is_included { @model.mark_included() }
 }
 
+// The cursor starts on this row, in the calendar's first week.
+fn Household.clear(edit self, at: Size) {
+  @go_to_row(at)
+  _ = @press(left.repeat(@screen.app.cursor.week - @screen.app.sheet.first_week()))
+  var above = Model { ..@model, rows: copy @model.rows.first_items(at) }
+  _ = above.clear()
+
+  (payments, skips, rows) = @model.clear()
+  shown = @press("c")
+  if payments + skips + rows == 0 {
+    expect shown.contains("There's nothing to clear.")
+    return
+  }
+
+  expect shown.contains("Clear the past before {dates.long(@model.today.monday())}?")
+  expect shown.contains("Payments: {payments} Skips: {skips} Rows: {rows} ")
+  _ = @press("y")
+  oldest = @model.rows.flat_map(listed => listed.shown(@model.today)).map(entry => entry.date).min()
+  expect dates.monday_of(@screen.app.cursor.week) == (oldest else @model.today).monday()
+  expect @screen.app.cursor.row == min(above.rows.size, max(@model.rows.size - 1, 0))
+}
+
 // Takes a step in both, and returns whether it's one that can be undone.
 fn Household.take_step(edit self, step: Step) -> Bool {
   before = copy @model
@@ -255,6 +278,7 @@ fn Household.take_step(edit self, step: Step) -> Bool {
       @screen.app.set_today(@model.today)
       return false
     }
+    :clear(which_row) => @clear(which_row % max(count, 1))
     :undo => {
       _ = @press("u")
       if @past.pop() is some(earlier) { @model = Model { ..earlier, today: before.today } }
@@ -342,6 +366,29 @@ test "a row whose money is moved again and again agrees with the plain model" (
   for (money_moves, other, typed) in rounds {
     for step in money_moves.map(((which, move)) => Step.move(0, which, move))
         + [other, :edit_row(0, typed)] {
+      before = copy household.model
+      if household.take_step(step) { household.past.push(before) }
+      model.expect_agreement(household.model, household.screen.app.sheet)
+    }
+  }
+}
+
+// Each round pays or skips something, and clears it later, so the other steps meet a cleared row.
+test "a row that's cleared again and again agrees with the plain model" (
+  repeat: Repeat,
+  weekend: Weekend,
+  rounds: [((Few, Move)?, Few, Bool, Nearby, Step, Edit?); 4],
+) {
+  var household = Household()
+  household.past.push(household.model)
+  household.add(:bill, 10_000, Rule { ..model.nearby_rule(0, repeat), weekend })
+  for (money_move, which, is_paid, days, other, typed) in rounds {
+    var steps = List<Step>()
+    if money_move is some((moved, move)) { steps.push(:move(0, moved, move)) }
+    steps.push(if is_paid { :toggle_paid(0, which) } else { :skip(0, which) })
+    steps.extend([Step.wait(days), :clear(0), other])
+    if typed is some(form) { steps.push(:edit_row(0, form)) }
+    for step in steps {
       before = copy household.model
       if household.take_step(step) { household.past.push(before) }
       model.expect_agreement(household.model, household.screen.app.sheet)

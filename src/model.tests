@@ -264,11 +264,13 @@ pub fn RowModel.settled(self, today: Date) -> List<Date> {
     .map(entry => entry.due)
 }
 
-// What's to come is whatever follows all that was settled when the form was opened.
+// What's to come is whatever follows all that was settled when the form was opened. For a yearly
+// row, that can be later than any entry.
 pub fn RowModel.overtype_all_to_come(edit self, cents: Int, settled: [Date]) {
-  first = @entries.first_where(entry => settled.all(due => due < entry.due))
+  first = @entries.first_where(entry => settled.all(due => due < entry.due))?.due
+    else @rule.next_due(plus(settled.max() else panic("it has an entry"), 1))
     else panic("the form gave it a date")
-  @overtype(first.due, cents, :this_and_later)
+  @overtype(first, cents, :this_and_later)
 }
 
 // Gives the first occurrence's amounts to the new rule's first, the second's to its second, and so
