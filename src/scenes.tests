@@ -2,11 +2,11 @@
 import json
 import extra/tui
 import server/scenarios {
-  HostProcess, becomes_true, power_loss, read_file, remove_file, set_disk_fault, start_command,
-  wait, write_file,
+  HostProcess, becomes_true, move_clock, power_loss, read_file, remove_file, set_disk_fault,
+  start_command, wait, write_file,
 }
 import ./budget { Budget }
-import ./helpers { rule }
+import ./helpers { day, rule }
 import ./main
 import ./row { Row }
 
@@ -224,5 +224,50 @@ test "left running, it moves on at the local midnight" {
     press(running, "aGas\t40\t\t2027-03-01\r", "Mon 1 Mar 2027  ")
     wait(1h)
     press(running, "", "Tue 2 Mar 2027  1 overdue")
+  })
+}
+
+// It's a weekly bill that has been paid up to this day.
+fn paid_for_years(last: Str) -> Text {
+  var budget = Budget { rows: [Row.new("Food", :bill, 100, rule("2017-01-02", :weekly))] }
+  budget.mark_included(day(last))
+  json.encode(budget)
+}
+
+test "ten years of payments leave the file when they're cleared, and not before" {
+  scenarios.run(main.main, autostart: false, () => {
+    move_clock(24h * -54)
+    before = paid_for_years("2027-01-06")
+    write_file("budget.json", before)
+    running = start_copy()
+    press(running, "c", "Payments: 522   Skips: 0   Rows: 0")
+    expect screen_of(running).contains("Wed 6 Jan 2027")
+    running.type_text("\x1b")
+    wait(5s)
+    expect read_file("budget.json") == before
+
+    running.type_text("cyq")
+    expect running.wait_for_exit(5s) == 0
+    expect read_file("budget.json") is some(after) and after.size * 10 < before.size
+    restarted = start_copy()
+    press(restarted, "c", "There's nothing to clear.")
+    expect screen_of(restarted).contains("100.00✓") and not screen_of(restarted).contains("overdue")
+  })
+}
+
+test "clearing doesn't overwrite what another copy saved while it was asking" {
+  scenarios.run(main.main, autostart: false, () => {
+    write_file("budget.json", paid_for_years("2027-03-01"))
+    first = start_copy()
+    second = start_copy()
+    press(second, "c", "Payments: 530 ")
+    press(first, add_rent, "Rent: monthly")
+    press(second, "y", "Your change wasn't saved")
+    expect budget_on_disk().map(budget => budget.rows.map(listed => listed.paid.size)) == [531, 0]
+
+    press(second, "\x1bcyc", "There's nothing to clear.")
+    wait(3s)
+    press(first, "c", "There's nothing to clear.")
+    expect names_on_disk() == ["Food", "Rent"]
   })
 }

@@ -88,7 +88,15 @@ fn a_huge_budget() {
     ("e\t\t\x1b[C", " Jan 2999 will be dropped."),
     ("\r", "Tithe: every 2 weeks"),
   ])
-  run_through([("", "Safe to spend today 5,000.00")])
+  run_through([
+    ("", "Safe to spend today 5,000.00"),
+    ("c", "Clear the past before"),
+    ("yc", "There's nothing to clear."),
+  ])
+
+  // The two things that were unmarked are all that's left of the past.
+  run_through([("", " 2 overdue"), ("", "Safe to spend today 5,000.00")])
+  if io.read("budget.json").size > 1_000_000 { panic("the file still has what was cleared") }
 }
 
 fn main() {
