@@ -16,8 +16,12 @@ pub type Parts {
 }
   // There's always a part, and one of 0.00 is the only one. A file is tested against these.
   claim @unmarked.size + @paid.size > 0 or @cleared > 0
-  claim every _, amount in @unmarked { amount > 0 or not @is_split() }
-  claim every payment in @paid { payment.amount > 0 or not @is_split() }
+  claim every _, amount in @unmarked {
+    amount > 0 or (@unmarked.size + @paid.size == 1 and @cleared == 0)
+  }
+  claim every payment in @paid {
+    payment.amount > 0 or (@unmarked.size + @paid.size == 1 and @cleared == 0)
+  }
 
   claim every method except [clear_before] { @cleared == old @cleared }
 
