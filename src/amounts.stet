@@ -2,7 +2,7 @@
 import json { Json }
 import time { Date }
 import ./money { Amount }
-import ./schedule { Schedule }
+import ./schedule { Schedule, Slot }
 
 part proofs/amounts
 
@@ -89,16 +89,16 @@ pub fn Amounts.overtype(edit self, due: Date, amount: Amount, scope: Scope) {
 
 // Forgets what was typed for dates up to `last`, unless it still gives an amount to a later date,
 // or to one of `kept`.
-pub fn Amounts.forget_through(edit self, last: Date, kept: [Date]) {
+pub fn Amounts.forget_through(edit self, last: Date, kept: [Slot]) {
   claim every due: Date {
-    if due > last or kept.has(due) { @on(due) == (old self).on(due) }
+    if due > last {
+      @on(due) == (old self).on(due) and @regular_on(due) == (old self).regular_on(due)
+    }
   }
 
-  claim every due: Date {
-    if due > last { @regular_on(due) == (old self).regular_on(due) }
-  }
+  claim every slot in kept { @on(slot.due) == (old self).on(slot.due) }
 
-  var needed = Set.of(kept.filter_map(due => latest(@changes, due)))
+  var needed = Set.of(kept.filter_map(slot => latest(@changes, slot.due)))
   if latest_regular(@changes, last) is some(regular) { needed.add(regular) }
   @changes.retain(change => change.due > last or needed.has(change))
 }

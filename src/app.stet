@@ -260,6 +260,9 @@ pub fn App.delete_row(edit self) {
 
 // If the cursor's row goes, the cursor goes to the next that's left, or else to the last.
 pub fn App.clear_past(edit self) {
+  claim @sheet.budget.balance == (old @sheet).budget.balance
+  claim @sheet.budget.cushion == (old @sheet).budget.cushion
+
   var cleared = copy @sheet.budget
   lines = cleared.clear_past(@sheet.today)
   row = lines.count(line => line < @cursor.row)

@@ -153,7 +153,9 @@ pub fn Row.overtype_part(edit self, one: Occurrence, amount: Amount) {
   moved.overtype(one.date, amount)
   total = Amount.of(moved.total()) else fail TotalTooLarge {}
   @amounts.overtype(one.due, total, :just_this)
+  spec after = moved
   store(edit @moves, one.due, moved)
+  proof is_owed_as_stored(self, one.due, after)
 }
 
 // Makes each occurrence's amount the total of its parts.

@@ -7,7 +7,7 @@ import ./money { Amount, Money }
 import ./parts { Parts }
 import ./schedule { Repeat, Schedule, Slot }
 
-part clearing, moves, proofs/row
+part clearing, moves, proofs/clearing, proofs/row
 
 pub type Kind = income | bill
 
@@ -372,6 +372,12 @@ fn Row.split_schedule(self, today: Date) -> (List<Slot>, Schedule?) {
 
 // This is Schedule.split_after, without what's been cleared.
 fn Row.split_rule_after(self, date: Date) -> (List<Slot>, Schedule?) {
+  claim schedule.is_by_due(result.0)
+  claim every slot in result.0 { @rule_gives(slot) and @schedule.first <= slot.due <= date }
+  claim every slot: Slot {
+    if @rule_gives(slot) and slot.due <= date { result.0.has(slot) }
+  }
+
   (passed, rest) = @schedule.split_after(date)
   (passed.filter(slot => is_after(slot.due, @last_cleared)), rest)
 }

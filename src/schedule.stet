@@ -202,7 +202,10 @@ pub fn Schedule.split_after(self, date: Date) -> (List<Slot>, Schedule?) {
   }
 
   claim if result.1 is some(rest) {
-    rest.first > date and rest.repeat == @repeat and rest.weekend == @weekend
+    rest.first > date
+      and rest.first >= @first
+      and rest.repeat == @repeat
+      and rest.weekend == @weekend
   }
 
   var slots = List<Slot>()

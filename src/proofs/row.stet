@@ -53,7 +53,7 @@ proof fn leaves_what_is_kept(listed: Row, handover: Handover, slot: Slot, today:
 proof fn settled_comes_first(listed: Row, first: Date, today: Date) {
   require listed.follows_settled(first, today)
   claim every due: Date { due < first or listed.follows_settled(due, today) }
-  claim every due, _ in listed.paid { due < first }
+  claim is_after(first, listed.last_cleared) and every due, _ in listed.paid { due < first }
   claim every due, moved in listed.moves {
     moved.paid.is_empty() or not listed.follows_settled(due, today)
   }
@@ -79,6 +79,7 @@ pub proof fn past_skips_are_settled(listed: Row, today: Date) {
 
 proof fn moved_money_stays(before: Row, after: Row, handover: Handover) {
   require after.schedule == handover.after,
+    is_after(handover.after.first, after.last_cleared),
     every due, _ in after.paid { due < handover.after.first }
   require every due, moved in before.moves {
     is_handed_over(due, moved, after.moves, handover, after.amounts)
@@ -93,6 +94,7 @@ proof fn moved_money_stays(before: Row, after: Row, handover: Handover) {
 
 proof fn one_move_stays(due: Date, moved: Parts, after: Row, handover: Handover) {
   require after.schedule == handover.after,
+    is_after(handover.after.first, after.last_cleared),
     every paid, _ in after.paid { paid < handover.after.first }
   require is_handed_over(due, moved, after.moves, handover, after.amounts)
   claim handover.drops(due, moved, after.amounts) or after.has_moved_money(handover, due, moved)
