@@ -101,5 +101,5 @@
   if it's still so at exit, the budget is printed in the same way. A change creates a missing file
   again.
 - A file isn't a budget if it has been edited so that a row's occurrences from earlier rules are
-  repeated, out of order, or not before its rule, or so that a move has no occurrence, or its parts
-  don't add up.
+  repeated, out of order, or not before what's left of its rule, or so that a move has no occurrence,
+  or its parts don't add up.

@@ -14,7 +14,8 @@ pub type Parts {
   // The sum of the paid parts that have been cleared. They still count toward the total.
   pub readonly cleared: Amount = 0,
 }
-  // There's always a part, and one of 0.00 is the only one. A file is tested against these.
+  // There's always a part, if only a cleared one, and one of 0.00 is the only one. A file is tested
+  // against these.
   claim @unmarked.size + @paid.size > 0 or @cleared > 0
   claim every _, amount in @unmarked {
     amount > 0 or (@unmarked.size + @paid.size == 1 and @cleared == 0)
