@@ -81,7 +81,8 @@
   that is marked as paid, and the balance stays as typed.
 - Deleting a row deletes its payments, and leaves the balance alone.
 - Clearing goes by the day on which a payment or a skip is shown, and not by its due date. What's
-  overdue stays, and so does its week.
+  overdue stays, and so does its week. If it was due before something that's cleared, the file then
+  lists it, so a row that's mostly overdue can take more room.
 - In clearing's counts, each paid part is one payment, and so is a skip that's marked as paid.
 - An occurrence with a cleared part is still split. If its last part falls to 0.00, that part goes,
   and isn't a skip. A one-off that's left empty in this way goes at the next clearing.
