@@ -1,10 +1,7 @@
 # Notes
 
 ## Open questions
-- **Should a row's form be able to go back over what's been cleared?** For now it can't. A cleared
-  occurrence stays settled, since a rule that began before it would charge for it again (rule 6).
-- **Does a cleared part still count toward its occurrence's total?** For now it does, so what's left
-  is still "part of" the whole bill, and an amount for all later doesn't charge the paid part again.
+None.
 
 ## Rules that must always hold
 1. Every day's balance is right to the cent, and a week's lowest balance is that of its worst day.
