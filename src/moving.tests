@@ -265,6 +265,89 @@ test "a new repeat that has the same due date keeps the move" {
   expect desk.listed() == "15 Feb 700.00, 22 Feb 500.00"
 }
 
+// It's a day later, with a balance of 50,000, and Rent is the only row.
+fn only_rent() -> Desk {
+  var desk = Desk(Budget { balance: 50_000, cushion: 500, rows: [household().rows[1]] })
+  desk.screen.app.set_today(day("2027-01-07"))
+  desk
+}
+
+// 200 of February's rent was paid on 7 January.
+fn partly_paid() -> Desk {
+  var desk = only_rent()
+  _ = desk.move("2027-02-15", "2027-01-07", "200")
+  expect desk.press(" ").contains("Safe to spend today 35,100.00")
+  desk
+}
+
+fn Desk.restart(edit self) {
+  @screen = Screen.new(json.decode_saved<Budget>(json.encode(@budget())), @screen.app.sheet.today)
+}
+
+// Lists what's unmarked of February's rent.
+fn Desk.owed_for_february(self) -> Text {
+  @screen.app.sheet.lines[0]
+    .filter(one => one.due == day("2027-02-15") and not one.is_paid)
+    .map(one => "{dates.day_and_month(one.date)} {money.format(one.amount)}")
+    .join(", ")
+}
+
+test "what a cut took from a partly paid bill is owed again after a rise, even after a restart" {
+  var desk = partly_paid()
+  expect desk.press_on("2027-01-15", "120l").contains("Safe to spend today 47,980.00")
+  expect desk.owed_for_february() == ""
+  desk.restart()
+
+  (typed, owed, safe) = each(
+    ("1200", "15 Feb 1,000.00", "35,100.00"),
+    ("1300", "15 Feb 1,100.00", "33,900.00"),
+    ("200", "", "47,100.00"),
+  )
+  shown = desk.press_on("2027-01-15", "{typed}l")
+  expect desk.owed_for_february() == owed
+  expect shown.contains("Safe to spend today {safe}")
+}
+
+test "it's owed again on the day of the last part to go" {
+  var desk = partly_paid()
+  _ = desk.move("2027-02-15", "2027-02-22", "300")
+  _ = desk.move("2027-02-15", "2027-02-18")
+  _ = desk.press_on("2027-01-15", "0l1200l")
+  expect desk.owed_for_february() == "18 Feb 1,000.00"
+}
+
+test "it's owed again if the cut only took it when it was unmarked" {
+  var desk = partly_paid()
+  _ = desk.press_on("2027-02-15", " ")
+  _ = desk.press_on("2027-01-15", "120l")
+  _ = desk.press_on("2027-02-15", " ")
+  expect desk.owed_for_february() == ""
+  _ = desk.press_on("2027-01-15", "1200l")
+  expect desk.owed_for_february() == "15 Feb 1,000.00"
+}
+
+test "nothing more is owed if we marked the last part ourselves, or typed 0 in it" {
+  var desk = partly_paid()
+  (keys, safe) = each((" ", "34,000.00"), ("0\r", "35,000.00"))
+  _ = desk.press_on("2027-02-15", keys)
+  expect desk.press_on("2027-01-15", "1300l").contains("Safe to spend today {safe}")
+  expect desk.owed_for_february() == ""
+}
+
+// The cut and the clearing can come in either order.
+fn owed_after_clearing(today: Str, keys: Str) -> Text {
+  var desk = partly_paid()
+  desk.screen.app.set_today(day(today))
+  _ = desk.press_on("2027-01-15", "{keys}1200l")
+  desk.owed_for_february()
+}
+
+test owed_after_clearing {
+  "2027-01-10", "120lcy" => "15 Feb 1,000.00"
+  "2027-01-11", "120lcy" => ""
+  "2027-01-11", "cy120l" => "15 Feb 1,000.00"
+}
+
 test "the help has the key for moving, and is still two lines" {
   expect Desk(household("2027-01-04"))
     .press("")
