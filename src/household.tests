@@ -215,7 +215,8 @@ fn Household.clear(edit self, at: Size) {
   var above = Model { ..@model, rows: copy @model.rows.first_items(at) }
   _ = above.clear()
 
-  (payments, skips, rows) = @model.clear()
+  var cleared = copy @model
+  (payments, skips, rows) = cleared.clear()
   shown = @press("c")
   if payments + skips + rows == 0 {
     expect shown.contains("There's nothing to clear.")
@@ -225,6 +226,7 @@ fn Household.clear(edit self, at: Size) {
   expect shown.contains("Clear the past before {dates.long(@model.today.monday())}?")
   expect shown.contains("Payments: {payments} Skips: {skips} Rows: {rows} ")
   _ = @press("y")
+  @model = cleared
   oldest = @model.rows.flat_map(listed => listed.shown(@model.today)).map(entry => entry.date).min()
   expect dates.monday_of(@screen.app.cursor.week) == (oldest else @model.today).monday()
   expect @screen.app.cursor.row == min(above.rows.size, max(@model.rows.size - 1, 0))

@@ -122,6 +122,8 @@ pub data RowModel {
   initial_cents: Int,
   for_all_later: List<Typed> = [],
   for_just_one: List<Typed> = [],
+  // The last part to go, of each partly paid occurrence that a cut has left with none unmarked.
+  cut_off: List<Entry> = [],
 }
 
 pub fn RowModel.new(kind: Kind, cents: Int, rule: Rule) -> RowModel {
@@ -169,7 +171,8 @@ fn RowModel.replace(edit self, entry: Entry, others: [Entry]) {
 
 // Makes an occurrence's parts add up to its amount, as far as those that are unmarked can.
 fn RowModel.fit(edit self, due: Date) {
-  parts = @parts(due)
+  parts = @parts(due) + @cut_off.filter(entry => entry.due == due)
+  @cut_off.retain(entry => entry.due != due)
   paid = parts.filter(entry => entry.paid_cents is not none)
   by_day = parts.filter(entry => entry.paid_cents is none).sorted_by(entry => entry.date)
   var change = @cents_due(due) - parts.sum(entry => @cents(entry))
@@ -183,6 +186,10 @@ fn RowModel.fit(edit self, due: Date) {
 
   if paid.is_empty() and unmarked.size <= 1 {
     unmarked = [Entry { ..(unmarked.first() else by_day[0]), part_cents: none }]
+  }
+
+  if unmarked.is_empty() and not by_day.is_empty() {
+    @cut_off.push(Entry { ..by_day[0], part_cents: 0 })
   }
 
   @entries = @entries.filter(entry => entry.due != due) + paid + unmarked
@@ -200,6 +207,7 @@ fn RowModel.toggle_paid(edit self, entry: Entry) -> Int {
   }
 
   @replace(entry, [toggled])
+  @cut_off.retain(other => other.due != entry.due)
   @fit(entry.due)
   @sign() * if is_paid { -cents } else { cents }
 }
@@ -217,7 +225,7 @@ pub fn RowModel.overtype(edit self, due: Date, cents: Int, scope: Scope) {
     }
   }
 
-  for entry in @entries.filter(entry => entry.part_cents is not none) { @fit(entry.due) }
+  for entry in @entries.filter(entry => entry.part_cents is not none) + @cut_off { @fit(entry.due) }
 }
 
 // Returns false if it's refused.
@@ -231,6 +239,7 @@ pub fn RowModel.type_in(edit self, entry: Entry, cents: Int, scope: Scope) -> Bo
   total = @parts(entry.due).sum(other => @cents(other)) - @cents(entry) + cents
   @replace(entry, [Entry { ..entry, part_cents: cents }])
   @overtype(entry.due, total, :just_this)
+  @cut_off.retain(other => other.due != entry.due)  // It wasn't a cut if we typed 0 in it.
   true
 }
 
@@ -249,6 +258,7 @@ fn RowModel.clear(edit self, monday: Date) -> (Int, Int) {
     @entries[at] = Entry { ..entry, paid_cents: @cents(entry), is_cleared: true }
   }
 
+  @cut_off = @cut_off.filter(gone => @parts(gone.due).any(entry => not entry.is_cleared))
   skips = past.count(entry => entry.paid_cents is none)
   (past.size - skips, skips)
 }
@@ -650,5 +660,57 @@ test "long histories of one row, on a few dates, agree with the model on every d
 
     expect_same_amounts(model, listed)
     expect listed.moves.is_empty() or json.decode<Row>(json.encode(listed)) == listed
+  }
+}
+
+// Amounts are in steps of 40, and a quarter of the bill is 25, so cuts often go below what's paid.
+type PartStep =
+  | toggle_paid(Few)
+  | type_later(Few)
+  | type_in_part(Few, Few)
+  | move(Few, Move)
+  | clear
+
+test "a partly paid bill that's cut and raised again and again agrees with the model" (
+  first_move: Move,
+  steps: [PartStep; 12],
+) {
+  rule = nearby_rule(0, :monthly)
+  var listed = Row.new("", :bill, 100, rule.schedule())
+  var model = RowModel.new(:bill, 10_000, rule)
+  var today = rule.first
+  (due, last) = (day("2027-02-01"), day("2028-12-31"))
+  for step in [PartStep.move(0, first_move), :toggle_paid(0)] + steps[..] {
+    shown = listed.occurrences(last).filter(one => one.due == due)
+    entries = model.shown(last).filter(entry => entry.due == due)
+    match step {
+      :type_later(typed) => {
+        listed.overtype(rule.first, amount(typed * 4000 + 1), :this_and_later)
+        model.overtype(rule.first, typed * 4000 + 1, :this_and_later)
+      }
+      :clear => {
+        today = plus(today, 14)
+        listed.clear_before(today.monday())
+        _ = model.clear(today.monday())
+      }
+      _ if entries.is_empty() => {}
+      :toggle_paid(which) => {
+        one = shown[which % shown.size]
+        if one.is_paid { listed.mark_unpaid(one) } else { listed.mark_paid(one) }
+        _ = model.toggle_paid(entries[which % shown.size])
+      }
+      :type_in_part(which, typed) => {
+        (entry, one) = (entries[which % shown.size], shown[which % shown.size])
+        if one.is_paid { continue }
+        type_in_both(edit model, edit listed, entry, one, typed * 4000, :just_this)
+      }
+      :move(which, move) => {
+        (entry, one) = (entries[which % shown.size], shown[which % shown.size])
+        move_both(edit model, edit listed, entry, one, move, today)
+      }
+    }
+
+    expect_same_entries(model, last, listed, listed.occurrences(last))
+    listed = json.decode<Row>(json.encode(listed))
   }
 }

@@ -241,6 +241,23 @@ pub fn Row.overtype(edit self, due: Date, amount: Amount, scope: Scope) {
   fit_to_amounts(edit @moves, @amounts)
 }
 
+// Returns how much is unmarked, on all days, if an occurrence is due on this date.
+pub spec fn Row.cents_owed(self, due: Date) -> Int {
+  if @moves.get(due) is some(moved) { return moved.cents_owed() }
+  if @paid.has(due) { 0 } else { @amounts.on(due).units }
+}
+
+// Correcting a mistyped amount for all later leaves as much owed as if it had been typed right.
+pub fn correcting_a_typo(listed: Row, due: Date, typo: Amount, right: Amount) -> ProofOnly<Bool> {
+  claim result
+
+  var corrected = copy listed, typed_right = copy listed
+  corrected.overtype(due, typo, :this_and_later)
+  corrected.overtype(due, right, :this_and_later)
+  typed_right.overtype(due, right, :this_and_later)
+  proof_only(every other: Date { corrected.cents_owed(other) == typed_right.cents_owed(other) })
+}
+
 pub spec fn Row.cents_paid(self) -> Int {
   @paid.values().sum(payment => payment.amount.units)
     + @moves.values().sum(moved => moved.cents_paid())
