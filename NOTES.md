@@ -21,6 +21,7 @@ None.
 14. A change of rule never takes moved money off the day that we chose without telling us first.
 15. Clearing never removes a payment or a skip that's in this week or a later one.
 16. Clearing never changes the account's balance or the cushion.
+17. Correcting a mistyped amount for all later leaves us owing as much as if we'd typed it right.
 
 ## Other rules
 - Weeks run from Monday to Sunday. The year ahead is today to the end of the 52nd week after this
@@ -51,8 +52,13 @@ None.
   falls to 0.00, it's a skip on the day where it was.
 - Overtyping a part overtypes its occurrence's total, which has to stay under a billion. So a part on
   its own day has `*` whichever part was typed in, and a notice of a dropped amount gives the total.
-- An amount for all later goes by due dates, and becomes a split occurrence's total. If every part
-  is paid, nothing more is owed. Unmarking one then fits it to the total, as with a whole payment.
+- An amount for all later goes by due dates, and becomes a split occurrence's total. If that's paid
+  off, nothing more is owed. Unmarking a part then fits it to the total, as with a whole payment.
+- If a cut takes the last unmarked part after all the payments were cleared, a rise still brings it
+  back (rule 17), until the next clearing.
+- A file from before cuts were recorded can't tell one from a bill that's paid off, so it's paid off.
+- An amount of 0 in a row's form makes what's overdue into past skips. Correcting it in the form
+  leaves those (rule 10 comes before rule 17), but `l` on the first of them reaches them all.
 - An amount that's typed in the row's form is overtyping, so it can cut a moved part with no notice.
 - An occurrence is settled if any of it is paid or cleared, if it's a past skip, or if any of it is
   moved and its own day has passed.

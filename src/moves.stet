@@ -158,9 +158,16 @@ pub fn Row.overtype_part(edit self, one: Occurrence, amount: Amount) {
   proof is_owed_as_stored(self, one.due, after)
 }
 
+// Returns how much of an occurrence's parts is paid, or none if they're paid off.
+spec fn cents_toward(moves: Map<Date, Parts>, due: Date) -> Int? {
+  moved = moves.get(due) else return 0
+  if moved.is_paid_off() { none } else { moved.cents_paid() }
+}
+
 // Makes each occurrence's amount the total of its parts.
 fn fit_to_amounts(edit moves: Map<Date, Parts>, totals: Amounts) {
   claim every due: Date { paid_parts(moves, due) == paid_parts(old moves, due) }
+  claim every due: Date { cents_toward(moves, due) == cents_toward(old moves, due) }
   claim every due, moved in moves {
     (old moves).get(due)?.own_day == moved.own_day
       and moved.adds_up_to(totals.on(due))

@@ -13,6 +13,8 @@ pub type Parts {
   pub readonly paid: List<Payment> = [],
   // The sum of the paid parts that have been cleared. They still count toward the total.
   pub readonly cleared: Amount = 0,
+  // If a cut took the last unmarked part, this is its day. A rise is owed there.
+  cut_day: CalendarDate? = none,
 }
   // There's always a part, if only a cleared one, and one of 0.00 is the only one. A file is tested
   // against these.
@@ -23,6 +25,7 @@ pub type Parts {
   claim every payment in @paid {
     payment.amount > 0 or (@unmarked.size + @paid.size == 1 and @cleared == 0)
   }
+  claim @cut_day is none or (@unmarked.is_empty() and every payment in @paid { payment.amount > 0 })
 
   claim every method except [clear_before] { @cleared == old @cleared }
 
@@ -48,9 +51,16 @@ pub spec fn Parts.cents_paid(self) -> Int {
 
 pub spec fn Parts.cents_on(self, day: CalendarDate) -> Int { @unmarked.get(day)?.units else 0 }
 
-// Payments never change, so once all the parts are paid, they can be more or less than the total.
+// It's paid off once the user has marked its last part, or typed 0 in it.
+pub spec fn Parts.is_paid_off(self) -> Bool { @unmarked.is_empty() and @cut_day is none }
+
+// Payments never change, so they can be more than the total, or less once it's paid off.
 pub spec fn Parts.adds_up_to(self, total: Amount) -> Bool {
-  @unmarked.is_empty() or @cents_owed() + @cents_paid() == total.units
+  if @unmarked.is_empty() {
+    @is_paid_off() or total.units <= @cents_paid()
+  } else {
+    @cents_owed() + @cents_paid() == total.units
+  }
 }
 
 pub fn Parts.is_split(self) -> Bool { @unmarked.size + @paid.size > 1 or @cleared > 0 }
@@ -105,7 +115,7 @@ pub fn Parts.move(edit self, from: CalendarDate, to: CalendarDate, amount: Amoun
 // The rule now gives another day. Moved money keeps its day, and the rest follows the rule.
 pub fn Parts.follow_rule(edit self, own_day: CalendarDate) {
   claim @own_day == own_day and @paid == old @paid and @cents_owed() == (old self).cents_owed()
-  claim @unmarked.is_empty() == (old @unmarked).is_empty()
+  claim @unmarked.is_empty() == (old @unmarked).is_empty() and @cut_day == old @cut_day
   claim every day: CalendarDate {
     @cents_on(day)
       == (if day == old @own_day { 0 } else { (old self).cents_on(day) })
@@ -121,12 +131,15 @@ pub fn Parts.follow_rule(edit self, own_day: CalendarDate) {
 pub fn Parts.set_total(edit self, total: Amount) {
   claim @adds_up_to(total) and @own_day == old @own_day and @paid == old @paid
 
-  // What's paid counts toward the total. If it's all paid, no more is owed.
-  claim @cents_owed()
-    == if (old @unmarked).is_empty() { 0 } else { max(total.units - @cents_paid(), 0) }
+  // What's paid counts toward the total. No total pays it off, or undoes that.
+  claim @is_paid_off() == (old self).is_paid_off()
+  claim @cents_owed() == if @is_paid_off() { 0 } else { max(total.units - @cents_paid(), 0) }
 
-  // No money goes to a new day. Parts go from the latest, and only the latest that's left changes.
-  claim every day, _ in @unmarked { (old @unmarked).has(day) }
+  // No money goes to a new day, but for that of the last part to go, which was the earliest.
+  claim every day, _ in @unmarked { (old @unmarked).has(day) or day == old @cut_day }
+  claim if @cut_day is some(day) { day == ((old @unmarked).keys().min() else old @cut_day) }
+
+  // Parts go from the latest, and only the latest that's left changes.
   claim every later, _ in @unmarked {
     every day, amount in old @unmarked {
       if day < later { @unmarked.get(day) == amount }
@@ -136,6 +149,12 @@ pub fn Parts.set_total(edit self, total: Amount) {
   claim if (old self).adds_up_to(total) { identical(self, old self) }
 
   if @total() == total { return }
+  if @cut_day is some(day) and @total() < total {
+    @unmarked[day] = total - @total()
+    @cut_day = none
+    return
+  }
+
   while @unmarked.keys().max() is some(latest) {
     invariant every day, amount in @unmarked { (old @unmarked).get(day) == amount }
     invariant every later, _ in @unmarked {
@@ -144,7 +163,7 @@ pub fn Parts.set_total(edit self, total: Amount) {
 
     invariant if (old @unmarked).is_empty() { identical(self, old self) }
     invariant if @unmarked.is_empty() and not (old @unmarked).is_empty() {
-      total.units <= @cents_paid()
+      total.units <= @cents_paid() and @cut_day == (old @unmarked).keys().min()
     }
 
     left = total - (@total() - @unmarked[latest])
@@ -154,6 +173,7 @@ pub fn Parts.set_total(edit self, total: Amount) {
     }
 
     _ = @unmarked.swap_remove(latest)
+    if @unmarked.is_empty() { @cut_day = latest }
   }
 }
 
@@ -182,6 +202,7 @@ pub fn Parts.mark_unpaid(edit self, payment: Payment, total: Amount) {
 
   _ = @paid.remove(@paid.find(payment) else panic("it's paid"))
   @unmarked[payment.date] = (@unmarked.get(payment.date) else 0) + payment.amount
+  @cut_day = none
   @set_total(total)
 }
 
@@ -194,7 +215,9 @@ pub fn Parts.is_all_paid_before(self, day: Date) -> Bool {
 pub fn Parts.clear_before(edit self, day: Date) {
   require not @is_all_paid_before(day)
   claim @paid == (old @paid).filter(payment => payment.date >= day)
-  claim @own_day == old @own_day and identical(@unmarked, old @unmarked)
+  claim @own_day == old @own_day
+    and identical(@unmarked, old @unmarked)
+    and @cut_day == old @cut_day
   claim @cents_paid() == (old self).cents_paid()
   claim @is_split() == (old self).is_split() and @is_any_paid() == (old self).is_any_paid()
 

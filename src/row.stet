@@ -237,6 +237,20 @@ pub fn Row.overtype(edit self, due: Date, amount: Amount, scope: Scope) {
     }
   }
 
+  // It pays nothing off, so unless that's been done, all that isn't paid of an amount is owed.
+  claim every other: Date {
+    cents_toward(@moves, other) == cents_toward(old @moves, other)
+  }
+
+  claim every other: Date {
+    @cents_owed(other)
+      == if not @paid.has(other) and cents_toward(@moves, other) is some(paid) {
+        max(@amounts.on(other).units - paid, 0)
+      } else {
+        0
+      }
+  }
+
   @amounts.overtype(due, amount, scope)
   fit_to_amounts(edit @moves, @amounts)
 }

@@ -402,6 +402,17 @@ test "a row that was saved before there was clearing opens as it was" {
   expect json.decode<Row>(saved).summary() == "1/5=900P 2/1=500P 2/20=400 3/1=900 4/1=900"
 }
 
+test "a row that was saved with no record of a cut owes nothing more for it" {
+  saved = `{"name":"Rent","kind":"bill","amounts":{"initial":120.00,"changes":[]},`
+    + `"schedule":{"first":"2027-01-01","day":1,"repeat":"monthly","weekend":"stay"},`
+    + `"moves":{"2027-02-01":{"own_day":"2027-02-01","unmarked":{},`
+    + `"paid":[{"date":"2027-01-07","amount":200.00}],"cleared":0.00}}}`
+  var row = json.decode<Row>(saved)
+  expect row.summary() == "1/1=120 1/7=200P 3/1=120 4/1=120"
+  row.overtype(day("2027-01-01"), 900, :this_and_later)
+  expect row.summary() == "1/1=900 1/7=200P 3/1=900 4/1=900"
+}
+
 test "what was typed for cleared occurrences isn't saved, unless another still has that amount" {
   var row = Row.new("Food", :bill, 100, rule("2027-01-01", :weekly))
   row.overtype(day("2027-01-01"), 101, :this_and_later)

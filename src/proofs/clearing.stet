@@ -134,6 +134,18 @@ proof fn settled_stays(
   } by {
     the_rest_is_owed(before, rest, after, dues, day, slot)
   }
+
+  // Whatever was settled is either still there and settled, or among what's gone.
+  prove every paid, _ in before.paid { dues.has(paid) or after.paid.has(paid) }
+  prove every moved_due, moved in before.moves {
+    dues.has(moved_due)
+      or (after.moves.get(moved_due) is some(left)
+        and left.is_settled(today) == moved.is_settled(today))
+  }
+
+  prove every slot: Slot {
+    if before.is_past_skip(slot, today) { dues.has(slot.due) or after.is_past_skip(slot, today) }
+  }
 }
 
 proof fn only_the_past_goes(before: Row, rest: Row, after: Row, dues: [Date], day: Date) {
