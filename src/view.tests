@@ -555,6 +555,71 @@ test "the form gives what's overdue along with what will be dropped" {
   expect shown.contains("Overdue will go from 3 (450.00) to 0 (0.00).")
 }
 
+// It's a day later, with a balance of 50,000 and one monthly bill from 15 January.
+fn monthly_bill(amount: Amount) -> Driver {
+  bill = Row.new("Bill", :bill, amount, rule("2027-01-15", :monthly))
+  var driver = Driver(Budget { balance: 50_000, cushion: 500, rows: [bill] })
+  driver.screen.app.set_today(day("2027-01-07"))
+  driver
+}
+
+// The job's last payday is in March.
+fn ended_job() -> Driver {
+  var driver = Driver.with_row(:bill, 1200, "2027-01-15", :monthly)
+  _ = driver.press("iJob\t2000\t{right}{right}\t2027-01-14\t{left}\r")
+  expect driver.press_on("2027-04-14", "0l").contains("Safe to spend today 0.00")
+  driver
+}
+
+test "l asks before it brings back a job that has ended" {
+  var driver = ended_job()
+  before = driver.press_on("2027-02-14", "")
+  (budget, revision) = (copy driver.screen.app.sheet.budget, driver.screen.app.revision)
+  expect driver.press("2100l").contains("│ 0.00 from Wed 14 Apr 2027 will be replaced. │")
+  expect driver.press("\rl n{escape}") == before
+  expect driver.screen.app.sheet.budget == budget and driver.screen.app.revision == revision
+
+  expect driver.press("2100ly").contains("Safe to spend today 4,500.00")
+  expect driver.amounts() == "2,000.00 from 14 Jan, 2,100.00 from 14 Feb"
+  expect driver.press("u").contains("Safe to spend today 0.00")
+}
+
+test "nothing is asked by Enter, by the same amount, or in the cell that it was typed in" {
+  var driver = ended_job()
+  (date, keys) = each(("2027-02-14", "2100\r"), ("2027-02-14", "0l"), ("2027-04-14", "2100l"))
+  before = driver.amounts()
+  _ = driver.press_on(date, keys)
+  expect driver.screen.dialog is none and driver.amounts() != before
+}
+
+fn overtyped_rent() -> Driver {
+  var driver = monthly_bill(1200)
+  for (date, keys) in [("2027-03-15", "2400\r"), ("2027-05-15", "0\r"), ("2027-07-15", "1250l")] {
+    _ = driver.press_on(date, keys)
+  }
+
+  driver
+}
+
+test "l names the first one-time amount that it will replace, and the first for all later" {
+  var driver = overtyped_rent()
+  shown = driver.press_on("2027-02-15", "1300l")
+  expect shown.contains("│ 2,400.00 on Mon 15 Mar 2027 will be replaced, the first of 2. │")
+  expect shown.contains("│ 1,250.00 from Thu 15 Jul 2027 will be replaced. │")
+  expect driver.press("y").contains("Safe to spend today 34,000.00")
+  expect driver.amounts() == "1,200.00 from 15 Jan, 1,300.00 from 15 Feb"
+}
+
+test "l doesn't name an amount that's been paid" {
+  var driver = overtyped_rent()
+  _ = driver.press_on("2027-03-15", " ")
+  expect driver.press_on("2027-02-15", "1300l")
+    .contains("│ 0.00 on Sat 15 May 2027 will be replaced. │")
+  _ = driver.press("y")
+  expect driver.amounts()
+    == "1,200.00 from 15 Jan, 1,300.00 from 15 Feb, 2,400.00 from 15 Mar, 1,300.00 from 15 Apr"
+}
+
 test "a row is deleted only after y" {
   var driver = Driver()
   expect driver.press("x{escape}y").contains("\nPay ")
