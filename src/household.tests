@@ -166,6 +166,24 @@ fn Household.edit_row(edit self, at: Size, typed: Edit) -> Bool {
   not is_same_rule or typed.cents is not none
 }
 
+// After `l`, the screen names just what the model would replace, and nothing changes until `y`.
+fn Household.answer_question(edit self, at: Size, entry: Entry, cents: Int, shown: Str) {
+  if @model.rows[at].parts(entry.due).size > 1 { return }
+  var lines = List<Text>()
+  for (scope, word) in [(Scope.just_this, "on"), (:this_and_later, "from")] {
+    replaced = @model.rows[at].replaced_by(entry.due, cents, scope)
+    first = replaced.first() else continue
+    count = if replaced.size > 1 { ", the first of {replaced.size}" } else { "" }
+    lines.push("{figure(first.cents)} {word} {dates.long(first.due)} will be replaced{count}.")
+  }
+
+  question = shown.lines().filter_map(line => line.split_text("│").get(1)?.trim()).join(" ")
+  expect question.starts_with(lines.join(" ")) and question.count("will be") == lines.size
+  if lines.is_empty() { return }
+  model.expect_agreement(@model, @screen.app.sheet)
+  _ = @press("y")
+}
+
 fn Household.move(edit self, at: Size, entry: Entry, move: Move) {
   @go_to(at, entry)
   there = @model.rows[at].cents(entry)
@@ -254,6 +272,7 @@ fn Household.take_step(edit self, step: Step) -> Bool {
       }
 
       shown = @press(figure(cents) + if scope is :just_this { "\r" } else { "l" })
+      if scope is :this_and_later { @answer_question(which_row % count, entry, cents, shown) }
       if @model.rows[which_row % count].type_in(entry, cents, scope) { return true }
       expect shown.contains("can't be for all later")
       _ = @press(escape)
@@ -368,6 +387,29 @@ test "a row whose money is moved again and again agrees with the plain model" (
   for (money_moves, other, typed) in rounds {
     for step in money_moves.map(((which, move)) => Step.move(0, which, move))
         + [other, :edit_row(0, typed)] {
+      before = copy household.model
+      if household.take_step(step) { household.past.push(before) }
+      model.expect_agreement(household.model, household.screen.app.sheet)
+    }
+  }
+}
+
+// Each round types in later cells, and ends with `l` in the first. There are few amounts, so it
+// meets its own as well as others, some of them paid or hidden.
+test "a row that's overtyped again and again asks about just what l replaces" (
+  repeat: Repeat,
+  rounds: [([(Few, Few, Scope); 2], Few?, Step, Few); 3],
+) {
+  var household = Household()
+  household.past.push(household.model)
+  household.add(:bill, 10_000, model.nearby_rule(1, repeat))
+  for (typing, paid, other, last_tens) in rounds {
+    var steps =
+      typing.map(((which, tens, scope)) => { Step.overtype(0, max(which, 1), tens * 1000, scope) })
+
+    if paid is some(which) { steps.push(:toggle_paid(0, max(which, 1))) }
+    steps.extend([other, :overtype(0, 0, last_tens * 1000, :this_and_later)])
+    for step in steps {
       before = copy household.model
       if household.take_step(step) { household.past.push(before) }
       model.expect_agreement(household.model, household.screen.app.sheet)

@@ -228,6 +228,21 @@ pub fn RowModel.overtype(edit self, due: Date, cents: Int, scope: Scope) {
   for entry in @entries.filter(entry => entry.part_cents is not none) + @cut_off { @fit(entry.due) }
 }
 
+// Lists what was typed in this way that `l` on this due date has to ask about, in order of date.
+pub fn RowModel.replaced_by(self, due: Date, cents: Int, scope: Scope) -> List<Typed> {
+  unpaid = (@entries.filter(entry => entry.paid_cents is none) + @cut_off).map(entry => entry.due)
+    + @rule.dues_between(day("2029-02-01"), day("2031-02-01"))
+  var found = List<Typed>()
+  for later in unpaid {
+    one_time = @for_just_one.first_where(typed => typed.due == later)
+    if (one_time is none) == (scope is :just_this) { continue }
+    typed = one_time else @for_all_later.last_where(typed => typed.due <= later) else continue
+    if typed.due > due and typed.cents != cents { found.push_unique(typed) }
+  }
+
+  found.sorted_by(typed => typed.due)
+}
+
 // Returns false if it's refused.
 pub fn RowModel.type_in(edit self, entry: Entry, cents: Int, scope: Scope) -> Bool {
   if @parts(entry.due).size == 1 {
@@ -325,7 +340,7 @@ pub fn RowModel.change_rule(edit self, rule: Rule, today: Date) -> List<Date>? {
       if typed.due < shown { typed.due < rule.first } else { rule.next_due(typed.due) == typed.due }
     })
 
-    if rule.first < shown {
+    if @for_all_later.any(typed => rule.first <= typed.due <= shown) {
       regular = Typed { due: rule.first, cents: @regular_cents(shown) }
       @for_all_later = @for_all_later.filter(typed => typed.due < rule.first)
         + [regular]
