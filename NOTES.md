@@ -22,6 +22,7 @@ None.
 15. Clearing never removes a payment or a skip that's in this week or a later one.
 16. Clearing never changes the account's balance or the cushion.
 17. Correcting a mistyped amount for all later leaves us owing as much as if we'd typed it right.
+18. `l` never changes an amount that we overtyped for a later bill or payday without asking first.
 
 ## Other rules
 - Weeks run from Monday to Sunday. The year ahead is today to the end of the 52nd week after this
@@ -41,6 +42,8 @@ None.
   figure whose first digit is 0.
 - A cell that's empty or paid can't be overtyped. "All later" replaces earlier overtyping, and passes
   over payments.
+- In `l`'s question, an occurrence is unpaid unless it's paid off. So that takes in a skip, one that a
+  cut has left with only payments, and one that's beyond the calendar. Esc drops what was typed too.
 - Money can be moved to any day from today to the calendar's last, even a weekend, or back to its own
   day. Moved money belongs to its new day everywhere. A payment or a skip can't be moved.
 - Typing at the end of the date that Move to starts with replaces that date.

@@ -49,21 +49,39 @@ pub spec fn Amounts.regular_on(self, due: Date) -> Amount {
 // Returns whether this is the occurrence whose cell was typed in to give it its amount.
 pub fn Amounts.is_overtyped(self, due: Date) -> Bool { latest(@changes, due)?.due == due }
 
+// Returns the change that gives this date its amount, or none if it has the initial one.
+pub fn Amounts.source(self, due: Date) -> Change? {
+  claim @on(due) == (result?.amount else @initial)
+
+  latest(@changes, due)
+}
+
+// Lists each change once, in order of date.
+pub fn Amounts.typed(self) -> List<Change> {
+  claim every due: Date {
+    if @source(due) is some(change) { result.has(change) }
+  }
+
+  Set.of(@changes).keys().sorted_by(change => change.due)
+}
+
+// Returns whether the change gives this date its amount, or its regular amount.
+pub fn Amounts.reaches(self, change: Change, due: Date) -> Bool {
+  // It has no gaps, so once it doesn't reach a date, it's the source of no later one.
+  claim every later: Date {
+    if change.due <= due <= later and @source(later) == change { result }
+  }
+
+  match change.scope {
+    :just_this => latest(@changes, due) == change
+    :this_and_later => latest_regular(@changes, due) == change
+  }
+}
+
 // Lists the changes that give some occurrence its amount, or its regular amount, in order of date.
 // `due_from` returns when the first occurrence from a date on is due.
 pub fn Amounts.in_use(self, due_from: fn(Date) -> Date?) -> List<Change> {
-  var used = List<Change>()
-  for change in @changes {
-    due = due_from(change.due) else continue
-    winner = match change.scope {
-      :just_this => latest(@changes, due)
-      :this_and_later => latest_regular(@changes, due)
-    }
-
-    if winner == change { used.push_unique(change) }
-  }
-
-  used.sorted_by(change => change.due)
+  @typed().filter(change => due_from(change.due) is some(due) and @reaches(change, due))
 }
 
 pub fn Amounts.overtype(edit self, due: Date, amount: Amount, scope: Scope) {

@@ -8,14 +8,16 @@ import ./balance_form { BalanceForm }
 import ./dates
 import ./days
 import ./fields { Mistake }
-import ./money
+import ./money { Amount }
 import ./move_form { MoveForm }
 import ./row { Occurrence, Row }
 import ./row_form { RowForm }
 import ./sheet { Clearable }
 
-const width = 66
-const confirm_help = "y save   Esc cancel"
+const usual_width = 66
+
+// This has room for each amount that would be replaced on a line of its own.
+const replacing_width = 76
 
 // The size of the screen. A dialog that's too tall for it scrolls.
 pub data Room { columns: Size, lines: Size }
@@ -27,12 +29,16 @@ pub type Content =
   | delete_row
   | clear(Clearable)
   | overtype(Overtyping)
+  | replace(Replacing)
   | move(MoveForm)
   | balance(BalanceForm)
   | days
   | overruled
 
 pub data Overtyping { name: Text, occurrence: Occurrence, is_part: Bool, typed: Text }
+
+// An amount for all later that waits for `y`, and what it would replace.
+pub data Replacing { due: Date, amount: Amount, notices: List<Text> }
 
 // A row that's ready to be saved, and what that would lose, as a form gave them on one day.
 pub data Revision { form: RowForm, today: Date, revised: Row, notices: List<Text> }
@@ -47,7 +53,7 @@ pub fn Dialog.show(edit self, edit state: App, room: Room) -> Bool {
   }
 
   var is_done = false
-  ui.dialog("dialog", @title(room), width: :fixed(width), () => ui.column(padding: (1, 0), () => {
+  ui.dialog("dialog", @title(room), :fixed(@width()), () => ui.column(padding: (1, 0), () => {
     is_done = @show_content(edit state, room) catch mistake {
       ui.focus(mistake.label)
       @mistake = mistake
@@ -61,12 +67,17 @@ pub fn Dialog.show(edit self, edit state: App, room: Room) -> Bool {
   is_done
 }
 
+fn Dialog.width(self) -> Size {
+  if @content is :replace(_) { replacing_width } else { usual_width }
+}
+
 fn Dialog.title(self, room: Room) -> Text {
+  if not @is_in_sight(room) { return "Enlarge the screen, or press Esc" }
   match @content {
     :new_row(form) => "New {form.kind}"
     :edit_row(form) => "Edit {form.kind}"
-    :confirm(revision) if revision.fits(room) => "Save it anyway?"
-    :confirm(_) => "Enlarge the screen, or press Esc"
+    :confirm(_) => "Save it anyway?"
+    :replace(_) => "Change all later?"
     :delete_row => "Delete this row?"
     :clear(past) => "Clear the past before {dates.long(past.monday)}?"
     :overtype(cell) => "{cell.name} on {dates.long(cell.occurrence.date)}"
@@ -81,7 +92,8 @@ fn Dialog.help(self) -> Str {
   match @content {
     :new_row(_) | :edit_row(_) | :balance(_) =>
       "Enter save   Tab next field   ←→ choose   Esc cancel"
-    :confirm(_) => confirm_help
+    :confirm(_) => "y save   Esc cancel"
+    :replace(_) => "y replace   Esc cancel"
     :delete_row => "y delete   Esc keep"
     :clear(_) => "y clear   Esc keep"
     :overtype(cell) if cell.is_part => "Enter just this part   Esc cancel"
@@ -101,6 +113,7 @@ fn Dialog.show_content(edit self, edit state: App, room: Room) -> Bool {
     @content = :edit_row(revision.form)
   }
 
+  is_in_sight = @is_in_sight(room)
   match edit @content {
     :new_row(form) => {
       if not form.show(today) { return false }
@@ -114,7 +127,8 @@ fn Dialog.show_content(edit self, edit state: App, room: Room) -> Bool {
       revised = form.revise(state.selected_row(), today)
 
       // If the notices may be out of sight, they get a dialog to themselves.
-      if not notices.is_empty() and (room.columns < width or room.lines < lines_for(notices)) {
+      if not notices.is_empty()
+          and (room.columns < usual_width or room.lines < lines_for(notices)) {
         self = Dialog { content: :confirm(Revision { form, today, revised, notices }) }
         return false
       }
@@ -123,7 +137,7 @@ fn Dialog.show_content(edit self, edit state: App, room: Room) -> Bool {
     }
     :confirm(revision) => {
       row_form.show_notices(revision.notices)
-      if not (ui.is_pressed(:char('y')) and revision.fits(room)) { return false }
+      if not (ui.is_pressed(:char('y')) and is_in_sight) { return false }
       state.replace_row(revision.revised)
     }
     :delete_row => {
@@ -140,7 +154,14 @@ fn Dialog.show_content(edit self, edit state: App, room: Room) -> Bool {
     }
     :overtype(cell) => {
       scope = cell.show() else return false
-      cell.apply(edit state, scope)
+      asked = cell.apply(edit state, scope) else return true
+      self = Dialog { content: :replace(asked) }
+      return false
+    }
+    :replace(asked) => {
+      row_form.show_notices(asked.notices)
+      if not (ui.is_pressed(:char('y')) and is_in_sight) { return false }
+      state.overtype(asked.due, asked.amount, :this_and_later)
     }
     :move(form) => {
       if not form.show(state.sheet, state.cursor.row) { return false }
@@ -172,11 +193,17 @@ fn lines_for(notices: [Text]) -> Int {
   if notices.size <= 3 { 17 } else { 19 }
 }
 
-// Returns whether its whole dialog is in sight.
-fn Revision.fits(self, room: Room) -> Bool {
+// Returns false if it asks about notices, and some of it is out of sight.
+fn Dialog.is_in_sight(self, room: Room) -> Bool {
+  notices = match @content {
+    :confirm(revision) => revision.notices
+    :replace(asked) => asked.notices
+    else => return true
+  }
+
   // The border and the padding take two columns on each side, and the border a line at each end.
-  columns = min(room.columns, width) - 4
-  text = "{@notices.join("\n")}\n\n{confirm_help}"
+  columns = min(room.columns, @width()) - 4
+  text = "{notices.join("\n")}\n\n{@help()}"
   columns > 0 and tui.wrap([tui.Run { text }], columns).size + 2 <= room.lines
 }
 
@@ -198,14 +225,29 @@ fn Overtyping.show(edit self) -> Scope? {
   scope
 }
 
-fn Overtyping.apply(self, edit state: App, scope: Scope) {
+// Makes the change, or else returns what has to be asked first.
+fn Overtyping.apply(self, edit state: App, scope: Scope) -> Replacing? {
   amount = fields.read_amount("Amount", @typed)
-  if not @is_part { return state.overtype(@occurrence.due, amount, scope) }
+  due = @occurrence.due
   if scope is :this_and_later {
-    fail Mistake { label: "Amount", message: "of a part can't be for all later" }
+    if @is_part {
+      fail Mistake { label: "Amount", message: "of a part can't be for all later" }
+    }
+
+    replaced = state.selected_row().amounts_replaced_by(due, amount)
+    if not replaced.is_empty() {
+      notices = row_form.name_amounts(replaced, "will be replaced", "will be replaced")
+      return Replacing { due, amount, notices }
+    }
   }
 
-  state.overtype_part(@occurrence, amount) catch _ {
-    fail Mistake { label: "Amount", message: "has to leave the parts under a billion in all" }
+  if @is_part {
+    state.overtype_part(@occurrence, amount) catch _ {
+      fail Mistake { label: "Amount", message: "has to leave the parts under a billion in all" }
+    }
+  } else {
+    state.overtype(due, amount, scope)
   }
+
+  none
 }

@@ -516,6 +516,14 @@ fn type_in_both(
   scope: Scope,
 ) {
   is_part = listed.split_total(one.due) is not none
+  replaced = listed.amounts_replaced_by(one.due, amount(cents))
+  for way in Scope.all {
+    expect model.replaced_by(entry.due, cents, way)
+      == replaced
+        .filter(change => change.scope == way)
+        .map(change => Typed { due: change.due, cents: change.amount.units })
+  }
+
   if (is_part and one.is_paid) or not model.type_in(entry, cents, scope) { return }
   if is_part {
     listed.overtype_part(one, amount(cents))

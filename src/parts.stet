@@ -52,7 +52,7 @@ pub spec fn Parts.cents_paid(self) -> Int {
 pub spec fn Parts.cents_on(self, day: CalendarDate) -> Int { @unmarked.get(day)?.units else 0 }
 
 // It's paid off once the user has marked its last part, or typed 0 in it.
-pub spec fn Parts.is_paid_off(self) -> Bool { @unmarked.is_empty() and @cut_day is none }
+pub fn Parts.is_paid_off(self) -> Bool { @unmarked.is_empty() and @cut_day is none }
 
 // Payments never change, so they can be more than the total, or less once it's paid off.
 pub spec fn Parts.adds_up_to(self, total: Amount) -> Bool {

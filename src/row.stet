@@ -7,7 +7,7 @@ import ./money { Amount, Money }
 import ./parts { Parts }
 import ./schedule { Repeat, Schedule, Slot }
 
-part clearing, moves, proofs/clearing, proofs/row
+part clearing, moves, sources, proofs/clearing, proofs/row
 
 pub type Kind = income | bill
 
@@ -564,13 +564,4 @@ pub fn Row.amounts_lost_by(self, schedule: Schedule, today: Date) -> List<Change
   })
 }
 
-fn Row.amounts_in_use(self) -> List<Change> {
-  @amounts.in_use(date => {
-    if @former.get(@former.partition_point(slot => slot.due < date)) is some(slot) {
-      return slot.due
-    }
-
-    due = try @schedule.due(@schedule.count_before(date))
-    if is_after(due, @last_cleared) { due } else { none }
-  })
-}
+fn Row.amounts_in_use(self) -> List<Change> { @amounts.in_use(date => @slot_from(date)?.due) }

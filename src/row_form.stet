@@ -2,7 +2,7 @@
 import time { Date }
 import extra/term_ui as ui
 import extra/tui { Style }
-import ./amounts { Scope }
+import ./amounts { Change, Scope }
 import ./dates { CalendarDate }
 import ./fields { Mistake }
 import ./money
@@ -193,13 +193,18 @@ pub fn RowForm.notices(self, listed: Row, today: Date) -> List<Text> {
 fn RowForm.amount_notices(self, listed: Row, today: Date) -> List<Text> {
   if not @amount.is_blank() { return [] }
   lost = listed.amounts_lost_by(@schedule() else return [], today)
+  name_amounts(lost, "will be dropped", "won't apply to anything")
+}
+
+// Gives a line to the one-time amounts and a line to those for all later, with the first of each.
+pub fn name_amounts(changes: [Change], one_time_fate: Str, later_fate: Str) -> List<Text> {
   var notices = List<Text>()
   for scope in Scope.all {
-    alike = lost.filter(change => change.scope == scope)
+    alike = changes.filter(change => change.scope == scope)
     first = alike.first() else continue
     fate = match scope {
-      :just_this => "on {dates.long(first.due)} will be dropped"
-      :this_and_later => "from {dates.long(first.due)} won't apply to anything"
+      :just_this => "on {dates.long(first.due)} {one_time_fate}"
+      :this_and_later => "from {dates.long(first.due)} {later_fate}"
     }
 
     notices.push("{money.format(first.amount)} {fate}{first_of(alike.size)}.")

@@ -352,7 +352,7 @@ test "the form names the first of several, and leaves out what's paid or was typ
   _ = driver.press(" ")
   for (date, keys) in [
     ("2027-06-08", "6\r"),
-    ("2027-05-08", "100l"),
+    ("2027-05-08", "100ly"),
     ("2027-04-08", "0\r"),
     ("2027-03-08", "1\r3\r3\r"),
     ("2027-02-08", "2\r"),
@@ -620,6 +620,26 @@ test "l doesn't name an amount that's been paid" {
     == "1,200.00 from 15 Jan, 1,300.00 from 15 Feb, 2,400.00 from 15 Mar, 1,300.00 from 15 Apr"
 }
 
+test "l asks about an amount for all later whose first bills are paid or overtyped, while any has it" {
+  var driver = monthly_bill(1200)
+  _ = driver.press_on("2027-12-15", "1250l ")
+  expect driver.press_on("2027-01-15", "1300l").contains("1,250.00 from Wed 15 Dec 2027 will be")
+  _ = driver.press(escape)
+
+  _ = driver.press_on("2027-10-15", "1100ly1300\r")
+  _ = driver.press_on("2027-11-15", "1300l")
+  _ = driver.press_on("2027-01-15", "1300l")
+  expect driver.screen.dialog is none
+}
+
+test "l asks about an amount that has cut a partly paid bill, since that isn't paid off" {
+  var driver = monthly_bill(1200)
+  _ = driver.press_on("2027-03-15", "m{erase}2027-01-07\t200\r ")
+  _ = driver.press_on("2027-02-15", "120l ")
+  _ = driver.press_on("2027-04-15", "1200l")
+  expect driver.press_on("2027-01-15", "1200l").contains("120.00 from Mon 15 Feb 2027 will be")
+}
+
 test "a row is deleted only after y" {
   var driver = Driver()
   expect driver.press("x{escape}y").contains("\nPay ")
@@ -813,6 +833,21 @@ test "on a screen of any size, no key drops a move unless every notice is in sig
   ])
 
   expect is_saved or columns < 30 or lines < 18
+}
+
+test "on a screen of any size, l replaces nothing unless the whole question is in sight" {
+  set_time_limit(120s)
+
+  var driver = Driver.with_row(:bill, 100, "2027-01-08", :weekly)
+  _ = driver.press("{right}999999999l999999998\r{right}{right}2l3\r{home}")
+  (columns, lines) = (each(1, 12, 30, 66, 80), each(1..=12))
+  driver.session.resize((columns, lines))
+  is_saved = driver.try_to_save("5l", [
+    "999,999,998.00 on Fri 15 Jan 2027 will be replaced, the first of 2.",
+    "999,999,999.00 from Fri 15 Jan 2027 will be replaced, the first of 2.",
+  ])
+
+  expect is_saved or columns < 30 or lines < if columns < 80 { 12 } else { 6 }
 }
 
 test "on a short screen, Enter shows what would be dropped, and y then saves" {
