@@ -883,6 +883,15 @@ test "if even the notice doesn't fit, y waits for a larger screen" {
   expect driver.amounts() == "100.00 from 15 Jan"
 }
 
+test "on a narrow screen, y waits for the last of the question too" {
+  var driver = overtyped_rent()
+  before = driver.amounts()
+  driver.session.resize((13, 19))
+  shown = driver.press_on("2027-02-15", "1300l")
+  _ = driver.press("y")
+  expect not in_dialog(shown).contains("Esccancel") and driver.amounts() == before
+}
+
 test "a save that failed is in sight on a short screen" {
   var driver = Driver(Budget { ..family(), cushion: 1100 })
   driver.screen.file_trouble = "NOT SAVED: the disk is full"
