@@ -892,6 +892,25 @@ test "on a narrow screen, y waits for the last of the question too" {
   expect not in_dialog(shown).contains("Esccancel") and driver.amounts() == before
 }
 
+test "at every width, y goes ahead just when the dialog's last line has come into sight" {
+  set_time_limit(120s)
+
+  var driver = overtyped_rent()
+  columns = each(12..=80)
+  driver.session.resize((columns, 1))
+  _ = driver.press_on("2027-02-15", each("1300l", "e\t\t{left}\r"))
+  before = driver.screen.app.revision
+  for lines in 2..=40 {
+    driver.session.resize((columns, lines))
+    is_in_sight = in_dialog(driver.press("")).ends_with("Esccancel")
+    _ = driver.press("y")
+    expect (driver.screen.app.revision != before) == is_in_sight
+    if is_in_sight { break }
+  }
+
+  expect driver.screen.dialog is none
+}
+
 test "a save that failed is in sight on a short screen" {
   var driver = Driver(Budget { ..family(), cushion: 1100 })
   driver.screen.file_trouble = "NOT SAVED: the disk is full"
