@@ -201,8 +201,8 @@ fn Dialog.is_in_sight(self, room: Room) -> Bool {
     else => return true
   }
 
-  // The border and the padding take two columns on each side, and the border a line at each end.
-  columns = min(room.columns, @width()) - 4
+  // The border, its padding and ours take three columns on each side, and a line at each end.
+  columns = min(room.columns, @width()) - 6
   text = "{notices.join("\n")}\n\n{@help()}"
   columns > 0 and tui.wrap([tui.Run { text }], columns).size + 2 <= room.lines
 }
