@@ -563,6 +563,46 @@ fn monthly_bill(amount: Amount) -> Driver {
   driver
 }
 
+test "the form says when no occurrence will have the amount that the row was added with" {
+  var driver = monthly_bill(2400)
+  expect driver.press_on("2027-02-15", "100l").contains("Safe to spend today 46,000.00")
+  expect not driver.type_rule("2027-01-15", :four_weekly).contains("won't apply")
+  expect driver.press("{erase}2027-02-15")
+    .contains("│ 2,400.00 from Fri 15 Jan 2027 won't apply to anything. │")
+  expect driver.press("\r").contains("Safe to spend today 48,300.00")
+}
+
+test "the amount that a row was added with is dated by the first occurrence that has it" {
+  var driver = monthly_bill(2400)
+  _ = driver.press_on("2027-01-15", "50\r")
+  _ = driver.press_on("2027-03-15", "100l")
+  expect driver.type_rule("2027-01-15", :quarterly).contains("2,400.00 from Mon 15 Feb 2027 won't")
+  expect not driver.press("\x1b[Z\x1b[Z70").contains("won't apply")
+}
+
+test "the form says when a one-time amount would hide all that's left of one for all later" {
+  var driver = monthly_bill(100)
+  is_hidden = each(true, false)
+  _ = driver.press_on("2027-02-15", "150l")
+  if is_hidden { _ = driver.press_on("2027-04-15", "900\r") }
+  _ = driver.press_on("2027-05-15", "200l")
+  shown = driver.type_rule("2027-01-15", :quarterly)
+  expect shown.contains("│ 150.00 from Mon 15 Feb 2027 won't apply to anything. │") == is_hidden
+  expect shown.contains("won't apply") == is_hidden
+
+  _ = driver.press("\r")
+  april = if is_hidden { "900.00" } else { "150.00" }
+  expect driver.amounts() == "100.00 from 15 Jan, {april} from 15 Apr, 200.00 from 15 Jul"
+}
+
+test "a payment that an amount for all later passed over doesn't count as having it" {
+  var driver = monthly_bill(100)
+  _ = driver.press_on("2027-02-15", " ")
+  _ = driver.press_on("2027-01-15", "150l900\r")
+  _ = driver.press_on("2027-04-15", "200l")
+  expect driver.type_rule("2027-04-15", :quarterly).contains("150.00 from Fri 15 Jan 2027 won't")
+}
+
 // The job's last payday is in March.
 fn ended_job() -> Driver {
   var driver = Driver.with_row(:bill, 1200, "2027-01-15", :monthly)
