@@ -19,6 +19,9 @@ type Step = toggle_paid(Which) | overtype(Which, Scope) | move(Weeks) | change(W
 
 const today = day("2027-01-06")
 
+// Each step types fewer cents than this, and no two the same.
+const added_with: Amount = 100
+
 // This is late enough for a yearly row to show all that the steps can type.
 const horizon = day("2040-12-31")
 
@@ -57,7 +60,7 @@ test "moving a date never changes the amounts to come, or their order" (
   repeat: Repeat,
   steps: [Step; 16],
 ) {
-  var listed = Row.new("", :bill, 100, starting(4, repeat))
+  var listed = Row.new("", :bill, added_with, starting(4, repeat))
   for at, step in steps {
     schedule = take_step(edit listed, step, Money.units(at)) else continue
     is_move = schedule.repeat == listed.remaining_schedule(today)?.repeat
@@ -65,6 +68,11 @@ test "moving a date never changes the amounts to come, or their order" (
     listed.reschedule(schedule, today) catch _ {}
     if is_move { expect next_amounts(listed) == before }
   }
+}
+
+// Returns what's between a dialog's borders, as one line.
+fn text_of(shown: Str) -> Text {
+  shown.lines().filter_map(line => line.split_text("│").get(1)?.trim()).join(" ")
 }
 
 // Returns what the screen shows once the rule has been typed into the row's form.
@@ -94,11 +102,22 @@ fn lost_by(edit listed: Row, schedule: Schedule, typed: [Amount]) -> List<(Date,
   before.filter(((_, amount)) => not after.has(amount))
 }
 
+// Lists the amounts that the calendar shows, each with the first due date that has it.
+fn on_show(listed: Row) -> Map<Amount, Date> {
+  var firsts = Map<Amount, Date>()
+  for one in listed.occurrences(horizon) { _ = firsts.get_or_insert(one.amount, one.due) }
+  firsts
+}
+
+fn first_of(count: Size) -> Text {
+  if count > 1 { ", the first of {count}" } else { "" }
+}
+
 test "the form names what a change of rule loses, and a one-time amount never comes back" (
   repeat: Repeat,
   steps: [Step; 16],
 ) {
-  var listed = Row.new("", :bill, 100, starting(4, repeat))
+  var listed = Row.new("", :bill, added_with, starting(4, repeat))
 
   // This twin has no one-time amounts, which would hide the regular ones.
   var regular = copy listed
@@ -114,10 +133,10 @@ test "the form names what a change of rule loses, and a one-time amount never co
 
     schedule = take_step(edit listed, step, typed) else continue
     shown = form_for(listed, schedule)
+    was_on_show = on_show(listed)
     lost = lost_by(edit listed, schedule, for_just_one)
     if lost.first() is some((due, amount)) {
-      count = if lost.size > 1 { ", the first of {lost.size}" } else { "" }
-      expect shown.contains("{amount} on {dates.long(due)} will be dropped{count}.")
+      expect shown.contains("{amount} on {dates.long(due)} will be dropped{first_of(lost.size)}.")
     } else {
       expect not shown.contains("dropped")
     }
@@ -125,8 +144,18 @@ test "the form names what a change of rule loses, and a one-time amount never co
     dropped.append(lost.map(((_, amount)) => amount))
     expect in_use(listed, dropped).is_empty()
 
-    if lost_by(edit regular, schedule, for_all_later).first() is some((_, amount)) {
-      expect shown.contains("{amount} from ")
+    // An amount is named if it goes from the calendar, or from under the one-time amounts.
+    lasting = in_use(regular, for_all_later + [added_with]).map(((_, amount)) => amount)
+    gone_from_twin = lost_by(edit regular, schedule, for_all_later).map(((_, amount)) => amount)
+    is_on_show = on_show(listed)
+    named = lasting.filter(amount => {
+      gone_from_twin.has(amount) or (was_on_show.has(amount) and not is_on_show.has(amount))
+    })
+
+    if named.first() is some(amount) {
+      date = if amount == added_with { dates.long(was_on_show[amount]) } else { "" }
+      expect shown.contains(" {amount} from {date}")
+      expect text_of(shown).contains("won't apply to anything{first_of(named.size)}.")
     } else {
       expect not shown.contains("won't apply")
     }
