@@ -78,6 +78,8 @@ None.
 - After a change of repeat, an amount for all later can start between two occurrences. If the row's
   date then moves, it goes to the nearest day that's still between the same two.
 - An amount for all later that applies to no occurrence is kept, and a later repeat can reach it.
+- For "won't apply to anything", a payment has an amount only if that's what was paid. An amount for
+  all later that one-time amounts already hide is named too, if it would be under none of them.
 - The form's notice gives an amount's due date, before any move for a weekend. A skip for today or
   later counts as an amount of 0.00, and an overdue occurrence as one that's still to come.
 - On a screen under 66 columns or 17 lines, Enter in a form that has a notice shows the notice by

@@ -65,24 +65,19 @@ pub fn Amounts.typed(self) -> List<Change> {
   Set.of(@changes).keys().sorted_by(change => change.due)
 }
 
-// Returns whether the change gives this date its amount, or its regular amount.
-pub fn Amounts.reaches(self, change: Change, due: Date) -> Bool {
+// Returns whether this source gives the date its amount, or its regular amount.
+pub fn Amounts.reaches(self, source: Change?, due: Date) -> Bool {
   // It has no gaps, so once it doesn't reach a date, it's the source of no later one.
   claim every later: Date {
-    if change.due <= due <= later and @source(later) == change { result }
+    if start_of(source) <= due <= later and @source(later) == source { result }
   }
 
-  match change.scope {
-    :just_this => latest(@changes, due) == change
-    :this_and_later => latest_regular(@changes, due) == change
-  }
+  is_one_time = source?.scope is some(:just_this)
+  source == if is_one_time { latest(@changes, due) } else { latest_regular(@changes, due) }
 }
 
-// Lists the changes that give some occurrence its amount, or its regular amount, in order of date.
-// `due_from` returns when the first occurrence from a date on is due.
-pub fn Amounts.in_use(self, due_from: fn(Date) -> Date?) -> List<Change> {
-  @typed().filter(change => due_from(change.due) is some(due) and @reaches(change, due))
-}
+// The initial amount starts before any occurrence.
+pub fn start_of(source: Change?) -> Date { source?.due else Date { year: 0, month: 1, day: 1 } }
 
 pub fn Amounts.overtype(edit self, due: Date, amount: Amount, scope: Scope) {
   claim @on(due) == amount

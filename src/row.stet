@@ -551,17 +551,3 @@ pub fn Row.reschedule(edit self, schedule: Schedule, today: Date) {
   @schedule = schedule
   proof moved_money_stays(old self, self, Handover { remaining, after: schedule })
 }
-
-// Lists the typed amounts that some occurrence has now, and that none would have under this rule,
-// in order of date. A rule that would be refused loses nothing.
-pub fn Row.amounts_lost_by(self, schedule: Schedule, today: Date) -> List<Change> {
-  var revised = copy self
-  revised.reschedule(schedule, today) catch _ { return [] }
-  kept = revised.amounts_in_use()
-  remaining = @remaining_schedule(today)
-  @amounts_in_use().filter(change => {
-    not (change.carried(remaining, schedule) is some(same) and kept.has(same))
-  })
-}
-
-fn Row.amounts_in_use(self) -> List<Change> { @amounts.in_use(date => @slot_from(date)?.due) }

@@ -434,7 +434,8 @@ test "a one-off that's been cleared has no amount to lose when it's given a new 
   row.overtype(day("2027-01-01"), 90, :this_and_later)
   row.pay("2027-01-01")
   row.clear_before(day("2027-01-04"))
-  expect row.amounts_in_use().is_empty()
+  expect not row.amounts.typed().any(typed => row.is_in_use(typed))
+  expect row.amounts_lost_by(rule("2027-02-01", :once), today).is_empty()
   row.reschedule(rule("2027-02-01", :once), today)
   expect row.summary() == "2/1=90"
 }

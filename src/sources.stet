@@ -1,4 +1,5 @@
-// Which of the amounts that were typed a row's occurrences have.
+// Which of the amounts that were typed a row's occurrences have. Each occurrence's has a source,
+// which is a change, or none for the amount that the row was added with.
 part of row
 
 // Returns the first occurrence that's due on or after this date.
@@ -25,25 +26,27 @@ spec fn Row.owes_from(self, slot: Slot, typed: Change) -> Bool {
   @has(slot) and not @is_paid_off(slot.due) and @amounts.source(slot.due) == typed
 }
 
-// Returns the first occurrence that has its amount from `typed`, of those whose due dates count.
-fn Row.first_with(self, typed: Change, counts: fn(Date) -> Bool) -> Slot? {
+// Returns the first occurrence that has its amount from `source`, of those whose due dates count.
+fn Row.first_with(self, source: Change?, counts: fn(Date) -> Bool) -> Slot? {
   claim if result is some(first) {
-    @has(first) and counts(first.due) and @amounts.source(first.due) == typed
+    @has(first) and counts(first.due) and @amounts.source(first.due) == source
   }
 
   claim every slot: Slot {
-    if @has(slot) and counts(slot.due) and @amounts.source(slot.due) == typed {
+    if @has(slot) and counts(slot.due) and @amounts.source(slot.due) == source {
       result is some(first) and first.due <= slot.due
     }
   }
 
-  var from = typed.due
-  while @slot_from(from) is some(next) and @amounts.reaches(typed, next.due) {
-    invariant from >= typed.due and every slot: Slot {
-      if @has(slot) and counts(slot.due) and @amounts.source(slot.due) == typed { slot.due >= from }
+  var from = amounts.start_of(source)
+  while @slot_from(from) is some(next) and @amounts.reaches(source, next.due) {
+    invariant from >= amounts.start_of(source) and every slot: Slot {
+      if @has(slot) and counts(slot.due) and @amounts.source(slot.due) == source {
+        slot.due >= from
+      }
     }
 
-    if counts(next.due) and @amounts.source(next.due) == typed { return next }
+    if counts(next.due) and @amounts.source(next.due) == source { return next }
     from = try next.due.plus_days(1)
   }
 
@@ -68,4 +71,39 @@ pub fn Row.amounts_replaced_by(self, due: Date, amount: Amount) -> List<Change> 
       and typed.amount != amount
       and @first_with(typed, later => not @is_paid_off(later)) is not none
   })
+}
+
+// Returns the first occurrence that has its amount from `source`. A payment keeps its own amount,
+// so it only counts if that's the same.
+fn Row.first_given_by(self, source: Change?) -> Slot? {
+  @first_with(source, due => {
+    total = @paid.get(due)?.amount else @moves.get(due)?.total()
+    not @is_paid_off(due) or total == @amounts.on(due)
+  })
+}
+
+// Returns whether it gives some occurrence its amount, or the regular one under a one-time amount.
+fn Row.is_in_use(self, typed: Change) -> Bool {
+  @slot_from(typed.due) is some(first) and @amounts.reaches(typed, first.due)
+}
+
+// Lists the amounts that some occurrence has now, and that none would have under this rule, in
+// order of date. A rule that would be refused loses nothing.
+pub fn Row.amounts_lost_by(self, schedule: Schedule, today: Date) -> List<Change> {
+  var revised = copy self
+  revised.reschedule(schedule, today) catch _ { return [] }
+  remaining = @remaining_schedule(today)
+  var lost = @amounts.typed().filter(typed => {
+    if not @is_in_use(typed) { return false }
+    same = typed.carried(remaining, schedule) else return true
+    not revised.is_in_use(same)
+      or (revised.first_given_by(same) is none and @first_given_by(typed) is not none)
+  })
+
+  // The amount that the row was added with counts as one for all later.
+  if @first_given_by(none) is some(first) and revised.first_given_by(none) is none {
+    lost.push(Change { due: first.due, amount: @amounts.on(first.due), scope: :this_and_later })
+  }
+
+  lost.sorted_by(change => change.due)
 }

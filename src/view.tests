@@ -396,11 +396,12 @@ test "a move says what it would push past the last date that there is" {
 }
 
 test "the longest notices fit in the form" {
-  var driver = Driver.with_row(:bill, 100, "2027-01-08", :weekly)
+  var driver = Driver.with_row(:bill, 999_999_997, "2027-01-08", :weekly)
   _ = driver.press("{right}999999999l999999998\r{right}2l3\r{right}4l")
   shown = driver.type_rule("2027-02-28", :yearly)
   expect shown.contains("999,999,998.00 on Fri 15 Jan 2027 will be dropped")
-  expect shown.contains("999,999,999.00 from Fri 15 Jan 2027 won't apply")
+  expect shown.contains("999,999,997.00 from Fri 8 Jan 2027 won't apply")
+  expect shown.contains("the first of 3.")
   expect shown.contains("Day of month") and shown.contains("Esc cancel")
 }
 
