@@ -272,6 +272,14 @@ fn only_rent() -> Desk {
   desk
 }
 
+test "undo leaves the cursor on the part that was marked" {
+  var desk = only_rent()
+  _ = desk.move("2027-01-15", "2027-01-16", "500")
+  shown = desk.press(" u").replace("\n", " ")
+  expect shown.contains("500.00 on Sat 16 Jan 2027, due Fri 15 Jan 2027, part of 1,200.00 (2 of 2")
+  expect desk.press(" ").contains("Balance 49,500.00")
+}
+
 // 200 of February's rent was paid on 7 January.
 fn partly_paid() -> Desk {
   var desk = only_rent()
