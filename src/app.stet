@@ -104,6 +104,15 @@ pub fn App.can_undo(self) -> Bool { not @history.is_empty() }
 
 // The cursor goes back to where the change was made, to show what has been undone.
 pub fn App.undo(edit self) {
+  // It's the same budget again, so that's the very occurrence or part, unless its week has gone.
+  claim if (old @history).last() is some((earlier, _, cursor)) {
+    identical(@sheet.budget, earlier.value)
+      and if cursor.row < earlier.rows.size
+          and @sheet.first_week() <= cursor.week <= @sheet.last_week() {
+            @cursor == cursor
+          }
+  }
+
   (earlier, row_ids, cursor) = @history.pop() else return
   @row_ids = row_ids
   @lay_out(earlier, @sheet.today)

@@ -38,6 +38,57 @@ test "whatever other rows come or go, the cursor stays on its occurrence" (
   expect state.selected_row() == ours and state.selected()?.date == day("2027-01-15")
 }
 
+type Days = Int where 0 <= it <= 9
+
+type Step =
+  | next_in_cell
+  | go(rows: Bool, weeks: Bool)
+  | mark
+  | move_half(Days)
+  | skip
+  | add
+  | delete
+  | clear
+  | midnight
+  | undo
+
+test "whatever was done, undo puts the cursor back on what it was on" (steps: [Step; 24]) {
+  // The cursor starts on the last of three parts in a cell.
+  var state = App.new(bills("AB"), today)
+  for date in ["2027-01-08", "2027-01-09"] { state.move_money(state.cell()[0], day(date), 0.25) }
+
+  var was_on = List<(Size, Occurrence?)>()
+  for step in steps {
+    revision = state.revision
+    before = (state.cursor.row, state.selected())
+    match step {
+      :next_in_cell => state.select_next_in_cell()
+      :go(is_down, is_on) => state.move_by(if is_down { 1 } else { -1 }, if is_on { 1 } else { -1 })
+      :mark => state.toggle_paid() catch _ {}
+      :move_half(days) => {
+        one = state.selected_to_move() catch _ { continue }
+        to = state.sheet.today.plus_days(days) else panic("it's in 2027")
+        state.move_money(one, to, money.Money.units(one.amount.units.ceil_div(2)))
+      }
+      :skip =>
+        state.overtype((state.selected_to_overtype() catch _ { continue }).due, 0, :just_this)
+      :add => state.add_row(Row.new("Pay", :income, 1, rule("2027-01-08", :weekly)))
+      :delete => if state.has_rows() { state.delete_row() }
+      :clear => state.clear_past()
+      :midnight => state.set_today(state.sheet.today.plus_days(3) else panic("it's in 2027"))
+      :undo => {
+        expected = was_on.pop() else continue
+        state.undo()
+        expect state.cursor.row == expected.0
+        expect expected.1 is none or state.selected() == expected.1
+        continue
+      }
+    }
+
+    if state.revision != revision { was_on.push(before) }
+  }
+}
+
 // Each letter is a bill's name.
 fn bills(names: Str) -> Budget {
   Budget {
