@@ -117,6 +117,7 @@ pub fn App.undo(edit self) {
   @row_ids = row_ids
   @lay_out(earlier, @sheet.today)
   @move_to(cursor.row, cursor.week)
+  if @cursor.week == cursor.week { @cursor.nth = cursor.nth }
   @revision += 1
 }
 
