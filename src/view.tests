@@ -604,6 +604,50 @@ test "a payment that an amount for all later passed over doesn't count as having
   expect driver.type_rule("2027-04-15", :quarterly).contains("150.00 from Fri 15 Jan 2027 won't")
 }
 
+// Returns the line of the form that lists days, which is the one after the blank line.
+fn days_line(shown: Str) -> Text {
+  lines = shown.lines().filter_map(line => line.split_text("│").get(1)?.trim())
+  lines[(lines.find("") else panic("there's no form")) + 1]
+}
+
+test "the form only calls a day overdue if something will be" {
+  var driver = monthly_bill(1200)
+  expect days_line(driver.type_rule("2027-01-04", :monthly)) == "It will be overdue: Mon 4 Jan 2027"
+  _ = driver.press(escape)
+  _ = driver.press_on("2027-01-15", "m2027-01-25\r")
+  expect days_line(driver.type_rule("2027-01-04", :monthly))
+    == "Falls on Mon 4 Jan 2027, Thu 4 Feb 2027, Thu 4 Mar 2027"
+  expect days_line(driver.press("{erase}2026-12-04")) == "It will be overdue: Mon 4 Jan 2027"
+  expect days_line(driver.press("{escape}aGas\t100\t\t2026-12-04"))
+    == "It will be overdue: Fri 4 Dec 2026, Mon 4 Jan 2027"
+}
+
+test "the form lists the first three days that will be overdue, however many skips come first" {
+  var driver = monthly_bill(1200)
+  _ = driver.press_on("2027-01-15", "0l")
+  _ = driver.press_on("2027-04-15", "1200l")
+  expect in_dialog(driver.type_rule("2026-05-04", :monthly))
+    .contains("overdue:Tue4Aug2026,Fri4Sep2026,Sun4Oct2026Enter")
+}
+
+// The keys are typed in a form that has moved a skip to 4 January. \x1b[Z goes back a field.
+fn days_line_after(keys: Str) -> Text {
+  var driver = monthly_bill(1200)
+  _ = driver.press_on("2027-01-15", "0\r")
+  _ = driver.type_rule("2027-01-04", :monthly)
+  days_line(driver.press(keys))
+}
+
+test days_line_after {
+  ""                          => "Falls on Mon 4 Jan 2027, Thu 4 Feb 2027, Thu 4 Mar 2027"
+  "\x1b[Z\x1b[Z5"             => "It will be overdue: Mon 4 Jan 2027"
+  "\x1b[Z\x1b[Zx"             => "It will be overdue: Mon 4 Jan 2027"
+  "\x1b[Z\x1b[Z\x1b[Z\x15"    => "It will be overdue: Mon 4 Jan 2027"
+  "\x1baGas\t\t\t2027-01-04"  => "It will be overdue: Mon 4 Jan 2027"
+  "\x1baGas\t0\t\t2027-01-04" => "Falls on Mon 4 Jan 2027, Thu 4 Feb 2027, Thu 4 Mar 2027"
+  "\x1baGas\t5\t\t2027-01-07" => "Falls on Thu 7 Jan 2027, Sun 7 Feb 2027, Sun 7 Mar 2027"
+}
+
 // The job's last payday is in March.
 fn ended_job() -> Driver {
   var driver = Driver.with_row(:bill, 1200, "2027-01-15", :monthly)
