@@ -74,6 +74,27 @@ fn figure(cents: Int) -> Text { money.format(Money.units(cents)) }
 
 fn tally(cents: [Int]) -> Text { "{cents.size} ({figure(cents.sum())})" }
 
+// Returns what's between a dialog's borders, as one line.
+fn in_dialog(shown: Str) -> Text {
+  shown.lines().filter_map(line => line.split_text("│").get(1)?.trim()).join(" ")
+}
+
+// Checks which days a form calls overdue. `saved` is the row afterward, unless it's refused.
+fn expect_days(form: Str, rule: Rule, saved: RowModel?, today: Date) {
+  var overdue = rule.entries().map(entry => entry.date).filter(date => date < today)
+  if saved is some(listed) {
+    overdue.retain(date => listed.open_entries(today).any(entry => entry.date == date))
+  }
+
+  line = if overdue.is_empty() {
+    "Falls on {rule.first_days().map(dates.long).join(", ")}"
+  } else {
+    "It will be overdue: {overdue.first_items(3).map(dates.long).join(", ")}"
+  }
+
+  expect in_dialog(form).contains("{line} ")
+}
+
 // Returns the keys that go this far one way, or the other way if it's negative.
 fn moves(count: Int, back: Str, forward: Str) -> Text {
   if count < 0 { back.repeat(-count) } else { forward.repeat(count) }
@@ -115,8 +136,10 @@ fn Household.add(edit self, kind: Kind, cents: Int, rule: Rule) {
     :income => @fill_in(cents, rule, :two_weekly, :friday_before)
   }
 
+  added = RowModel.new(kind, cents, rule)
+  expect_days(@press(""), rule, added, @model.today)
   _ = @press("\r")
-  @model.add(RowModel.new(kind, cents, rule))
+  @model.add(added)
 }
 
 // Returns whether that changed anything.
@@ -142,6 +165,7 @@ fn Household.edit_row(edit self, at: Size, typed: Edit) -> Bool {
     dropped = @model.rows[at].change_rule(rule, @model.today) else {
       expect shown.contains("Next due has to be after")
       expect not filled_in.contains("Overdue will") and not filled_in.contains("The move of")
+      expect_days(filled_in, rule, none, @model.today)
       _ = @press(escape)
       return false
     }
@@ -154,6 +178,7 @@ fn Household.edit_row(edit self, at: Size, typed: Edit) -> Bool {
   }
 
   if typed.cents is some(cents) { @model.rows[at].overtype_all_to_come(cents, settled) }
+  expect_days(filled_in, rule, @model.rows[at], @model.today)
 
   // However it came about, we've been told if fewer are overdue, and only then.
   overdue = @model.rows[at].overdue(@model.today)
@@ -177,7 +202,7 @@ fn Household.answer_question(edit self, at: Size, entry: Entry, cents: Int, show
     lines.push("{figure(first.cents)} {word} {dates.long(first.due)} will be replaced{count}.")
   }
 
-  question = shown.lines().filter_map(line => line.split_text("│").get(1)?.trim()).join(" ")
+  question = in_dialog(shown)
   expect question.starts_with(lines.join(" ")) and question.count("will be") == lines.size
   if lines.is_empty() { return }
   model.expect_agreement(@model, @screen.app.sheet)

@@ -111,7 +111,11 @@ fn Rule.entry(self, due: Date) -> Entry {
   Entry { due, own_day: date, date }
 }
 
-fn Rule.entries(self) -> List<Entry> {
+pub fn Rule.first_days(self) -> List<Date> {
+  [0, 1, 2].filter_map(position => @entry(try @nth_due(position)).date)
+}
+
+pub fn Rule.entries(self) -> List<Entry> {
   @first.through(day("2029-01-31")).filter(due => @is_due(due)).map(due => @entry(due))
 }
 
