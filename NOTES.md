@@ -23,6 +23,7 @@ None.
 16. Clearing never changes the account's balance or the cushion.
 17. Correcting a mistyped amount for all later leaves us owing as much as if we'd typed it right.
 18. `l` never changes an amount that we overtyped for a later bill or payday without asking first.
+19. A form that can be saved never calls a day overdue unless it will be.
 
 ## Other rules
 - Weeks run from Monday to Sunday. The year ahead is today to the end of the 52nd week after this
@@ -36,6 +37,8 @@ None.
   says when that starts and how far it goes.
 - Only Saturdays and Sundays move an occurrence. Holidays don't.
 - Dates are typed as 2027-01-31. A next due date in the past makes overdue occurrences.
+- The days that a form calls overdue are those after any move for a weekend. One counts if anything
+  of that row would be overdue on it. Money that was moved to some other past day isn't listed.
 - If a rule by months is next due on the last day of a short month, the form asks which day it means.
 - Amounts, the balance and the cushion are under a billion, and only the balance can be negative. A
   fraction of a cent is refused, and so is a comma that isn't between thousands, or that's in a

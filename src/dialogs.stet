@@ -116,11 +116,11 @@ fn Dialog.show_content(edit self, edit state: App, room: Room) -> Bool {
   is_in_sight = @is_in_sight(room)
   match edit @content {
     :new_row(form) => {
-      if not form.show(today) { return false }
+      if not form.show(none, today) { return false }
       state.add_row(form.to_row())
     }
     :edit_row(form) => {
-      is_entered = form.show(today)
+      is_entered = form.show(state.selected_row(), today)
       notices = form.notices(state.selected_row(), today)
       row_form.show_notices(notices)
       if not is_entered { return false }

@@ -158,8 +158,8 @@ fn RowForm.possible_days(self, first: Date) -> List<time.Day> {
   days
 }
 
-// Draws the fields, and returns true when Enter is pressed.
-pub fn RowForm.show(edit self, today: Date) -> Bool {
+// Draws the fields, and returns true when Enter is pressed. `listed` is none for a new row.
+pub fn RowForm.show(edit self, listed: read Row?, today: Date) -> Bool {
   var is_entered = fields.text(name_label, edit @name)
   if fields.text(amount_label, edit @amount, placeholder: @amount_hint) { is_entered = true }
   @repeat = fields.choice("Repeats", Repeat.all, @repeat, repeat => repeat.title)
@@ -171,7 +171,7 @@ pub fn RowForm.show(edit self, today: Date) -> Bool {
 
   @weekend = fields.choice("On weekends", Weekend.all, @weekend, weekend => weekend.title)
   ui.label("")
-  if @schedule() is some(typed) { preview(typed, today) } else { ui.label("") }
+  @preview(listed, today)
   is_entered or ui.is_pressed(:enter)
 }
 
@@ -241,12 +241,44 @@ pub fn show_notices(notices: [Text]) {
   for notice in notices { ui.text(notice, style: warning) }
 }
 
-fn preview(typed: Schedule, today: Date) {
-  first = [0, 1, 2].filter_map(index => typed.slot(index)?.date)
-  listed = first.map(dates.long).join(", ")
-  if first[0] < today {
-    ui.text("It will be overdue: {listed}", style: warning)
+// Returns the row that saving would give, or none if the form can't be saved as it stands.
+fn RowForm.saved(self, listed: read Row?, today: Date) -> Row? {
+  (if listed is some(before) { @revise(before, today) } else { @to_row() }) catch _ { none }
+}
+
+// Lists the rule's days on which something would be overdue once it's saved. If the form can't be
+// saved, that's all that have passed.
+fn RowForm.overdue_days(self, typed: Schedule, listed: read Row?, today: Date) -> List<Date> {
+  // A form that can be saved never calls a day overdue unless it will be.
+  claim if listed is some(before) and @revise(before, today) returns revised {
+    every day in result {
+      any one in revised.overdue(today) { one.date == day }
+    }
+  }
+
+  claim if listed is none and @to_row() returns added {
+    every day in result {
+      any one in added.overdue(today) { one.date == day }
+    }
+  }
+
+  passed: List<Date> = typed.slots_through(today).map(slot => slot.date).filter(day => day < today)
+  if passed.is_empty() { return passed }
+  saved = @saved(listed, today) else return passed
+  overdue: Set<Date> = Set.of(saved.overdue(today).map(one => one.date))
+  passed.filter(day => overdue.has(day))
+}
+
+fn RowForm.preview(self, listed: read Row?, today: Date) {
+  typed = @schedule() else return ui.label("")
+  overdue = @overdue_days(typed, listed, today)
+  if overdue.is_empty() {
+    first = [0, 1, 2].filter_map(index => typed.slot(index)?.date)
+    ui.text("Falls on {first.map(dates.long).join(", ")}", style: ui.theme().muted)
   } else {
-    ui.text("Falls on {listed}", style: ui.theme().muted)
+    ui.text(
+      "It will be overdue: {overdue.first_items(3).map(dates.long).join(", ")}",
+      style: warning,
+    )
   }
 }

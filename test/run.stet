@@ -79,7 +79,12 @@ fn a_huge_budget() {
   run_through([
     ("e\t0", " to 0 (0.00)."),
     ("\x1bo", "1.01 on Sat 6 Jan 1: overdue"),
-    ("m", "Safe to spend will go from"),
+    ("5l", "0.00 from Fri 1 Jan 2021 will be replaced."),
+    (
+      "\x1baOld\t1\t\x1b[D\x1b[D\x1b[D\t0001-01-06",
+      "overdue: Sat 6 Jan 1, Sat 13 Jan 1, Sat 20 Jan 1",
+    ),
+    ("\x1bm", "Safe to spend will go from"),
     ("\t0.50\r", ", due Sat 6 Jan 1, part of 1.01"),
     ("o", "0.51 on Sat 6 Jan 1, part of 1.01: overdue"),
     ("b5000\t\t\x1b[C\r", "Safe to spend today 5,000.00"),
