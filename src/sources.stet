@@ -1,5 +1,5 @@
-// Which of the amounts that were typed a row's occurrences have. Each occurrence's has a source,
-// which is a change, or none for the amount that the row was added with.
+// Where a row's occurrences get their amounts, and so what `l` or a new rule would take away. An
+// amount's source is a change, or none if it's the one that the row was added with.
 part of row
 
 // Returns the first occurrence that's due on or after this date.

@@ -548,6 +548,13 @@ test "the form says when an amount of 0 would skip overdue income" {
   expect driver.press("e\t0").contains("Overdue will go from 2 (2,000.00) to 0 (0.00).")
 }
 
+test "a mistyped 0 in the form leaves past skips, which l corrects and the form doesn't" {
+  var driver = gym_in_arrears()
+  _ = driver.press("e\t0\re\t100\r")
+  expect driver.amounts() == "0.00 from 20 Oct, 100.00 from 20 Jan"
+  expect driver.press_on("2026-10-20", "100l").contains("Safe to spend today 3,000.00")
+}
+
 test "the form gives what's overdue along with what will be dropped" {
   var driver = gym_in_arrears()
   _ = driver.press("o250\r")
