@@ -1,26 +1,14 @@
 // Keeps a household's budget by the keys and the forms alone, beside the plain model. After each
 // step the two have to agree, and so do the figures on the screen.
-import json
 import time { Date }
-import extra/term_ui as ui
 import ./amounts { Scope }
 import ./budget { Budget }
 import ./dates
-import ./helpers { day }
+import ./driver { Driver, arrows, end, erase, escape, home, in_dialog, left, right }
 import ./model { Cents, Draw, Entry, Few, Model, Move, Nearby, RowModel, Rule, plus }
 import ./money { Money }
 import ./row { Kind }
 import ./schedule { Repeat, Weekend }
-import ./view { Screen }
-
-const up = "\x1b[A"
-const down = "\x1b[B"
-const left = "\x1b[D"
-const right = "\x1b[C"
-const home = "\x1b[H"
-const end = "\x1b[F"
-const escape = "\x1b"
-const erase = "\x15"
 
 // What's typed in a row's form. Whatever is none stays as the form had it.
 data Edit { start: (Nearby, Bool)?, repeat: Repeat?, weekend: Weekend?, cents: Cents? }
@@ -51,33 +39,16 @@ type Step =
   | undo
   | restart
 
-type Household { screen: Screen, session: ui.Session, model: Model, past: List<Model> = [] }
+type Household { driver: Driver, model: Model, past: List<Model> = [] }
 
 fn Household.new() -> Household {
-  today = day("2027-01-06")
-  Household {
-    screen: Screen.new(Budget {}, today),
-    session: ui.Session.new((80, 24)),
-    model: Model { today, cents: 0, cushion: 0 },
-  }
-}
-
-// Types the keys, and returns the text on the screen with each run of spaces made into one.
-fn Household.press(edit self, keys: Str) -> Text {
-  @session.send_keys(keys, uses_alt: false)
-  frame =
-    @session.render((edit provider) => with ui.View = edit provider { view.show(edit @screen) })
-  frame.text().lines().map(line => line.words().list().join(" ")).join("\n")
+  driver = Driver(Budget {})
+  Household { driver, model: Model { today: driver.screen.app.sheet.today, cents: 0, cushion: 0 } }
 }
 
 fn figure(cents: Int) -> Text { money.format(Money.units(cents)) }
 
 fn tally(cents: [Int]) -> Text { "{cents.size} ({figure(cents.sum())})" }
-
-// Returns what's between a dialog's borders, as one line.
-fn in_dialog(shown: Str) -> Text {
-  shown.lines().filter_map(line => line.split_text("│").get(1)?.trim()).join(" ")
-}
 
 // Checks which days a form calls overdue. `saved` is the row afterward, unless it's refused.
 fn expect_days(form: Str, rule: Rule, saved: RowModel?, today: Date) {
@@ -95,50 +66,40 @@ fn expect_days(form: Str, rule: Rule, saved: RowModel?, today: Date) {
   expect in_dialog(form).contains("{line} ")
 }
 
-// Returns the keys that go this far one way, or the other way if it's negative.
-fn moves(count: Int, back: Str, forward: Str) -> Text {
-  if count < 0 { back.repeat(-count) } else { forward.repeat(count) }
-}
-
-fn Household.go_to_row(edit self, at: Size) {
-  _ = @press(moves(at - @screen.app.cursor.row, up, down))
-}
-
 fn Household.go_to(edit self, at: Size, entry: Entry) {
-  @go_to_row(at)
-  weeks = time.days_between(@model.today.monday(), entry.date.monday()) / 7
+  @driver.go_to_row(at)
   in_cell = @model.rows[at].shown(@model.last_day())
     .filter(other => other.date.monday() == entry.date.monday())
   tabs = in_cell.find(entry) else panic("it's in its own week")
-  _ = @press(home + moves(weeks, left, right) + "\t".repeat(tabs))
+  _ = @driver.press_on("{entry.date}", "\t".repeat(tabs))
 }
 
 // Fills in a row's form from the amount on. It had this repeat and this choice for weekends.
 fn Household.fill_in(edit self, cents: Int?, rule: Rule, repeat: Repeat, weekend: Weekend) {
   amount = cents.map(figure) else ""
-  turns = moves(Int(rule.repeat) - Int(repeat), left, right)
-  var shown = @press("\t{amount}\t{turns}\t{erase}{rule.first}\t")
+  turns = arrows(Int(rule.repeat) - Int(repeat), left, right)
+  var shown = @driver.press("\t{amount}\t{turns}\t{erase}{rule.first}\t")
   if shown.contains("Day of month") {
     for _ in 0..3 {
-      if not shown.contains("‹ {dates.ordinal(rule.day)} ›") { shown = @press(right) }
+      if not shown.contains("‹ {dates.ordinal(rule.day)} ›") { shown = @driver.press(right) }
     }
 
-    _ = @press("\t")
+    _ = @driver.press("\t")
   }
 
-  _ = @press(moves(Int(rule.weekend) - Int(weekend), left, right))
+  _ = @driver.press(arrows(Int(rule.weekend) - Int(weekend), left, right))
 }
 
 fn Household.add(edit self, kind: Kind, cents: Int, rule: Rule) {
-  _ = @press(if kind is :bill { "aBill" } else { "iPay" })
+  _ = @driver.press(if kind is :bill { "aBill" } else { "iPay" })
   match kind {
     :bill => @fill_in(cents, rule, :monthly, :stay)
     :income => @fill_in(cents, rule, :two_weekly, :friday_before)
   }
 
   added = RowModel.new(kind, cents, rule)
-  expect_days(@press(""), rule, added, @model.today)
-  _ = @press("\r")
+  expect_days(@driver.press(""), rule, added, @model.today)
+  _ = @driver.press("\r")
   @model.add(added)
 }
 
@@ -148,12 +109,12 @@ fn Household.edit_row(edit self, at: Size, typed: Edit) -> Bool {
   settled = @model.rows[at].settled(@model.today)
   next_due = @model.rows[at].next_due(@model.today)
   rule = typed.applied_to(current, next_due else current.first)
-  @go_to_row(at)
-  form = @press("e")
+  @driver.go_to_row(at)
+  form = @driver.press("e")
   expect form.contains("Next due {next_due.map(due => "{due}") else "as in"}")
   @fill_in(typed.cents, rule, current.repeat, current.weekend)
-  filled_in = @press("")
-  shown = @press("\r")
+  filled_in = @driver.press("")
+  shown = @driver.press("\r")
 
   was_overdue = @model.rows[at].overdue(@model.today)
   is_same_rule = rule.first == next_due
@@ -166,7 +127,7 @@ fn Household.edit_row(edit self, at: Size, typed: Edit) -> Bool {
       expect shown.contains("Next due has to be after")
       expect not filled_in.contains("Overdue will") and not filled_in.contains("The move of")
       expect_days(filled_in, rule, none, @model.today)
-      _ = @press(escape)
+      _ = @driver.press(escape)
       return false
     }
   }
@@ -205,22 +166,22 @@ fn Household.answer_question(edit self, at: Size, entry: Entry, cents: Int, show
   question = in_dialog(shown)
   expect question.starts_with(lines.join(" ")) and question.count("will be") == lines.size
   if lines.is_empty() { return }
-  model.expect_agreement(@model, @screen.app.sheet)
-  _ = @press("y")
+  model.expect_agreement(@model, @driver.screen.app.sheet)
+  _ = @driver.press("y")
 }
 
 fn Household.move(edit self, at: Size, entry: Entry, move: Move) {
   @go_to(at, entry)
   there = @model.rows[at].cents(entry)
   if entry.paid_cents is not none or there == 0 {
-    expect @press("m")
+    expect @driver.press("m")
       .contains(if entry.paid_cents is none { "That's skipped" } else { "as paid." })
     return
   }
 
   (to, cents) = (move.day(@model.today), move.share_of(there))
-  expect @press("m").contains("Move to {max(entry.date, @model.today)}")
-  form = @press(
+  expect @driver.press("m").contains("Move to {max(entry.date, @model.today)}")
+  form = @driver.press(
     "{erase}{to.map(date => "{date}") else ""}\t{if cents < there { figure(cents) } else { "" }}"
   )
   was_safe = @safe_to_spend()
@@ -229,10 +190,10 @@ fn Household.move(edit self, at: Size, entry: Entry, move: Move) {
   expect form.contains("Safe to spend will go from {was_safe} to {@safe_to_spend()}.")
   expect form.contains("Tightest day {dates.long(tightest)}, at {figure(lowest)}.")
 
-  _ = @press("\r")
+  _ = @driver.press("\r")
   date = to else entry.own_day
   if date <= @model.last_day() {
-    expect @screen.app.selected().map(one => (one.due, one.date, one.is_paid))
+    expect @driver.screen.app.selected().map(one => (one.due, one.date, one.is_paid))
       == (entry.due, date, false)
   }
 }
@@ -244,23 +205,28 @@ fn Household.tightest(self) -> (Date, Int) {
 fn Household.safe_to_spend(self) -> Text { figure(max(@tightest().1 - @model.cushion, 0)) }
 
 fn Household.set_balance(edit self, cents: Int, is_included: Bool) {
-  is_asked = @press("b{figure(cents)}\r").contains("needs a yes or a no")
+  is_asked = @driver.press("b{figure(cents)}\r").contains("needs a yes or a no")
   expect is_asked == @model.rows.any(listed => not listed.open_entries(@model.today).is_empty())
-  if is_asked { _ = @press("{if is_included { right } else { left }}\r") }
+  if is_asked {
+    _ = @driver.press("{if is_included { right } else { left }}\r")
+  }
+
   @model.cents = cents
   if is_included { @model.mark_included() }
 }
 
 // The cursor starts on this row, in the calendar's first week.
 fn Household.clear(edit self, at: Size) {
-  @go_to_row(at)
-  _ = @press(left.repeat(@screen.app.cursor.week - @screen.app.sheet.first_week()))
+  @driver.go_to_row(at)
+  _ = @driver.press(
+    left.repeat(@driver.screen.app.cursor.week - @driver.screen.app.sheet.first_week())
+  )
   var above = Model { ..@model, rows: copy @model.rows.first_items(at) }
   _ = above.clear()
 
   var cleared = copy @model
   (payments, skips, rows) = cleared.clear()
-  shown = @press("c")
+  shown = @driver.press("c")
   if payments + skips + rows == 0 {
     expect shown.contains("There's nothing to clear.")
     return
@@ -268,11 +234,11 @@ fn Household.clear(edit self, at: Size) {
 
   expect shown.contains("Clear the past before {dates.long(@model.today.monday())}?")
   expect shown.contains("Payments: {payments} Skips: {skips} Rows: {rows} ")
-  _ = @press("y")
+  _ = @driver.press("y")
   @model = cleared
   oldest = @model.rows.flat_map(listed => listed.shown(@model.today)).map(entry => entry.date).min()
-  expect dates.monday_of(@screen.app.cursor.week) == (oldest else @model.today).monday()
-  expect @screen.app.cursor.row == min(above.rows.size, max(@model.rows.size - 1, 0))
+  expect dates.monday_of(@driver.screen.app.cursor.week) == (oldest else @model.today).monday()
+  expect @driver.screen.app.cursor.row == min(above.rows.size, max(@model.rows.size - 1, 0))
 }
 
 // Takes a step in both, and returns whether it's one that can be undone.
@@ -285,22 +251,22 @@ fn Household.take_step(edit self, step: Step) -> Bool {
     :toggle_paid(which_row, which) => {
       entry = @model.pick(which_row % count, which) else return false
       @go_to(which_row % count, entry)
-      _ = @press(" ")
+      _ = @driver.press(" ")
       @model.toggle_paid(which_row % count, entry)
     }
     :overtype(which_row, which, cents, scope) => {
       entry = @model.pick(which_row % count, which) else return false
       @go_to(which_row % count, entry)
       if entry.paid_cents is not none {
-        expect @press("1").contains("That's marked as paid.")
+        expect @driver.press("1").contains("That's marked as paid.")
         return false
       }
 
-      shown = @press(figure(cents) + if scope is :just_this { "\r" } else { "l" })
+      shown = @driver.press(figure(cents) + if scope is :just_this { "\r" } else { "l" })
       if scope is :this_and_later { @answer_question(which_row % count, entry, cents, shown) }
       if @model.rows[which_row % count].type_in(entry, cents, scope) { return true }
       expect shown.contains("can't be for all later")
-      _ = @press(escape)
+      _ = @driver.press(escape)
     }
     :move(which_row, which, move) => {
       entry = @model.pick(which_row % count, which) else return false
@@ -310,29 +276,28 @@ fn Household.take_step(edit self, step: Step) -> Bool {
     :edit_row(which_row, typed) => return @edit_row(which_row % count, typed)
     :add(kind, cents, drawn) => @add(kind, cents, drawn.rule())
     :delete(which_row) => {
-      @go_to_row(which_row % count)
-      _ = @press("xy")
+      @driver.go_to_row(which_row % count)
+      _ = @driver.press("xy")
       _ = @model.rows.remove(which_row % count)
     }
     :set_balance(cents, is_included) => @set_balance(cents, is_included)
     :set_cushion(cents) => {
-      _ = @press("b\t{figure(cents)}\r")
+      _ = @driver.press("b\t{figure(cents)}\r")
       @model.cushion = cents
     }
     :wait(days) => {
       @model.today = min(plus(@model.today, days * 3 + 1), model.latest_today)
-      @screen.app.set_today(@model.today)
+      @driver.screen.app.set_today(@model.today)
       return false
     }
     :clear(which_row) => @clear(which_row % max(count, 1))
     :undo => {
-      _ = @press("u")
+      _ = @driver.press("u")
       if @past.pop() is some(earlier) { @model = Model { ..earlier, today: before.today } }
       return false
     }
     :restart => {
-      saved = json.encode(@screen.app.sheet.budget)
-      @screen = Screen.new(json.decode_saved<Budget>(saved), @model.today)
+      @driver.restart()
       @past.clear()
     }
   }
@@ -341,7 +306,7 @@ fn Household.take_step(edit self, step: Step) -> Bool {
 }
 
 fn Household.expect_figures(edit self) {
-  shown = @press(end + home)
+  shown = @driver.press(end + home)
   days = @model.days()
   (tightest, lowest) = days.min_by(((_, cents)) => cents) else panic("there's today")
   expect shown.contains("Balance {figure(@model.cents)} Cushion {figure(@model.cushion)}")
@@ -375,8 +340,8 @@ test "a household that's kept by the keys agrees with the plain model" (
   for step in rows.map(((kind, cents, drawn)) => Step.add(kind, cents, drawn)) + steps {
     before = copy household.model
     if household.take_step(step) { household.past.push(before) }
-    expect household.screen.dialog is none
-    model.expect_agreement(household.model, household.screen.app.sheet)
+    expect household.driver.screen.dialog is none
+    model.expect_agreement(household.model, household.driver.screen.app.sheet)
     household.expect_figures()
   }
 }
@@ -394,7 +359,7 @@ test "a row with a past, whose form is filled in again and again, agrees with th
   for (skipped, typed) in rounds {
     for step in [Step.wait(days_late), :skip(0, skipped), :edit_row(0, typed)] {
       _ = household.take_step(step)
-      model.expect_agreement(household.model, household.screen.app.sheet)
+      model.expect_agreement(household.model, household.driver.screen.app.sheet)
     }
   }
 }
@@ -414,7 +379,7 @@ test "a row whose money is moved again and again agrees with the plain model" (
         + [other, :edit_row(0, typed)] {
       before = copy household.model
       if household.take_step(step) { household.past.push(before) }
-      model.expect_agreement(household.model, household.screen.app.sheet)
+      model.expect_agreement(household.model, household.driver.screen.app.sheet)
     }
   }
 }
@@ -437,7 +402,7 @@ test "a row that's overtyped again and again asks about just what l replaces" (
     for step in steps {
       before = copy household.model
       if household.take_step(step) { household.past.push(before) }
-      model.expect_agreement(household.model, household.screen.app.sheet)
+      model.expect_agreement(household.model, household.driver.screen.app.sheet)
     }
   }
 }
@@ -460,7 +425,7 @@ test "a row that's cleared again and again agrees with the plain model" (
     for step in steps {
       before = copy household.model
       if household.take_step(step) { household.past.push(before) }
-      model.expect_agreement(household.model, household.screen.app.sheet)
+      model.expect_agreement(household.model, household.driver.screen.app.sheet)
     }
   }
 }

@@ -1,15 +1,14 @@
 // What a change of rule must never do to the amounts that were typed, whatever came before it.
 // These look only at a row's occurrences and its form, and not at how amounts are carried over.
 import time { Date }
-import extra/term_ui as ui
 import ./amounts { Scope }
 import ./budget { Budget }
 import ./dates
+import ./driver { Driver, in_dialog }
 import ./helpers { day, rule }
 import ./money { Amount, Money }
 import ./row { Occurrence, Row }
 import ./schedule { Repeat, Schedule }
-import ./view { Screen }
 
 // There are few of each, so that steps often meet.
 type Which = Int where 0 <= it <= 3
@@ -70,20 +69,6 @@ test "moving a date never changes the amounts to come, or their order" (
   }
 }
 
-// Returns what's between a dialog's borders, as one line.
-fn text_of(shown: Str) -> Text {
-  shown.lines().filter_map(line => line.split_text("│").get(1)?.trim()).join(" ")
-}
-
-// Returns what the screen shows once the rule has been typed into the row's form.
-fn form_for(listed: Row, schedule: Schedule) -> Text {
-  var screen = Screen.new(Budget { rows: [listed] }, today)
-  var session = ui.Session.new((80, 24))
-  turns = (Int(schedule.repeat) - Int(listed.schedule.repeat)).floor_mod(Repeat.all.size)
-  session.send_keys("e\t\t{"\x1b[C".repeat(turns)}\t\x15{schedule.first}", uses_alt: false)
-  session.render((edit provider) => with ui.View = edit provider { view.show(edit screen) }).text()
-}
-
 // Lists each of these amounts that the row has, with the first date that has it. A payment counts
 // with what would be owed if it were unmarked.
 fn in_use(listed: Row, typed: [Amount]) -> List<(Date, Amount)> {
@@ -132,7 +117,8 @@ test "the form names what a change of rule loses, and a one-time amount never co
     }
 
     schedule = take_step(edit listed, step, typed) else continue
-    shown = form_for(listed, schedule)
+    var driver = Driver(Budget { rows: [listed] }, "{today}")
+    shown = driver.type_rule("{schedule.first}", schedule.repeat)
     was_on_show = on_show(listed)
     lost = lost_by(edit listed, schedule, for_just_one)
     if lost.first() is some((due, amount)) {
@@ -155,7 +141,7 @@ test "the form names what a change of rule loses, and a one-time amount never co
     if named.first() is some(amount) {
       date = if amount == added_with { dates.long(was_on_show[amount]) } else { "" }
       expect shown.contains(" {amount} from {date}")
-      expect text_of(shown).contains("won't apply to anything{first_of(named.size)}.")
+      expect in_dialog(shown).contains("won't apply to anything{first_of(named.size)}.")
     } else {
       expect not shown.contains("won't apply")
     }

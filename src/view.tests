@@ -1,31 +1,10 @@
-// A Session runs the view with no terminal.
 import json
+import ./driver {
+  Driver, dialog_lines, down, end, erase, escape, home, in_dialog, left, right, shift_tab, up,
+}
 import ./helpers { day, family, rule }
-import ./money { Amount }
 import ./row { Kind, Row }
 import ./schedule { Repeat, Weekend }
-
-const up = "\x1b[A"
-const down = "\x1b[B"
-const left = "\x1b[D"
-const right = "\x1b[C"
-const escape = "\x1b"
-const erase = "\x15"
-const home = "\x1b[H"
-const end = "\x1b[F"
-
-type Driver { screen: Screen, session: ui.Session }
-
-fn Driver.new(budget: Budget = family()) -> Driver {
-  Driver { screen: Screen.new(budget, day("2027-01-06")), session: ui.Session.new((80, 24)) }
-}
-
-// Types the keys, and returns the text on the screen with each run of spaces made into one.
-fn Driver.press(edit self, keys: Str) -> Text {
-  @session.send_keys(keys, uses_alt: false)
-  frame = @session.render((edit provider) => with ui.View = edit provider { show(edit @screen) })
-  frame.text().lines().map(line => line.words().list().join(" ")).join("\n")
-}
 
 test "the columns are the weeks from this one to a year ahead" {
   var driver = Driver()
@@ -137,7 +116,7 @@ test "a mistake is named, and the cursor goes to its field" {
 test "Esc leaves a form without a change, and q in it is only a letter" {
   var driver = Driver()
   expect not driver.press("aq\t1\t\t2027-01-31{escape}").contains("New bill")
-  expect driver.screen.app.sheet.budget == family() and not driver.session.has_quit()
+  expect driver.budget() == family() and not driver.session.has_quit()
 }
 
 test "Space marks an occurrence as paid, and again unmarks it" {
@@ -201,51 +180,17 @@ test "a new rule can't start before a payment, and one in the same week shares i
 test "renaming a row keeps its overtyped amounts, and its 31st when February is next" {
   var driver = Driver()
   _ = driver.press(down + right.repeat(3) + " " + right.repeat(9) + "7\r")
-  var expected = copy driver.screen.app.sheet.budget
+  var expected = driver.budget()
   expected.rows[1].name = "Rent!"
   expect driver.press("e!").contains("Day of month ‹ 31st ›")
   _ = driver.press("\r")
-  expect driver.screen.app.sheet.budget == expected
+  expect driver.budget() == expected
 }
 
 test "a one-off that's paid can be renamed, or given another date" {
   var driver = Driver(Budget { rows: [Row.new("Vet", :bill, 80, rule("2027-01-07", :once))] })
   expect driver.press(" es\r").contains("Vets 80.00✓ · ·")
   expect driver.press("e\t\t\t2027-01-14\r").contains("Vets 80.00✓ 80.00 ·")
-}
-
-// A balance of 5,000, a cushion of 500 and one row.
-fn Driver.with_row(kind: Kind, amount: Amount, first: Str, repeat: Repeat) -> Driver {
-  Driver(Budget {
-    balance: 5000,
-    cushion: 500,
-    rows: [Row.new("Row", kind, amount, rule(first, repeat))],
-  })
-}
-
-// Types the keys in the cell for this date.
-fn Driver.press_on(edit self, date: Str, keys: Str) -> Text {
-  weeks = dates.week_of(day(date)) - @screen.app.sheet.this_week()
-  @press(home + (if weeks < 0 { left } else { right }).repeat(weeks.abs()) + keys)
-}
-
-// Opens the row's form, and fills in a rule without saving it.
-fn Driver.type_rule(edit self, first: Str, repeat: Repeat) -> Text {
-  turns = (Int(repeat) - Int(@screen.app.selected_row().schedule.repeat)).floor_mod(Repeat.all.size)
-  @press("e\t\t{right.repeat(turns)}\t{erase}{first}")
-}
-
-fn Driver.save_rule(edit self, first: Str, repeat: Repeat) -> Text {
-  _ = @type_rule(first, repeat)
-  @press("\r")
-}
-
-// Lists each date in the calendar on which the row's amount changes.
-fn Driver.amounts(self) -> Text {
-  @screen.app.sheet.lines[0]
-    .chunks_by(one => one.amount)
-    .map(run => "{money.format(run[0].amount)} from {dates.day_and_month(run[0].date)}")
-    .join(", ")
 }
 
 // A bill of 100 a month, which is 2,400 on January 8.
@@ -371,9 +316,9 @@ test "there's no notice for a move, a date that's refused, or an amount typed in
   _ = driver.press(" ")
   _ = driver.press_on("2027-02-08", "900\r")
   expect not driver.type_rule("2027-02-20", :monthly).contains("dropped")
-  expect driver.press("\x1b[Z{left}").contains("dropped")
+  expect driver.press("{shift_tab}{left}").contains("dropped")
   expect not driver.press("\t{erase}2027-01-07").contains("dropped")
-  expect not driver.press("{erase}2027-02-20\x1b[Z\x1b[Z70").contains("dropped")
+  expect not driver.press("{erase}2027-02-20{shift_tab}{shift_tab}70").contains("dropped")
   _ = driver.press("\r")
   expect driver.amounts() == "2,400.00 from 8 Jan, 70.00 from 20 Feb"
 }
@@ -482,7 +427,7 @@ test "a skip is past once its day is, after any move for a weekend" {
   var listed = Row.new("Gym", :bill, 100, rule("2027-01-10", :monthly, weekend))
   listed.overtype(day("2027-01-10"), 0, :just_this)
   var driver = Driver(Budget { rows: [listed] })
-  driver.screen.app.set_today(day(today))
+  driver.set_today(today)
   expect driver.press("e").contains("Next due {next_due}")
 }
 
@@ -497,7 +442,7 @@ test "a skip that passes while a notice waits for y stays where it is" {
   var driver = gym_with_skip("2027-01-06", "2027-01-06")
   driver.session.resize((60, 16))
   expect driver.save_rule("2027-01-11", :weekly).contains("y save")
-  driver.screen.app.set_today(day("2027-01-07"))
+  driver.set_today("2027-01-07")
   expect driver.press("").contains("Edit bill")
   _ = driver.press("\r")
   expect driver.amounts() == "0.00 from 6 Jan, 100.00 from 11 Jan"
@@ -563,16 +508,8 @@ test "the form gives what's overdue along with what will be dropped" {
   expect shown.contains("Overdue will go from 3 (450.00) to 0 (0.00).")
 }
 
-// It's a day later, with a balance of 50,000 and one monthly bill from 15 January.
-fn monthly_bill(amount: Amount) -> Driver {
-  bill = Row.new("Bill", :bill, amount, rule("2027-01-15", :monthly))
-  var driver = Driver(Budget { balance: 50_000, cushion: 500, rows: [bill] })
-  driver.screen.app.set_today(day("2027-01-07"))
-  driver
-}
-
 test "the form says when no occurrence will have the amount that the row was added with" {
-  var driver = monthly_bill(2400)
+  var driver = Driver.with_rent(2400)
   expect driver.press_on("2027-02-15", "100l").contains("Safe to spend today 46,000.00")
   expect not driver.type_rule("2027-01-15", :four_weekly).contains("won't apply")
   expect driver.press("{erase}2027-02-15")
@@ -581,15 +518,15 @@ test "the form says when no occurrence will have the amount that the row was add
 }
 
 test "the amount that a row was added with is dated by the first occurrence that has it" {
-  var driver = monthly_bill(2400)
+  var driver = Driver.with_rent(2400)
   _ = driver.press_on("2027-01-15", "50\r")
   _ = driver.press_on("2027-03-15", "100l")
   expect driver.type_rule("2027-01-15", :quarterly).contains("2,400.00 from Mon 15 Feb 2027 won't")
-  expect not driver.press("\x1b[Z\x1b[Z70").contains("won't apply")
+  expect not driver.press("{shift_tab}{shift_tab}70").contains("won't apply")
 }
 
 test "the form says when a one-time amount would hide all that's left of one for all later" {
-  var driver = monthly_bill(100)
+  var driver = Driver.with_rent(100)
   is_hidden = each(true, false)
   _ = driver.press_on("2027-02-15", "150l")
   if is_hidden { _ = driver.press_on("2027-04-15", "900\r") }
@@ -604,7 +541,7 @@ test "the form says when a one-time amount would hide all that's left of one for
 }
 
 test "a payment that an amount for all later passed over doesn't count as having it" {
-  var driver = monthly_bill(100)
+  var driver = Driver.with_rent(100)
   _ = driver.press_on("2027-02-15", " ")
   _ = driver.press_on("2027-01-15", "150l900\r")
   _ = driver.press_on("2027-04-15", "200l")
@@ -613,12 +550,12 @@ test "a payment that an amount for all later passed over doesn't count as having
 
 // Returns the line of the form that lists days, which is the one after the blank line.
 fn days_line(shown: Str) -> Text {
-  lines = shown.lines().filter_map(line => line.split_text("│").get(1)?.trim())
+  lines = dialog_lines(shown)
   lines[(lines.find("") else panic("there's no form")) + 1]
 }
 
 test "the form only calls a day overdue if something will be" {
-  var driver = monthly_bill(1200)
+  var driver = Driver.with_rent()
   expect days_line(driver.type_rule("2027-01-04", :monthly)) == "It will be overdue: Mon 4 Jan 2027"
   _ = driver.press(escape)
   _ = driver.press_on("2027-01-15", "m2027-01-25\r")
@@ -630,29 +567,29 @@ test "the form only calls a day overdue if something will be" {
 }
 
 test "the form lists the first three days that will be overdue, however many skips come first" {
-  var driver = monthly_bill(1200)
+  var driver = Driver.with_rent()
   _ = driver.press_on("2027-01-15", "0l")
   _ = driver.press_on("2027-04-15", "1200l")
   expect in_dialog(driver.type_rule("2026-05-04", :monthly))
-    .contains("overdue:Tue4Aug2026,Fri4Sep2026,Sun4Oct2026Enter")
+    .contains("overdue: Tue 4 Aug 2026, Fri 4 Sep 2026, Sun 4 Oct 2026  Enter")
 }
 
-// The keys are typed in a form that has moved a skip to 4 January. \x1b[Z goes back a field.
+// The keys are typed in a form that has moved a skip to 4 January.
 fn days_line_after(keys: Str) -> Text {
-  var driver = monthly_bill(1200)
+  var driver = Driver.with_rent()
   _ = driver.press_on("2027-01-15", "0\r")
   _ = driver.type_rule("2027-01-04", :monthly)
   days_line(driver.press(keys))
 }
 
 test days_line_after {
-  ""                          => "Falls on Mon 4 Jan 2027, Thu 4 Feb 2027, Thu 4 Mar 2027"
-  "\x1b[Z\x1b[Z5"             => "It will be overdue: Mon 4 Jan 2027"
-  "\x1b[Z\x1b[Zx"             => "It will be overdue: Mon 4 Jan 2027"
-  "\x1b[Z\x1b[Z\x1b[Z\x15"    => "It will be overdue: Mon 4 Jan 2027"
-  "\x1baGas\t\t\t2027-01-04"  => "It will be overdue: Mon 4 Jan 2027"
-  "\x1baGas\t0\t\t2027-01-04" => "Falls on Mon 4 Jan 2027, Thu 4 Feb 2027, Thu 4 Mar 2027"
-  "\x1baGas\t5\t\t2027-01-07" => "Falls on Thu 7 Jan 2027, Sun 7 Feb 2027, Sun 7 Mar 2027"
+  ""                                         => "Falls on Mon 4 Jan 2027, Thu 4 Feb 2027, Thu 4 Mar 2027"
+  "{shift_tab}{shift_tab}5"                  => "It will be overdue: Mon 4 Jan 2027"
+  "{shift_tab}{shift_tab}x"                  => "It will be overdue: Mon 4 Jan 2027"
+  "{shift_tab}{shift_tab}{shift_tab}{erase}" => "It will be overdue: Mon 4 Jan 2027"
+  "{escape}aGas\t\t\t2027-01-04"             => "It will be overdue: Mon 4 Jan 2027"
+  "{escape}aGas\t0\t\t2027-01-04"            => "Falls on Mon 4 Jan 2027, Thu 4 Feb 2027, Thu 4 Mar 2027"
+  "{escape}aGas\t5\t\t2027-01-07"            => "Falls on Thu 7 Jan 2027, Sun 7 Feb 2027, Sun 7 Mar 2027"
 }
 
 // The job's last payday is in March.
@@ -666,10 +603,10 @@ fn ended_job() -> Driver {
 test "l asks before it brings back a job that has ended" {
   var driver = ended_job()
   before = driver.press_on("2027-02-14", "")
-  (budget, revision) = (copy driver.screen.app.sheet.budget, driver.screen.app.revision)
+  (budget, revision) = (driver.budget(), driver.screen.app.revision)
   expect driver.press("2100l").contains("│ 0.00 from Wed 14 Apr 2027 will be replaced. │")
   expect driver.press("\rl n{escape}") == before
-  expect driver.screen.app.sheet.budget == budget and driver.screen.app.revision == revision
+  expect driver.budget() == budget and driver.screen.app.revision == revision
 
   expect driver.press("2100ly").contains("Safe to spend today 4,500.00")
   expect driver.amounts() == "2,000.00 from 14 Jan, 2,100.00 from 14 Feb"
@@ -685,7 +622,7 @@ test "nothing is asked by Enter, by the same amount, or in the cell that it was 
 }
 
 fn overtyped_rent() -> Driver {
-  var driver = monthly_bill(1200)
+  var driver = Driver.with_rent()
   for (date, keys) in [("2027-03-15", "2400\r"), ("2027-05-15", "0\r"), ("2027-07-15", "1250l")] {
     _ = driver.press_on(date, keys)
   }
@@ -713,7 +650,7 @@ test "l doesn't name an amount that's been paid" {
 }
 
 test "l asks about an amount for all later whose first bills are paid or overtyped, while any has it" {
-  var driver = monthly_bill(1200)
+  var driver = Driver.with_rent()
   _ = driver.press_on("2027-12-15", "1250l ")
   expect driver.press_on("2027-01-15", "1300l").contains("1,250.00 from Wed 15 Dec 2027 will be")
   _ = driver.press(escape)
@@ -725,7 +662,7 @@ test "l asks about an amount for all later whose first bills are paid or overtyp
 }
 
 test "l asks about an amount that has cut a partly paid bill, since that isn't paid off" {
-  var driver = monthly_bill(1200)
+  var driver = Driver.with_rent()
   _ = driver.press_on("2027-03-15", "m{erase}2027-01-07\t200\r ")
   _ = driver.press_on("2027-02-15", "120l ")
   _ = driver.press_on("2027-04-15", "1200l")
@@ -744,7 +681,7 @@ test "u undoes each change in turn" {
   _ = driver.press("{right} {down}{down}5l{up}xy{end}")
   expect driver.press("u").contains("Rent: monthly")
   _ = driver.press("uuu")
-  expect driver.screen.app.sheet.budget == family()
+  expect driver.budget() == family()
 }
 
 test "the balance and the cushion are entered, together or apart" {
@@ -768,7 +705,7 @@ test "a new balance has to say whether it includes what's due" (is_included: Boo
   expect shown.contains("not marked as paid: Pay, Gas ") and shown.contains("needs a yes or a no")
 
   _ = driver.press("{if is_included { right } else { left }}\r")
-  expect driver.screen.app.sheet.budget.balance == 100
+  expect driver.budget().balance == 100
   expect driver.screen.app.sheet.forecast.tightest().balance == if is_included { 99 } else { 129 }
 }
 
@@ -833,7 +770,7 @@ test "no keys lose the cursor, and only Space, x and u alter a payment" (presses
   var driver = Driver()
   _ = driver.press(right + " " + down + down + " ")
   for keys in presses {
-    before = payments(driver.screen.app.sheet.budget)
+    before = payments(driver.budget())
     _ = driver.press(keys.text)
     state = driver.screen.app
     expect state.cursor.nth < max(state.cell().size, 1)
@@ -842,14 +779,8 @@ test "no keys lose the cursor, and only Space, x and u alter a payment" (presses
   }
 }
 
-// Returns what's between a dialog's borders, without spaces, so that wrapping makes no difference.
-fn in_dialog(shown: Str) -> Text {
-  shown.replace("┃", "│")
-    .lines()
-    .filter_map(line => line.split_text("│").get(1))
-    .join("")
-    .replace(" ", "")
-}
+// A narrow dialog breaks its words across lines, so its text is compared without spaces.
+fn unspaced(text: Str) -> Text { text.replace(" ", "") }
 
 // Types the last keys of a form, and returns whether it can then be saved. That mustn't happen
 // unless the notices are in sight.
@@ -857,10 +788,10 @@ fn Driver.try_to_save(edit self, last_keys: Str, notices: [Str]) -> Bool {
   var shown = @press(last_keys)
   before = @screen.app.revision
   for key in ["\r", "\r", "y"] {
-    seen = in_dialog(shown)
+    seen = unspaced(in_dialog(shown))
     shown = @press(key)
     if @screen.app.revision == before { continue }
-    for notice in notices { expect seen.contains(notice.replace(" ", "")) }
+    for notice in notices { expect seen.contains(unspaced(notice)) }
     return true
   }
 
@@ -981,7 +912,7 @@ test "on a narrow screen, y waits for the last of the question too" {
   driver.session.resize((13, 19))
   shown = driver.press_on("2027-02-15", "1300l")
   _ = driver.press("y")
-  expect not in_dialog(shown).contains("Esccancel") and driver.amounts() == before
+  expect not unspaced(in_dialog(shown)).contains("Esccancel") and driver.amounts() == before
 }
 
 test "at every width, y goes ahead just when the dialog's last line has come into sight" {
@@ -994,7 +925,7 @@ test "at every width, y goes ahead just when the dialog's last line has come int
   before = driver.screen.app.revision
   for lines in 2..=40 {
     driver.session.resize((columns, lines))
-    is_in_sight = in_dialog(driver.press("")).ends_with("Esccancel")
+    is_in_sight = unspaced(in_dialog(driver.press(""))).ends_with("Esccancel")
     _ = driver.press("y")
     expect (driver.screen.app.revision != before) == is_in_sight
     if is_in_sight { break }
@@ -1013,7 +944,7 @@ test "a save that failed is in sight on a short screen" {
 test "Space says so if it would take the balance to a billion, and changes nothing" {
   var driver = Driver.with_row(:bill, 100, "2027-01-08", :monthly)
   _ = driver.press(" b999999999\r")
-  before = copy driver.screen.app.sheet.budget
+  before = driver.budget()
   expect driver.press(" ").contains("That would take the balance to a billion.")
-  expect driver.screen.app.sheet.budget == before
+  expect driver.budget() == before
 }
