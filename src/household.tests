@@ -46,6 +46,14 @@ fn Household.new() -> Household {
   Household { driver, model: Model { today: driver.screen.app.sheet.today, cents: 0, cushion: 0 } }
 }
 
+// The row is for 100.00, and adding it can be undone.
+fn Household.with_row(kind: Kind, start: Nearby, repeat: Repeat, weekend: Weekend) -> Household {
+  var household = Household()
+  household.past.push(household.model)
+  household.add(kind, 10_000, Rule { ..model.nearby_rule(start, repeat), weekend })
+  household
+}
+
 fn figure(cents: Int) -> Text { money.format(Money.units(cents)) }
 
 fn tally(cents: [Int]) -> Text { "{cents.size} ({figure(cents.sum())})" }
@@ -305,6 +313,16 @@ fn Household.take_step(edit self, step: Step) -> Bool {
   @model != before
 }
 
+// Takes the steps, and compares the two after each.
+fn Household.follow(edit self, steps: [Step]) {
+  for step in steps {
+    before = copy @model
+    if @take_step(step) { @past.push(before) }
+    expect @driver.screen.dialog is none
+    model.expect_agreement(@model, @driver.screen.app.sheet)
+  }
+}
+
 fn Household.expect_figures(edit self) {
   shown = @driver.press(end + home)
   days = @model.days()
@@ -338,10 +356,7 @@ test "a household that's kept by the keys agrees with the plain model" (
 ) {
   var household = Household()
   for step in rows.map(((kind, cents, drawn)) => Step.add(kind, cents, drawn)) + steps {
-    before = copy household.model
-    if household.take_step(step) { household.past.push(before) }
-    expect household.driver.screen.dialog is none
-    model.expect_agreement(household.model, household.driver.screen.app.sheet)
+    household.follow([step])
     household.expect_figures()
   }
 }
@@ -354,13 +369,9 @@ test "a row with a past, whose form is filled in again and again, agrees with th
   days_late: Nearby,
   rounds: [(Few, Edit); 4],
 ) {
-  var household = Household()
-  household.add(kind, 10_000, Rule { ..model.nearby_rule(0, repeat), weekend })
+  var household = Household.with_row(kind, 0, repeat, weekend)
   for (skipped, typed) in rounds {
-    for step in [Step.wait(days_late), :skip(0, skipped), :edit_row(0, typed)] {
-      _ = household.take_step(step)
-      model.expect_agreement(household.model, household.driver.screen.app.sheet)
-    }
+    household.follow([Step.wait(days_late), :skip(0, skipped), :edit_row(0, typed)])
   }
 }
 
@@ -371,16 +382,10 @@ test "a row whose money is moved again and again agrees with the plain model" (
   weekend: Weekend,
   rounds: [([(Few, Move); 2], Step, Edit); 3],
 ) {
-  var household = Household()
-  household.past.push(household.model)
-  household.add(kind, 10_000, Rule { ..model.nearby_rule(1, repeat), weekend })
+  var household = Household.with_row(kind, 1, repeat, weekend)
   for (money_moves, other, typed) in rounds {
-    for step in money_moves.map(((which, move)) => Step.move(0, which, move))
-        + [other, :edit_row(0, typed)] {
-      before = copy household.model
-      if household.take_step(step) { household.past.push(before) }
-      model.expect_agreement(household.model, household.driver.screen.app.sheet)
-    }
+    household.follow(money_moves.map(((which, move)) => Step.move(0, which, move)))
+    household.follow([other, :edit_row(0, typed)])
   }
 }
 
@@ -390,20 +395,14 @@ test "a row that's overtyped again and again asks about just what l replaces" (
   repeat: Repeat,
   rounds: [([(Few, Few, Scope); 2], Few?, Step, Few); 3],
 ) {
-  var household = Household()
-  household.past.push(household.model)
-  household.add(:bill, 10_000, model.nearby_rule(1, repeat))
+  var household = Household.with_row(:bill, 1, repeat, :stay)
   for (typing, paid, other, last_tens) in rounds {
     var steps =
       typing.map(((which, tens, scope)) => { Step.overtype(0, max(which, 1), tens * 1000, scope) })
 
     if paid is some(which) { steps.push(:toggle_paid(0, max(which, 1))) }
     steps.extend([other, :overtype(0, 0, last_tens * 1000, :this_and_later)])
-    for step in steps {
-      before = copy household.model
-      if household.take_step(step) { household.past.push(before) }
-      model.expect_agreement(household.model, household.driver.screen.app.sheet)
-    }
+    household.follow(steps)
   }
 }
 
@@ -413,19 +412,13 @@ test "a row that's cleared again and again agrees with the plain model" (
   weekend: Weekend,
   rounds: [((Few, Move)?, Few, Bool, Nearby, Step, Edit?); 4],
 ) {
-  var household = Household()
-  household.past.push(household.model)
-  household.add(:bill, 10_000, Rule { ..model.nearby_rule(0, repeat), weekend })
+  var household = Household.with_row(:bill, 0, repeat, weekend)
   for (money_move, which, is_paid, days, other, typed) in rounds {
     var steps = List<Step>()
     if money_move is some((moved, move)) { steps.push(:move(0, moved, move)) }
     steps.push(if is_paid { :toggle_paid(0, which) } else { :skip(0, which) })
     steps.extend([Step.wait(days), :clear(0), other])
     if typed is some(form) { steps.push(:edit_row(0, form)) }
-    for step in steps {
-      before = copy household.model
-      if household.take_step(step) { household.past.push(before) }
-      model.expect_agreement(household.model, household.driver.screen.app.sheet)
-    }
+    household.follow(steps)
   }
 }
