@@ -4,7 +4,7 @@ import time { Date }
 import ./amounts { Scope }
 import ./budget { Budget }
 import ./dates
-import ./driver { Driver, in_dialog }
+import ./keys/driver { Driver, in_dialog }
 import ./helpers { day, rule }
 import ./money { Amount, Money }
 import ./row { Occurrence, Row }

@@ -1,5 +1,5 @@
 import json
-import ./driver {
+import ./keys/driver {
   Driver, dialog_lines, down, end, erase, escape, home, in_dialog, left, right, shift_tab, up,
 }
 import ./helpers { day, family, rule }

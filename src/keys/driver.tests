@@ -1,13 +1,13 @@
 // Presses keys on the program's screen, with no terminal, and reads back what it shows.
 import json
 import extra/term_ui as ui
-import ./budget { Budget }
-import ./dates
-import ./helpers { day, family, rule }
-import ./money { Amount }
-import ./row { Kind, Row }
-import ./schedule { Repeat }
-import ./view { Screen }
+import ../budget { Budget }
+import ../dates
+import ../helpers { day, family, rule }
+import ../money { Amount }
+import ../row { Kind, Row }
+import ../schedule { Repeat }
+import ../view { Screen }
 
 pub const up = "\x1b[A"
 pub const down = "\x1b[B"

@@ -1,14 +1,14 @@
 // Keeps a household's budget by the keys and the forms alone, beside the plain model. After each
 // step the two have to agree, and so do the figures on the screen.
 import time { Date }
-import ./amounts { Scope }
-import ./budget { Budget }
-import ./dates
+import ../amounts { Scope }
+import ../budget { Budget }
+import ../dates
 import ./driver { Driver, arrows, end, erase, escape, home, in_dialog, left, right }
-import ./model { Cents, Draw, Entry, Few, Model, Move, Nearby, RowModel, Rule, plus }
-import ./money { Money }
-import ./row { Kind }
-import ./schedule { Repeat, Weekend }
+import ../model { Cents, Draw, Entry, Few, Model, Move, Nearby, RowModel, Rule, plus }
+import ../money { Money }
+import ../row { Kind }
+import ../schedule { Repeat, Weekend }
 
 // What's typed in a row's form. Whatever is none stays as the form had it.
 data Edit { start: (Nearby, Bool)?, repeat: Repeat?, weekend: Weekend?, cents: Cents? }
