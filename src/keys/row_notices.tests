@@ -1,7 +1,6 @@
 // What a row's form says before it's saved: its notices, and its line of days.
 import json
 import ../budget { Budget }
-import ../helpers { day }
 import ../schedule { Repeat }
 import ./driver { Driver, dialog_lines, erase, escape, in_dialog, left, right, shift_tab }
 import ./samples { card, gym_in_arrears }
