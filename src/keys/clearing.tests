@@ -1,9 +1,9 @@
 // Clearing the past by the keys, on Wednesday, January 6, 2027.
 import ../budget { Budget }
 import ../dates
-import ./driver { Driver, erase, escape, left }
 import ../helpers { day, rule }
 import ../row { Row }
+import ./driver { Driver, erase, escape, left }
 
 // All that's due by today is paid.
 fn paid_up(rows: [Row]) -> Budget {

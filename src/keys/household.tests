@@ -4,11 +4,11 @@ import time { Date }
 import ../amounts { Scope }
 import ../budget { Budget }
 import ../dates
-import ./driver { Driver, arrows, end, erase, escape, home, in_dialog, left, right }
 import ../model { Cents, Draw, Entry, Few, Model, Move, Nearby, RowModel, Rule, plus }
 import ../money { Money }
 import ../row { Kind }
 import ../schedule { Repeat, Weekend }
+import ./driver { Driver, arrows, end, erase, escape, home, in_dialog, left, right }
 
 // What's typed in a row's form. Whatever is none stays as the form had it.
 data Edit { start: (Nearby, Bool)?, repeat: Repeat?, weekend: Weekend?, cents: Cents? }

@@ -1,10 +1,10 @@
 // Moving money by the keys, on Wednesday, January 6, 2027.
 import ../budget { Budget }
 import ../dates
-import ./driver { Driver, down, erase, escape, right }
 import ../helpers { day, rule }
 import ../money
 import ../row { Row }
+import ./driver { Driver, down, erase, escape, right }
 
 fn household(first_payday: Str = "2027-01-20") -> Budget {
   Budget {
