@@ -7,6 +7,7 @@ import server/scenarios {
 }
 import ./budget { Budget }
 import ./helpers { day, rule }
+import ./keys/driver { down, erase, escape, left, right }
 import ./main
 import ./row { Row }
 
@@ -41,7 +42,7 @@ test "two copies at once: the first to save wins, and the other is told" {
     press(second, "\rq", "Your change wasn't saved")
     expect names_on_disk() == ["Rent"]
 
-    press(second, "\x1baGas\t40\t\t2027-03-05\r", "Gas: monthly")
+    press(second, "{escape}aGas\t40\t\t2027-03-05\r", "Gas: monthly")
     press(first, "", "Gas")
     first.type_text("uq")  // An undo mustn't take the other copy's work with it.
     expect first.wait_for_exit(5s) == 0
@@ -57,13 +58,13 @@ test "when another copy adds a payday above the cursor, Space still marks our bi
     _ = budget.add(Row.new("Phone", :bill, 50, rule("2027-03-05", :monthly)))
     write_file("budget.json", json.encode(budget))
     running = start_copy()
-    press(running, "\x1b[B", "Phone: monthly")
+    press(running, down, "Phone: monthly")
 
     _ = budget.add(Row.new("Wages", :income, 700, rule("2027-03-12", :two_weekly)))
     write_file("budget.json", json.encode(budget))
     if is_overruled {
       press(running, " ", "Your change wasn't saved")
-      running.type_text("\x1b")
+      running.type_text(escape)
     }
 
     press(running, "", "Wages")
@@ -78,14 +79,46 @@ test "if our renaming is overruled, the cursor is on the row under the name that
     rent = Row.new("Rent", :bill, 1200, rule("2027-03-15", :monthly))
     write_file("budget.json", json.encode(Budget { rows: [rent] }))
     running = start_copy()
-    press(running, "e\x15{old_name}\r", "{old_name}: monthly")
-    press(running, "e\x15Lease", "Lease")
+    press(running, "e{erase}{old_name}\r", "{old_name}: monthly")
+    press(running, "e{erase}Lease", "Lease")
 
     other = start_copy()
     press(other, "iWages\t700\t\t2027-03-12\r", "Wages: every 2 weeks")
     press(running, "\r", "Your change wasn't saved")
-    press(running, "\x1b", "{old_name}: monthly")
+    press(running, escape, "{old_name}: monthly")
     expect names_on_disk() == ["Wages", old_name]
+  })
+}
+
+test "l's question holds off another copy's change, and y is then overruled" {
+  scenarios.run(main.main, autostart: false, () => {
+    move_clock(24h * -53)
+    rent = Row.new("Rent", :bill, 1200, rule("2027-01-15", :monthly))
+    write_file("budget.json", json.encode(Budget { balance: 50_000, cushion: 500, rows: [rent] }))
+    running = start_copy()
+    press(running, "", "Thu 7 Jan 2027")
+    press(running, right.repeat(10) + "2400\r", "2,400.00 on Mon 15 Mar 2027")
+    press(running, left.repeat(4) + "1300l", "Change all later?")
+
+    other = start_copy()
+    press(other, "iPay\t100\t{right}{right}\t2027-01-20\t{left}\r", "Pay: monthly")
+    wait(3s)
+    expect not screen_of(running).contains("Pay")
+
+    press(running, "y", "Your change wasn't saved")
+    running.type_text(escape)
+    expect becomes_true(3s, () => not screen_of(running).contains("wasn't saved"))
+    shown = screen_of(running)
+    expect shown.contains("1,200.00 on Mon 15 Feb 2027")
+    expect shown.contains("Pay ")
+      and shown.contains("Rent: monthly")
+      and shown.contains("2,400.00*")
+    expect shown.contains("Safe to spend today 35,000.00")
+
+    saved = read_file("budget.json")
+    running.type_text("u")
+    wait(3s)
+    expect screen_of(running) == shown and read_file("budget.json") == saved
   })
 }
 
@@ -141,7 +174,7 @@ type Event = enter_a_bill | open_a_dialog | pause | removed | cut_short | saved_
 
 fn budget_on_disk() -> Budget? { json.try_decode<Budget>(try read_file("budget.json")) }
 
-fn bill_keys(name: Str) -> Text { "\x1ba{name}\t40\t\t2027-03-05\r" }
+fn bill_keys(name: Str) -> Text { "{escape}a{name}\t40\t\t2027-03-05\r" }
 
 test "whatever happens to the file, each bill is in it at the end, or we've been told" (
   events: [Event; 5],
@@ -157,13 +190,13 @@ test "whatever happens to the file, each bill is in it at the end, or we've been
           running.type_text(bill_keys("Bill {at}"))
           wait(200ms)
           if screen_of(running).contains("Your change wasn't saved") {
-            running.type_text("\x1b")
+            running.type_text(escape)
             wait(200ms)
           } else {
             entered.push("Bill {at}")
           }
         }
-        :open_a_dialog => press(running, "\x1bd", "Day by day")
+        :open_a_dialog => press(running, "{escape}d", "Day by day")
         :pause => wait(3s)
         :removed => remove_file("budget.json")
         :cut_short => write_file("budget.json", `{"balance":`)
@@ -242,7 +275,7 @@ test "ten years of payments leave the file when they're cleared, and not before"
     running = start_copy()
     press(running, "c", "Payments: 522   Skips: 0   Rows: 0")
     expect screen_of(running).contains("Wed 6 Jan 2027")
-    running.type_text("\x1b")
+    running.type_text(escape)
     wait(5s)
     expect read_file("budget.json") == before
 
@@ -265,7 +298,7 @@ test "clearing doesn't overwrite what another copy saved while it was asking" {
     press(second, "y", "Your change wasn't saved")
     expect budget_on_disk().map(budget => budget.rows.map(listed => listed.paid.size)) == [531, 0]
 
-    press(second, "\x1bcyc", "There's nothing to clear.")
+    press(second, "{escape}cyc", "There's nothing to clear.")
     wait(3s)
     press(first, "c", "There's nothing to clear.")
     expect names_on_disk() == ["Food", "Rent"]

@@ -2,7 +2,7 @@
 import ../budget { Budget }
 import ../helpers { day, family, rule }
 import ../row { Row }
-import ./driver { Driver, down, end, escape, home, left, right, up }
+import ./driver { Driver, dialog_lines, down, end, escape, home, left, right, up }
 
 test "the columns are the weeks from this one to a year ahead" {
   var driver = Driver()
@@ -39,6 +39,21 @@ test "the rows scroll, and the footer stays" {
   shown = driver.press(down.repeat(50) + up)
   expect shown.contains("Bill 39") and not shown.contains("Bill 0") and shown.contains("↑")
   expect shown.contains("Lowest balance 10.00")
+}
+
+// Lists the rows that the grid has, and what it says of the others.
+fn rows_in_view(shown: Str) -> List<Text> {
+  shown.lines()
+    .filter(line => line.contains(" 10.00 ") or line.contains(" more "))
+    .map(line => line.cut_text(" ·").0.cut_text(" ─").0)
+}
+
+test "the grid says how many rows are out of sight, above and below" {
+  names: List<Text> = List.filled_by(20, at => "Bill {at + 1}")
+  var driver =
+    Driver.on_thursday(names.map(name => Row.new(name, :bill, 10, rule("2027-01-15", :monthly))))
+  expect rows_in_view(driver.press(down.repeat(19))) == ["↑ 8 more"] + names[8..]
+  expect rows_in_view(driver.press(up.repeat(19))) == names[..12] + ["↓ 8 more"]
 }
 
 test "the largest amounts are shown whole" {
@@ -96,6 +111,26 @@ test "d shows a week's balances day by day" {
   next = driver.press(right)
   expect next.contains("Thu 14 Jan 999.75") and next.contains("Fri 15 Jan Pay +1,000.00 1,999.75")
   expect not driver.press("d").contains("Day by day")
+}
+
+test "late pay is in no day's balance until it's received, and a skip isn't named" {
+  var gym = Row.new("Gym", :bill, 30, rule("2027-01-08", :weekly))
+  gym.overtype(day("2027-01-08"), 0, :just_this)
+  var driver = Driver.on_thursday([Row.new("Pay", :income, 2000, rule("2027-01-04", :weekly)), gym])
+  (keys, status, mark, balance) = each(
+    ("", "overdue, not counted until marked", "!", "50,000.00"),
+    (" ", "received", "✓", "52,000.00"),
+  )
+  expect driver.press(keys).contains("\n2,000.00 on Mon 4 Jan 2027: {status}\n")
+  expect dialog_lines(driver.press("d")).first_items(7) == [
+    "Mon 4 Jan Pay +2,000.00{mark}",
+    "Tue 5 Jan",
+    "Wed 6 Jan",
+    "Thu 7 Jan {balance}",
+    "Fri 8 Jan {balance}",
+    "Sat 9 Jan {balance}",
+    "Sun 10 Jan {balance}",
+  ]
 }
 
 test "the help lists the keys that work now" {

@@ -1,10 +1,11 @@
 // Moving money by the keys, on Wednesday, January 6, 2027.
+import json
 import ../budget { Budget }
 import ../dates
 import ../helpers { day, rule }
 import ../money
 import ../row { Row }
-import ./driver { Driver, down, erase, escape, right }
+import ./driver { Driver, down, erase, escape, in_dialog, right }
 
 fn household(first_payday: Str = "2027-01-20") -> Budget {
   Budget {
@@ -269,6 +270,29 @@ test "what a cut took from a partly paid bill is owed again after a rise, even a
   shown = driver.press_on("2027-01-15", "{typed}l")
   expect driver.owed_for_february() == owed
   expect shown.contains("Safe to spend today {safe}")
+}
+
+// The program wrote this file after 120 and `l` on January's.
+const cut_rent_file: [u8] = embed "cut_rent.json"
+
+test "a file that records a cut is written and read as it was, and a rise is still owed" {
+  var writer = partly_paid()
+  _ = writer.press_on("2027-01-15", "120l")
+  expect "{json.pretty(json.encode(writer.budget()))}\n".bytes == cut_rent_file
+
+  var reader = Driver(json.decode_saved<Budget>(cut_rent_file), "2027-01-07")
+  expect reader.press("").contains("Safe to spend today 47,980.00")
+  expect reader.press_on("2027-01-15", "1200l").contains("Safe to spend today 35,100.00")
+}
+
+test "a bill that's been cut is settled, and is owed again on its day after the row's date moves" {
+  var driver = partly_paid()
+  _ = driver.press_on("2027-01-15", "120l")
+  expect in_dialog(driver.save_rule("2027-02-10", :monthly))
+    .contains("Next due has to be after 2027-02-15, which is marked as paid.")
+  _ = driver.press("{erase}2027-03-20\r")
+  expect driver.press_on("2027-01-15", "1200l").contains("Safe to spend today 35,100.00")
+  expect driver.listed() == "7 Jan 200.00✓, 15 Jan 1,200.00, 15 Feb 1,000.00, 20 Mar 1,200.00"
 }
 
 test "it's owed again on the day of the last part to go" {

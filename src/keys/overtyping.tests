@@ -2,7 +2,7 @@
 import ../budget { Budget }
 import ../helpers { rule }
 import ../row { Row }
-import ./driver { Driver, down, erase, escape, left, right }
+import ./driver { Driver, down, erase, escape, left, page_down, page_up, right }
 import ./samples { overtyped_rent }
 
 test "typing over a cell changes that occurrence, or all later ones too" {
@@ -11,6 +11,29 @@ test "typing over a cell changes that occurrence, or all later ones too" {
     .contains("Food 120.25 99.50* 120.25 120.25 120.25\n")
   expect driver.press(right + right + "130l").contains("Food 120.25 99.50* 120.25 130.00* 130.00\n")
   expect driver.press(left + "0\r").contains("Food 120.25 99.50* skip* 130.00* 130.00\n")
+}
+
+test "an amount can start with $ or a point, and a capital L is for all later too" {
+  var driver = Driver.with_rent()
+  expect driver.press(page_down + page_down + page_up + right + right)
+    .contains("\n1,200.00 on Mon 15 Feb 2027\n")
+  expect driver.press("$1,300L").contains("Safe to spend today 34,000.00")
+  expect driver.amounts() == "1,200.00 from 15 Jan, 1,300.00 from 15 Feb"
+  expect driver.press(".5\r").contains("Safe to spend today 35,299.50")
+  expect driver.amounts() == "1,200.00 from 15 Jan, 0.50 from 15 Feb, 1,300.00 from 15 Mar"
+}
+
+test "the form says what 0 and the keys would do, to a part and to a whole occurrence" {
+  var driver = Driver.with_rent()
+  _ = driver.move("2027-01-15", "2027-01-22", "500")
+  on_part = driver.press("\r")
+  expect on_part.contains("╭ Rent on Fri 22 Jan 2027 ─")
+  expect on_part.contains("│ It's 500.00 now. Type 0 to drop this part. │")
+  expect driver.draw().contains(" Enter just this part   Esc cancel ")
+
+  _ = driver.press(escape)
+  expect driver.press_on("2027-02-15", "\r").contains("│ It's 1,200.00 now. Type 0 to skip it. │")
+  expect driver.draw().contains(" Enter just this one   l this and all later   Esc cancel ")
 }
 
 test "Enter edits the amount that's there, and a mistake changes nothing" {

@@ -1,4 +1,5 @@
 // Entering a row and changing it in its form.
+import json
 import ../budget { Budget }
 import ../helpers { day, family, rule }
 import ../row { Row }
@@ -20,6 +21,18 @@ test "a bill for the 31st can be entered in February" {
   expect driver.press("aRent\t900\t\t2027-02-28").contains("Sun 28 Feb 2027, Sun 28 Mar 2027")
   expect driver.press("\t{left}").contains("Sun 28 Feb 2027, Wed 31 Mar 2027, Fri 30 Apr 2027")
   expect driver.press("\r").contains("Rent: monthly on the 31st")
+}
+
+test "Space goes through a field's choices, and a long name is trimmed but kept whole" {
+  var driver = Driver.on_thursday([])
+  expect driver.press("a  Home and contents insurance  \t600\t  ").contains("‹ every 6 months ›")
+  form = driver.press("\t2027-01-09\t  ")
+  expect form.contains("‹ move to Monday ›")
+  expect form.contains("│ Falls on Mon 11 Jan 2027, Fri 9 Jul 2027, Mon 10 Jan 2028 │")
+
+  shown = driver.press("\r")
+  expect shown.contains("\nHome and content… ") and shown.contains("Safe to spend today 48,300.00")
+  expect json.encode(driver.budget()).contains(`"name":"Home and contents insurance"`)
 }
 
 test "a mistake is named, and the cursor goes to its field" {
