@@ -10,6 +10,7 @@ import ./days
 import ./fields { Mistake }
 import ./money { Amount }
 import ./move_form { MoveForm }
+import ./notices { name_amounts, show_notices }
 import ./row { Occurrence, Row }
 import ./row_form { RowForm }
 import ./sheet { Clearable }
@@ -122,7 +123,7 @@ fn Dialog.show_content(edit self, edit state: App, room: Room) -> Bool {
     :edit_row(form) => {
       is_entered = form.show(state.selected_row(), today)
       notices = form.notices(state.selected_row(), today)
-      row_form.show_notices(notices)
+      show_notices(notices)
       if not is_entered { return false }
       revised = form.revise(state.selected_row(), today)
 
@@ -136,7 +137,7 @@ fn Dialog.show_content(edit self, edit state: App, room: Room) -> Bool {
       state.replace_row(revised)
     }
     :confirm(revision) => {
-      row_form.show_notices(revision.notices)
+      show_notices(revision.notices)
       if not (ui.is_pressed(:char('y')) and is_in_sight) { return false }
       state.replace_row(revision.revised)
     }
@@ -159,7 +160,7 @@ fn Dialog.show_content(edit self, edit state: App, room: Room) -> Bool {
       return false
     }
     :replace(asked) => {
-      row_form.show_notices(asked.notices)
+      show_notices(asked.notices)
       if not (ui.is_pressed(:char('y')) and is_in_sight) { return false }
       state.overtype(asked.due, asked.amount, :this_and_later)
     }
@@ -236,7 +237,7 @@ fn Overtyping.apply(self, edit state: App, scope: Scope) -> Replacing? {
 
     replaced = state.selected_row().amounts_replaced_by(due, amount)
     if not replaced.is_empty() {
-      notices = row_form.name_amounts(replaced, "will be replaced", "will be replaced")
+      notices = name_amounts(replaced, "will be replaced", "will be replaced")
       return Replacing { due, amount, notices }
     }
   }

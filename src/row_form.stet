@@ -1,18 +1,16 @@
 // The form in which a row is entered or changed.
 import time { Date }
 import extra/term_ui as ui
-import extra/tui { Style }
-import ./amounts { Change, Scope }
 import ./dates { CalendarDate }
 import ./fields { Mistake }
 import ./money
+import ./notices { first_of, name_amounts, warning }
 import ./row { Kind, Occurrence, Row }
 import ./schedule { Repeat, Schedule, Slot, Weekend }
 
 const name_label = "Name"
 const amount_label = "Amount"
 const due_label = "Next due"
-const warning = Style { color: :yellow }
 
 pub type RowForm {
   pub readonly kind: Kind,
@@ -196,31 +194,10 @@ fn RowForm.amount_notices(self, listed: Row, today: Date) -> List<Text> {
   name_amounts(lost, "will be dropped", "won't apply to anything")
 }
 
-// Gives a line to the one-time amounts and a line to those for all later, with the first of each.
-pub fn name_amounts(changes: [Change], one_time_fate: Str, later_fate: Str) -> List<Text> {
-  var notices = List<Text>()
-  for scope in Scope.all {
-    alike = changes.filter(change => change.scope == scope)
-    first = alike.first() else continue
-    fate = match scope {
-      :just_this => "on {dates.long(first.due)} {one_time_fate}"
-      :this_and_later => "from {dates.long(first.due)} {later_fate}"
-    }
-
-    notices.push("{money.format(first.amount)} {fate}{first_of(alike.size)}.")
-  }
-
-  notices
-}
-
 // An amount in the form doesn't replace a move, so this is given even if one is typed.
 fn RowForm.move_notice(self, listed: Row, today: Date) -> Text? {
   dropped = listed.moves_dropped_by(try @schedule(), today)
   "The move of what's due {dates.long(try dropped.first())} will be dropped{first_of(dropped.size)}."
-}
-
-fn first_of(count: Size) -> Text {
-  if count > 1 { ", the first of {count}" } else { "" }
 }
 
 // There's a notice if fewer occurrences would be overdue. A form that would be refused has none.
@@ -235,10 +212,6 @@ fn RowForm.overdue_notice(self, listed: Row, today: Date) -> Text? {
 // "3 (300.00)"
 fn tally(overdue: [Occurrence]) -> Text {
   "{overdue.size} ({money.format(overdue.sum(one => one.amount))})"
-}
-
-pub fn show_notices(notices: [Text]) {
-  for notice in notices { ui.text(notice, style: warning) }
 }
 
 // Returns the row that saving would give, or none if the form can't be saved as it stands.
