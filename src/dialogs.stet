@@ -1,7 +1,5 @@
 // The boxes that open over the calendar.
-import time { Date }
 import extra/term_ui as ui
-import extra/tui
 import ./amounts { Scope }
 import ./app { App }
 import ./balance_form { BalanceForm }
@@ -11,38 +9,25 @@ import ./fields { Mistake }
 import ./money { Amount }
 import ./move_form { MoveForm }
 import ./notices { name_amounts, show_notices }
+import ./question { Question, Revision }
+import ./room { Room, usual_width }
 import ./row { Occurrence, Row }
 import ./row_form { RowForm }
 import ./sheet { Clearable }
 
-const usual_width = 66
-
-// This has room for each amount that would be replaced on a line of its own.
-const replacing_width = 76
-
-// The size of the screen. A dialog that's too tall for it scrolls.
-pub data Room { columns: Size, lines: Size }
-
 pub type Content =
   | new_row(RowForm)
   | edit_row(RowForm)
-  | confirm(Revision)
   | delete_row
   | clear(Clearable)
   | overtype(Overtyping)
-  | replace(Replacing)
+  | question(Question)
   | move(MoveForm)
   | balance(BalanceForm)
   | days
   | overruled
 
 pub data Overtyping { name: Text, occurrence: Occurrence, is_part: Bool, typed: Text }
-
-// An amount for all later that waits for `y`, and what it would replace.
-pub data Replacing { due: Date, amount: Amount, notices: List<Text> }
-
-// A row that's ready to be saved, and what that would lose, as a form gave them on one day.
-pub data Revision { form: RowForm, today: Date, revised: Row, notices: List<Text> }
 
 pub data Dialog { content: Content, mistake: Mistake? = none }
 
@@ -69,16 +54,14 @@ pub fn Dialog.show(edit self, edit state: App, room: Room) -> Bool {
 }
 
 fn Dialog.width(self) -> Size {
-  if @content is :replace(_) { replacing_width } else { usual_width }
+  if @content is :question(asked) { asked.width() } else { usual_width }
 }
 
 fn Dialog.title(self, room: Room) -> Text {
-  if not @is_in_sight(room) { return "Enlarge the screen, or press Esc" }
   match @content {
     :new_row(form) => "New {form.kind}"
     :edit_row(form) => "Edit {form.kind}"
-    :confirm(_) => "Save it anyway?"
-    :replace(_) => "Change all later?"
+    :question(asked) => asked.title(room)
     :delete_row => "Delete this row?"
     :clear(past) => "Clear the past before {dates.long(past.monday)}?"
     :overtype(cell) => "{cell.name} on {dates.long(cell.occurrence.date)}"
@@ -93,8 +76,7 @@ fn Dialog.help(self) -> Str {
   match @content {
     :new_row(_) | :edit_row(_) | :balance(_) =>
       "Enter save   Tab next field   ←→ choose   Esc cancel"
-    :confirm(_) => "y save   Esc cancel"
-    :replace(_) => "y replace   Esc cancel"
+    :question(asked) => asked.help()
     :delete_row => "y delete   Esc keep"
     :clear(_) => "y clear   Esc keep"
     :overtype(cell) if cell.is_part => "Enter just this part   Esc cancel"
@@ -110,11 +92,12 @@ fn Dialog.show_content(edit self, edit state: App, room: Room) -> Bool {
   today = state.sheet.today
 
   // At midnight a skip can pass or a bill become overdue, so what the form gave no longer stands.
-  if @content is :confirm(revision) and revision.today != today {
+  if @content is :question(asked)
+      and asked.pending is :save_row(revision)
+      and revision.today != today {
     @content = :edit_row(revision.form)
   }
 
-  is_in_sight = @is_in_sight(room)
   match edit @content {
     :new_row(form) => {
       if not form.show(none, today) { return false }
@@ -128,18 +111,17 @@ fn Dialog.show_content(edit self, edit state: App, room: Room) -> Bool {
       revised = form.revise(state.selected_row(), today)
 
       // If the notices may be out of sight, they get a dialog to themselves.
-      if not notices.is_empty()
-          and (room.columns < usual_width or room.lines < lines_for(notices)) {
-        self = Dialog { content: :confirm(Revision { form, today, revised, notices }) }
+      if not notices.is_empty() and not room.fits_lines(row_form.lines_for(notices.size)) {
+        pending = question.Pending.save_row(Revision { form, today, revised })
+        self = Dialog { content: :question(Question { notices, pending }) }
         return false
       }
 
       state.replace_row(revised)
     }
-    :confirm(revision) => {
-      show_notices(revision.notices)
-      if not (ui.is_pressed(:char('y')) and is_in_sight) { return false }
-      state.replace_row(revision.revised)
+    :question(asked) => {
+      if not asked.show(room) { return false }
+      asked.apply(edit state)
     }
     :delete_row => {
       ui.text(
@@ -156,13 +138,8 @@ fn Dialog.show_content(edit self, edit state: App, room: Room) -> Bool {
     :overtype(cell) => {
       scope = cell.show() else return false
       asked = cell.apply(edit state, scope) else return true
-      self = Dialog { content: :replace(asked) }
+      self = Dialog { content: :question(asked) }
       return false
-    }
-    :replace(asked) => {
-      show_notices(asked.notices)
-      if not (ui.is_pressed(:char('y')) and is_in_sight) { return false }
-      state.overtype(asked.due, asked.amount, :this_and_later)
     }
     :move(form) => {
       if not form.show(state.sheet, state.cursor.row) { return false }
@@ -189,25 +166,6 @@ fn Dialog.show_content(edit self, edit state: App, room: Room) -> Bool {
   true
 }
 
-// A row's form shows all its notices within this many lines, if it has its full width.
-fn lines_for(notices: [Text]) -> Int {
-  if notices.size <= 3 { 17 } else { 19 }
-}
-
-// Returns false if it asks about notices, and some of it is out of sight.
-fn Dialog.is_in_sight(self, room: Room) -> Bool {
-  notices = match @content {
-    :confirm(revision) => revision.notices
-    :replace(asked) => asked.notices
-    else => return true
-  }
-
-  // The border, its padding and ours take three columns on each side, and a line at each end.
-  columns = min(room.columns, @width()) - 6
-  text = "{notices.join("\n")}\n\n{@help()}"
-  columns > 0 and tui.wrap([tui.Run { text }], columns).size + 2 <= room.lines
-}
-
 // Returns what the amount is for, once the user has said.
 fn Overtyping.show(edit self) -> Scope? {
   var scope: Scope? = none
@@ -227,7 +185,7 @@ fn Overtyping.show(edit self) -> Scope? {
 }
 
 // Makes the change, or else returns what has to be asked first.
-fn Overtyping.apply(self, edit state: App, scope: Scope) -> Replacing? {
+fn Overtyping.apply(self, edit state: App, scope: Scope) -> Question? {
   amount = fields.read_amount("Amount", @typed)
   due = @occurrence.due
   if scope is :this_and_later {
@@ -238,7 +196,7 @@ fn Overtyping.apply(self, edit state: App, scope: Scope) -> Replacing? {
     replaced = state.selected_row().amounts_replaced_by(due, amount)
     if not replaced.is_empty() {
       notices = name_amounts(replaced, "will be replaced", "will be replaced")
-      return Replacing { due, amount, notices }
+      return Question { notices, pending: :overtype_all_later(due, amount) }
     }
   }
 

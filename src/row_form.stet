@@ -173,6 +173,14 @@ pub fn RowForm.show(edit self, listed: read Row?, today: Date) -> Bool {
   is_entered or ui.is_pressed(:enter)
 }
 
+// Returns how many lines the form can take, at its usual width, down to the end of its notices. It
+// allows for three notices even if it has fewer. With the border that's 17 lines, or 19 for all
+// four.
+pub fn lines_for(notice_count: Size) -> Size {
+  (field_lines, blank_lines, day_lines, lines_per_notice) = (6, 1, 2, 2)
+  field_lines + blank_lines + day_lines + max(notice_count, 3) * lines_per_notice
+}
+
 // Says what would be lost if the form were saved as it is.
 pub fn RowForm.notices(self, listed: Row, today: Date) -> List<Text> {
   // Whatever is typed, there's never less overdue without a notice.

@@ -10,6 +10,7 @@ import ./dialogs { Dialog }
 import ./grid
 import ./money
 import ./move_form { MoveForm }
+import ./room { Room }
 import ./row_form { RowForm }
 import ./summary
 
@@ -44,7 +45,7 @@ pub fn show(edit screen: Screen) {
 
   ui.with_size((columns, lines) => {
     calendar(edit screen)
-    room = dialogs.Room { columns, lines }
+    room = Room { columns, lines }
     if edit screen.dialog is some(dialog) and dialog.show(edit screen.app, room) {
       screen.dialog = none
     }
