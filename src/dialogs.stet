@@ -1,17 +1,15 @@
 // The boxes that open over the calendar.
 import extra/term_ui as ui
-import ./amounts { Scope }
 import ./app { App }
 import ./balance_form { BalanceForm }
 import ./dates
 import ./days
 import ./fields { Mistake }
-import ./money { Amount }
 import ./move_form { MoveForm }
-import ./notices { name_amounts, show_notices }
+import ./notices { show_notices }
+import ./overtype_form { OvertypeForm }
 import ./question { Question, Revision }
 import ./room { Room, usual_width }
-import ./row { Occurrence, Row }
 import ./row_form { RowForm }
 import ./sheet { Clearable }
 
@@ -20,14 +18,12 @@ pub type Content =
   | edit_row(RowForm)
   | delete_row
   | clear(Clearable)
-  | overtype(Overtyping)
+  | overtype(OvertypeForm)
   | question(Question)
   | move(MoveForm)
   | balance(BalanceForm)
   | days
   | overruled
-
-pub data Overtyping { name: Text, occurrence: Occurrence, is_part: Bool, typed: Text }
 
 pub data Dialog { content: Content, mistake: Mistake? = none }
 
@@ -64,7 +60,7 @@ fn Dialog.title(self, room: Room) -> Text {
     :question(asked) => asked.title(room)
     :delete_row => "Delete this row?"
     :clear(past) => "Clear the past before {dates.long(past.monday)}?"
-    :overtype(cell) => "{cell.name} on {dates.long(cell.occurrence.date)}"
+    :overtype(form) => "{form.name} on {dates.long(form.occurrence.date)}"
     :move(form) => "Move {form.name} from {dates.long(form.occurrence.date)}"
     :balance(_) => "What's in the account now"
     :days => "Day by day"
@@ -79,7 +75,7 @@ fn Dialog.help(self) -> Str {
     :question(asked) => asked.help()
     :delete_row => "y delete   Esc keep"
     :clear(_) => "y clear   Esc keep"
-    :overtype(cell) if cell.is_part => "Enter just this part   Esc cancel"
+    :overtype(form) if form.is_part => "Enter just this part   Esc cancel"
     :overtype(_) => "Enter just this one   l this and all later   Esc cancel"
     :move(_) => "Enter move   Tab next field   Esc cancel"
     :days => "←→ another week   Esc close"
@@ -135,11 +131,14 @@ fn Dialog.show_content(edit self, edit state: App, room: Room) -> Bool {
       if not ui.is_pressed(:char('y')) { return false }
       state.clear_past()
     }
-    :overtype(cell) => {
-      scope = cell.show() else return false
-      asked = cell.apply(edit state, scope) else return true
-      self = Dialog { content: :question(asked) }
-      return false
+    :overtype(form) => {
+      if not form.show() { return false }
+      if form.question(state.selected_row()) is some(asked) {
+        self = Dialog { content: :question(asked) }
+        return false
+      }
+
+      form.apply(edit state)
     }
     :move(form) => {
       if not form.show(state.sheet, state.cursor.row) { return false }
@@ -164,49 +163,4 @@ fn Dialog.show_content(edit self, edit state: App, room: Room) -> Bool {
   }
 
   true
-}
-
-// Returns what the amount is for, once the user has said.
-fn Overtyping.show(edit self) -> Scope? {
-  var scope: Scope? = none
-  if fields.text("Amount", edit @typed) { scope = :just_this }
-  action = if @is_part { "drop this part" } else { "skip it" }
-  ui.label(
-    "It's {money.format(@occurrence.amount)} now. Type 0 to {action}.",
-    style: ui.theme().muted,
-  )
-  ui.intercept_keys(event => {
-    if event is not :key(:char('l' | 'L'), :plain) { return false }
-    scope = :this_and_later
-    true
-  })
-
-  scope
-}
-
-// Makes the change, or else returns what has to be asked first.
-fn Overtyping.apply(self, edit state: App, scope: Scope) -> Question? {
-  amount = fields.read_amount("Amount", @typed)
-  due = @occurrence.due
-  if scope is :this_and_later {
-    if @is_part {
-      fail Mistake { label: "Amount", message: "of a part can't be for all later" }
-    }
-
-    replaced = state.selected_row().amounts_replaced_by(due, amount)
-    if not replaced.is_empty() {
-      notices = name_amounts(replaced, "will be replaced", "will be replaced")
-      return Question { notices, pending: :overtype_all_later(due, amount) }
-    }
-  }
-
-  if @is_part {
-    state.overtype_part(@occurrence, amount) catch _ {
-      fail Mistake { label: "Amount", message: "has to leave the parts under a billion in all" }
-    }
-  } else {
-    state.overtype(due, amount, scope)
-  }
-
-  none
 }

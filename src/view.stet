@@ -8,8 +8,8 @@ import ./budget { Budget }
 import ./dates
 import ./dialogs { Dialog }
 import ./grid
-import ./money
 import ./move_form { MoveForm }
+import ./overtype_form { OvertypeForm }
 import ./room { Room }
 import ./row_form { RowForm }
 import ./summary
@@ -118,13 +118,9 @@ fn welcome() {
 
 fn Screen.open(edit self, take content: dialogs.Content) { @dialog = Dialog { content } }
 
-// With no key to start from, it starts from the amount that's there.
 fn Screen.start_overtyping(edit self, first_key: Char?) {
   occurrence = @app.selected_to_overtype()
-  name = @app.selected_row().name
-  typed = if first_key is some(key) { "{key}" } else { money.format(occurrence.amount) }
-  is_part = @app.selected_row().split_total(occurrence.due) is not none
-  @open(:overtype(dialogs.Overtyping { name, occurrence, is_part, typed }))
+  @open(:overtype(OvertypeForm.new(@app.selected_row(), occurrence, first_key)))
 }
 
 fn Screen.start_clearing(edit self) {
