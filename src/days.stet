@@ -2,6 +2,7 @@
 import time { Date }
 import extra/term_ui as ui
 import extra/tui { Style }
+import ./app { App }
 import ./dates { Week }
 import ./grid
 import ./money
@@ -18,6 +19,12 @@ pub fn show(sheet: Sheet, week: Week) {
       }
     })
   }
+}
+
+// The week that's shown is the cursor's.
+pub fn week_keys(edit state: App) {
+  if ui.is_pressed(:left) { state.move_by(0, -1) }
+  if ui.is_pressed(:right) { state.move_by(0, 1) }
 }
 
 fn happenings(sheet: Sheet, date: Date) -> List<Text> {

@@ -6,12 +6,11 @@ import ./dates
 import ./days
 import ./fields { Mistake }
 import ./move_form { MoveForm }
-import ./notices { show_notices }
 import ./overtype_form { OvertypeForm }
-import ./question { Question, Revision }
+import ./question { Question }
 import ./room { Room, usual_width }
 import ./row_form { RowForm }
-import ./sheet { Clearable }
+import ./sheet { Clearable, Sheet }
 
 pub type Content =
   | new_row(RowForm)
@@ -29,32 +28,59 @@ pub data Dialog { content: Content, mistake: Mistake? = none }
 
 // Draws the dialog, and returns true when it should close.
 pub fn Dialog.show(edit self, edit state: App, room: Room) -> Bool {
-  // In another week there's something else to clear, so it has to ask about that.
-  if @content is :clear(past) and past.monday != state.sheet.today.monday() {
-    @content = :clear(state.sheet.clearable() else return true)
-  }
+  if not @content.keep_up_with(state.sheet) { return true }
 
   var is_done = false
-  ui.dialog("dialog", @title(room), :fixed(@width()), () => ui.column(padding: (1, 0), () => {
-    is_done = @show_content(edit state, room) catch mistake {
-      ui.focus(mistake.label)
-      @mistake = mistake
-      false
+  (title, width) = (@content.title(room), @content.width())
+  ui.dialog("dialog", title, :fixed(width), () => ui.column(padding: (1, 0), () => {
+    if @content.show(state, room) {
+      is_done = @accept(edit state, room) catch mistake {
+        ui.focus(mistake.label)
+        @mistake = mistake
+        false
+      }
     }
 
-    fields.footer(@mistake, @help())
+    if @content is :days { days.week_keys(edit state) }
+    fields.footer(@mistake, @content.help())
     if ui.is_pressed(:escape) { is_done = true }
   }))
 
   is_done
 }
 
-fn Dialog.width(self) -> Size {
-  if @content is :question(asked) { asked.width() } else { usual_width }
+// Makes the change and returns true, unless the dialog has to become a question first.
+fn Dialog.accept(edit self, edit state: App, room: Room) -> Bool {
+  if @content.to_ask_first(state, room) is some(asked) {
+    self = Dialog { content: :question(asked) }
+    return false
+  }
+
+  @content.apply(edit state)
+  true
 }
 
-fn Dialog.title(self, room: Room) -> Text {
-  match @content {
+// The day can change while a dialog is open. Returns false if that leaves it nothing to ask.
+fn Content.keep_up_with(edit self, sheet: Sheet) -> Bool {
+  match self {
+    // In another week there's something else to clear, so it has to ask about that.
+    :clear(past) if past.monday != sheet.today.monday() =>
+      self = :clear(sheet.clearable() else return false)
+    // A skip can pass or a bill become overdue, so what the form gave no longer stands.
+    :question(asked) if asked.pending is :save_row(revision) and revision.today != sheet.today =>
+      self = :edit_row(revision.form)
+    else => {}
+  }
+
+  true
+}
+
+fn Content.width(self) -> Size {
+  if self is :question(asked) { asked.width() } else { usual_width }
+}
+
+fn Content.title(self, room: Room) -> Text {
+  match self {
     :new_row(form) => "New {form.kind}"
     :edit_row(form) => "Edit {form.kind}"
     :question(asked) => asked.title(room)
@@ -68,8 +94,8 @@ fn Dialog.title(self, room: Room) -> Text {
   }
 }
 
-fn Dialog.help(self) -> Str {
-  match @content {
+fn Content.help(self) -> Str {
+  match self {
     :new_row(_) | :edit_row(_) | :balance(_) =>
       "Enter save   Tab next field   ←→ choose   Esc cancel"
     :question(asked) => asked.help()
@@ -83,84 +109,59 @@ fn Dialog.help(self) -> Str {
   }
 }
 
-// Returns true when the user has accepted it, and the change has been made.
-fn Dialog.show_content(edit self, edit state: App, room: Room) -> Bool {
-  today = state.sheet.today
-
-  // At midnight a skip can pass or a bill become overdue, so what the form gave no longer stands.
-  if @content is :question(asked)
-      and asked.pending is :save_row(revision)
-      and revision.today != today {
-    @content = :edit_row(revision.form)
-  }
-
-  match edit @content {
-    :new_row(form) => {
-      if not form.show(none, today) { return false }
-      state.add_row(form.to_row())
-    }
-    :edit_row(form) => {
-      is_entered = form.show(state.selected_row(), today)
-      notices = form.notices(state.selected_row(), today)
-      show_notices(notices)
-      if not is_entered { return false }
-      revised = form.revise(state.selected_row(), today)
-
-      // If the notices may be out of sight, they get a dialog to themselves.
-      if not notices.is_empty() and not room.fits_lines(row_form.lines_for(notices.size)) {
-        pending = question.Pending.save_row(Revision { form, today, revised })
-        self = Dialog { content: :question(Question { notices, pending }) }
-        return false
-      }
-
-      state.replace_row(revised)
-    }
-    :question(asked) => {
-      if not asked.show(room) { return false }
-      asked.apply(edit state)
-    }
-    :delete_row => {
-      ui.text(
-        "{state.selected_row().name} will go, with its record of what was paid. The balance stays as it is."
-      )
-      if not ui.is_pressed(:char('y')) { return false }
-      state.delete_row()
-    }
-    :clear(past) => {
-      ui.text("Payments: {past.payments}   Skips: {past.skips}   Rows: {past.rows}")
-      if not ui.is_pressed(:char('y')) { return false }
-      state.clear_past()
-    }
-    :overtype(form) => {
-      if not form.show() { return false }
-      if form.question(state.selected_row()) is some(asked) {
-        self = Dialog { content: :question(asked) }
-        return false
-      }
-
-      form.apply(edit state)
-    }
-    :move(form) => {
-      if not form.show(state.sheet, state.cursor.row) { return false }
-      state.move_money(form.occurrence, form.read_day(today), form.read_amount())
-    }
-    :balance(form) => {
-      if not form.show(state.sheet.budget, today) { return false }
-      state.replace_budget(form.revise(state.sheet.budget, today))
-    }
+// Draws it, and returns true when the user accepts it.
+fn Content.show(edit self, state: App, room: Room) -> Bool {
+  sheet = state.sheet
+  match edit self {
+    :new_row(form) => form.show(none, sheet.today)
+    :edit_row(form) => form.show(state.selected_row(), sheet.today)
+    :delete_row => confirm(
+      "{state.selected_row().name} will go, with its record of what was paid. The balance stays as it is."
+    )
+    :clear(past) => confirm("Payments: {past.payments}   Skips: {past.skips}   Rows: {past.rows}")
+    :overtype(form) => form.show()
+    :question(asked) => asked.show(room)
+    :move(form) => form.show(sheet, state.cursor.row)
+    :balance(form) => form.show(sheet.budget, sheet.today)
     :days => {
-      days.show(state.sheet, state.cursor.week)
-      if ui.is_pressed(:left) { state.move_by(0, -1) }
-      if ui.is_pressed(:right) { state.move_by(0, 1) }
-      return ui.is_pressed(:char('d'))
+      days.show(sheet, state.cursor.week)
+      ui.is_pressed(:char('d'))
     }
     :overruled => {
       ui.text(
         "The file was changed somewhere else first. That version is shown now, so please make your change again."
       )
-      return false
+      false
     }
   }
+}
 
-  true
+fn confirm(text: Str) -> Bool {
+  ui.text(text)
+  ui.is_pressed(:char('y'))
+}
+
+// Returns what has to be asked before its change is made, if anything.
+fn Content.to_ask_first(self, state: App, room: Room) -> Question? {
+  match self {
+    :edit_row(form) => form.question(state.selected_row(), state.sheet.today, room)
+    :overtype(form) => form.question(state.selected_row())
+    else => none
+  }
+}
+
+// Makes its change, or fails with the mistake in its form.
+fn Content.apply(self, edit state: App) {
+  today = state.sheet.today
+  match self {
+    :new_row(form) => state.add_row(form.to_row())
+    :edit_row(form) => state.replace_row(form.revise(state.selected_row(), today))
+    :delete_row => state.delete_row()
+    :clear(_) => state.clear_past()
+    :overtype(form) => form.apply(edit state)
+    :question(asked) => asked.apply(edit state)
+    :move(form) => state.move_money(form.occurrence, form.read_day(today), form.read_amount())
+    :balance(form) => state.replace_budget(form.revise(state.sheet.budget, today))
+    :days | :overruled => {}
+  }
 }

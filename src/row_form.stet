@@ -4,7 +4,9 @@ import extra/term_ui as ui
 import ./dates { CalendarDate }
 import ./fields { Mistake }
 import ./money
-import ./notices { first_of, name_amounts, warning }
+import ./notices { first_of, name_amounts, show_notices, warning }
+import ./question { Question, Revision }
+import ./room { Room }
 import ./row { Kind, Occurrence, Row }
 import ./schedule { Repeat, Schedule, Slot, Weekend }
 
@@ -22,6 +24,8 @@ pub type RowForm {
   // This only matters when `due` is the last day of a short month.
   day: time.Day = 1,
   weekend: Weekend,
+  // The notices that were last drawn below the fields.
+  shown_notices: List<Text> = [],
 }
 
 // A new form has the usual choices for a payday or a bill.
@@ -170,19 +174,28 @@ pub fn RowForm.show(edit self, listed: read Row?, today: Date) -> Bool {
   @weekend = fields.choice("On weekends", Weekend.all, @weekend, weekend => weekend.title)
   ui.label("")
   @preview(listed, today)
+  if listed is some(before) { @shown_notices = @notices(before, today) }
+  show_notices(@shown_notices)
   is_entered or ui.is_pressed(:enter)
+}
+
+// If the notices may be out of sight, they get a dialog to themselves before the row is saved.
+pub fn RowForm.question(self, listed: Row, today: Date, room: Room) -> Question? {
+  if @shown_notices.is_empty() or room.fits_lines(lines_for(@shown_notices.size)) { return none }
+  revision = Revision { form: self, today, revised: @revise(listed, today) }
+  Question { notices: @shown_notices, pending: :save_row(revision) }
 }
 
 // Returns how many lines the form can take, at its usual width, down to the end of its notices. It
 // allows for three notices even if it has fewer. With the border that's 17 lines, or 19 for all
 // four.
-pub fn lines_for(notice_count: Size) -> Size {
+fn lines_for(notice_count: Size) -> Size {
   (field_lines, blank_lines, day_lines, lines_per_notice) = (6, 1, 2, 2)
   field_lines + blank_lines + day_lines + max(notice_count, 3) * lines_per_notice
 }
 
 // Says what would be lost if the form were saved as it is.
-pub fn RowForm.notices(self, listed: Row, today: Date) -> List<Text> {
+fn RowForm.notices(self, listed: Row, today: Date) -> List<Text> {
   // Whatever is typed, there's never less overdue without a notice.
   claim if @revise(listed, today) returns revised
       and revised.overdue(today).size < listed.overdue(today).size {
