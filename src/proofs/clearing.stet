@@ -1,4 +1,4 @@
-// The lemmas behind the claims in clearing.stet, and what they need from each of its steps.
+// The lemmas behind the claims in row/clearing.stet, and what they need from each of its steps.
 part of row
 
 // Returns whether the occurrence with this due date has payments and nothing else, all before
