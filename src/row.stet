@@ -7,7 +7,7 @@ import ./money { Amount, Money }
 import ./parts { Parts }
 import ./schedule { Repeat, Schedule, Slot }
 
-part row/clearing, row/handover, row/moves, row/rescheduling, row/sources
+part row/clearing, row/handover, row/listing, row/moves, row/rescheduling, row/settled, row/sources
 part proofs/clearing, proofs/rescheduling, proofs/row
 
 pub type Kind = income | bill
@@ -124,105 +124,6 @@ pub spec fn Row.is_past_skip(self, slot: Slot, today: Date) -> Bool {
   @owed_on(slot.due, slot.date) == 0 and slot.date < today
 }
 
-// Lists what has been paid, and what's unpaid up to the day `last`, in order of date.
-pub fn Row.occurrences(self, last: Date) -> List<Occurrence> {
-  // Whatever the rule is now, each payment is listed as it was made.
-  claim every due, payment in @paid {
-    result.has(Occurrence { due, date: payment.date, amount: payment.amount, is_paid: true })
-  }
-
-  claim every due, moved in @moves {
-    every payment in moved.paid {
-      result.has(Occurrence { due, date: payment.date, amount: payment.amount, is_paid: true })
-    }
-  }
-
-  claim every one in result {
-    if one.is_paid { @payments(one.due).has(one.payment()) } else { @owes(one) }
-  }
-
-  // With what's unpaid, that's all. Nothing is listed twice, though a split has several parts.
-  claim result.size
-    == @paid.size + @moves.values().sum(moved => moved.paid.size) + @unpaid(last).size
-  claim every one in @unpaid(last) { result.has(one) }
-  claim every later in 0..result.size {
-    every earlier in 0..later {
-      (result[earlier].due != result[later].due or @moves.has(result[later].due))
-        and result[earlier].date <= result[later].date
-    }
-  }
-
-  var all = @paid.map((due, payment) => {
-    Occurrence { due, date: payment.date, amount: payment.amount, is_paid: true }
-  })
-
-  all.append(@listed_paid_parts())
-  all.append(@unpaid(last))
-  all.sort_by(one => (one.date, one.due))
-  all
-}
-
-// No two are of one occurrence and on one day.
-pub spec fn is_distinct(all: [Occurrence]) -> Bool {
-  every later in 0..all.size {
-    every earlier in 0..later {
-      all[earlier].due != all[later].due or all[earlier].date != all[later].date
-    }
-  }
-}
-
-pub fn Row.unpaid(self, last: Date) -> List<Occurrence> {
-  // Each is one of the row's own, with its date and its amount.
-  claim every one in result { @owes(one) and one.date <= last }
-
-  // None is left out, and none is there twice.
-  claim every one: Occurrence {
-    if @owes(one) and one.date <= last { result.has(one) }
-  }
-
-  claim is_distinct(result)
-  claim every later in 0..result.size {
-    every earlier in 0..later {
-      result[earlier].due != result[later].due or @moves.has(result[later].due)
-    }
-  }
-
-  var all = @unpaid_slots(last).map(slot => Occurrence {
-    due: slot.due,
-    date: slot.date,
-    amount: @amounts.on(slot.due),
-    is_paid: false,
-  })
-
-  all.append(@unmarked_parts(last))
-  all
-}
-
-pub fn Row.overdue(self, today: Date) -> List<Occurrence> {
-  claim every one in result {
-    @unpaid(today).has(one) and one.amount > 0 and one.date < today
-  }
-
-  claim result.size == @unpaid(today).count(one => one.amount > 0 and one.date < today)
-
-  @unpaid(today).filter(one => one.is_overdue(today))
-}
-
-fn Row.unpaid_slots(self, last: Date) -> List<Slot> {
-  claim every slot in result { @is_untouched(slot) and slot.date <= last }
-  claim every slot: Slot {
-    if @is_untouched(slot) and slot.date <= last { result.has(slot) }
-  }
-
-  claim schedule.is_by_due(result)
-
-  proof neighbors_in_order(@former)
-  slots = @former.filter(slot => slot.date <= last)
-    + @schedule.slots_through(last).filter(slot => is_after(slot.due, @last_cleared))
-  prove schedule.is_by_due(slots)
-  slots.filter(slot => not @paid.has(slot.due) and not @moves.has(slot.due))
-}
-
 pub fn Row.overtype(edit self, due: Date, amount: Amount, scope: Scope) {
   claim every other: Date {
     is_covered = other == due or (other > due and scope is :this_and_later)
@@ -335,89 +236,7 @@ pub fn Row.mark_unpaid(edit self, occurrence: Occurrence) {
   store(edit @moves, due, moved)
 }
 
-// Payments and past skips are settled, even once they're cleared, and so are some moves. The row's
-// form only reaches what's due after them all.
-pub spec fn Row.follows_settled(self, due: Date, today: Date) -> Bool {
-  opaque
-
-  is_after(due, @last_cleared)
-    and (every paid, _ in @paid { paid < due })
-    and (every moved_due, moved in @moves { moved_due < due or not moved.is_settled(today) })
-    and every slot: Slot {
-      if @is_past_skip(slot, today) { slot.due < due }
-    }
-}
-
-// Returns when the last occurrence that's settled was due.
-pub fn Row.last_settled(self, today: Date) -> Date? {
-  claim every due: Date { is_after(due, result) == @follows_settled(due, today) }
-
-  var dues = @paid.keys()
-  dues.append(@past_skips(today).map(one => one.due))
-  dues.append(@moves.keys().filter(due => @moves[due].is_settled(today)))
-  if @last_cleared is some(cleared) { dues.push(cleared) }
-  dues.max()
-}
-
-fn Row.past_skips(self, today: Date) -> List<Occurrence> {
-  claim every one in result { @is_past_skip(Slot { due: one.due, date: one.date }, today) }
-  claim every slot: Slot {
-    if @is_past_skip(slot, today) {
-      result.has(Occurrence { due: slot.due, date: slot.date, amount: 0, is_paid: false })
-    }
-  }
-
-  @unpaid(today).filter(one => one.amount == 0 and one.date < today)
-}
-
 fn is_after(due: Date, last: Date?) -> Bool { not (last is some(date) and due <= date) }
-
-// Returns whether `rest` has just those of the rule's occurrences that follow what's settled.
-pub spec fn Row.is_remaining(self, rest: Schedule?, today: Date) -> Bool {
-  is_alike = if rest is some(rule) {
-    rule.repeat == @schedule.repeat and rule.weekend == @schedule.weekend
-  }
-
-  is_alike and every slot: Slot {
-    (rest is some(rule) and rule.gives(slot))
-      == (@schedule.gives(slot) and @follows_settled(slot.due, today))
-  }
-}
-
-// Splits the rule after what's settled. A new rule can only replace the second part.
-fn Row.split_schedule(self, today: Date) -> (List<Slot>, Schedule?) {
-  claim schedule.is_by_due(result.0)
-  claim every slot in result.0 {
-    @rule_gives(slot) and @schedule.first <= slot.due and not @follows_settled(slot.due, today)
-  }
-
-  claim every slot: Slot {
-    if @rule_gives(slot) and not @follows_settled(slot.due, today) { result.0.has(slot) }
-  }
-
-  claim @is_remaining(result.1, today)
-
-  @split_rule_after(@last_settled(today) else return ([], @schedule))
-}
-
-// This is Schedule.split_after, without what's been cleared.
-fn Row.split_rule_after(self, date: Date) -> (List<Slot>, Schedule?) {
-  claim schedule.is_by_due(result.0)
-  claim every slot in result.0 { @rule_gives(slot) and @schedule.first <= slot.due <= date }
-  claim every slot: Slot {
-    if @rule_gives(slot) and slot.due <= date { result.0.has(slot) }
-  }
-
-  (passed, rest) = @schedule.split_after(date)
-  (passed.filter(slot => is_after(slot.due, @last_cleared)), rest)
-}
-
-// Returns the rule as it goes on after what's settled, or none if it has run out.
-pub fn Row.remaining_schedule(self, today: Date) -> Schedule? {
-  claim @is_remaining(result, today)
-
-  @split_schedule(today).1
-}
 
 // Returns when the first occurrence after `last` is due, or the very first if that's none. It's
 // ahead of the rule's own if one from an earlier rule is no longer settled.

@@ -29,69 +29,6 @@ pub spec fn paid_parts(moves: Map<Date, Parts>, due: Date) -> [Payment] {
   moves.get(due)?.paid else []
 }
 
-fn Row.listed_paid_parts(self) -> List<Occurrence> {
-  claim result.size == @moves.values().sum(moved => moved.paid.size)
-  claim every one in result {
-    one.is_paid and paid_parts(@moves, one.due).has(one.payment())
-  }
-
-  claim every due, moved in @moves {
-    every payment in moved.paid {
-      result.has(Occurrence { due, date: payment.date, amount: payment.amount, is_paid: true })
-    }
-  }
-
-  var all = List<Occurrence>()
-  for due, moved in @moves {
-    for payment in moved.paid {
-      all.push(Occurrence { due, date: payment.date, amount: payment.amount, is_paid: true })
-    }
-  }
-
-  all
-}
-
-fn Row.unmarked_parts(self, last: Date) -> List<Occurrence> {
-  claim every one in result { @moves.has(one.due) and @owes(one) and one.date <= last }
-  claim every one: Occurrence {
-    if @moves.has(one.due) and @owes(one) and one.date <= last { result.has(one) }
-  }
-
-  claim is_distinct(result)
-
-  var all = List<Occurrence>()
-  for due, moved in @moves {
-    invariant is_distinct(all) and every one in all { not _rest.has(one.due) }
-    invariant every one: Occurrence {
-      if @moves.has(one.due) and not _rest.has(one.due) and @owes(one) and one.date <= last {
-        all.has(one)
-      }
-    }
-
-    all.append(list_unmarked(due, moved, last))
-  }
-
-  all
-}
-
-fn list_unmarked(due: Date, moved: Parts, last: Date) -> List<Occurrence> {
-  claim is_distinct(result)
-  claim every one in result {
-    one.due == due
-      and not one.is_paid
-      and moved.unmarked.get(one.date) == one.amount
-      and one.date <= last
-  }
-
-  claim every date, amount in moved.unmarked {
-    if date <= last { result.has(Occurrence { due, date, amount, is_paid: false }) }
-  }
-
-  moved.unmarked
-    .map((date, amount) => Occurrence { due, date, amount, is_paid: false })
-    .filter(one => one.date <= last)
-}
-
 // Returns the day that the rule gives, after any move for a weekend.
 pub fn Row.own_day(self, one: Occurrence) -> CalendarDate {
   @moves.get(one.due)?.own_day else one.date
