@@ -1,4 +1,5 @@
-// A bill or a source of income, and its occurrences.
+// A bill or a source of income, and its occurrences. This file has the types, and the terms that
+// their claims use. What can be done with a row is in row/.
 import json { Json }
 import time { Date }
 import ./amounts { Amounts, Change, Scope }
@@ -7,8 +8,16 @@ import ./money { Amount, Money }
 import ./parts { Parts }
 import ./schedule { Repeat, Schedule, Slot }
 
-part row/clearing, row/handover, row/listing, row/moves, row/rescheduling, row/settled, row/sources
-part proofs/clearing, proofs/rescheduling, proofs/row
+part row/clearing
+part row/handover
+part row/listing
+part row/marking
+part row/moves
+part row/overtyping
+part row/rescheduling
+part row/settled
+part row/sources
+part proofs/clearing, proofs/overtyping, proofs/rescheduling, proofs/row
 
 pub type Kind = income | bill
 
@@ -98,6 +107,15 @@ spec fn Row.rule_gives(self, slot: Slot) -> Bool {
   @schedule.gives(slot) and is_after(slot.due, @last_cleared)
 }
 
+fn is_after(due: Date, last: Date?) -> Bool { not (last is some(date) and due <= date) }
+
+// This is Row.has, in a form that can be run on a file.
+fn is_slot_of(former: [Slot], rule: Schedule, last_cleared: Date?, slot: Slot) -> Bool {
+  claim result == (former.has(slot) or (rule.gives(slot) and is_after(slot.due, last_cleared)))
+
+  (rule.slot_due(slot.due) == slot and is_after(slot.due, last_cleared)) or former.has(slot)
+}
+
 // Returns whether this is one of the row's occurrences, and is neither paid nor moved.
 spec fn Row.is_untouched(self, slot: Slot) -> Bool {
   @has(slot) and not @paid.has(slot.due) and not @moves.has(slot.due)
@@ -107,6 +125,10 @@ spec fn Row.is_untouched(self, slot: Slot) -> Bool {
 pub spec fn Row.owed_on(self, due: Date, day: CalendarDate) -> Amount? {
   if @moves.get(due) is some(moved) { return moved.unmarked.get(day) }
   if @is_untouched(Slot { due, date: day }) { @amounts.on(due) } else { none }
+}
+
+pub spec fn Row.cents_on(self, due: Date, day: CalendarDate) -> Int {
+  @owed_on(due, day)?.units else 0
 }
 
 // Returns whether this is an occurrence, or a part of one, that isn't paid.
@@ -119,62 +141,13 @@ pub spec fn Row.payments(self, due: Date) -> [Payment] {
   if @paid.get(due) is some(payment) { [payment] } else { paid_parts(@moves, due) }
 }
 
+pub spec fn paid_parts(moves: Map<Date, Parts>, due: Date) -> [Payment] {
+  moves.get(due)?.paid else []
+}
+
 // Returns whether an unmarked occurrence of 0.00 is on this day, which is before today.
 pub spec fn Row.is_past_skip(self, slot: Slot, today: Date) -> Bool {
   @owed_on(slot.due, slot.date) == 0 and slot.date < today
-}
-
-pub fn Row.overtype(edit self, due: Date, amount: Amount, scope: Scope) {
-  claim every other: Date {
-    is_covered = other == due or (other > due and scope is :this_and_later)
-    @amounts.on(other) == if is_covered { amount } else { (old @amounts).on(other) }
-  }
-
-  // What it doesn't cover is still owed on the same days, in the same parts.
-  claim every slot: Slot {
-    if slot.due < due or (slot.due > due and scope is :just_this) {
-      @owed_on(slot.due, slot.date) == (old self).owed_on(slot.due, slot.date)
-    }
-  }
-
-  // It pays nothing off, so unless that's been done, all that isn't paid of an amount is owed.
-  claim every other: Date {
-    cents_toward(@moves, other) == cents_toward(old @moves, other)
-  }
-
-  claim every other: Date {
-    @cents_owed(other)
-      == if not @paid.has(other) and cents_toward(@moves, other) is some(paid) {
-        max(@amounts.on(other).units - paid, 0)
-      } else {
-        0
-      }
-  }
-
-  @amounts.overtype(due, amount, scope)
-  fit_to_amounts(edit @moves, @amounts)
-}
-
-// Returns how much is unmarked, on all days, if an occurrence is due on this date.
-pub spec fn Row.cents_owed(self, due: Date) -> Int {
-  if @moves.get(due) is some(moved) { return moved.cents_owed() }
-  if @paid.has(due) { 0 } else { @amounts.on(due).units }
-}
-
-// Correcting a mistyped amount for all later leaves as much owed as if it had been typed right.
-pub fn correcting_a_typo(listed: Row, due: Date, typo: Amount, right: Amount) -> ProofOnly<Bool> {
-  claim result
-
-  var corrected = copy listed, typed_right = copy listed
-  corrected.overtype(due, typo, :this_and_later)
-  corrected.overtype(due, right, :this_and_later)
-  typed_right.overtype(due, right, :this_and_later)
-  proof_only(every other: Date { corrected.cents_owed(other) == typed_right.cents_owed(other) })
-}
-
-pub spec fn Row.cents_paid(self) -> Int {
-  @paid.values().sum(payment => payment.amount.units)
-    + @moves.values().sum(moved => moved.cents_paid())
 }
 
 // Returns whether every other occurrence has the same payments and parts in both rows.
@@ -185,58 +158,6 @@ pub spec fn Row.is_same_but_for(self, due: Date, before: Row) -> Bool {
         and identical(@moves.get(other), before.moves.get(other)))
   }
 }
-
-pub fn Row.mark_paid(edit self, occurrence: Occurrence) {
-  require not @paid.has(occurrence.due)
-  require if @moves.get(occurrence.due) is some(moved) {
-    moved.unmarked.get(occurrence.date) == occurrence.amount
-  }
-
-  claim @payments(occurrence.due) == (old self).payments(occurrence.due) + [occurrence.payment()]
-  claim @cents_paid() == (old self).cents_paid() + occurrence.amount.units
-  claim @is_same_but_for(occurrence.due, old self)
-
-  // It's no longer owed, but any other parts are.
-  claim if (old self).owes(occurrence) {
-    every one: Occurrence { @owes(one) == ((old self).owes(one) and one != occurrence) }
-  }
-
-  proof if @is_untouched(Slot { due: occurrence.due, date: occurrence.date }) {
-    one_day_for_each_due(self, Slot { due: occurrence.due, date: occurrence.date })
-  }
-
-  if edit @moves.get(occurrence.due) is some(moved) {
-    moved.mark_paid(occurrence.date)
-  } else {
-    @paid[occurrence.due] = occurrence.payment()
-  }
-}
-
-pub fn Row.mark_unpaid(edit self, occurrence: Occurrence) {
-  require if @moves.get(occurrence.due) is some(moved) {
-    moved.paid.has(occurrence.payment())
-  } else {
-    @paid.get(occurrence.due) == occurrence.payment()
-  }
-
-  claim is_permutation(
-    @payments(occurrence.due) + [occurrence.payment()],
-    (old self).payments(occurrence.due),
-  )
-  claim @cents_paid() == (old self).cents_paid() - occurrence.amount.units
-  claim @is_same_but_for(occurrence.due, old self)
-
-  due = occurrence.due
-  var moved = @moves.get(due) else {
-    _ = @paid.swap_remove(due)
-    return
-  }
-
-  moved.mark_unpaid(occurrence.payment(), @amounts.on(due))
-  store(edit @moves, due, moved)
-}
-
-fn is_after(due: Date, last: Date?) -> Bool { not (last is some(date) and due <= date) }
 
 // Returns when the first occurrence after `last` is due, or the very first if that's none. It's
 // ahead of the rule's own if one from an earlier rule is no longer settled.
