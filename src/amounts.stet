@@ -1,6 +1,7 @@
 // How much a row's occurrences are for.
 import json { Json }
 import time { Date }
+import ./dates
 import ./money { Amount }
 import ./schedule { Schedule, Slot }
 
@@ -77,7 +78,7 @@ pub fn Amounts.reaches(self, source: Change?, due: Date) -> Bool {
 }
 
 // The initial amount starts before any occurrence.
-pub fn start_of(source: Change?) -> Date { source?.due else Date { year: 0, month: 1, day: 1 } }
+pub fn start_of(source: Change?) -> Date { source?.due else dates.earliest }
 
 pub fn Amounts.overtype(edit self, due: Date, amount: Amount, scope: Scope) {
   claim @on(due) == amount

@@ -4,6 +4,9 @@ import time { Date }
 // There was no year 0, and without it every date has a Monday on or before it.
 pub type CalendarDate = Date where it.year >= 1
 
+// This is before any occurrence.
+pub const earliest = Date { year: 0, month: 1, day: 1 }
+
 // A week runs from Monday to Sunday. Week 0 is the one that holds January 1, 1970.
 pub type Week = Int
 

@@ -158,16 +158,3 @@ pub spec fn Row.is_same_but_for(self, due: Date, before: Row) -> Bool {
         and identical(@moves.get(other), before.moves.get(other)))
   }
 }
-
-// Returns when the first occurrence after `last` is due, or the very first if that's none. It's
-// ahead of the rule's own if one from an earlier rule is no longer settled.
-pub fn Row.first_after(self, last: Date?) -> Date? {
-  claim if result is some(first) { is_after(first, last) }
-  claim every slot: Slot {
-    if @has(slot) and is_after(slot.due, last) { result is some(first) and first <= slot.due }
-  }
-
-  proof neighbors_in_order(@former)
-  if @former.first_where(slot => is_after(slot.due, last)) is some(slot) { return slot.due }
-  @schedule.split_after(last else return @schedule.first).1?.first
-}

@@ -1,4 +1,4 @@
-// Listing a row's occurrences.
+// Listing a row's occurrences, and finding the first from a date.
 part of row
 
 // Lists what has been paid, and what's unpaid up to the day `last`, in order of date.
@@ -161,4 +161,30 @@ fn list_unmarked(due: Date, moved: Parts, last: Date) -> List<Occurrence> {
   moved.unmarked
     .map((date, amount) => Occurrence { due, date, amount, is_paid: false })
     .filter(one => one.date <= last)
+}
+
+// Returns the first occurrence that's due on or after this date.
+fn Row.slot_from(self, date: Date) -> Slot? {
+  claim if result is some(first) { @has(first) and first.due >= date }
+  claim every slot: Slot {
+    if @has(slot) and slot.due >= date { result is some(first) and first.due <= slot.due }
+  }
+
+  proof neighbors_in_order(@former)
+  if @former.get(@former.partition_point(slot => slot.due < date)) is some(slot) { return slot }
+  start = if @last_cleared is some(last) { max(date, try last.plus_days(1)) } else { date }
+  proof schedule.is_in_order(@schedule, @schedule.count_before(start))
+  @schedule.slot(@schedule.count_before(start))
+}
+
+// Returns when the first occurrence after `last` is due, or the very first if that's none. It's
+// ahead of the rule's own if one from an earlier rule is no longer settled.
+pub fn Row.first_after(self, last: Date?) -> Date? {
+  claim if result is some(first) { is_after(first, last) }
+  claim every slot: Slot {
+    if @has(slot) and is_after(slot.due, last) { result is some(first) and first <= slot.due }
+  }
+
+  from = if last is some(date) { try date.plus_days(1) } else { dates.earliest }
+  @slot_from(from)?.due
 }

@@ -2,20 +2,6 @@
 // amount's source is a change, or none if it's the one that the row was added with.
 part of row
 
-// Returns the first occurrence that's due on or after this date.
-fn Row.slot_from(self, date: Date) -> Slot? {
-  claim if result is some(first) { @has(first) and first.due >= date }
-  claim every slot: Slot {
-    if @has(slot) and slot.due >= date { result is some(first) and first.due <= slot.due }
-  }
-
-  proof neighbors_in_order(@former)
-  if @former.get(@former.partition_point(slot => slot.due < date)) is some(slot) { return slot }
-  start = if @last_cleared is some(last) { max(date, try last.plus_days(1)) } else { date }
-  proof schedule.is_in_order(@schedule, @schedule.count_before(start))
-  @schedule.slot(@schedule.count_before(start))
-}
-
 // One that a cut has left with only payments isn't paid off.
 fn Row.is_paid_off(self, due: Date) -> Bool {
   @paid.has(due) or (@moves.get(due) is some(moved) and moved.is_paid_off())
