@@ -322,7 +322,7 @@ pub fn App.overtype_part(edit self, one: Occurrence, amount: Amount) {
 // Returns the occurrence under the cursor, if it can be moved.
 pub fn App.selected_to_move(self) -> Occurrence {
   one = @selected_to_overtype()
-  if one.amount == 0 { fail Refusal.skipped }
+  if one.is_skip() { fail Refusal.skipped }
   one
 }
 

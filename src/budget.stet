@@ -82,7 +82,7 @@ pub fn Budget.toggle_paid(edit self, index: Size, occurrence: Occurrence) {
 
 // Names the rows that have money due by this day, which isn't marked as paid.
 pub fn Budget.names_due(self, last: Date) -> List<Text> {
-  @rows.filter_map(listed => if listed.unpaid(last).any(one => one.amount > 0) {
+  @rows.filter_map(listed => if listed.unpaid(last).any(one => not one.is_skip()) {
     listed.name
   } else {
     none
@@ -110,7 +110,7 @@ fn mark_through(edit listed: Row, last: Date) {
 
     invariant has_paid_what_went(old listed, listed)
 
-    if one.amount > 0 { listed.mark_paid(one) }
+    if not one.is_skip() { listed.mark_paid(one) }
   }
 }
 

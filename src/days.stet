@@ -31,7 +31,7 @@ fn happenings(sheet: Sheet, date: Date) -> List<Text> {
   var found = List<Text>()
   for index, listed in sheet.budget.rows {
     for one in sheet.cell(index, dates.week_of(date)) {
-      if one.date != date or one.amount == 0 { continue }
+      if one.date != date or one.is_skip() { continue }
       mark = mark_of(sheet, listed, one)
       found.push("{listed.name} {grid.amount_text(listed.kind, one.amount)}{mark}")
     }

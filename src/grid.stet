@@ -93,7 +93,8 @@ fn occurrence_cell(sheet: Sheet, index: Size, week: Week) -> Cell {
   if found.is_empty() { return Cell { text: "·", style: muted } }
 
   listed = sheet.budget.rows[index]
-  text = amount_text(listed.kind, found.sum(one => one.amount))
+  total = found.sum(one => one.amount)
+  text = if found.all(one => one.is_skip()) { "skip" } else { amount_text(listed.kind, total) }
   if found.any(one => sheet.is_overdue(one)) {
     return Cell { text, mark: "!", style: Style { color: :red, bold: true } }
   }
@@ -106,7 +107,6 @@ fn occurrence_cell(sheet: Sheet, index: Size, week: Week) -> Cell {
 }
 
 pub fn amount_text(kind: Kind, amount: Money) -> Text {
-  if amount == 0 { return "skip" }
   match kind {
     :income => "+{money.format(amount)}"
     :bill => money.format(amount)

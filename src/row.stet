@@ -33,15 +33,25 @@ pub fn Kind.signed(self, amount: Amount) -> Money {
 // that's been split is listed once for each part.
 pub data Occurrence { due: Date, date: CalendarDate, amount: Amount, is_paid: Bool }
 
-// One that's been overtyped with 0 is skipped, so it's never overdue.
+// One that's for 0.00 is skipped, whether or not it has been marked as paid too.
+pub fn Occurrence.is_skip(self) -> Bool { @amount == 0 }
+
+pub fn Occurrence.is_past_skip(self, today: Date) -> Bool {
+  not @is_paid and @is_skip() and @date < today
+}
+
 pub fn Occurrence.is_overdue(self, today: Date) -> Bool {
-  not @is_paid and @amount > 0 and @date < today
+  not @is_paid and not @is_skip() and @date < today
 }
 
 // A payment keeps its own date and amount, so nothing that's done to the rule can reach it.
 pub data Payment { date: CalendarDate, amount: Amount }
 
 pub fn Occurrence.payment(self) -> Payment { Payment { date: @date, amount: @amount } }
+
+fn Payment.occurrence(self, due: Date) -> Occurrence {
+  Occurrence { due, date: @date, amount: @amount, is_paid: true }
+}
 
 pub type Row {
   pub name: Text,

@@ -72,8 +72,7 @@ pub data Clearable { monday: Date, payments: Size, skips: Size, rows: Size }
 pub fn Sheet.clearable(self) -> Clearable? {
   monday = @today.monday()
   payments = @lines.sum(line => line.count(one => one.date < monday and one.is_paid))
-  skips =
-    @lines.sum(line => line.count(one => one.date < monday and not one.is_paid and one.amount == 0))
+  skips = @lines.sum(line => line.count(one => one.is_past_skip(monday)))
   var cleared = copy @budget
   rows = @budget.rows.size - cleared.clear_past(@today).size
   if payments + skips + rows == 0 { none } else { Clearable { monday, payments, skips, rows } }

@@ -1,17 +1,17 @@
 // Listing a row's occurrences, and finding the first from a date.
 part of row
 
+// Returns whether this payment is listed as it was made.
+pub spec fn lists_payment(all: [Occurrence], due: Date, payment: Payment) -> Bool {
+  all.has(Occurrence { due, date: payment.date, amount: payment.amount, is_paid: true })
+}
+
 // Lists what has been paid, and what's unpaid up to the day `last`, in order of date.
 pub fn Row.occurrences(self, last: Date) -> List<Occurrence> {
   // Whatever the rule is now, each payment is listed as it was made.
-  claim every due, payment in @paid {
-    result.has(Occurrence { due, date: payment.date, amount: payment.amount, is_paid: true })
-  }
-
+  claim every due, payment in @paid { lists_payment(result, due, payment) }
   claim every due, moved in @moves {
-    every payment in moved.paid {
-      result.has(Occurrence { due, date: payment.date, amount: payment.amount, is_paid: true })
-    }
+    every payment in moved.paid { lists_payment(result, due, payment) }
   }
 
   claim every one in result {
@@ -29,10 +29,7 @@ pub fn Row.occurrences(self, last: Date) -> List<Occurrence> {
     }
   }
 
-  var all = @paid.map((due, payment) => {
-    Occurrence { due, date: payment.date, amount: payment.amount, is_paid: true }
-  })
-
+  var all = @paid.map((due, payment) => payment.occurrence(due))
   all.append(@listed_paid_parts())
   all.append(@unpaid(last))
   all.sort_by(one => (one.date, one.due))
@@ -46,16 +43,12 @@ fn Row.listed_paid_parts(self) -> List<Occurrence> {
   }
 
   claim every due, moved in @moves {
-    every payment in moved.paid {
-      result.has(Occurrence { due, date: payment.date, amount: payment.amount, is_paid: true })
-    }
+    every payment in moved.paid { lists_payment(result, due, payment) }
   }
 
   var all = List<Occurrence>()
   for due, moved in @moves {
-    for payment in moved.paid {
-      all.push(Occurrence { due, date: payment.date, amount: payment.amount, is_paid: true })
-    }
+    for payment in moved.paid { all.push(payment.occurrence(due)) }
   }
 
   all

@@ -33,7 +33,7 @@ fn Row.past_skips(self, today: Date) -> List<Occurrence> {
     }
   }
 
-  @unpaid(today).filter(one => one.amount == 0 and one.date < today)
+  @unpaid(today).filter(one => one.is_past_skip(today))
 }
 
 // Returns whether `rest` has just those of the rule's occurrences that follow what's settled.
