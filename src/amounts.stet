@@ -183,11 +183,16 @@ pub fn Change.carried(self, remaining: Schedule?, after: Schedule) -> Change? {
   }
 
   if @due < before.first and @due < after.first { return self }
-  if before.repeat == after.repeat { @moved(before, after) } else { @left_in_place(before, after) }
+  if before.repeat == after.repeat {
+    @redated(before, after)
+  } else {
+    @left_in_place(before, after)
+  }
 }
 
-// Returns a change that reaches the same occurrences of `after` as this does of `before`.
-fn Change.moved(self, before: Schedule, after: Schedule) -> Change? {
+// When only a rule's date changes, returns a change that reaches the same occurrences of `after` as
+// this does of `before`.
+fn Change.redated(self, before: Schedule, after: Schedule) -> Change? {
   claim if result is some(same) { same.amount == @amount }
   claim every index: Size {
     if before.due(index) is some(from) and after.due(index) is some(to) {
@@ -235,7 +240,7 @@ pub proof fn carrying_keeps_order(
   }
 
   if remaining is some(before) and before.repeat == after.repeat {
-    moving_keeps_order(first, second, before, after)
-    moving_stays_in_range(second, before, after)
+    redating_keeps_order(first, second, before, after)
+    redating_stays_in_range(second, before, after)
   }
 }

@@ -304,7 +304,7 @@ pub fn RowModel.overtype_all_to_come(edit self, cents: Int, settled: [Date]) {
 
 // Gives the first occurrence's amounts to the new rule's first, the second's to its second, and so
 // on. An amount that starts between two occurrences goes to the nearest day between the same two.
-fn RowModel.moved(self, amounts: [Typed], next_due: Date, rule: Rule) -> List<Typed> {
+fn RowModel.redated(self, amounts: [Typed], next_due: Date, rule: Rule) -> List<Typed> {
   amounts.map(typed => {
     position = @rule.dues_between(next_due, typed.due).size
     is_between = typed.due < next_due or not @rule.is_due(typed.due)
@@ -337,8 +337,8 @@ pub fn RowModel.change_rule(edit self, rule: Rule, today: Date) -> List<Date>? {
   if passes_earlier_rule and rule.repeat == @rule.repeat { return none }
   next_due = @next_due(today)
   if next_due is some(shown) and rule.repeat == @rule.repeat {
-    @for_all_later = @moved(@for_all_later, shown, rule)
-    @for_just_one = @moved(@for_just_one, shown, rule)
+    @for_all_later = @redated(@for_all_later, shown, rule)
+    @for_just_one = @redated(@for_just_one, shown, rule)
   } else if next_due is some(shown) {
     @for_just_one.retain(typed => {
       if typed.due < shown { typed.due < rule.first } else { rule.next_due(typed.due) == typed.due }

@@ -11,15 +11,15 @@ proof fn counts_are_exact(rule: Schedule, date: Date) {
     or (rule.due(rule.count_before(date) - 1) is some(due) and due < date)
 }
 
-proof fn moving_stays_in_range(change: Change, before: Schedule, after: Schedule) {
+proof fn redating_stays_in_range(change: Change, before: Schedule, after: Schedule) {
   require change.scope is :this_and_later
-  claim if change.moved(before, after) is some(same) { same.due >= min(change.due, after.first) }
+  claim if change.redated(before, after) is some(same) { same.due >= min(change.due, after.first) }
 }
 
-proof fn moving_keeps_order(first: Change, second: Change, before: Schedule, after: Schedule) {
+proof fn redating_keeps_order(first: Change, second: Change, before: Schedule, after: Schedule) {
   require first.scope is :this_and_later, second.scope is :this_and_later, first.due <= second.due
-  claim if second.moved(before, after) is some(later) {
-    first.moved(before, after) is some(earlier) and earlier.due <= later.due
+  claim if second.redated(before, after) is some(later) {
+    first.redated(before, after) is some(earlier) and earlier.due <= later.due
   }
 
   (i, j) = (before.count_before(first.due), before.count_before(second.due))
