@@ -19,6 +19,17 @@ fn Change.covers(self, due: Date) -> Bool {
   }
 }
 
+// Where an occurrence gets its amount. The initial amount is the one that the row was added with.
+pub type Source = initial | typed(Change)
+
+// Returns the first date that it can reach.
+pub fn Source.start(self) -> Date {
+  match self {
+    :initial => dates.earliest
+    :typed(change) => change.due
+  }
+}
+
 // The changes are in the order in which they were made, and the latest one wins.
 pub type Amounts { initial: Amount, changes: List<Change> = [] }
 
@@ -50,35 +61,36 @@ pub spec fn Amounts.regular_on(self, due: Date) -> Amount {
 // Returns whether this is the occurrence whose cell was typed in to give it its amount.
 pub fn Amounts.is_overtyped(self, due: Date) -> Bool { latest(@changes, due)?.due == due }
 
-// Returns the change that gives this date its amount, or none if it has the initial one.
-pub fn Amounts.source(self, due: Date) -> Change? {
-  claim @on(due) == (result?.amount else @initial)
+pub fn Amounts.source(self, due: Date) -> Source {
+  claim @on(due) == if result is :typed(change) { change.amount } else { @initial }
 
-  latest(@changes, due)
+  :typed(latest(@changes, due) else return :initial)
+}
+
+// This leaves out any amount that was typed for just one occurrence.
+fn Amounts.regular_source(self, due: Date) -> Source {
+  :typed(latest_regular(@changes, due) else return :initial)
 }
 
 // Lists each change once, in order of date.
 pub fn Amounts.typed(self) -> List<Change> {
   claim every due: Date {
-    if @source(due) is some(change) { result.has(change) }
+    if @source(due) is :typed(change) { result.has(change) }
   }
 
   Set.of(@changes).keys().sorted_by(change => change.due)
 }
 
 // Returns whether this source gives the date its amount, or its regular amount.
-pub fn Amounts.reaches(self, source: Change?, due: Date) -> Bool {
+pub fn Amounts.reaches(self, source: Source, due: Date) -> Bool {
   // It has no gaps, so once it doesn't reach a date, it's the source of no later one.
   claim every later: Date {
-    if start_of(source) <= due <= later and @source(later) == source { result }
+    if source.start() <= due <= later and @source(later) == source { result }
   }
 
-  is_one_time = source?.scope is some(:just_this)
-  source == if is_one_time { latest(@changes, due) } else { latest_regular(@changes, due) }
+  is_one_time = source is :typed(change) and change.scope is :just_this
+  source == if is_one_time { @source(due) } else { @regular_source(due) }
 }
-
-// The initial amount starts before any occurrence.
-pub fn start_of(source: Change?) -> Date { source?.due else dates.earliest }
 
 pub fn Amounts.overtype(edit self, due: Date, amount: Amount, scope: Scope) {
   claim @on(due) == amount

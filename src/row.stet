@@ -2,7 +2,7 @@
 // their claims use. What can be done with a row is in row/.
 import json { Json }
 import time { Date }
-import ./amounts { Amounts, Change, Scope }
+import ./amounts { Amounts, Change, Scope, Source }
 import ./dates { CalendarDate }
 import ./money { Amount, Money }
 import ./parts { Parts }
