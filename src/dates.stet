@@ -28,6 +28,8 @@ pub fn sunday_of(week: Week) -> Date { Date.from_day_number(week * 7 + 3) }
 
 pub fn last_week(today: Date) -> Week { week_of(today) + weeks_in_calendar - 1 }
 
+pub fn last_day(today: Date) -> Date { sunday_of(last_week(today)) }
+
 // "Wed"
 pub fn weekday_name(date: Date) -> Str { weekday_names[date.weekday() - 1] }
 

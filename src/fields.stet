@@ -8,6 +8,10 @@ const label_width = 14
 // What's wrong with a form. A field is known by its label.
 pub data Mistake { label: Text, message: Text }
 
+pub fn not_a_date(label: Str) -> Mistake {
+  Mistake { label, message: "isn't a date like 2027-01-31" }
+}
+
 pub fn read_amount(label: Str, typed: Str) -> Amount {
   money.parse_amount(typed) catch problem { fail Mistake { label, message: problem.message } }
 }

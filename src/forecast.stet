@@ -23,7 +23,7 @@ pub fn Forecast.new(budget: Budget, today: Date) -> Forecast {
       balance.units == budget.balance.units + cents_due_by(budget.rows, today, end, day)
     }
 
-  last = dates.sunday_of(dates.last_week(today))
+  last = dates.last_day(today)
   var flows = List<Flow>()
   for at, listed in budget.rows {
     invariant every day: Size {

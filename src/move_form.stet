@@ -40,9 +40,8 @@ pub fn MoveForm.read_day(self, today: Date) -> CalendarDate {
   }
 
   if @day.is_blank() { return @own_day }
-  day = Date.parse(@day.trim())
-    else fail Mistake { label: day_label, message: "isn't a date like 2027-01-31" }
-  last = dates.sunday_of(dates.last_week(today))
+  day = Date.parse(@day.trim()) else fail fields.not_a_date(day_label)
+  last = dates.last_day(today)
   if day < today or day > last {
     fail Mistake { label: day_label, message: "has to be from {today} to {last}" }
   }

@@ -142,9 +142,7 @@ fn RowForm.read_name(self) -> Text {
   @name.trim()
 }
 
-fn RowForm.read_schedule(self) -> Schedule {
-  @schedule() else fail Mistake { label: due_label, message: "isn't a date like 2027-01-31" }
-}
+fn RowForm.read_schedule(self) -> Schedule { @schedule() else fail fields.not_a_date(due_label) }
 
 fn RowForm.schedule(self) -> Schedule? {
   first = try CalendarDate.of(try Date.parse(@due.trim()))

@@ -24,7 +24,7 @@ pub type Sheet {
 pub fn Sheet.new(budget: Budget, today: Date) -> Sheet {
   claim identical(result.budget, budget) and result.today == today
 
-  last = dates.sunday_of(dates.last_week(today))
+  last = dates.last_day(today)
   forecast = Forecast.new(budget, today)
   lines = budget.rows.map(listed => listed.occurrences(last))
   Sheet { budget, today, forecast, lines, largest_figure: largest_figure(lines, forecast) }
