@@ -503,7 +503,7 @@ fn amount(cents: Int) -> Amount { Money.units(cents) }
 
 fn change_both(edit model: RowModel, edit listed: Row, rule: Rule, today: Date) {
   if model.change_rule(rule, today) is some(dropped) {
-    expect listed.moves_dropped_by(rule.schedule(), today) == dropped
+    expect listed.moves_dropped_in(listed.try_rule(rule.schedule(), today)) == dropped
     listed.reschedule(rule.schedule(), today)
   } else {
     expect listed.reschedule(rule.schedule(), today) fails row.StartsTooEarly { .. }

@@ -25,6 +25,10 @@ fn Row.on(self, date: Str) -> Occurrence {
   @occurrences(day("2027-12-31")).first_where(one => one.date == day(date)) else panic("none is")
 }
 
+fn Row.moves_dropped_by(self, schedule: Schedule) -> List<Date> {
+  @moves_dropped_in(@try_rule(schedule, today))
+}
+
 fn Row.unmark(edit self, date: Str) { @mark_unpaid(@on(date)) }
 
 test "overtyping changes just that occurrence" {
@@ -289,14 +293,14 @@ test "a new repeat drops the moves whose due dates it lacks, and they stay dropp
   row.move(row.on("2027-04-01"), day("2027-04-02"), 900)
   row.move(row.on("2027-03-01"), day("2027-03-02"), 900)
   quarterly = rule("2027-01-01", :quarterly)
-  expect row.moves_dropped_by(quarterly, today) == [day("2027-02-01"), day("2027-03-01")]
+  expect row.moves_dropped_by(quarterly) == [day("2027-02-01"), day("2027-03-01")]
   row.reschedule(quarterly, today)
   row.reschedule(rule("2027-01-01", :monthly), today)
   expect row.summary() == "1/1=900 2/1=900 3/1=900 4/2=900"
 }
 
 test "a date that pushes a moved occurrence past the last date that there is drops its move" {
-  expect split_rent().moves_dropped_by(rule("9999-12-01", :monthly), today) == [day("2027-02-01")]
+  expect split_rent().moves_dropped_by(rule("9999-12-01", :monthly)) == [day("2027-02-01")]
 }
 
 test "one that's ahead of Next due keeps its move under a new repeat, unless that would be cut" {
@@ -308,7 +312,7 @@ test "one that's ahead of Next due keeps its move under a new repeat, unless tha
   row.overtype(day("2027-03-05"), regular, :this_and_later)
 
   yearly = rule("2027-02-01", :yearly)
-  expect row.moves_dropped_by(yearly, today).is_empty() == (regular > 900)
+  expect row.moves_dropped_by(yearly).is_empty() == (regular > 900)
   row.reschedule(yearly, today)
   expect row.summary() == expected
 }
@@ -435,7 +439,7 @@ test "a one-off that's been cleared has no amount to lose when it's given a new 
   row.pay("2027-01-01")
   row.clear_before(day("2027-01-04"))
   expect not row.amounts.typed().any(typed => row.is_in_use(typed))
-  expect row.amounts_lost_by(rule("2027-02-01", :once), today).is_empty()
+  expect row.amounts_lost_in(row.try_rule(rule("2027-02-01", :once), today)).is_empty()
   row.reschedule(rule("2027-02-01", :once), today)
   expect row.summary() == "2/1=90"
 }

@@ -7,7 +7,7 @@ import ./money
 import ./notices { first_of, name_amounts, show_notices, warning }
 import ./question { Question, Revision }
 import ./room { Room }
-import ./row { Kind, Occurrence, Row }
+import ./row { Kind, Occurrence, Row, StartsTooEarly, Trial }
 import ./schedule { Repeat, Schedule, Slot, Weekend }
 
 part row_form/preview, row_form/saving
@@ -96,9 +96,10 @@ pub fn RowForm.show(edit self, listed: read Row?, today: Date) -> Bool {
 
   @weekend = fields.choice("On weekends", Weekend.all, @weekend, weekend => weekend.title)
   ui.label("")
-  @preview(listed, today)
-  if listed is some(before) { @shown_notices = @notices(before, today) }
-  show_notices(@shown_notices)
+  preview = if listed is some(before) { @preview(before, today) } else { @preview_new(today) }
+  @show_days(preview.overdue_days)
+  show_notices(preview.notices)
+  @shown_notices = preview.notices
   is_entered or ui.is_pressed(:enter)
 }
 

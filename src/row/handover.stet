@@ -2,7 +2,7 @@
 part of row
 
 // A change of rule. `remaining` is what's left of the old one, unless it has run out.
-data Handover { remaining: Schedule?, after: Schedule }
+pub type Handover { remaining: Schedule?, after: Schedule }
 
 // What's due before both rules stays as it is.
 fn Handover.leaves(self, due: Date) -> Bool {
@@ -169,11 +169,8 @@ spec fn is_handed_over(
   }
 }
 
-// Lists the due dates whose moves this rule would drop, in order. One that's refused drops none.
-pub fn Row.moves_dropped_by(self, schedule: Schedule, today: Date) -> List<Date> {
-  if @moves.is_empty() { return [] }
-  var revised = copy self
-  revised.reschedule(schedule, today) catch _ { return [] }
-  handover = Handover { remaining: @remaining_schedule(today), after: schedule }
-  @moves.keys().filter(due => handover.drops(due, @moves[due], revised.amounts)).sorted()
+// Lists the due dates whose moves a trial of this row has dropped, in order.
+pub fn Row.moves_dropped_in(self, trial: Trial) -> List<Date> {
+  handover = trial.handover else return []
+  @moves.keys().filter(due => handover.drops(due, @moves[due], trial.revised.amounts)).sorted()
 }

@@ -97,7 +97,7 @@ pub fn Row.reschedule(edit self, schedule: Schedule, today: Date) {
     }
   }
 
-  // Moved money is still on its day, unless its move is dropped, which moves_dropped_by reports.
+  // Moved money is still on its day, unless its move is dropped, which moves_dropped_in reports.
   claim if succeeds {
     handover = Handover { remaining: (old self).remaining_schedule(today), after: schedule }
     every due, moved in old @moves {
@@ -120,4 +120,15 @@ pub fn Row.reschedule(edit self, schedule: Schedule, today: Date) {
   @former.append(kept)
   @schedule = schedule
   proof moved_money_stays(old self, self, Handover { remaining, after: schedule })
+}
+
+// What a rule would make of a row. There's no handover if the row keeps the rule that it has.
+pub data Trial { revised: Row, handover: Handover? = none }
+
+pub fn Row.try_rule(self, schedule: Schedule, today: Date) -> Trial {
+  remaining = @remaining_schedule(today)
+  if schedule == remaining { return Trial { revised: self } }
+  var revised = copy self
+  revised.reschedule(schedule, today)
+  Trial { revised, handover: Handover { remaining, after: schedule } }
 }

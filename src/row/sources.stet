@@ -72,15 +72,14 @@ fn Row.is_in_use(self, change: Change) -> Bool {
   @slot_from(change.due) is some(first) and @amounts.reaches(:typed(change), first.due)
 }
 
-// Lists the amounts that some occurrence has now, and that none would have under this rule, in
-// order of date. A rule that would be refused loses nothing.
-pub fn Row.amounts_lost_by(self, schedule: Schedule, today: Date) -> List<Change> {
-  var revised = copy self
-  revised.reschedule(schedule, today) catch _ { return [] }
-  remaining = @remaining_schedule(today)
+// Lists the amounts that some occurrence has now, and that none has in a trial of this row, in
+// order of date.
+pub fn Row.amounts_lost_in(self, trial: Trial) -> List<Change> {
+  handover = trial.handover else return []
+  revised = trial.revised
   var lost = @amounts.typed().filter(change => {
     if not @is_in_use(change) { return false }
-    same = change.carried(remaining, schedule) else return true
+    same = change.carried(handover.remaining, handover.after) else return true
     not revised.is_in_use(same)
       or (revised.first_given_by(:typed(same)) is none
         and @first_given_by(:typed(change)) is not none)

@@ -5,26 +5,26 @@ pub fn RowForm.to_row(self) -> Row {
   Row.new(@read_name(), @kind, fields.read_amount(amount_label, @amount), @read_schedule())
 }
 
-pub fn RowForm.revise(self, take listed: Row, today: Date) -> Row {
+pub fn RowForm.revise(self, listed: Row, today: Date) -> Row {
   // Nothing that's typed moves a skip whose day has passed, or makes it owed.
   claim if succeeds {
     every slot: Slot {
-      if (old listed).is_past_skip(slot, today) { result.is_past_skip(slot, today) }
+      if listed.is_past_skip(slot, today) { result.is_past_skip(slot, today) }
     }
   }
 
   // Whatever is typed, the payments stay, and so does all up to the last that's settled.
-  claim if succeeds { identical(result.paid, (old listed).paid) }
+  claim if succeeds { identical(result.paid, listed.paid) }
   claim if succeeds {
-    every due: Date { result.payments(due) == (old listed).payments(due) }
+    every due: Date { result.payments(due) == listed.payments(due) }
   }
 
   claim if succeeds {
     every slot: Slot {
-      if not (old listed).follows_settled(slot.due, today) {
-        result.has(slot) == (old listed).has(slot)
-          and result.amounts.on(slot.due) == (old listed).amounts.on(slot.due)
-          and result.owed_on(slot.due, slot.date) == (old listed).owed_on(slot.due, slot.date)
+      if not listed.follows_settled(slot.due, today) {
+        result.has(slot) == listed.has(slot)
+          and result.amounts.on(slot.due) == listed.amounts.on(slot.due)
+          and result.owed_on(slot.due, slot.date) == listed.owed_on(slot.due, slot.date)
       }
     }
   }
@@ -32,40 +32,48 @@ pub fn RowForm.revise(self, take listed: Row, today: Date) -> Row {
   // An amount that's typed replaces all to come, whichever rule they're from.
   claim if succeeds and not @amount.is_blank() {
     money.parse_amount(@amount) returns amount and every slot: Slot {
-      if result.has(slot) and (old listed).follows_settled(slot.due, today) {
+      if result.has(slot) and listed.follows_settled(slot.due, today) {
         result.amounts.on(slot.due) == amount
       }
     }
   }
 
-  name = @read_name()
+  _ = @read_name()  // A mistake in it is named before any other.
   proof row.past_skips_are_settled(listed, today)
-  remaining = listed.remaining_schedule(today)
+  trial = @try_rule(listed, today) catch StartsTooEarly { must_follow: due } {
+    is_settled = due == listed.last_settled(today)
+    status = if is_settled { why_settled(listed, due) } else { "is still to come" }
+    fail Mistake { label: due_label, message: "has to be after {due}, which {status}" }
+  }
 
+  @finish(listed, trial, today)
+}
+
+// The first step of revising a row is to give it the rule that was typed.
+fn RowForm.try_rule(self, listed: Row, today: Date) -> Trial {
   // A one-off that has run out can be renamed without being given another date.
-  if remaining is none and @due.is_blank() and @amount.is_blank() and @repeat is :once {
-    listed.name = name
-    return listed
+  is_only_renamed = @due.is_blank() and @amount.is_blank() and @repeat is :once
+  if is_only_renamed and listed.remaining_schedule(today) is none {
+    return Trial { revised: listed }
   }
 
-  // This comes first, since a new rule can move a skip that's still to come into the past.
-  last_settled = listed.last_settled(today)
-  typed = @read_schedule()
-  if typed != remaining {
-    listed.reschedule(typed, today) catch early {
-      due = early.must_follow
-      status = if due == last_settled { why_settled(listed, due) } else { "is still to come" }
-      fail Mistake { label: due_label, message: "has to be after {due}, which {status}" }
-    }
-  }
+  listed.try_rule(@read_schedule(), today)
+}
 
+// The second is to give it the name and the amount.
+fn RowForm.finish(self, listed: Row, take trial: Trial, today: Date) -> Row {
+  var revised = take trial.revised
+  revised.name = @read_name()
   if not @amount.is_blank() {
-    first = listed.first_after(last_settled) else panic("its rule goes on after what's settled")
-    listed.overtype(first, fields.read_amount(amount_label, @amount), :this_and_later)
+    amount = fields.read_amount(amount_label, @amount)
+
+    // This goes by the row as it was, since a new rule can move a skip into the past.
+    last_settled = listed.last_settled(today)
+    first = revised.first_after(last_settled) else panic("its rule goes on after what's settled")
+    revised.overtype(first, amount, :this_and_later)
   }
 
-  listed.name = name
-  listed
+  revised
 }
 
 fn why_settled(listed: Row, due: Date) -> Str {
