@@ -7,6 +7,7 @@ import ./dates { CalendarDate, Week }
 import ./money { Amount }
 import ./row { Occurrence, Row }
 import ./sheet { Sheet }
+import ./version { Version }
 
 part app/reloading
 
@@ -22,31 +23,30 @@ pub table Refusal   | message: Str {
   nothing_to_clear  | "There's nothing to clear."
 }
 
+// How things were before a change.
+data UndoStep { version: Frozen<Version>, cursor: Cursor }
+
 pub type App {
+  // This is the current version, laid out by week.
   pub readonly sheet: Frozen<Sheet>,
   pub readonly cursor: Cursor,
-  // This goes up with each change that the user makes to the budget.
+  // This goes up with each change that the user makes to the budget, and with each undo.
   pub readonly revision: Int = 0,
-  // Each row has a number, which tells it from the others whatever it's called.
-  row_ids: List<Int>,
-  next_row_id: Int,
-  // How things were before each change, the latest last.
-  history: List<(Frozen<Budget>, List<Int>, Cursor)> = [],
-  // How things were when the file last had our budget.
-  saved: Frozen<Sheet>,
-  saved_row_ids: List<Int>,
+  current: Frozen<Version>,
+  // The one that the file last had.
+  saved: Frozen<Version>,
+  // The latest is last.
+  history: List<UndoStep> = [],
 }
+  claim identical(@sheet.budget, @current.budget)
 
-pub fn App.new(budget: Budget, today: Date) -> App {
-  sheet = Frozen.of(Sheet.new(budget, today))
-  row_ids = List.filled_by(budget.rows.size, at => at)
+pub fn App.new(take budget: Budget, today: Date) -> App {
+  current = Frozen.of(Version.new(budget))
   App {
-    sheet,
+    sheet: Frozen.of(Sheet.new(current.budget, today)),
     cursor: Cursor { row: 0, week: dates.week_of(today) },
-    row_ids,
-    next_row_id: row_ids.size,
-    saved: sheet,
-    saved_row_ids: row_ids,
+    current,
+    saved: current,
   }
 }
 
@@ -91,15 +91,20 @@ pub fn App.go_to_overdue(edit self) {
   @cursor.nth = @cell().find(one) else panic("it's in its own week")
 }
 
-// Every change to the budget goes through here. One that fails leaves it as it was. `row` is the
-// new line of the cursor's row, if that changes.
-fn App.change<E>(edit self, apply: fn(edit Budget) fails E, row: Size? = none) {
-  var changed = copy @sheet.budget
-  apply(edit changed)
-  if changed == @sheet.budget { return }
-  @history.push((Frozen.of(@sheet.budget), @row_ids, @cursor))
-  @lay_out(changed, @sheet.today, row)
+// Every change to the budget goes through here. `row` is the new line of the cursor's row, if that
+// changes.
+fn App.change_to(edit self, take changed: Version, row: Size? = none) {
+  if changed.budget == @current.budget { return }
+  @history.push(UndoStep { version: @current, cursor: @cursor })
+  @lay_out(Frozen.of(changed), @sheet.today, row)
   @revision += 1
+}
+
+// Makes a change that leaves each row on its line. One that fails leaves the budget as it was.
+fn App.change<E>(edit self, apply: fn(edit Budget) fails E) {
+  var changed = copy @current.value
+  changed.revise(apply)
+  @change_to(changed)
 }
 
 pub fn App.can_undo(self) -> Bool { not @history.is_empty() }
@@ -107,33 +112,33 @@ pub fn App.can_undo(self) -> Bool { not @history.is_empty() }
 // The cursor goes back to where the change was made, to show what has been undone.
 pub fn App.undo(edit self) {
   // It's the same budget again, so that's the very occurrence or part, unless its week has gone.
-  claim if (old @history).last() is some((earlier, _, cursor)) {
-    identical(@sheet.budget, earlier.value)
-      and if cursor.row < earlier.rows.size
+  claim if (old @history).last() is some(UndoStep { version, cursor }) {
+    identical(@sheet.budget, version.budget)
+      and if cursor.row < version.budget.rows.size
           and @sheet.first_week() <= cursor.week <= @sheet.last_week() {
             @cursor == cursor
           }
   }
 
-  (earlier, row_ids, cursor) = @history.pop() else return
-  @row_ids = row_ids
-  @lay_out(earlier, @sheet.today)
+  UndoStep { version, cursor } = @history.pop() else return
+  @lay_out(version, @sheet.today)
   @move_to(cursor.row, cursor.week)
   if @cursor.week == cursor.week { @cursor.nth = cursor.nth }
   @revision += 1
 }
 
 pub fn App.set_today(edit self, today: Date) {
-  if today != @sheet.today { @lay_out(copy @sheet.budget, today) }
+  if today != @sheet.today { @lay_out(@current, today) }
 }
 
 // The cursor stays on its occurrence, if that's still there. `row` is its row's new line, if known.
-fn App.lay_out(edit self, budget: Budget, today: Date, row: Size? = none) {
-  claim identical(@sheet.budget, budget)
-  claim @cursor.row == min(row else (old @cursor).row, max(budget.rows.size - 1, 0))
+fn App.lay_out(edit self, version: Frozen<Version>, today: Date, row: Size? = none) {
+  claim identical(@sheet.budget, version.budget)
+  claim @cursor.row == min(row else (old @cursor).row, max(version.budget.rows.size - 1, 0))
 
   one = @selected()
-  @sheet = Frozen.of(Sheet.new(budget, today))
+  @sheet = Frozen.of(Sheet.new(version.budget, today))
+  @current = version
   @move_to(row else @cursor.row, @cursor.week)
   if one is some(ours) { @select(ours) }
 }
@@ -151,11 +156,10 @@ fn unlikeness(one: Occurrence, ours: Occurrence) -> Int {
 }
 
 pub fn App.add_row(edit self, added: Row) {
-  var index = 0
-  @change((edit changed) => index = changed.add(added))
-  @row_ids.insert(index, @next_row_id)
-  @next_row_id += 1
-  @move_to(index, @cursor.week)
+  var changed = copy @current.value
+  line = changed.add_row(added, @revision)
+  @change_to(changed)
+  @move_to(line, @cursor.week)
 }
 
 pub fn App.replace_budget(edit self, revised: Budget) {
@@ -168,9 +172,9 @@ pub fn App.replace_row(edit self, revised: Row) {
 }
 
 pub fn App.delete_row(edit self) {
-  index = @cursor.row
-  @change((edit changed) => _ = changed.rows.remove(index))
-  _ = @row_ids.remove(index)
+  var changed = copy @current.value
+  changed.delete_row(@cursor.row)
+  @change_to(changed)
 }
 
 // If the cursor's row goes, the cursor goes to the next that's left, or else to the last.
@@ -178,11 +182,9 @@ pub fn App.clear_past(edit self) {
   claim @sheet.budget.balance == (old @sheet).budget.balance
   claim @sheet.budget.cushion == (old @sheet).budget.cushion
 
-  var cleared = copy @sheet.budget
-  lines = cleared.clear_past(@sheet.today)
-  row = lines.count(line => line < @cursor.row)
-  @change((edit changed) => changed = copy cleared, row)
-  @row_ids = lines.map(line => @row_ids[line])
+  var changed = copy @current.value
+  lines = changed.clear_past(@sheet.today)
+  @change_to(changed, lines.count(line => line < @cursor.row))
 }
 
 pub fn App.toggle_paid(edit self) {

@@ -26,12 +26,12 @@ pub data Screen {
   file_trouble: Text? = none,
 }
 
-pub fn Screen.new(budget: Budget, today: Date) -> Screen {
+pub fn Screen.new(take budget: Budget, today: Date) -> Screen {
   Screen { app: App.new(budget, today), scroll: grid.Scroll { week: dates.week_of(today) } }
 }
 
 // Gives up the user's unsaved changes for a budget that someone else saved first, and says so.
-pub fn Screen.overrule(edit self, theirs: Budget) {
+pub fn Screen.overrule(edit self, take theirs: Budget) {
   @app.reload(theirs)
   @open(:overruled)
 }

@@ -1,28 +1,26 @@
 // Taking up a budget that another copy has saved, and finding the cursor's row in it.
 part of app
 
-pub fn App.note_saved(edit self) {
-  @saved = @sheet
-  @saved_row_ids = @row_ids
-}
+pub fn App.note_saved(edit self) { @saved = @current }
 
 // Shows a budget that was saved by someone else. An undo would now erase their work.
-pub fn App.reload(edit self, budget: Budget) {
+pub fn App.reload(edit self, take budget: Budget) {
   // The cursor looks for its row by the name that we last saved, and then by the one that it has
   // here. If there's neither, it keeps its line.
   spec saved = (old @saved).budget.rows
   spec before = (old @sheet).budget.rows
   spec line = (old @cursor).row
-  claim identical(@sheet.budget, budget)
+  spec theirs = old budget
+  claim identical(@sheet.budget, theirs)
   claim if (old self).line_before_renaming() is some(saved_line)
       and saved.get(saved_line) is some(ours)
-      and namesakes(budget.rows, ours) > 0 {
-    is_found_at(saved, saved_line, budget.rows, @cursor.row)
+      and namesakes(theirs.rows, ours) > 0 {
+    is_found_at(saved, saved_line, theirs.rows, @cursor.row)
   } else if before.get(line) is some(ours) {
-    if namesakes(budget.rows, ours) > 0 {
-      is_found_at(before, line, budget.rows, @cursor.row)
+    if namesakes(theirs.rows, ours) > 0 {
+      is_found_at(before, line, theirs.rows, @cursor.row)
     } else {
-      @cursor.row == min(line, max(budget.rows.size - 1, 0))
+      @cursor.row == min(line, max(theirs.rows.size - 1, 0))
     }
   }
 
@@ -35,16 +33,14 @@ pub fn App.reload(edit self, budget: Budget) {
     row = find_again(@sheet.budget.rows, @cursor.row, budget.rows)
   }
 
-  @lay_out(budget, @sheet.today, row)
+  @lay_out(Frozen.of(Version.new(budget)), @sheet.today, row)
   @history.clear()
-  @row_ids = List.filled_by(budget.rows.size, at => at)
-  @next_row_id = @row_ids.size
   @note_saved()
 }
 
 // If the cursor's row has been renamed since the last save, returns the line that it had then.
 fn App.line_before_renaming(self) -> Size? {
-  line = try @saved_row_ids.find(try @row_ids.get(@cursor.row))
+  line = try @current.line_in(@saved, @cursor.row)
   if @saved.budget.rows[line].name != @selected_row().name { line } else { none }
 }
 
