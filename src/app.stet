@@ -145,14 +145,17 @@ fn App.lay_out(edit self, version: Frozen<Version>, today: Date, row: Size? = no
 
 // Picks this occurrence in the cursor's cell, if it's there. Of its parts, it picks the most alike.
 fn App.select(edit self, ours: Occurrence) {
-  @cursor.nth = @cell().find_min_by(one => unlikeness(one, ours)) else 0
+  @cursor.nth = @cell().find_min_by(one => Int(unlikeness(one, ours))) else 0
 }
 
-fn unlikeness(one: Occurrence, ours: Occurrence) -> Int {
-  if one.due != ours.due { return 4 }
-  if one.date != ours.date { return 3 }
-  if one.is_paid != ours.is_paid { return 2 }
-  if one.amount != ours.amount { 1 } else { 0 }
+// How one occurrence or part differs from another, from the slightest way to the greatest.
+type Unlikeness = same | other_amount | other_marking | other_day | other_occurrence
+
+fn unlikeness(one: Occurrence, ours: Occurrence) -> Unlikeness {
+  if one.due != ours.due { return :other_occurrence }
+  if one.date != ours.date { return :other_day }
+  if one.is_paid != ours.is_paid { return :other_marking }
+  if one.amount != ours.amount { :other_amount } else { :same }
 }
 
 pub fn App.add_row(edit self, added: Row) {
