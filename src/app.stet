@@ -239,6 +239,8 @@ pub fn App.selected_to_move(self) -> Occurrence {
 // The cursor goes with the money.
 pub fn App.move_money(edit self, one: Occurrence, to: CalendarDate, amount: Amount) {
   index = @cursor.row
+
+  // allow(slow-guard): it looks through one row once, and the whole budget is then laid out anyway.
   @change((edit changed) => changed.rows[index].move(one, to, amount))
   @move_to(index, dates.week_of(to))
   @select(Occurrence { ..one, date: to })

@@ -73,6 +73,8 @@ pub fn Budget.toggle_paid(edit self, index: Size, occurrence: Occurrence) {
   change = marked.kind.signed(occurrence.amount)
   if occurrence.is_paid {
     @balance = Balance.of(@balance - change) else fail BalanceTooLarge {}
+
+    // allow(slow-guard): it looks through one occurrence's paid parts, as unmarking does anyway.
     marked.mark_unpaid(occurrence)
   } else {
     @balance = Balance.of(@balance + change) else fail BalanceTooLarge {}

@@ -88,6 +88,8 @@ fn MoveForm.show_day(edit self) -> Bool {
 fn MoveForm.outcome(self, sheet: Sheet, row: Size) -> Text {
   (day, amount) = (@read_day(sheet.today), @read_amount())
   var revised: Budget = copy sheet.budget
+
+  // allow(slow-guard): it looks through one row once, and the forecast goes through them all.
   revised.rows[row].move(@occurrence, day, amount)
   forecast = Forecast.new(revised, sheet.today)
   before = money.format(sheet.forecast.safe_to_spend(revised.cushion))

@@ -40,6 +40,7 @@ pub fn Row.clear_before(edit self, day: Date) {
 fn clear_paid_parts(edit moves: Map<Date, Parts>, day: Date) {
   claim has_parts_cleared(old moves, moves, day)
 
+  // allow(slow-guard): it looks through one occurrence's paid parts, as clearing them does anyway.
   for _, edit moved in moves { moved.clear_before(day) }
 }
 
