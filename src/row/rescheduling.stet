@@ -3,13 +3,19 @@ part of row
 
 pub data StartsTooEarly { must_follow: Date }
 
-// Returns the due date that a new rule has to start after. One that began earlier would charge
-// again for what's settled. If only the date moves, it also can't pass an occurrence of an earlier
-// rule that's no longer settled, since that would reorder the amounts to come.
-fn Row.must_follow(self, repeat: Repeat, today: Date) -> Date? {
-  last = @last_settled(today)
-  if repeat != @schedule.repeat { return last }
-  @former.last_where(slot => is_after(slot.due, last))?.due else last
+// A new rule has to start after `last_settled`, or it would charge again for what's settled. If
+// only the date moves, it also can't pass an occurrence of an earlier rule that's no longer
+// settled, since that would reorder the amounts to come.
+fn Row.check_start(self, schedule: Schedule, last_settled: Date?) {
+  in_the_way = if schedule.repeat == @schedule.repeat {
+    @former.last_where(slot => is_after(slot.due, last_settled))?.due else last_settled
+  } else {
+    last_settled
+  }
+
+  if in_the_way is some(must_follow) and schedule.first <= must_follow {
+    fail StartsTooEarly { must_follow }
+  }
 }
 
 // Replaces the rule after what's settled. Unpaid occurrences before that are still owed, so they're
@@ -105,10 +111,7 @@ pub fn Row.reschedule(edit self, schedule: Schedule, today: Date) {
     }
   }
 
-  if @must_follow(schedule.repeat, today) is some(must_follow) and schedule.first <= must_follow {
-    fail StartsTooEarly { must_follow }
-  }
-
+  @check_start(schedule, @last_settled(today))
   (kept, remaining) = @split_schedule(today)
   proof settled_comes_first(self, schedule.first, today)
   var totals = copy @amounts
@@ -126,7 +129,14 @@ pub fn Row.reschedule(edit self, schedule: Schedule, today: Date) {
 pub data Trial { revised: Row, handover: Handover? = none }
 
 pub fn Row.try_rule(self, schedule: Schedule, today: Date) -> Trial {
-  remaining = @remaining_schedule(today)
+  claim if succeeds and result.handover is some(handover) {
+    @is_remaining(handover.remaining, today) and handover.after == schedule
+  }
+
+  // On a row with a long past each step is slow, so a refusal comes before the others.
+  last_settled = @last_settled(today)
+  @check_start(schedule, last_settled)
+  remaining = if last_settled is some(last) { @schedule.split_after(last).1 } else { @schedule }
   if schedule == remaining { return Trial { revised: self } }
   var revised = copy self
   revised.reschedule(schedule, today)

@@ -41,14 +41,14 @@ fn RowForm.preview(self, listed: Row, today: Date) -> Preview {
   }
 
   (before, passed) = (listed.overdue(today), @days_passed(today))
-  has_past = not before.is_empty() or not passed.is_empty()
+  reaches_past = not @name.is_blank() and not (before.is_empty() and passed.is_empty())
   can_lose = @schedule() is not none and (@amount.is_blank() or not listed.moves.is_empty())
   var preview = Preview { overdue_days: passed }
-  if not has_past and not can_lose { return preview }
+  if not reaches_past and not can_lose { return preview }
 
   trial = @try_rule(listed, today) catch _ { return preview }
   preview.notices = @loss_notices(listed, trial)
-  if not has_past { return preview }
+  if not reaches_past { return preview }
 
   after = (@finish(listed, trial, today) catch _ { return preview }).overdue(today)
   preview.overdue_days = days_with(after, passed)
