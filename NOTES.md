@@ -32,10 +32,9 @@ These are the ones that neither SPEC.md nor README.md gives.
 - A day's balance is the one at its end, so pay and a bill on the same day offset each other.
 - Safe to spend is never negative. When the cushion will be breached anyway, the footer says when that
   starts and how far it goes.
-- Undo goes back as far as the start of the run, or the last change that came from another copy.
+- Undo goes back no further than the start of the run.
 
 ### Entering things
-- Dates are typed as 2027-01-31. A next due date in the past makes overdue occurrences.
 - If a rule by months is next due on the last day of a short month, the form asks which day it means.
 - Amounts, the balance and the cushion are under a billion, and only the balance can be negative. A
   fraction of a cent is refused, and so is a comma that isn't between thousands, or that's in a
